@@ -1,0 +1,15 @@
+# Notes
+
+## Open questions about the spec
+- **What is a step?** The spec gives no size. The caller passes one length, and step k puts the front axle k of them past the end where the vehicle enters. A peak that falls between two steps is missed, so the answer is the worst *step*, and can be a little under the worst position.
+- **Whose is the spread load?** Each vehicle carries its own, which may be 0, since codes pair one with a design truck and none with most permit trucks. It also lies under the vehicle, wherever that makes the effect worse.
+- **Does an axle that would relieve an effect count?** Yes. The spec only exempts the spread load, though some codes also leave out such axles.
+- **Which supports are there?** Each end of a span is free, pinned or fixed. The beam is continuous, so there are no hinges, and supports don't settle or spring.
+
+## Rules that must always hold
+1. The bending and shear that I'm given are those of my beam: they agree with beam theory.
+2. No step of any vehicle, in either direction, is worse than the extreme that I'm given.
+3. Every extreme names one vehicle, direction and step that reproduces it.
+4. Spread load is applied only where it makes the effect worse, and everywhere that it does.
+5. Adding a vehicle never narrows the range.
+6. An unstable support arrangement is refused, and a call that's refused leaves my arrays untouched.
