@@ -1,0 +1,39 @@
+// A bridge as the caller describes it, and the checks that it has to pass.
+
+import ./problem { Problem, is_magnitude, resolution }
+
+// What holds the beam at one end of a span. The beam is continuous over all three kinds.
+pub type Support =
+  | free    // Nothing does. This is the tip of an overhang, or a place where the section changes.
+  | pinned  // It can't move up or down, but can turn. A roller is the same here.
+  | fixed   // It can neither move nor turn.
+
+// A length of beam with one bending stiffness, EI. Only the ratios of the stiffnesses matter.
+pub data Span { length: F64, stiffness: F64 }
+
+// `spans[i]` runs from `supports[i]` to `supports[i + 1]`, from left to right.
+pub data Bridge { spans: [Span], supports: [Support] }
+
+pub fn Bridge.length(self) -> F64 {
+  var length = 0.0
+  for span in @spans { length += span.length }
+  length
+}
+
+// Returns true unless the beam could drop or tip over without bending.
+pub fn is_stable(supports: [Support]) -> Bool {
+  supports.has(:fixed) or supports.count(support => support == :pinned) >= 2
+}
+
+pub fn Bridge.check(self) fails Problem {
+  if @spans.is_empty() { fail :no_spans }
+  if @supports.size != @spans.size + 1 { fail :wrong_support_count }
+  if not is_stable(@supports) { fail :unstable }
+
+  for i, span in @spans {
+    if not is_magnitude(span.length) or not is_magnitude(span.stiffness) { fail :bad_span(i) }
+  }
+
+  shortest = resolution * @length()
+  if @spans.find_where(span => span.length < shortest) is some(i) { fail :span_too_short(i) }
+}

@@ -1,0 +1,35 @@
+// Why a call was refused, and the range of numbers that the library can work with.
+
+// Within these limits, nothing that the analysis multiplies or divides can overflow a double.
+export const min_magnitude = 1e-30
+export const max_magnitude = 1e30
+
+// Positions are doubles, so they can't resolve a length that's a smaller part of the whole than
+// this.
+export const resolution = 1e-9
+
+// Returns true if the number can be a length or a stiffness.
+pub fn is_magnitude(number: F64) -> Bool { min_magnitude <= number <= max_magnitude }
+
+// A case that holds a number gives the index of the first item that has the problem.
+pub type Problem =
+  | no_spans
+  | wrong_support_count
+  | unstable
+  | bad_span(Int)
+  | span_too_short(Int)
+  | nearly_hinged(Int)
+
+Problem is Shown {
+  fn text(self) -> Text {
+    match self {
+      :no_spans => "the bridge has no spans"
+      :wrong_support_count => "there must be one more support than there are spans"
+      :unstable => "the beam is unstable: it needs a fixed support or two pinned ones"
+      :bad_span(i) => "spans[{i}] needs a length and a stiffness from 1e-30 to 1e30"
+      :span_too_short(i) => "spans[{i}] is under a billionth of the bridge's length"
+      :nearly_hinged(i) =>
+        "between spans[{i}] and the next support, the beam is too like a hinge to solve accurately"
+    }
+  }
+}
