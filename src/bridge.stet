@@ -14,11 +14,14 @@ pub data Span { length: F64, stiffness: F64 }
 // `spans[i]` runs from `supports[i]` to `supports[i + 1]`, from left to right.
 pub data Bridge { spans: [Span], supports: [Support] }
 
-pub fn Bridge.length(self) -> F64 {
-  var length = 0.0
-  for span in @spans { length += span.length }
-  length
+// Returns the distance from the bridge's left end to `supports[joint]`.
+pub fn Bridge.position_of(self, joint: Size) -> F64 {
+  var position = 0.0
+  for span in @spans[..joint] { position += span.length }
+  position
 }
+
+pub fn Bridge.length(self) -> F64 { @position_of(@spans.size) }
 
 // Returns true unless the beam could drop or tip over without bending.
 pub fn is_stable(supports: [Support]) -> Bool {
