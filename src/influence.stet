@@ -1,0 +1,124 @@
+// Draws the influence line of one effect at one station.
+
+import ./beam { BayPart, Beam, Member }
+import ./cubic { Cubic }
+import ./line { Line, Piece }
+
+// A section of the beam, `fraction` of the way along `spans[span]`. It's always inside that span,
+// so 1 in one span and 0 in the next give the shear on each side of the support between them.
+pub data Station { span: Int, fraction: F64 }
+
+pub fn Station.is_within(self, span_count: Size) -> Bool {
+  0 <= @span < span_count and 0.0 <= @fraction <= 1.0
+}
+
+// A moment is positive if it sags the beam. Shear is positive if the forces to the left of the
+// station add up to a push upward.
+pub type Effect = moment | shear
+
+// Which end of an effect's range is wanted.
+pub type Sense = maximum | minimum
+
+// Turns a value into one for which higher is worse, or back. Subtracting avoids making -0.
+pub fn Sense.orient(self, value: F64) -> F64 {
+  if self == :maximum { value } else { 0.0 - value }
+}
+
+// A line jumps at a shear's station and at a free tip. So that rounding can't move a load across
+// the jump, one that's this close, as a part of the bridge's length, counts as being right on it.
+const closeness = 1e-12
+
+// Returns the influence line, turned over for a minimum, so that higher is always worse. A load
+// that's right on the station counts as being on its worse side.
+pub fn line_for(beam: Beam, station: Station, effect: Effect, sense: Sense) -> Line {
+  require station.is_within(beam.members.size)
+
+  home = beam.members[station.span]
+  position = home.start + station.fraction * home.length
+  margin = closeness * beam.length
+  sign = sense.orient(1.0)
+  Sides { lefts, rights } = sides_of(beam, station, position, effect)
+
+  var pieces: List<Piece> = [Piece {}], breaks = List<F64>()
+  for i, curve in lefts {
+    member = beam.members[i]
+    to = if i == station.span { station.fraction } else { 1.0 }
+    breaks.push(if i == 0 { -margin } else { min(member.start, position - margin) })
+    pieces.push(piece_of(member, curve.times(sign), 0.0, to))
+  }
+
+  just_left = sense.orient(lefts[station.span].at(station.fraction))
+  just_right = sense.orient(rights[0].at(station.fraction))
+  breaks.push(position - margin)
+  pieces.push(Piece { curve: Cubic { constant: max(just_left, just_right) } })
+
+  for i, curve in rights {
+    member = beam.members[station.span + i]
+    from = if i == 0 { station.fraction } else { 0.0 }
+    breaks.push(max(member.start, position + margin))
+    pieces.push(piece_of(member, curve.times(sign), from, 1.0))
+  }
+
+  breaks.push(beam.length + margin)
+  pieces.push(Piece {})
+  Line { pieces, breaks }
+}
+
+fn piece_of(member: Member, curve: Cubic, from: F64, to: F64) -> Piece {
+  Piece { curve, span_start: member.start, span_length: member.length, from, to }
+}
+
+// The line's cubics for the spans up to the station, and for those from it on. The station's own
+// span has one in each list.
+data Sides { lefts: List<Cubic>, rights: List<Cubic> }
+
+fn sides_of(beam: Beam, station: Station, position: F64, effect: Effect) -> Sides {
+  before = beam.members[..station.span + 1]
+  after = beam.members[station.span..]
+
+  // On an overhang, only a load between the station and the tip has any effect.
+  match beam.members[station.span].role {
+    :left_overhang(_) => Sides {
+      lefts: before.map(member => hanging_left(member, position, effect)),
+      rights: after.map(_ => Cubic {}),
+    }
+    :right_overhang(_) => Sides {
+      lefts: before.map(_ => Cubic {}),
+      rights: after.map(member => hanging_left(member, position, effect).times(-1.0)),
+    }
+    :in_bay(home) => sides_in_bay(beam, station, home, effect)
+  }
+}
+
+// Returns the effect of a load that hangs to the left of `position`. One that hangs to the right
+// has the same formula with the other sign.
+fn hanging_left(member: Member, position: F64, effect: Effect) -> Cubic {
+  match effect {
+    :moment => cubic.straight(member.start - position, member.end() - position)
+    :shear => Cubic { constant: -1.0 }
+  }
+}
+
+// In a bay, the effect is a mix of the two end moments, plus what it would be on simple supports.
+fn sides_in_bay(beam: Beam, station: Station, home: BayPart, effect: Effect) -> Sides {
+  at = home.segment.from + station.fraction * (home.segment.to - home.segment.from)
+  (left, right) = match effect {
+    :moment => (1.0 - at, at)
+    :shear => (-1.0 / home.bay_length, 1.0 / home.bay_length)
+  }
+
+  var lefts = List<Cubic>(), rights = List<Cubic>()
+  for i, curve in beam.end_moment_line(home.row, left, right) {
+    var simple_left = Cubic {}, simple_right = Cubic {}
+    if beam.members[i].role is :in_bay(part) and part.row == home.row {
+      (from, to) = (part.segment.from, part.segment.to)
+      simple_left = cubic.straight(from, to).times(left * home.bay_length)
+      simple_right = cubic.straight(1.0 - from, 1.0 - to).times(right * home.bay_length)
+    }
+
+    if i <= station.span { lefts.push(curve.plus(simple_left)) }
+    if i >= station.span { rights.push(curve.plus(simple_right)) }
+  }
+
+  Sides { lefts, rights }
+}

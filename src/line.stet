@@ -1,0 +1,29 @@
+// An influence line, which gives the effect at one station of a unit load at any position.
+
+import ./cubic { Cubic }
+
+// The part of a span from t = `from` to t = `to`, over which the line is one cubic.
+pub data Piece {
+  curve: Cubic = Cubic {},
+  span_start: F64 = 0.0,
+  span_length: F64 = 1.0,
+  from: F64 = 0.0,
+  to: F64 = 0.0,
+}
+
+// A position that has been rounded to just outside the piece counts as its nearest end.
+fn Piece.t_at(self, position: F64) -> F64 {
+  min(max((position - @span_start) / @span_length, @from), @to)
+}
+
+// `pieces[i]` holds from `breaks[i - 1]` until just before `breaks[i]`. The first and last go on
+// forever, and are the road on each side of the bridge.
+pub data Line { pieces: List<Piece>, breaks: List<F64> }
+  where pieces.size == breaks.size + 1, breaks.is_sorted()
+
+fn Line.index_at(self, position: F64) -> Size { @breaks.partition_point(at => at <= position) }
+
+pub fn Line.at(self, position: F64) -> F64 {
+  piece = @pieces[@index_at(position)]
+  piece.curve.at(piece.t_at(position))
+}
