@@ -19,6 +19,9 @@ pub type Problem =
   | bad_span(Int)
   | span_too_short(Int)
   | nearly_hinged(Int)
+  | bad_station(Int)
+  | bad_position(Int)
+  | wrong_output_size
 
 Problem is Shown {
   fn text(self) -> Text {
@@ -30,6 +33,9 @@ Problem is Shown {
       :span_too_short(i) => "spans[{i}] is under a billionth of the bridge's length"
       :nearly_hinged(i) =>
         "between spans[{i}] and the next support, the beam is too like a hinge to solve accurately"
+      :bad_station(i) => "station {i} needs one of the bridge's spans, and a fraction from 0 to 1"
+      :bad_position(i) => "positions[{i}] isn't a number"
+      :wrong_output_size => "an output array doesn't have one item for each station or position"
     }
   }
 }
