@@ -8,8 +8,14 @@ export const max_magnitude = 1e30
 // this.
 export const resolution = 1e-9
 
+// For the same reason, a vehicle has to get across in this many steps.
+export const max_steps = 1_000_000_000
+
 // Returns true if the number can be a length or a stiffness.
 pub fn is_magnitude(number: F64) -> Bool { min_magnitude <= number <= max_magnitude }
+
+// Returns true if the number can be a load or a spacing, either of which may be 0.
+pub fn is_amount(number: F64) -> Bool { 0.0 <= number <= max_magnitude }
 
 // A case that holds a number gives the index of the first item that has the problem.
 pub type Problem =
@@ -19,6 +25,11 @@ pub type Problem =
   | bad_span(Int)
   | span_too_short(Int)
   | nearly_hinged(Int)
+  | no_vehicles
+  | bad_vehicle(Int)
+  | bad_step_length
+  | step_too_short(Int)
+  | bad_cause
   | bad_station(Int)
   | bad_position(Int)
   | wrong_output_size
@@ -33,6 +44,12 @@ Problem is Shown {
       :span_too_short(i) => "spans[{i}] is under a billionth of the bridge's length"
       :nearly_hinged(i) =>
         "between spans[{i}] and the next support, the beam is too like a hinge to solve accurately"
+      :no_vehicles => "there are no vehicles"
+      :bad_vehicle(i) =>
+        "vehicles[{i}] needs one more weight than spacings, and numbers from 0 to 1e30"
+      :bad_step_length => "the step length must be from 1e-30 to 1e30"
+      :step_too_short(i) => "vehicles[{i}] would need over a billion steps to cross"
+      :bad_cause => "the cause names a vehicle or a step that this traffic doesn't have"
       :bad_station(i) => "station {i} needs one of the bridge's spans, and a fraction from 0 to 1"
       :bad_position(i) => "positions[{i}] isn't a number"
       :wrong_output_size => "an output array doesn't have one item for each station or position"

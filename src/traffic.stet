@@ -1,0 +1,72 @@
+// The vehicles that cross a bridge, and where their axles are at each step.
+
+import ./line { Line }
+import ./problem { Problem, is_amount, is_magnitude, max_steps }
+
+// `weights` lists the axles from front to back, and `spacings` has the gap after each but the last.
+pub data Vehicle { weights: [F64], spacings: [F64] }
+
+// Each vehicle crosses alone, `step_length` at a time.
+pub data Traffic { vehicles: [Vehicle], step_length: F64 }
+
+// Where a vehicle stands. Its front axle is `step * step_length` past the end at which it entered,
+// which is the bridge's left end, or its right end if `is_backward`.
+//
+// The direction is a Bool because C can then pass an output array that it hasn't initialized. A
+// variant's tag would be tested on the way in.
+pub data Cause { vehicle: Int, is_backward: Bool, step: Int }
+
+// `offset` is how far the axle is behind the front one.
+pub data Axle { weight: F64, offset: F64 }
+
+// A vehicle that has been checked. At step 0 it's just entering, and by `last_step` it has left.
+pub data Train { axles: List<Axle>, last_step: Int }
+
+// Traffic that has been checked, for one bridge.
+pub data Fleet { trains: List<Train>, step_length: F64, bridge_length: F64 }
+
+pub fn Fleet.new(traffic: Traffic, bridge_length: F64) -> Fleet fails Problem {
+  if traffic.vehicles.is_empty() { fail :no_vehicles }
+  if not is_magnitude(traffic.step_length) { fail :bad_step_length }
+
+  var trains = List<Train>()
+  for i, vehicle in traffic.vehicles {
+    if not vehicle.is_valid() { fail :bad_vehicle(i) }
+
+    var axles = List<Axle>(), offset = 0.0
+    for j, weight in vehicle.weights {
+      if j > 0 { offset += vehicle.spacings[j - 1] }
+      axles.push(Axle { weight, offset })
+    }
+
+    steps = ((bridge_length + offset) / traffic.step_length).ceil()
+    steps_to_cross = steps.to_int(0, max_steps) else fail :step_too_short(i)
+    trains.push(Train { axles, last_step: steps_to_cross + 1 })
+  }
+
+  Fleet { trains, step_length: traffic.step_length, bridge_length }
+}
+
+fn Vehicle.is_valid(self) -> Bool {
+  @weights.size == @spacings.size + 1 and @weights.all(is_amount) and @spacings.all(is_amount)
+}
+
+pub fn Fleet.has(self, cause: Cause) -> Bool {
+  0 <= cause.vehicle < @trains.size and 0 <= cause.step <= @trains[cause.vehicle].last_step
+}
+
+// Each position is worked out from the step's number, so that rounding doesn't build up.
+fn Fleet.position(self, axle: Axle, is_backward: Bool, step: Int) -> F64 {
+  traveled = F64(step) * @step_length - axle.offset
+  if is_backward { @bridge_length - traveled } else { traveled }
+}
+
+// Returns the effect of a vehicle's axles at one step.
+pub fn Fleet.axle_effect(self, line: Line, cause: Cause) -> F64 {
+  var effect = 0.0
+  for axle in @trains[cause.vehicle].axles {
+    effect += axle.weight * line.at(@position(axle, cause.is_backward, cause.step))
+  }
+
+  effect
+}
