@@ -4,8 +4,57 @@
 
 import ./src/beam { Beam }
 import ./src/bridge { Bridge }
-import ./src/influence { Effect, Station }
+import ./src/extremes { Loading, Range }
+import ./src/influence { Effect, Sense, Station }
 import ./src/problem { Problem }
+import ./src/traffic { Cause, Fleet, Traffic }
+
+// Sets `moments[i]` and `shears[i]` to the extremes at `stations[i]`, over every step of every
+// vehicle in both directions. The two arrays needn't be initialized. If the call is refused, it
+// writes nothing.
+export fn envelope(
+  bridge: Bridge,
+  traffic: Traffic,
+  stations: [Station],
+  edit moments: [Range],
+  edit shears: [Range],
+) fails Problem {
+  claim if fails {
+    identical(moments, old moments) and identical(shears, old shears)
+  }
+
+  beam = Beam(bridge)
+  fleet = Fleet(traffic, beam.length)
+  if stations.find_where(station => not station.is_within(beam.members.size)) is some(i) {
+    fail :bad_station(i)
+  }
+
+  if moments.size != stations.size or shears.size != stations.size { fail :wrong_output_size }
+
+  for i, station in stations {
+    moments[i] = extremes.range_at(beam, fleet, station, :moment)
+    shears[i] = extremes.range_at(beam, fleet, station, :shear)
+  }
+}
+
+// Returns the effect at a station of one vehicle at one step. An extreme's own cause gives that
+// extreme again, exactly. `sense` says which side of the station an axle that's right on it is on:
+// the one that makes the effect higher, or lower.
+export fn replay(
+  bridge: Bridge,
+  traffic: Traffic,
+  station: Station,
+  effect: Effect,
+  sense: Sense,
+  cause: Cause,
+) -> Loading fails Problem {
+  beam = Beam(bridge)
+  fleet = Fleet(traffic, beam.length)
+  if not station.is_within(beam.members.size) { fail :bad_station(0) }
+  if not fleet.has(cause) { fail :bad_cause }
+
+  extremes.loading_of(influence.line_for(beam, station, effect, sense), sense, fleet, cause)
+}
 
 // Sets each of `ordinates` to the effect at a station of a unit load at the matching position,
 // which is measured from the bridge's left end. A load that's right on the station counts as being

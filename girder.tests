@@ -1,4 +1,6 @@
 import ./src/bridge { Span, Support }
+import ./src/traffic { Vehicle }
+import ./tests/samples { blank, ranges_at }
 
 const one_span: [Span; 1] = [Span { length: 20.0, stiffness: 1.0 }]
 const two_pins: [Support; 2] = [:pinned, :pinned]
@@ -29,4 +31,78 @@ test "a refused influence line writes nothing" {
   ) fails :bad_position(1)
   expect influence_line(bridge, midspan, :moment, [1.0], edit ordinates) fails :wrong_output_size
   expect ordinates == [9.0; 2]
+}
+
+// AASHTO's design truck, in kN and meters.
+const truck_weights = [35.0, 145.0, 145.0]
+const truck_spacings = [4.3, 4.3]
+
+fn truck() -> Vehicle { Vehicle { weights: truck_weights, spacings: truck_spacings } }
+
+test "a truck on a simple span gives what a hand calculation does" {
+  traffic = Traffic { vehicles: [truck()], step_length: 0.1 }
+
+  // The middle axle is at midspan.
+  (moment, _) = ranges_at(simple_span(), traffic, midspan)
+  expect moment.maximum.value.is_near(145.0 * 5.0 + 180.0 * 2.85, 1e-9)
+  expect moment.maximum.cause.step == 143
+  expect moment.minimum.value.is_near(0.0, 1e-9)
+
+  // The rear axle is on a support, though neither 0.1 nor 4.3 is exact in binary.
+  end_shear = 145.0 + 145.0 * 15.7 / 20.0 + 35.0 * 11.4 / 20.0
+  (_, left) = ranges_at(simple_span(), traffic, Station { span: 0, fraction: 0.0 })
+  expect left.maximum.value.is_near(end_shear, 1e-9)
+  expect left.maximum.cause == Cause { vehicle: 0, is_backward: false, step: 86 }
+
+  (_, right) = ranges_at(simple_span(), traffic, Station { span: 0, fraction: 1.0 })
+  expect right.minimum.value.is_near(-end_shear, 1e-9)
+  expect right.minimum.cause == Cause { vehicle: 0, is_backward: true, step: 86 }
+}
+
+test "a tie goes to the earlier vehicle" {
+  light = Vehicle { ..truck(), weights: [1.0, 1.0, 1.0] }
+  traffic = Traffic { vehicles: [light, truck(), truck()], step_length: 0.5 }
+  expect ranges_at(simple_span(), traffic, midspan).0.maximum.cause.vehicle == 1
+}
+
+test "a refused envelope writes nothing, even for the stations before a bad one" {
+  var moments = [blank; 2], shears = [blank; 2]
+  (bridge, stations) = (simple_span(), [midspan; 2])
+  traffic = Traffic { vehicles: [truck()], step_length: 1.0 }
+
+  tipping = Bridge { spans: one_span, supports: [:pinned, :free] }
+  expect envelope(tipping, traffic, stations, edit moments, edit shears) fails :unstable
+
+  still = Traffic { ..traffic, step_length: 0.0 }
+  expect envelope(bridge, still, stations, edit moments, edit shears) fails :bad_step_length
+
+  bad = each(
+    Station { span: each(-1, 1), fraction: 0.5 },
+    Station { span: 0, fraction: each(-0.1, 1.1, F64.nan()) },
+  )
+  expect envelope(bridge, traffic, [midspan, bad], edit moments, edit shears) fails :bad_station(1)
+  expect envelope(
+    bridge,
+    traffic,
+    stations,
+    edit moments,
+    edit shears[..1],
+  ) fails :wrong_output_size
+  expect envelope(
+    bridge,
+    traffic,
+    stations,
+    edit moments[..1],
+    edit shears,
+  ) fails :wrong_output_size
+  expect moments == [blank; 2] and shears == [blank; 2]
+}
+
+test "replay refuses a vehicle or a step that doesn't exist" {
+  traffic = Traffic { vehicles: [truck()], step_length: 1.0 }
+  last = Cause { vehicle: 0, is_backward: false, step: 30 }
+  expect replay(simple_span(), traffic, midspan, :moment, :maximum, last).value == 0.0
+
+  cause = each(Cause { ..last, vehicle: each(-1, 1) }, Cause { ..last, step: each(-1, 31) })
+  expect replay(simple_span(), traffic, midspan, :moment, :maximum, cause) fails :bad_cause
 }
