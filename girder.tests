@@ -106,3 +106,37 @@ test "replay refuses a vehicle or a step that doesn't exist" {
   cause = each(Cause { ..last, vehicle: each(-1, 1) }, Cause { ..last, step: each(-1, 31) })
   expect replay(simple_span(), traffic, midspan, :moment, :maximum, cause) fails :bad_cause
 }
+
+fn spread_alone(spread_load: F64) -> Vehicle {
+  Vehicle { weights: [0.0], spacings: [], spread_load }
+}
+
+test "spread load lies only on the spans, or the parts of one, where it does harm" {
+  bridge = Bridge { spans: [one_span[0]; 2], supports: [:pinned; 3] }
+  traffic = Traffic { vehicles: [spread_alone(2.0)], step_length: 1.0 }
+  scale = 2.0 * 20.0 * 20.0  // w L²
+
+  (middle, _) = ranges_at(bridge, traffic, midspan)
+  expect middle.maximum.value.is_near(scale * 3.0 / 32.0, 1e-9)  // Its own span is loaded.
+  expect middle.minimum.value.is_near(-scale / 32.0, 1e-9)       // The other one is.
+
+  (pier, _) = ranges_at(bridge, traffic, Station { span: 0, fraction: 1.0 })
+  expect pier.maximum.value.is_near(0.0, 1e-9) and pier.minimum.value.is_near(-scale / 8.0, 1e-9)
+
+  // At 0.9, the line changes sign inside the span, where t² = 5/9.
+  (near_pier, _) = ranges_at(bridge, traffic, Station { span: 0, fraction: 0.9 })
+  expect near_pier.maximum.value.is_near(scale * 11.0 / 1800.0, 1e-9)
+
+  (_, shear) = ranges_at(simple_span(), traffic, Station { span: 0, fraction: 0.25 })
+  expect shear.maximum.value.is_near(11.25, 1e-9) and shear.minimum.value.is_near(-1.25, 1e-9)
+}
+
+test "a lighter truck governs if its spread load makes up the difference" {
+  heavy = Vehicle { weights: [100.0], spacings: [] }
+  light = Vehicle { weights: [60.0], spacings: [], spread_load: 5.0 }
+  (moment, _) =
+    ranges_at(simple_span(), Traffic { vehicles: [heavy, light], step_length: 1.0 }, midspan)
+  expect moment.maximum.cause.vehicle == 1 and moment.maximum.value.is_near(550.0, 1e-9)
+  expect moment.maximum.from_axles.is_near(300.0, 1e-9)
+  expect moment.maximum.from_spread.is_near(250.0, 1e-9)
+}

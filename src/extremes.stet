@@ -7,14 +7,26 @@ import ./search
 import ./traffic { Cause, Fleet }
 
 // An effect, and what causes it. No safety or impact factor is included.
-pub data Loading { value: F64, cause: Cause }
+pub data Loading {
+  value: F64,  // The sum of the next two.
+  from_axles: F64,
+  from_spread: F64,
+  cause: Cause,
+}
 
 // The lowest and highest that one effect gets at one station.
 pub data Range { minimum: Loading, maximum: Loading }
 
 // `line` has to have been drawn for `sense`.
 pub fn loading_of(line: Line, sense: Sense, fleet: Fleet, cause: Cause) -> Loading {
-  Loading { value: sense.orient(fleet.axle_effect(line, cause)), cause }
+  axles = fleet.axle_effect(line, cause)
+  spread = fleet.trains[cause.vehicle].spread_load * line.positive_area()
+  Loading {
+    value: sense.orient(axles + spread),
+    from_axles: sense.orient(axles),
+    from_spread: sense.orient(spread),
+    cause,
+  }
 }
 
 fn extreme(beam: Beam, fleet: Fleet, station: Station, effect: Effect, sense: Sense) -> Loading {

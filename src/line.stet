@@ -27,3 +27,13 @@ pub fn Line.at(self, position: F64) -> F64 {
   piece = @pieces[@index_at(position)]
   piece.curve.at(piece.t_at(position))
 }
+
+// Returns the effect of a unit spread load that covers just where the line is above 0.
+pub fn Line.positive_area(self) -> F64 {
+  var area = 0.0
+  for piece in @pieces {
+    area += piece.span_length * piece.curve.positive_area(piece.from, piece.to)
+  }
+
+  area
+}

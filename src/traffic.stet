@@ -4,7 +4,9 @@ import ./line { Line }
 import ./problem { Problem, is_amount, is_magnitude, max_steps }
 
 // `weights` lists the axles from front to back, and `spacings` has the gap after each but the last.
-pub data Vehicle { weights: [F64], spacings: [F64] }
+// `spread_load` is the weight per length of the traffic that goes with it. That's placed wherever
+// it makes the effect worse, even under the vehicle.
+pub data Vehicle { weights: [F64], spacings: [F64], spread_load: F64 = 0.0 }
 
 // Each vehicle crosses alone, `step_length` at a time.
 pub data Traffic { vehicles: [Vehicle], step_length: F64 }
@@ -20,7 +22,7 @@ pub data Cause { vehicle: Int, is_backward: Bool, step: Int }
 pub data Axle { weight: F64, offset: F64 }
 
 // A vehicle that has been checked. At step 0 it's just entering, and by `last_step` it has left.
-pub data Train { axles: List<Axle>, last_step: Int }
+pub data Train { axles: List<Axle>, spread_load: F64, last_step: Int }
 
 // Traffic that has been checked, for one bridge.
 pub data Fleet { trains: List<Train>, step_length: F64, bridge_length: F64 }
@@ -41,14 +43,17 @@ pub fn Fleet.new(traffic: Traffic, bridge_length: F64) -> Fleet fails Problem {
 
     steps = ((bridge_length + offset) / traffic.step_length).ceil()
     steps_to_cross = steps.to_int(0, max_steps) else fail :step_too_short(i)
-    trains.push(Train { axles, last_step: steps_to_cross + 1 })
+    trains.push(Train { axles, spread_load: vehicle.spread_load, last_step: steps_to_cross + 1 })
   }
 
   Fleet { trains, step_length: traffic.step_length, bridge_length }
 }
 
 fn Vehicle.is_valid(self) -> Bool {
-  @weights.size == @spacings.size + 1 and @weights.all(is_amount) and @spacings.all(is_amount)
+  @weights.size == @spacings.size + 1
+    and @weights.all(is_amount)
+    and @spacings.all(is_amount)
+    and is_amount(@spread_load)
 }
 
 pub fn Fleet.has(self, cause: Cause) -> Bool {

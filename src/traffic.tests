@@ -40,6 +40,7 @@ test "a vehicle with a bad number or the wrong count is named" {
     1.0,
   ) fails :bad_vehicle(1)
   expect fleet_of([truck(), Vehicle { ..truck(), spacings: [1.0, bad] }], 1.0) fails :bad_vehicle(1)
+  expect fleet_of([Vehicle { ..truck(), spread_load: bad }], 1.0) fails :bad_vehicle(0)
   expect fleet_of([Vehicle { ..truck(), spacings: [1.0] }], 1.0) fails :bad_vehicle(0)
   expect fleet_of([Vehicle { ..truck(), weights: [], spacings: [] }], 1.0) fails :bad_vehicle(0)
   expect fleet_of([], 1.0) fails :no_vehicles

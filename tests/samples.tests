@@ -30,7 +30,13 @@ pub fn StationDraw.on(self, bridge: Bridge) -> Station {
   Station { span: Int(@span) % bridge.spans.size, fraction: F64(@eighths) / 8.0 }
 }
 
-const unwritten = Loading { value: 99.0, cause: Cause { vehicle: -1, is_backward: true, step: -1 } }
+const unwritten = Loading {
+  value: 99.0,
+  from_axles: 99.0,
+  from_spread: 99.0,
+  cause: Cause { vehicle: -1, is_backward: true, step: -1 },
+}
+
 pub const blank = Range { minimum: unwritten, maximum: unwritten }
 
 // Returns the ranges of moment and shear at one station.
