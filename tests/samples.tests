@@ -2,10 +2,10 @@
 // and supports.
 
 import /girder
-import /src/bridge { Bridge, Span, Support }
+import /src/bridge { Bridge, Span, Support, is_stable }
 import /src/extremes { Loading, Range }
-import /src/influence { Station }
-import /src/traffic { Cause, Traffic }
+import /src/influence { Effect, Sense, Station }
+import /src/traffic { Cause, Traffic, Vehicle }
 
 pub type Small = Int where 1 <= it <= 12
 pub type Eighths = Int where 0 <= it <= 8
@@ -28,6 +28,66 @@ pub data StationDraw { span: u8, eighths: Eighths }
 
 pub fn StationDraw.on(self, bridge: Bridge) -> Station {
   Station { span: Int(@span) % bridge.spans.size, fraction: F64(@eighths) / 8.0 }
+}
+
+pub type Amount = Int where 0 <= it <= 12
+
+// `rest` has the spacing, in halves, and the weight of each axle after the first.
+pub data VehicleDraw { front: Amount, rest: List<(Amount, Amount)>, spread_load: Amount }
+  where rest.size <= 4
+
+pub data TrafficDraw { vehicles: List<VehicleDraw>, step_in_halves: Small }
+  where 1 <= vehicles.size <= 3
+
+// A bridge and its traffic, which own what the library's arguments borrow.
+pub data Job {
+  spans: List<Span>,
+  supports: List<Support>,
+  vehicles: List<OwnedVehicle>,
+  step_length: F64,
+}
+
+pub data OwnedVehicle { weights: List<F64>, spacings: List<F64>, spread_load: F64 }
+
+pub fn VehicleDraw.vehicle(self) -> OwnedVehicle {
+  OwnedVehicle {
+    weights: [F64(@front)] + @rest.map(axle => F64(axle.1)),
+    spacings: @rest.map(axle => F64(axle.0) / 2.0),
+    spread_load: F64(@spread_load) / 4.0,
+  }
+}
+
+// Returns none if the bridge is unstable.
+pub fn job_of(bridge: BridgeDraw, traffic: TrafficDraw) -> Job? {
+  if not is_stable(bridge.support_list()) { return none }
+  Job {
+    spans: bridge.span_list(),
+    supports: bridge.support_list(),
+    vehicles: traffic.vehicles.map(draw => draw.vehicle()),
+    step_length: F64(traffic.step_in_halves) / 2.0,
+  }
+}
+
+pub fn Job.bridge(self) -> Bridge { Bridge { spans: @spans, supports: @supports } }
+
+pub fn Job.vehicle_list(self) -> List<Vehicle> {
+  var vehicles = List<Vehicle>()
+  for owned in @vehicles {
+    vehicles.push(Vehicle {
+      weights: owned.weights,
+      spacings: owned.spacings,
+      spread_load: owned.spread_load,
+    })
+  }
+
+  vehicles
+}
+
+pub fn Job.extreme(self, station: Station, effect: Effect, sense: Sense) -> Loading {
+  traffic = Traffic { vehicles: @vehicle_list(), step_length: @step_length }
+  (moment, shear) = ranges_at(@bridge(), traffic, station)
+  range = if effect == :moment { moment } else { shear }
+  if sense == :maximum { range.maximum } else { range.minimum }
 }
 
 const unwritten = Loading {
