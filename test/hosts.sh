@@ -10,3 +10,6 @@ compile() {
 
 compile tests
 dist/tests
+
+compile rate
+dist/rate | diff hosts/c/rate.expected -

@@ -1,5 +1,6 @@
 // Tests the library as a C program sees it.
 #include <math.h>
+#include <pthread.h>
 #include <stdio.h>
 #include <stdlib.h>
 #include <string.h>
@@ -35,6 +36,87 @@ static void test_influence_line(void) {
   EXPECT(is_near(ordinates[2], 0) && is_near(ordinates[3], -3));
 }
 
+static const girder_Vehicle vehicles[] = {
+  {.weights = {(double[]){100}, 1}, .spacings = {NULL, 0}, .spread_load = 1},
+  {.weights = {(double[]){35, 145, 145}, 3}, .spacings = {(double[]){4.3, 4.3}, 2}, .spread_load = 9.3},
+};
+static const girder_Traffic traffic = {.vehicles = {vehicles, 2}, .step_length = 0.1};
+
+enum { STATIONS = 4 };
+static const girder_Station stations[STATIONS] = {{0, 0}, {0, 0.4}, {0, 1}, {1, 0.25}};
+
+typedef struct { girder_Range moments[STATIONS], shears[STATIONS]; } Results;
+
+// Returns bytes that aren't a valid result, as those from malloc might not be.
+static Results garbage(void) {
+  Results results;
+  memset(&results, 0xA5, sizeof results);
+  return results;
+}
+
+static bool is_untouched(const Results *results) {
+  for (size_t i = 0; i < sizeof *results; i++) {
+    if (((const unsigned char *)results)[i] != 0xA5) return false;
+  }
+  return true;
+}
+
+static girder_NothingOrProblem run(const girder_Bridge *bridge, Results *results) {
+  return girder_envelope(bridge, &traffic, (girder_StationSlice){stations, STATIONS},
+                         (girder_MutableRangeSlice){results->moments, STATIONS},
+                         (girder_MutableRangeSlice){results->shears, STATIONS});
+}
+
+static void expect_reproduced(int i, girder_Effect effect, girder_Sense sense, girder_Loading extreme) {
+  girder_LoadingOrProblem again = girder_replay(&two_spans, &traffic, &stations[i], effect, sense, &extreme.cause);
+  EXPECT(again.kind == girder_LoadingOrProblem_ok && again.ok.value == extreme.value);
+}
+
+static void *test_envelope(void *unused) {
+  Results results = garbage();
+  EXPECT(is_ok(run(&two_spans, &results)));
+  EXPECT(is_near(results.moments[2].minimum.from_spread, -9.3 * 32 * 32 / 8));
+  EXPECT(is_near(results.shears[0].maximum.from_spread, 9.3 * 32 * 7 / 16));
+
+  for (int i = 0; i < STATIONS; i++) {
+    expect_reproduced(i, girder_Effect_moment, girder_Sense_minimum, results.moments[i].minimum);
+    expect_reproduced(i, girder_Effect_moment, girder_Sense_maximum, results.moments[i].maximum);
+    expect_reproduced(i, girder_Effect_shear, girder_Sense_minimum, results.shears[i].minimum);
+    expect_reproduced(i, girder_Effect_shear, girder_Sense_maximum, results.shears[i].maximum);
+  }
+  return unused;
+}
+
+static void *repeat_envelope(void *unused) {
+  for (int i = 0; i < 50; i++) test_envelope(NULL);
+  return unused;
+}
+
+static void test_threads(void) {
+  pthread_t threads[4];
+  for (size_t i = 0; i < COUNT(threads); i++) EXPECT(pthread_create(&threads[i], NULL, repeat_envelope, NULL) == 0);
+  for (size_t i = 0; i < COUNT(threads); i++) EXPECT(pthread_join(threads[i], NULL) == 0);
+}
+
+static void test_unstable(void) {
+  girder_Support seesaw[] = {girder_Support_free, girder_Support_pinned, girder_Support_free};
+  Results results = garbage();
+  girder_NothingOrProblem outcome = run(&(girder_Bridge){.spans = {spans, 2}, .supports = {seesaw, 3}}, &results);
+  EXPECT(!is_ok(outcome) && outcome.failed.kind == girder_Problem_unstable);
+  EXPECT(is_untouched(&results));
+}
+
+// A number that's no kind of support stops the call. That aborts the process, except in girder_TRY.
+static void test_bad_tag(void) {
+  girder_Support corrupt[] = {girder_Support_pinned, 7, girder_Support_pinned};
+  girder_Bridge bridge = {.spans = {spans, 2}, .supports = {corrupt, 3}};
+  Results results = garbage();
+  girder_Heap heap = {0};
+  EXPECT(girder_TRY(&heap, run(&bridge, &results)) != girder_RETURNED);
+  EXPECT(is_untouched(&results));
+  girder_free_heap(&heap);
+}
+
 static void test_describe(void) {
   const char *wanted = "the bridge has no spans";
   girder_Text text = girder_describe(&(girder_Problem){.kind = girder_Problem_no_spans});
@@ -44,6 +126,10 @@ static void test_describe(void) {
 
 int main(void) {
   test_influence_line();
+  test_envelope(NULL);
+  test_threads();
+  test_unstable();
+  test_bad_tag();
   test_describe();
   puts("The C tests passed.");
 }
