@@ -46,7 +46,9 @@ pub fn Beam.new(bridge: Bridge) -> Beam fails Problem {
 
   (first, last) = (held[0], held[held.size - 1])
 
-  var roles = List.filled(first, Role.left_overhang(bridge.position_of(first)))
+  // `List.filled` would read a case's unused bytes, which a caller's Valgrind reports.
+  left_root = bridge.position_of(first)
+  var roles = List.filled_by(first, _ => Role.left_overhang(left_root))
   var rows = List<Row>()
   for i in 1..held.size {
     joint = held[i - 1]
@@ -62,7 +64,8 @@ pub fn Beam.new(bridge: Bridge) -> Beam fails Problem {
     }
   }
 
-  roles.grow_to(bridge.spans.size, :right_overhang(bridge.position_of(last)))
+  right_root = bridge.position_of(last)
+  for _ in last..bridge.spans.size { roles.push(:right_overhang(right_root)) }
 
   // A stable beam with a pinned end has a bay, and so at least two rows.
   left_end = if bridge.supports[first] == :pinned { pinned_end(rows, 0, 1) } else { none }
