@@ -13,3 +13,6 @@ dist/tests
 
 compile rate
 dist/rate | diff hosts/c/rate.expected -
+
+compile timing
+dist/timing 3 5 0.05

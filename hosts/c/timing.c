@@ -1,0 +1,75 @@
+// Times one envelope of a bridge of spans about 35 m long, with a station at each tenth of each.
+//
+//     timing SPANS VEHICLES STEP_LENGTH
+#include <stdio.h>
+#include <stdlib.h>
+#include <time.h>
+
+#include "girder.h"
+
+enum { STATIONS_PER_SPAN = 11, MAX_AXLES = 11 };
+
+static void *allocate(size_t count, size_t size) {
+  void *block = calloc(count, size);
+  if (block) return block;
+  fputs("Out of memory.\n", stderr);
+  exit(1);
+}
+
+static double seconds(void) {
+  struct timespec now;
+  clock_gettime(CLOCK_MONOTONIC, &now);
+  return now.tv_sec + now.tv_nsec / 1e9;
+}
+
+int main(int argc, char **argv) {
+  if (argc != 4) {
+    fputs("usage: timing SPANS VEHICLES STEP_LENGTH\n", stderr);
+    return 2;
+  }
+  size_t span_count = strtoul(argv[1], NULL, 10), vehicle_count = strtoul(argv[2], NULL, 10);
+  size_t count = span_count * STATIONS_PER_SPAN;
+
+  girder_Span *spans = allocate(span_count, sizeof *spans);
+  for (size_t i = 0; i < span_count; i++) spans[i] = (girder_Span){.length = 28 + i * 7 % 15, .stiffness = 5 + i % 3};
+  girder_Support *supports = allocate(span_count + 1, sizeof *supports);
+  for (size_t i = 0; i <= span_count; i++) supports[i] = girder_Support_pinned;
+  girder_Station *stations = allocate(count, sizeof *stations);
+  for (size_t i = 0; i < count; i++) {
+    stations[i] = (girder_Station){.span = i / STATIONS_PER_SPAN, .fraction = i % STATIONS_PER_SPAN / 10.0};
+  }
+
+  girder_Vehicle *vehicles = allocate(vehicle_count, sizeof *vehicles);
+  struct { double weights[MAX_AXLES], spacings[MAX_AXLES]; } *axles = allocate(vehicle_count, sizeof *axles);
+  for (size_t i = 0; i < vehicle_count; i++) {
+    size_t size = 2 + i * 3 % (MAX_AXLES - 1);
+    for (size_t j = 0; j < size; j++) {
+      axles[i].weights[j] = 50 + (i * 37 + j * 53) % 71;
+      axles[i].spacings[j] = 1.2 + (i * 11 + j * 29) % 47 / 10.0;
+    }
+    vehicles[i] = (girder_Vehicle){
+      .weights = {axles[i].weights, size}, .spacings = {axles[i].spacings, size - 1}, .spread_load = size < 5 ? 9.3 : 0};
+  }
+
+  girder_Bridge bridge = {.spans = {spans, span_count}, .supports = {supports, span_count + 1}};
+  girder_Traffic traffic = {.vehicles = {vehicles, vehicle_count}, .step_length = strtod(argv[3], NULL)};
+  girder_Range *moments = allocate(count, sizeof *moments), *shears = allocate(count, sizeof *shears);
+
+  double start = seconds();
+  girder_NothingOrProblem outcome =
+    girder_envelope(&bridge, &traffic, (girder_StationSlice){stations, count},
+                    (girder_MutableRangeSlice){moments, count}, (girder_MutableRangeSlice){shears, count});
+  double elapsed = seconds() - start;
+  if (outcome.kind == girder_NothingOrProblem_failed) {
+    fputs("The job was refused.\n", stderr);
+    return 1;
+  }
+
+  // The total width lets two builds be compared.
+  double width = 0;
+  for (size_t i = 0; i < count; i++) {
+    width += moments[i].maximum.value - moments[i].minimum.value;
+    width += shears[i].maximum.value - shears[i].minimum.value;
+  }
+  printf("%zu stations in %.3f s, with a total width of %.17g\n", count, elapsed, width);
+}
