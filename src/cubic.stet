@@ -13,6 +13,21 @@ pub fn sag(start: F64, end: F64) -> Cubic {
 
 pub fn Cubic.at(self, t: F64) -> F64 { @constant + t * (@linear + t * (@square + t * @cube)) }
 
+// Returns a number that `at` never exceeds from t = `from` to `to`, neither of which may be
+// negative.
+//
+// It has to do the same operations as `at`, in the same order. Rounding never swaps the order of
+// two results, so the ceiling then needs no allowance for it.
+pub fn Cubic.ceiling(self, from: F64, to: F64) -> F64 {
+  inner = @square + highest_product(from, to, @cube)
+  middle = @linear + highest_product(from, to, inner)
+  @constant + highest_product(from, to, middle)
+}
+
+fn highest_product(from: F64, to: F64, factor: F64) -> F64 {
+  (if factor > 0.0 { to } else { from }) * factor
+}
+
 pub fn Cubic.plus(self, other: Cubic) -> Cubic {
   Cubic {
     constant: @constant + other.constant,

@@ -28,6 +28,16 @@ pub fn Line.at(self, position: F64) -> F64 {
   piece.curve.at(piece.t_at(position))
 }
 
+// Returns a number that `at` never exceeds from position `low` to `high`.
+pub fn Line.ceiling(self, low: F64, high: F64) -> F64 {
+  var ceiling = -F64.infinity()
+  for piece in @pieces[@index_at(low)..@index_at(high) + 1] {
+    ceiling = max(ceiling, piece.curve.ceiling(piece.t_at(low), piece.t_at(high)))
+  }
+
+  ceiling
+}
+
 // Returns the effect of a unit spread load that covers just where the line is above 0.
 pub fn Line.positive_area(self) -> F64 {
   var area = 0.0

@@ -75,3 +75,16 @@ pub fn Fleet.axle_effect(self, line: Line, cause: Cause) -> F64 {
 
   effect
 }
+
+// Returns a number that `axle_effect` never exceeds, from step `first.step` to step `last`.
+pub fn Fleet.axle_ceiling(self, line: Line, first: Cause, last: Int) -> F64 {
+  var ceiling = 0.0
+  for axle in @trains[first.vehicle].axles {
+    start = @position(axle, first.is_backward, first.step)
+    end = @position(axle, first.is_backward, last)
+    (low, high) = if first.is_backward { (end, start) } else { (start, end) }
+    ceiling += axle.weight * line.ceiling(low, high)
+  }
+
+  ceiling
+}
