@@ -19,8 +19,9 @@ pub data Range { minimum: Loading, maximum: Loading }
 
 // `line` has to have been drawn for `sense`.
 pub fn loading_of(line: Line, sense: Sense, fleet: Fleet, cause: Cause) -> Loading {
-  axles = fleet.axle_effect(line, cause)
-  spread = fleet.trains[cause.vehicle].spread_load * line.positive_area()
+  train = fleet.trains[cause.vehicle]
+  axles = train.axle_effect(line, cause.is_backward, cause.step)
+  spread = train.spread_load * line.positive_area()
   Loading {
     value: sense.orient(axles + spread),
     from_axles: sense.orient(axles),

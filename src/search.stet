@@ -4,53 +4,64 @@
 // if a ceiling on its effects is no higher than the worst so far, and is otherwise cut in half.
 
 import ./line { Line }
-import ./traffic { Cause, Fleet }
+import ./traffic { Cause, Fleet, Step, Train }
 
-data Worst { cause: Cause, effect: F64 }
+data Candidate { cause: Cause, effect: F64 }
 
-// `area` is the line's positive area, which each vehicle's spread load covers.
-data Search { line: read Line, fleet: read Fleet, area: F64 }
+// One vehicle's trip in one direction. `spread` is the effect of its spread load.
+data Crossing { line: read Line, train: read Train, vehicle: Int, is_backward: Bool, spread: F64 }
 
 // Of causes that tie, this returns the earlier vehicle, and then the forward direction.
 pub fn worst_cause(line: Line, fleet: Fleet) -> Cause {
-  search = Search { line, fleet, area: line.positive_area() }
-  start = Cause { vehicle: 0, is_backward: false, step: 0 }
-  var worst = Worst { cause: start, effect: search.effect(start) }
+  area = line.positive_area()
+  var worst = crossing_of(line, area, fleet, 0, false).at(0)
   for vehicle, train in fleet.trains {
-    search.explore(Cause { vehicle, is_backward: false, step: 0 }, train.last_step, edit worst)
-    search.explore(Cause { vehicle, is_backward: true, step: 0 }, train.last_step, edit worst)
+    crossing_of(line, area, fleet, vehicle, false).explore(0, train.last_step, edit worst)
+    crossing_of(line, area, fleet, vehicle, true).explore(0, train.last_step, edit worst)
   }
 
   worst.cause
 }
 
-fn Search.effect(self, cause: Cause) -> F64 {
-  @fleet.axle_effect(@line, cause) + @fleet.trains[cause.vehicle].spread_load * @area
+fn crossing_of(line: Line, area: F64, fleet: Fleet, vehicle: Size, is_backward: Bool) -> Crossing {
+  train = fleet.trains[vehicle]
+  Crossing { line, train, vehicle, is_backward, spread: train.spread_load * area }
 }
 
-fn Search.ceiling(self, first: Cause, last: Int) -> F64 {
-  @fleet.axle_ceiling(@line, first, last) + @fleet.trains[first.vehicle].spread_load * @area
+fn Crossing.at(self, step: Step) -> Candidate {
+  Candidate {
+    cause: Cause { vehicle: @vehicle, is_backward: @is_backward, step },
+    effect: @train.axle_effect(@line, @is_backward, step) + @spread,
+  }
 }
 
-// Updates `worst` with the steps from `first` to `last`.
-fn Search.explore(self, first: Cause, last: Int, edit worst: Worst) {
-  if first.step == last {
-    effect = @effect(first)
-    if effect > worst.effect { worst = Worst { cause: first, effect } }
+fn Crossing.ceiling(self, first: Step, last: Step) -> F64 {
+  @train.axle_ceiling(@line, @is_backward, first, last) + @spread
+}
+
+// Updates `worst` with the steps from `first` to `last`. It recurses at most 31 deep.
+fn Crossing.explore(self, first: Step, last: Step, edit worst: Candidate) {
+  require first <= last
+  decreases last - first
+
+  if first == last {
+    found = @at(first)
+    if found.effect > worst.effect { worst = found }
     return
   }
 
-  middle = (first.step + last) / 2
-  second = Cause { ..first, step: middle + 1 }
+  middle = (first + last) / 2
   early = @ceiling(first, middle)
-  late = @ceiling(second, last)
+  late = @ceiling(middle + 1, last)
 
   // The likelier half goes first, since what it finds may rule out the other.
   if late > early {
-    if late > worst.effect { @explore(second, last, edit worst) }
-    if early > worst.effect { @explore(first, middle, edit worst) }
+    if not worst.rules_out(late) { @explore(middle + 1, last, edit worst) }
+    if not worst.rules_out(early) { @explore(first, middle, edit worst) }
   } else {
-    if early > worst.effect { @explore(first, middle, edit worst) }
-    if late > worst.effect { @explore(second, last, edit worst) }
+    if not worst.rules_out(early) { @explore(first, middle, edit worst) }
+    if not worst.rules_out(late) { @explore(middle + 1, last, edit worst) }
   }
 }
+
+fn Candidate.rules_out(self, ceiling: F64) -> Bool { ceiling <= @effect }

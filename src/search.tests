@@ -1,21 +1,20 @@
 import /tests/samples { BridgeDraw, StationDraw, TrafficDraw, job_of }
 import ./beam { Beam }
+import ./extremes
 import ./influence { Effect, Sense }
 import ./traffic { Traffic }
 
 // The plain version, which tries every step.
-fn worst_of_every_step(search: Search) -> Worst {
-  var worst = Worst {
-    cause: Cause { vehicle: -1, is_backward: false, step: 0 },
-    effect: -F64.infinity(),
-  }
-
-  for vehicle, train in search.fleet.trains {
+fn worst_of_every_step(line: Line, fleet: Fleet) -> Cause {
+  var worst = Cause { vehicle: -1, is_backward: false, step: 0 }, highest = -F64.infinity()
+  for vehicle, train in fleet.trains {
+    spread = train.spread_load * line.positive_area()
     for is_backward in [false, true] {
       for step in 0..=train.last_step {
-        cause = Cause { vehicle, is_backward, step }
-        effect = search.effect(cause)
-        if effect > worst.effect { worst = Worst { cause, effect } }
+        effect = train.axle_effect(line, is_backward, step) + spread
+        if effect > highest {
+          (worst, highest) = (Cause { vehicle, is_backward, step }, effect)
+        }
       }
     }
   }
@@ -39,8 +38,8 @@ test "passing over steps changes neither the effect, the vehicle nor the directi
     Traffic { vehicles: job.vehicle_list(), step_length: job.step_length / 10.0 },
     beam.length,
   )
-  search = Search { line, fleet, area: line.positive_area() }
-  (found, wanted) = (worst_cause(line, fleet), worst_of_every_step(search))
-  expect search.effect(found) == wanted.effect
-  expect found.vehicle == wanted.cause.vehicle and found.is_backward == wanted.cause.is_backward
+  (found, wanted) = (worst_cause(line, fleet), worst_of_every_step(line, fleet))
+  expect extremes.loading_of(line, sense, fleet, found).value
+    == extremes.loading_of(line, sense, fleet, wanted).value
+  expect found.vehicle == wanted.vehicle and found.is_backward == wanted.is_backward
 }

@@ -19,13 +19,22 @@ pub data Traffic { vehicles: [Vehicle], step_length: F64 }
 pub data Cause { vehicle: Int, is_backward: Bool, step: Int }
 
 // `offset` is how far the axle is behind the front one.
-pub data Axle { weight: F64, offset: F64 }
+pub data Axle { weight: F64, offset: F64 } where weight >= 0.0, offset.is_finite()
 
-// A vehicle that has been checked. At step 0 it's just entering, and by `last_step` it has left.
-pub data Train { axles: List<Axle>, spread_load: F64, last_step: Int }
+pub type Step = Int where 0 <= it <= max_steps + 1
 
-// Traffic that has been checked, for one bridge.
-pub data Fleet { trains: List<Train>, step_length: F64, bridge_length: F64 }
+// A vehicle that's ready to cross one bridge. At step 0 it's just entering, and by `last_step` it
+// has left.
+pub data Train {
+  axles: List<Axle>,
+  spread_load: F64,
+  step_length: F64,
+  bridge_length: F64,
+  last_step: Step,
+} where spread_load >= 0.0, is_magnitude(step_length), bridge_length.is_finite()
+
+// Traffic that has been checked, with a train for each vehicle.
+pub data Fleet { trains: List<Train> } where trains.size > 0
 
 pub fn Fleet.new(traffic: Traffic, bridge_length: F64) -> Fleet fails Problem {
   if traffic.vehicles.is_empty() { fail :no_vehicles }
@@ -34,19 +43,11 @@ pub fn Fleet.new(traffic: Traffic, bridge_length: F64) -> Fleet fails Problem {
   var trains = List<Train>()
   for i, vehicle in traffic.vehicles {
     if not vehicle.is_valid() { fail :bad_vehicle(i) }
-
-    var axles = List<Axle>(), offset = 0.0
-    for j, weight in vehicle.weights {
-      if j > 0 { offset += vehicle.spacings[j - 1] }
-      axles.push(Axle { weight, offset })
-    }
-
-    steps = ((bridge_length + offset) / traffic.step_length).ceil()
-    steps_to_cross = steps.to_int(0, max_steps) else fail :step_too_short(i)
-    trains.push(Train { axles, spread_load: vehicle.spread_load, last_step: steps_to_cross + 1 })
+    train = train_of(vehicle, traffic.step_length, bridge_length) else fail :step_too_short(i)
+    trains.push(train)
   }
 
-  Fleet { trains, step_length: traffic.step_length, bridge_length }
+  Fleet { trains }
 }
 
 fn Vehicle.is_valid(self) -> Bool {
@@ -56,33 +57,51 @@ fn Vehicle.is_valid(self) -> Bool {
     and is_amount(@spread_load)
 }
 
+// Returns none if the vehicle would need too many steps.
+fn train_of(vehicle: Vehicle, step_length: F64, bridge_length: F64) -> Train? {
+  var axles = List<Axle>(), offset = 0.0
+  for i, weight in vehicle.weights {
+    if i > 0 { offset += vehicle.spacings[i - 1] }
+    axles.push(Axle { weight, offset })
+  }
+
+  steps = try ((bridge_length + offset) / step_length).ceil().to_int(0, max_steps)
+  Train {
+    axles,
+    spread_load: vehicle.spread_load,
+    step_length,
+    bridge_length,
+    last_step: steps + 1,
+  }
+}
+
 pub fn Fleet.has(self, cause: Cause) -> Bool {
   0 <= cause.vehicle < @trains.size and 0 <= cause.step <= @trains[cause.vehicle].last_step
 }
 
 // Each position is worked out from the step's number, so that rounding doesn't build up.
-fn Fleet.position(self, axle: Axle, is_backward: Bool, step: Int) -> F64 {
+fn Train.position(self, axle: Axle, is_backward: Bool, step: Step) -> F64 {
   traveled = F64(step) * @step_length - axle.offset
   if is_backward { @bridge_length - traveled } else { traveled }
 }
 
-// Returns the effect of a vehicle's axles at one step.
-pub fn Fleet.axle_effect(self, line: Line, cause: Cause) -> F64 {
+// Returns the effect of the axles at one step.
+pub fn Train.axle_effect(self, line: Line, is_backward: Bool, step: Step) -> F64 {
   var effect = 0.0
-  for axle in @trains[cause.vehicle].axles {
-    effect += axle.weight * line.at(@position(axle, cause.is_backward, cause.step))
+  for axle in @axles {
+    effect += axle.weight * line.at(@position(axle, is_backward, step))
   }
 
   effect
 }
 
-// Returns a number that `axle_effect` never exceeds, from step `first.step` to step `last`.
-pub fn Fleet.axle_ceiling(self, line: Line, first: Cause, last: Int) -> F64 {
+// Returns a number that `axle_effect` never exceeds, from step `first` to step `last`.
+pub fn Train.axle_ceiling(self, line: Line, is_backward: Bool, first: Step, last: Step) -> F64 {
   var ceiling = 0.0
-  for axle in @trains[first.vehicle].axles {
-    start = @position(axle, first.is_backward, first.step)
-    end = @position(axle, first.is_backward, last)
-    (low, high) = if first.is_backward { (end, start) } else { (start, end) }
+  for axle in @axles {
+    start = @position(axle, is_backward, first)
+    end = @position(axle, is_backward, last)
+    (low, high) = if is_backward { (end, start) } else { (start, end) }
     ceiling += axle.weight * line.ceiling(low, high)
   }
 

@@ -15,20 +15,11 @@ test "a vehicle enters front first from either end, and is gone by its last step
   ramp = Piece { curve: Cubic { constant: 1.0, linear: 8.0 }, span_length: 8.0, to: 1.0 }
   line = Line { pieces: [Piece {}, ramp, Piece {}], breaks: [0.0, 8.001] }
   fleet = fleet_of([truck()], 2.0)
-  expect fleet.trains[0].last_step == 8
+  train = fleet.trains[0]
+  expect train.last_step == 8
 
-  forward = List.filled_by(9, step => fleet.axle_effect(line, Cause {
-    vehicle: 0,
-    is_backward: false,
-    step,
-  }))
-
-  backward = List.filled_by(9, step => fleet.axle_effect(line, Cause {
-    vehicle: 0,
-    is_backward: true,
-    step,
-  }))
-
+  forward = List.filled_by(9, step => train.axle_effect(line, false, step))
+  backward = List.filled_by(9, step => train.axle_effect(line, true, step))
   expect forward == [1.0, 13.0, 35.0, 257.0, 479.0, 690.0, 800.0, 0.0, 0.0]
   expect backward == [9.0, 97.0, 75.0, 853.0, 631.0, 410.0, 200.0, 0.0, 0.0]
 }
