@@ -1,5 +1,9 @@
 // Cubics in t, which runs from 0 to 1 along a span. Every influence line is made of them.
 
+part proofs/cubic
+
+import ./rounding { sums_keep_order }
+
 pub data Cubic { constant: F64 = 0.0, linear: F64 = 0.0, square: F64 = 0.0, cube: F64 = 0.0 }
 
 // Returns the straight line that goes from `start` at t = 0 to `end` at t = 1.

@@ -1,5 +1,7 @@
 // An influence line, which gives the effect at one station of a unit load at any position.
 
+part proofs/line
+
 import ./cubic { Cubic }
 
 // The part of a span from t = `from` to t = `to`, over which the line is one cubic.
@@ -9,12 +11,16 @@ pub data Piece {
   span_length: F64 = 1.0,
   from: F64 = 0.0,
   to: F64 = 0.0,
-}
+} where span_length > 0.0, 0.0 <= from <= to
 
 // A position that has been rounded to just outside the piece counts as its nearest end.
 fn Piece.t_at(self, position: F64) -> F64 {
   min(max((position - @span_start) / @span_length, @from), @to)
 }
+
+fn Piece.at(self, position: F64) -> F64 { @curve.at(@t_at(position)) }
+
+fn Piece.ceiling(self, low: F64, high: F64) -> F64 { @curve.ceiling(@t_at(low), @t_at(high)) }
 
 // `pieces[i]` holds from `breaks[i - 1]` until just before `breaks[i]`. The first and last go on
 // forever, and are the road on each side of the bridge.
@@ -23,16 +29,26 @@ pub data Line { pieces: List<Piece>, breaks: List<F64> }
 
 fn Line.index_at(self, position: F64) -> Size { @breaks.partition_point(at => at <= position) }
 
-pub fn Line.at(self, position: F64) -> F64 {
-  piece = @pieces[@index_at(position)]
-  piece.curve.at(piece.t_at(position))
-}
+pub fn Line.at(self, position: F64) -> F64 { @pieces[@index_at(position)].at(position) }
 
 // Returns a number that `at` never exceeds from position `low` to `high`.
 pub fn Line.ceiling(self, low: F64, high: F64) -> F64 {
+  claim every position: F64 {
+    if low <= position <= high { not @at(position) > result }
+  }
+
+  (first, last) = (@index_at(low), @index_at(high))
   var ceiling = -F64.infinity()
-  for piece in @pieces[@index_at(low)..@index_at(high) + 1] {
-    ceiling = max(ceiling, piece.curve.ceiling(piece.t_at(low), piece.t_at(high)))
+  for i in first..last + 1 {
+    invariant every j in first..i { @pieces[j].ceiling(low, high) <= ceiling or ceiling.is_nan() }
+
+    ceiling = max(ceiling, @pieces[i].ceiling(low, high))
+  }
+
+  prove every position: F64 {
+    if low <= position <= high { not @at(position) > ceiling }
+  } by {
+    @stays_under(low, position, high, ceiling)
   }
 
   ceiling

@@ -1,7 +1,10 @@
 // The vehicles that cross a bridge, and where their axles are at each step.
 
+part proofs/traffic
+
 import ./line { Line }
 import ./problem { Problem, is_amount, is_magnitude, max_steps }
+import ./rounding { scaling_keeps_order, sums_keep_order }
 
 // `weights` lists the axles from front to back, and `spacings` has the gap after each but the last.
 // `spread_load` is the weight per length of the traffic that goes with it. That's placed wherever
@@ -87,8 +90,12 @@ fn Train.position(self, axle: Axle, is_backward: Bool, step: Step) -> F64 {
 
 // Returns the effect of the axles at one step.
 pub fn Train.axle_effect(self, line: Line, is_backward: Bool, step: Step) -> F64 {
+  claim identical(result, @effect_of_first(@axles.size, line, is_backward, step))
+
   var effect = 0.0
-  for axle in @axles {
+  for i, axle in @axles {
+    invariant identical(effect, @effect_of_first(i, line, is_backward, step))
+
     effect += axle.weight * line.at(@position(axle, is_backward, step))
   }
 
@@ -97,12 +104,28 @@ pub fn Train.axle_effect(self, line: Line, is_backward: Bool, step: Step) -> F64
 
 // Returns a number that `axle_effect` never exceeds, from step `first` to step `last`.
 pub fn Train.axle_ceiling(self, line: Line, is_backward: Bool, first: Step, last: Step) -> F64 {
+  require first <= last
+  claim every step in first..last + 1 { not @axle_effect(line, is_backward, step) > result }
+
   var ceiling = 0.0
-  for axle in @axles {
+  for i, axle in @axles {
+    invariant every step in first..last + 1 {
+      not @effect_of_first(i, line, is_backward, step) > ceiling
+    }
+
     start = @position(axle, is_backward, first)
     end = @position(axle, is_backward, last)
     (low, high) = if is_backward { (end, start) } else { (start, end) }
-    ceiling += axle.weight * line.ceiling(low, high)
+    highest = line.ceiling(low, high)
+    prove every step in first..last + 1 {
+      not @effect_of_first(i + 1, line, is_backward, step) > ceiling + axle.weight * highest
+    } by {
+      @moves_one_way(axle, is_backward, first, step)
+      @moves_one_way(axle, is_backward, step, last)
+      @next_axle_keeps_order(i, line, is_backward, step, ceiling, highest)
+    }
+
+    ceiling += axle.weight * highest
   }
 
   ceiling

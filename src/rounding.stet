@@ -1,0 +1,17 @@
+// Lemmas that rounding never swaps the order of two results.
+//
+// Here and in the claims that use them, "a doesn't exceed b" is written `not a > b`. Unlike
+// `a <= b`, that also holds of a NaN, so no proof has to rule one out.
+
+pub proof fn sums_keep_order(a: F64, b: F64, a_limit: F64, b_limit: F64) {
+  require not a > a_limit, not b > b_limit
+  claim not a + b > a_limit + b_limit
+
+  prove not a + b > a_limit + b
+  prove not a_limit + b > a_limit + b_limit
+}
+
+pub proof fn scaling_keeps_order(weight: F64, a: F64, limit: F64) {
+  require weight >= 0.0, not a > limit
+  claim not weight * a > weight * limit
+}
