@@ -3,8 +3,8 @@
 // Use any one system of units. No call keeps a pointer or any state, so threads may call at once.
 
 import ./src/beam { Beam }
-import ./src/bridge { Bridge }
-import ./src/extremes { Loading, Range }
+import ./src/bridge { Bridge, is_stable }
+import ./src/extremes { Loading, Range, is_range }
 import ./src/influence { Effect, Sense, Station }
 import ./src/problem { Problem }
 import ./src/traffic { Cause, Fleet, Traffic }
@@ -23,6 +23,18 @@ export fn envelope(
     identical(moments, old moments) and identical(shears, old shears)
   }
 
+  claim if not is_stable(bridge.supports) { fails }
+  claim if succeeds {
+    Beam(bridge) returns beam
+      and Fleet(traffic, beam.length) returns fleet
+      and moments.size == stations.size
+      and shears.size == stations.size
+      and every i, station in stations {
+        is_range(beam, fleet, station, :moment, moments[i])
+          and is_range(beam, fleet, station, :shear, shears[i])
+      }
+  }
+
   beam = Beam(bridge)
   fleet = Fleet(traffic, beam.length)
   if stations.find_where(station => not station.is_within(beam.members.size)) is some(i) {
@@ -32,6 +44,12 @@ export fn envelope(
   if moments.size != stations.size or shears.size != stations.size { fail :wrong_output_size }
 
   for i, station in stations {
+    invariant moments.size == stations.size and shears.size == stations.size
+    invariant every j in 0..i {
+      is_range(beam, fleet, stations[j], :moment, moments[j])
+        and is_range(beam, fleet, stations[j], :shear, shears[j])
+    }
+
     moments[i] = extremes.range_at(beam, fleet, station, :moment)
     shears[i] = extremes.range_at(beam, fleet, station, :shear)
   }
@@ -48,6 +66,8 @@ export fn replay(
   sense: Sense,
   cause: Cause,
 ) -> Loading fails Problem {
+  claim if not is_stable(bridge.supports) { fails }
+
   beam = Beam(bridge)
   fleet = Fleet(traffic, beam.length)
   if not station.is_within(beam.members.size) { fail :bad_station(0) }
@@ -67,6 +87,7 @@ export fn influence_line(
   edit ordinates: [F64],
 ) fails Problem {
   claim if fails { identical(ordinates, old ordinates) }
+  claim if not is_stable(bridge.supports) { fails }
 
   beam = Beam(bridge)
   if not station.is_within(beam.members.size) { fail :bad_station(0) }

@@ -25,6 +25,11 @@ pub fn Bridge.length(self) -> F64 { @position_of(@spans.size) }
 
 // Returns true unless the beam could drop or tip over without bending.
 pub fn is_stable(supports: [Support]) -> Bool {
+  claim result
+    == ((any support in supports { support == :fixed }) or any i, one in supports {
+      one != :free and any other in supports[..i] { other != :free }
+    })
+
   supports.has(:fixed) or supports.count(support => support == :pinned) >= 2
 }
 

@@ -19,9 +19,16 @@ pub data Range { minimum: Loading, maximum: Loading }
 
 // `line` has to have been drawn for `sense`.
 pub fn loading_of(line: Line, sense: Sense, fleet: Fleet, cause: Cause) -> Loading {
+  require fleet.has(cause)
+  claim result.cause == cause
+  claim identical(result.value, sense.orient(search.effect_of(line, fleet, cause)))
+  claim not sense.is_worse(result.from_axles, result.value)
+
   train = fleet.trains[cause.vehicle]
   axles = train.axle_effect(line, cause.is_backward, cause.step)
   spread = train.spread_load * line.positive_area()
+  prove not spread < 0.0
+  prove not axles > axles + spread
   Loading {
     value: sense.orient(axles + spread),
     from_axles: sense.orient(axles),
@@ -30,14 +37,92 @@ pub fn loading_of(line: Line, sense: Sense, fleet: Fleet, cause: Cause) -> Loadi
   }
 }
 
+// Says that `found` is what its own cause gives, and that no other cause gives worse.
+pub spec fn is_extreme(
+  beam: Beam,
+  fleet: Fleet,
+  station: Station,
+  effect: Effect,
+  sense: Sense,
+  found: Loading,
+) -> Bool {
+  station.is_within(beam.members.size)
+    and influence.line_for(beam, station, effect, sense) returns _
+    and is_worst_on(influence.line_for(beam, station, effect, sense), sense, fleet, found)
+}
+
+pub spec fn is_worst_on(line: Line, sense: Sense, fleet: Fleet, found: Loading) -> Bool {
+  fleet.has(found.cause)
+    and loading_of(line, sense, fleet, found.cause) returns _
+    and identical(loading_of(line, sense, fleet, found.cause), found)
+    and every other: Cause {
+      if fleet.has(other) {
+        not sense.is_worse(sense.orient(search.effect_of(line, fleet, other)), found.value)
+      }
+    }
+}
+
+pub spec fn is_range(
+  beam: Beam,
+  fleet: Fleet,
+  station: Station,
+  effect: Effect,
+  range: Range,
+) -> Bool {
+  opaque
+  is_extreme(beam, fleet, station, effect, :minimum, range.minimum)
+    and is_extreme(beam, fleet, station, effect, :maximum, range.maximum)
+}
+
 fn extreme(beam: Beam, fleet: Fleet, station: Station, effect: Effect, sense: Sense) -> Loading {
-  line = influence.line_for(beam, station, effect, sense)
-  loading_of(line, sense, fleet, search.worst_cause(line, fleet))
+  claim is_extreme(beam, fleet, station, effect, sense, result)
+
+  worst_on(influence.line_for(beam, station, effect, sense), sense, fleet)
+}
+
+fn worst_on(line: Line, sense: Sense, fleet: Fleet) -> Loading {
+  claim is_worst_on(line, sense, fleet, result)
+
+  cause = search.worst_cause(line, fleet)
+  found = loading_of(line, sense, fleet, cause)
+  prove every other: Cause {
+    if fleet.has(other) {
+      not sense.is_worse(sense.orient(search.effect_of(line, fleet, other)), found.value)
+    }
+  } by {
+    sense.orienting_keeps_order(
+      search.effect_of(line, fleet, other),
+      search.effect_of(line, fleet, cause),
+    )
+  }
+
+  found
 }
 
 pub fn range_at(beam: Beam, fleet: Fleet, station: Station, effect: Effect) -> Range {
+  claim is_range(beam, fleet, station, effect, result)
+
   Range {
     minimum: extreme(beam, fleet, station, effect, :minimum),
     maximum: extreme(beam, fleet, station, effect, :maximum),
   }
+}
+
+pub proof fn a_shared_train_is_covered(
+  line: Line,
+  sense: Sense,
+  few: Fleet,
+  before: Loading,
+  many: Fleet,
+  after: Loading,
+) {
+  require is_worst_on(line, sense, few, before), is_worst_on(line, sense, many, after)
+  require any train in many.trains { identical(train, few.trains[before.cause.vehicle]) }
+  claim not sense.is_worse(before.value, after.value)
+
+  vehicle =
+    many.trains.find_where(train => identical(train, few.trains[before.cause.vehicle])) else return
+  same = Cause { ..before.cause, vehicle }
+  prove many.has(same)
+  prove identical(search.effect_of(line, many, same), search.effect_of(line, few, before.cause))
 }

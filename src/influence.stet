@@ -24,6 +24,15 @@ pub fn Sense.orient(self, value: F64) -> F64 {
   if self == :maximum { value } else { 0.0 - value }
 }
 
+pub spec fn Sense.is_worse(self, one: F64, other: F64) -> Bool {
+  if self == :maximum { one > other } else { one < other }
+}
+
+pub proof fn Sense.orienting_keeps_order(self, value: F64, limit: F64) {
+  require not value > limit
+  claim not @is_worse(@orient(value), @orient(limit))
+}
+
 // A line jumps at a shear's station and at a free tip. So that rounding can't move a load across
 // the jump, one that's this close, as a part of the bridge's length, counts as being right on it.
 const closeness = 1e-12

@@ -56,8 +56,12 @@ pub fn Line.ceiling(self, low: F64, high: F64) -> F64 {
 
 // Returns the effect of a unit spread load that covers just where the line is above 0.
 pub fn Line.positive_area(self) -> F64 {
+  claim not result < 0.0
+
   var area = 0.0
   for piece in @pieces {
+    invariant not area < 0.0
+
     area += piece.span_length * piece.curve.positive_area(piece.from, piece.to)
   }
 

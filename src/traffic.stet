@@ -40,11 +40,21 @@ pub data Train {
 pub data Fleet { trains: List<Train> } where trains.size > 0
 
 pub fn Fleet.new(traffic: Traffic, bridge_length: F64) -> Fleet fails Problem {
+  claim if succeeds {
+    result.trains.size == traffic.vehicles.size and every i, vehicle in traffic.vehicles {
+      identical(train_of(vehicle, traffic.step_length, bridge_length), some(result.trains[i]))
+    }
+  }
+
   if traffic.vehicles.is_empty() { fail :no_vehicles }
   if not is_magnitude(traffic.step_length) { fail :bad_step_length }
 
   var trains = List<Train>()
   for i, vehicle in traffic.vehicles {
+    invariant trains.size == i and every j in 0..i {
+      identical(train_of(traffic.vehicles[j], traffic.step_length, bridge_length), some(trains[j]))
+    }
+
     if not vehicle.is_valid() { fail :bad_vehicle(i) }
     train = train_of(vehicle, traffic.step_length, bridge_length) else fail :step_too_short(i)
     trains.push(train)
@@ -61,7 +71,7 @@ fn Vehicle.is_valid(self) -> Bool {
 }
 
 // Returns none if the vehicle would need too many steps.
-fn train_of(vehicle: Vehicle, step_length: F64, bridge_length: F64) -> Train? {
+pub fn train_of(vehicle: Vehicle, step_length: F64, bridge_length: F64) -> Train? {
   var axles = List<Axle>(), offset = 0.0
   for i, weight in vehicle.weights {
     if i > 0 { offset += vehicle.spacings[i - 1] }

@@ -1,0 +1,107 @@
+// The rules that relate several calls. Each function here makes the calls that a C program would,
+// and its claim is proved for every input. None is part of the library.
+
+import ./girder
+import ./src/beam { Beam }
+import ./src/bridge { Bridge }
+import ./src/extremes { Loading, Range, is_extreme }
+import ./src/influence { Effect, Sense, Station }
+import ./src/traffic { Cause, Fleet, Traffic }
+
+// One of the four extremes at `stations[index]`.
+pub data Question { bridge: Bridge, stations: [Station], index: Size, effect: Effect, sense: Sense }
+  where index < stations.size
+
+// The caller's output arrays, which may hold anything beforehand.
+pub data Outputs { moments: List<Range>, shears: List<Range> }
+
+// Returns none if the call is refused.
+inline fn Question.ask(self, traffic: Traffic, edit outputs: Outputs) -> Loading? {
+  girder.envelope(@bridge, traffic, @stations, edit outputs.moments, edit outputs.shears) catch _ {
+    return none
+  }
+
+  range = if @effect == :moment { outputs.moments[@index] } else { outputs.shears[@index] }
+  if @sense == :maximum { range.maximum } else { range.minimum }
+}
+
+inline fn Question.replay(self, traffic: Traffic, cause: Cause) -> Loading? {
+  girder.replay(@bridge, traffic, @stations[@index], @effect, @sense, cause) catch _ { none }
+}
+
+pub fn a_cause_reproduces_its_extreme(
+  question: Question,
+  traffic: Traffic,
+  edit outputs: Outputs,
+) -> ProofOnly<Bool> {
+  claim result
+
+  extreme = question.ask(traffic, edit outputs) else return proof_only(true)
+  again = question.replay(traffic, extreme.cause)
+  proof_only(identical(again, some(extreme)))
+}
+
+pub fn no_step_is_worse(
+  question: Question,
+  traffic: Traffic,
+  cause: Cause,
+  edit outputs: Outputs,
+) -> ProofOnly<Bool> {
+  claim result
+
+  extreme = question.ask(traffic, edit outputs) else return proof_only(true)
+  other = question.replay(traffic, cause) else return proof_only(true)
+  proof_only(not question.sense.is_worse(other.value, extreme.value))
+}
+
+pub fn spread_load_never_helps(
+  question: Question,
+  traffic: Traffic,
+  edit outputs: Outputs,
+) -> ProofOnly<Bool> {
+  claim result
+
+  extreme = question.ask(traffic, edit outputs) else return proof_only(true)
+  proof_only(not question.sense.is_worse(extreme.from_axles, extreme.value))
+}
+
+// `more` has every vehicle of `fewer`, in any order, and any others.
+pub fn more_vehicles_never_narrow_the_range(
+  question: Question,
+  fewer: Traffic,
+  more: Traffic,
+  edit outputs: Outputs,
+) -> ProofOnly<Bool> {
+  proved require identical(fewer.step_length, more.step_length)
+  proved require every vehicle in fewer.vehicles {
+    any other in more.vehicles { identical(other, vehicle) }
+  }
+
+  claim result
+
+  before = question.ask(fewer, edit outputs) else return proof_only(true)
+  after = question.ask(more, edit outputs) else return proof_only(true)
+
+  // The cause of the earlier extreme is still a candidate, under its vehicle's new index.
+  spec beam = Beam(question.bridge)
+  spec few = Fleet(fewer, beam.length)
+  spec many = Fleet(more, beam.length)
+  spec station = question.stations[question.index]
+  prove is_extreme(beam, few, station, question.effect, question.sense, before)
+  prove is_extreme(beam, many, station, question.effect, question.sense, after)
+  prove few.has(before.cause)
+  prove any i in 0..more.vehicles.size {
+    identical(more.vehicles[i], fewer.vehicles[before.cause.vehicle])
+  }
+
+  prove any train in many.trains { identical(train, few.trains[before.cause.vehicle]) }
+  proof extremes.a_shared_train_is_covered(
+    influence.line_for(beam, station, question.effect, question.sense),
+    question.sense,
+    few,
+    before,
+    many,
+    after,
+  )
+  proof_only(not question.sense.is_worse(before.value, after.value))
+}
