@@ -44,12 +44,6 @@ export fn envelope(
   if moments.size != stations.size or shears.size != stations.size { fail :wrong_output_size }
 
   for i, station in stations {
-    invariant moments.size == stations.size and shears.size == stations.size
-    invariant every j in 0..i {
-      is_range(beam, fleet, stations[j], :moment, moments[j])
-        and is_range(beam, fleet, stations[j], :shear, shears[j])
-    }
-
     moments[i] = extremes.range_at(beam, fleet, station, :moment)
     shears[i] = extremes.range_at(beam, fleet, station, :shear)
   }

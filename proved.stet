@@ -88,13 +88,10 @@ pub fn more_vehicles_never_narrow_the_range(
   spec many = Fleet(more, beam.length)
   spec station = question.stations[question.index]
   prove is_extreme(beam, few, station, question.effect, question.sense, before)
-  prove is_extreme(beam, many, station, question.effect, question.sense, after)
-  prove few.has(before.cause)
   prove any i in 0..more.vehicles.size {
     identical(more.vehicles[i], fewer.vehicles[before.cause.vehicle])
   }
 
-  prove any train in many.trains { identical(train, few.trains[before.cause.vehicle]) }
   proof extremes.a_shared_train_is_covered(
     influence.line_for(beam, station, question.effect, question.sense),
     question.sense,

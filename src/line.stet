@@ -39,11 +39,7 @@ pub fn Line.ceiling(self, low: F64, high: F64) -> F64 {
 
   (first, last) = (@index_at(low), @index_at(high))
   var ceiling = -F64.infinity()
-  for i in first..last + 1 {
-    invariant every j in first..i { @pieces[j].ceiling(low, high) <= ceiling or ceiling.is_nan() }
-
-    ceiling = max(ceiling, @pieces[i].ceiling(low, high))
-  }
+  for i in first..last + 1 { ceiling = max(ceiling, @pieces[i].ceiling(low, high)) }
 
   prove every position: F64 {
     if low <= position <= high { not @at(position) > ceiling }

@@ -7,7 +7,10 @@ pub proof fn sums_keep_order(a: F64, b: F64, a_limit: F64, b_limit: F64) {
   require not a > a_limit, not b > b_limit
   claim not a + b > a_limit + b_limit
 
+  // Raise one term at a time.
   prove not a + b > a_limit + b
+
+  // Then the other.
   prove not a_limit + b > a_limit + b_limit
 }
 

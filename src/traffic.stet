@@ -51,10 +51,6 @@ pub fn Fleet.new(traffic: Traffic, bridge_length: F64) -> Fleet fails Problem {
 
   var trains = List<Train>()
   for i, vehicle in traffic.vehicles {
-    invariant trains.size == i and every j in 0..i {
-      identical(train_of(traffic.vehicles[j], traffic.step_length, bridge_length), some(trains[j]))
-    }
-
     if not vehicle.is_valid() { fail :bad_vehicle(i) }
     train = train_of(vehicle, traffic.step_length, bridge_length) else fail :step_too_short(i)
     trains.push(train)
@@ -103,9 +99,7 @@ pub fn Train.axle_effect(self, line: Line, is_backward: Bool, step: Step) -> F64
   claim identical(result, @effect_of_first(@axles.size, line, is_backward, step))
 
   var effect = 0.0
-  for i, axle in @axles {
-    invariant identical(effect, @effect_of_first(i, line, is_backward, step))
-
+  for axle in @axles {
     effect += axle.weight * line.at(@position(axle, is_backward, step))
   }
 

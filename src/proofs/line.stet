@@ -28,6 +28,8 @@ proof fn Line.stays_under(self, low: F64, position: F64, high: F64, ceiling: F64
   claim not @at(position) > ceiling
 
   @index_keeps_order(low, position)
+
+  // So the position's piece is one of those that the ceiling covers.
   @index_keeps_order(position, high)
   @pieces[@index_at(position)].stays_under_ceiling(low, position, high)
 }
