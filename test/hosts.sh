@@ -16,3 +16,6 @@ dist/rate | diff hosts/c/rate.expected -
 
 compile timing
 dist/timing 3 5 0.05
+
+cc -O2 -fPIC -shared -DSTET_HIDES_NOTHING dist/c/girder_rt.c dist/c/girder_try.c dist/c/libgirder.a -pthread -o dist/libgirder.so
+python3 -B hosts/python/exact.py dist/libgirder.so 100
