@@ -98,10 +98,13 @@ test "a refused envelope writes nothing, even for the stations before a bad one"
   expect moments == [blank; 2] and shears == [blank; 2]
 }
 
-test "replay refuses a vehicle or a step that doesn't exist" {
+test "replay refuses a station, a vehicle or a step that doesn't exist" {
   traffic = Traffic { vehicles: [truck()], step_length: 1.0 }
   last = Cause { vehicle: 0, is_backward: false, step: 30 }
   expect replay(simple_span(), traffic, midspan, :moment, :maximum, last).value == 0.0
+
+  outside = Station { span: 1, fraction: 0.0 }
+  expect replay(simple_span(), traffic, outside, :moment, :maximum, last) fails :bad_station(0)
 
   cause = each(Cause { ..last, vehicle: each(-1, 1) }, Cause { ..last, step: each(-1, 31) })
   expect replay(simple_span(), traffic, midspan, :moment, :maximum, cause) fails :bad_cause
@@ -140,3 +143,5 @@ test "a lighter truck governs if its spread load makes up the difference" {
   expect moment.maximum.from_axles.is_near(300.0, 1e-9)
   expect moment.maximum.from_spread.is_near(250.0, 1e-9)
 }
+
+expect describe(:bad_position(3)) == "positions[3] isn't a number"
