@@ -13,3 +13,13 @@
 4. Spread load is applied only where it makes the effect worse, and everywhere that it does.
 5. Adding a vehicle never narrows the range.
 6. An unstable support arrangement is refused, and a call that's refused leaves my arrays untouched.
+
+## Other rules
+- An axle that's right on a station counts as being on the side that makes the shear worse. One that's right on an end of the bridge is on it. "Right on" means within 1e-12 of the bridge's length.
+- A station is inside its span, so fraction 1 of one span and fraction 0 of the next give the two sides of a pier.
+- A vehicle's last step is past the far end, so every range includes 0.
+- Vehicles cross one at a time, with fixed spacings. For a spacing that varies, pass a vehicle for each value. For a spread load alone, pass one axle of weight 0.
+- An exact tie goes to the earlier vehicle, and then to the forward direction. Among tied steps of one crossing, any may be named, but always the same one for the same input.
+- An empty list of vehicles is refused, since an extreme would have no cause. An empty list of stations is fine.
+- The only limits come from doubles. Lengths and stiffnesses are from 1e-30 to 1e30, and loads and spacings from 0 to 1e30. A span is at least a billionth of the bridge, and a crossing takes at most a billion steps.
+- If a span is so short and limp that the beam is in effect hinged there, it's refused, since rounding would spoil the answer.
