@@ -40,7 +40,7 @@ It prints `-1948 kN m over the pier, at step 973`. hosts/c/rate.c is a fuller ca
 | `girder_influence_line` | Gives the effect of a unit load at positions that you choose |
 | `girder_describe` | Puts a refusal into words, which you free with `girder_drop_Text` |
 
-out/girder.h explains each field. No call keeps any state, so threads may share out the stations. The end of the header says how much stack each call needs.
+out/girder.h explains each field. No call keeps any state, so threads may share out the stations. `girder_envelope` recurses, at most 31 deep, and the build advises leaving it a little over 1 MiB of stack.
 
 - **Supports** are free, pinned or fixed. A free one is an overhang's tip, or a change of section between two piers.
 - **Signs.** Weights push down, and a sagging moment is positive. Shear is positive at the left end of a simple span.
