@@ -117,11 +117,22 @@ static void test_bad_tag(void) {
   girder_free_heap(&heap);
 }
 
-static void test_describe(void) {
-  const char *wanted = "the bridge has no spans";
-  girder_Text text = girder_describe(&(girder_Problem){.kind = girder_Problem_no_spans});
-  EXPECT(text.size == strlen(wanted) && memcmp(text.data, wanted, text.size) == 0);
+static bool is_described_as(girder_Problem problem, const char *wanted) {
+  girder_Text text = girder_describe(&problem);
+  bool is_same = text.size == strlen(wanted) && memcmp(text.data, wanted, text.size) == 0;
   girder_drop_Text(&text);
+  return is_same;
+}
+
+static void test_describe(void) {
+  EXPECT(is_described_as((girder_Problem){.kind = girder_Problem_no_spans}, "the bridge has no spans"));
+
+  // A problem's kind and index survive the trip out to C and back.
+  girder_Span sliver[] = {spans[0], {.length = 1e-9, .stiffness = 1}};
+  Results results = garbage();
+  girder_NothingOrProblem outcome = run(&(girder_Bridge){.spans = {sliver, 2}, .supports = {pins, 3}}, &results);
+  EXPECT(!is_ok(outcome) && outcome.failed.kind == girder_Problem_span_too_short);
+  EXPECT(is_described_as(outcome.failed, "spans[1] is under a billionth of the bridge's length"));
 }
 
 int main(void) {

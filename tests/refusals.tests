@@ -1,0 +1,106 @@
+// Spoils a good call in each way that's refused, and reads the words that the caller would show.
+
+import /girder
+import /src/bridge { Span }
+import /src/influence { Station }
+import /src/problem { Problem }
+import /src/traffic { Cause, Traffic }
+import ./samples { Job, OwnedVehicle, blank }
+
+const middle = Station { span: 1, fraction: 0.5 }
+
+fn good_job() -> Job {
+  Job {
+    spans: List.filled(4, Span { length: 10.0, stiffness: 1.0 }),
+    supports: [:pinned, :fixed, :free, :free, :fixed],
+    vehicles: List.filled(2, OwnedVehicle {
+      weights: [1.0, 2.0],
+      spacings: [3.0],
+      spread_load: 1.0,
+    }),
+    step_length: 1.0,
+  }
+}
+
+fn envelope_words(job: Job, stations: [Station] = [middle; 2]) -> Text {
+  var moments = [blank; 2], shears = [blank; 2]
+  traffic = Traffic { vehicles: job.vehicle_list(), step_length: job.step_length }
+  girder.envelope(job.bridge(), traffic, stations, edit moments, edit shears) catch problem {
+    return girder.describe(problem)
+  }
+
+  "accepted"
+}
+
+fn with_third_span(length: F64, stiffness: F64) -> Job {
+  var job = good_job()
+  job.spans[2] = Span { length, stiffness }
+  job
+}
+
+fn with_second_spacing(spacing: F64) -> Job {
+  var job = good_job()
+  job.vehicles[1].spacings = [spacing]
+  job
+}
+
+expect envelope_words(good_job()) == "accepted"
+
+test "a refused bridge is told what's wrong with it" {
+  expect envelope_words(Job { ..good_job(), spans: [] }) == "the bridge has no spans"
+  expect envelope_words(Job { ..good_job(), supports: [:fixed] })
+    == "there must be one more support than there are spans"
+  expect envelope_words(Job { ..good_job(), supports: [:free, :free, :pinned, :free, :free] })
+    == "the beam is unstable: it needs a fixed support or two pinned ones"
+  expect envelope_words(with_third_span(10.0, 0.0))
+    == "spans[2] needs a length and a stiffness from 1e-30 to 1e30"
+  expect envelope_words(with_third_span(1e-8, 1.0))
+    == "spans[2] is under a billionth of the bridge's length"
+  expect envelope_words(with_third_span(1e-4, 1e-20))
+    == "between spans[1] and the next support, the beam is too like a hinge to solve accurately"
+}
+
+test "refused traffic is told what's wrong with it" {
+  expect envelope_words(Job { ..good_job(), vehicles: [] }) == "there are no vehicles"
+  expect envelope_words(Job { ..good_job(), step_length: 0.0 })
+    == "the step length must be from 1e-30 to 1e30"
+  expect envelope_words(with_second_spacing(-1.0))
+    == "vehicles[1] needs one more weight than spacings, and numbers from 0 to 1e30"
+  expect envelope_words(with_second_spacing(1e9))
+    == "vehicles[1] would need over a billion steps to cross"
+}
+
+test "a refused station or output array is told what's wrong with it" {
+  expect envelope_words(good_job(), [middle, Station { span: 4, fraction: 0.0 }])
+    == "station 1 needs one of the bridge's spans, and a fraction from 0 to 1"
+  expect envelope_words(good_job(), [middle])
+    == "an output array doesn't have one item for each station or position"
+}
+
+fn replay_words(job: Job, cause: Cause) -> Text {
+  traffic = Traffic { vehicles: job.vehicle_list(), step_length: job.step_length }
+  _ = girder.replay(job.bridge(), traffic, middle, :moment, :maximum, cause) catch problem {
+    return girder.describe(problem)
+  }
+
+  "accepted"
+}
+
+expect replay_words(good_job(), Cause { vehicle: 2, is_backward: false, step: 0 })
+  == "the cause names a vehicle or a step that this traffic doesn't have"
+
+fn line_words(job: Job, positions: [F64]) -> Text {
+  var ordinates = List.filled(positions.size, 0.0)
+  girder.influence_line(job.bridge(), middle, :moment, positions, edit ordinates) catch problem {
+    return girder.describe(problem)
+  }
+
+  "accepted"
+}
+
+expect line_words(good_job(), [0.0, 1.0, F64.nan()]) == "positions[2] isn't a number"
+
+// This also covers a kind of problem that's added later.
+test "no two problems have the same words" (one: Problem, other: Problem) {
+  expect (girder.describe(one) == girder.describe(other)) == (one == other)
+}
