@@ -85,12 +85,29 @@ def exact_ordinate(spans, span, fraction, effect, load, moved):
     return forces[0] * fraction * length - forces[1] - is_passed * (fraction - load[1]) * length
 
 
+def independence(spans):
+    """Returns 3/4 for a uniform bay, and nearer to 0 the more that it bends at just one point."""
+    length = sum(length for length, _ in spans)
+    joints = [0, *accumulate(span[0] / length for span in spans)]
+    whole, first, second = (
+        sum((end**power - start**power) / (power * stiffness)
+            for start, end, (_, stiffness) in zip(joints, joints[1:], spans))
+        for power in (1, 2, 3))
+    return (whole * second - first**2) / ((whole - 2 * first + second) * second)
+
+
+def is_nearly_hinged(spans, supports):
+    held = [joint for joint, support in enumerate(supports) if support != FREE]
+    return any(independence(spans[start:end]) < 1e-8 for start, end in zip(held, held[1:]))
+
+
 def compare(spans, supports):
     """Returns the largest error, as a part of its line's scale, or None if the beam is refused."""
     starts = [0, *accumulate(length for length, _ in spans)]
     loads = [(i, Fraction(eighths, 8)) for i in range(len(spans)) for eighths in (1, 4, 7)]
     positions = [starts[i] + t * spans[i][0] for i, t in loads]
     movements = exact_movements(spans, supports, loads)
+    is_hinged = movements is not None and is_nearly_hinged(spans, supports)
 
     worst = 0
     for span in range(len(spans)):
@@ -98,6 +115,7 @@ def compare(spans, supports):
             for effect in (MOMENT, SHEAR):
                 found = library_line(spans, supports, span, fraction, effect, positions)
                 assert (found == UNSTABLE) == (movements is None), supports
+                assert (found == NEARLY_HINGED) == is_hinged, (spans, supports)
                 if found in (UNSTABLE, NEARLY_HINGED):
                     return None
                 wanted = [exact_ordinate(spans, span, fraction, effect, *pair) for pair in zip(loads, movements)]
@@ -125,6 +143,17 @@ def check(title, length_bits, stiffness_bits, tolerance, count):
     print(f"{title}: the worst error on {len(errors)} beams was {max(errors):.1e}")
 
 
+def check_hinges():
+    """Makes a short span ever limper, so that the beam is accurate at first, and then refused."""
+    girder = (Fraction(10), Fraction(1))
+    errors = [compare([girder, (Fraction(1, 2**14), Fraction(1, 2**bits)), girder], [FIXED, FREE, FREE, FIXED])
+              for bits in range(60)]
+    accepted = [error for error in errors if error is not None]
+    assert errors[0] is not None and errors[-1] is None and max(accepted) <= 1e-6, errors
+    print(f"Next to a hinge: the worst error on {len(accepted)} beams was {max(accepted):.1e}")
+
+
 count = int(sys.argv[2])
 check("Lengths and stiffnesses within a factor of 1,000", 9, 9, 1e-10, count)
 check("Lengths within 10^8, and stiffnesses within 10^27", 26, 90, 1e-6, count)
+check_hinges()
