@@ -9,11 +9,11 @@ import ./samples { BridgeDraw, StationDraw }
 fn compare_lines(bridge: Bridge, station: Station, effect: Effect, sense: Sense) {
   beam = Beam(bridge)
   drawn = influence.line_for(beam, station, effect, sense)
+  modeled = model.line_of(bridge, station, effect)
   for member in beam.members {
     for eighths in -1..=9 {
       load = member.start + member.length * F64(eighths) / 8.0
-      wanted = model.ordinate(bridge, station, effect, sense, load)
-      expect sense.orient(drawn.at(load)).is_near(wanted, 1e-7)
+      expect sense.orient(drawn.at(load)).is_near(modeled.ordinate(sense, load), 1e-7)
     }
   }
 }

@@ -1,11 +1,11 @@
 // Tries the rules in NOTES.md on generated bridges and traffic, through the exported functions.
 
 import /girder
-import /src/bridge { Bridge }
+import /src/bridge { Span }
 import /src/influence { Effect, Sense, Station }
 import /src/traffic { Traffic }
 import ./model
-import ./samples { BridgeDraw, OwnedVehicle, StationDraw, TrafficDraw, VehicleDraw, job_of }
+import ./samples { BridgeDraw, Job, OwnedVehicle, StationDraw, TrafficDraw, VehicleDraw, job_of }
 
 data Question { station: StationDraw, effect: Effect, sense: Sense }
 
@@ -39,8 +39,8 @@ test "an extreme is the worst step of all, and its cause gives it in the model" 
   found = job.extreme(station, effect, sense)
 
   halves = 2 * draw.spans.sum(span => Int(span.length))
-  ordinates =
-    List.filled_by(halves + 1, i => model.ordinate(bridge, station, effect, sense, F64(i) / 2.0))
+  modeled = model.line_of(bridge, station, effect)
+  ordinates = List.filled_by(halves + 1, i => modeled.ordinate(sense, F64(i) / 2.0))
   traveled = F64(found.cause.step) * job.step_length
   wanted =
     axle_effect(ordinates, job.vehicles[found.cause.vehicle], found.cause.is_backward, traveled)
@@ -57,39 +57,48 @@ test "an extreme is the worst step of all, and its cause gives it in the model" 
   }
 }
 
-// Returns the model's area on the harmful side of 0, and on both sides. The two-point Gauss rule is
-// exact, except on a strip where the line changes sign.
-fn areas(bridge: Bridge, station: Station, effect: Effect, sense: Sense) -> (F64, F64) {
-  var harmful = 0.0, whole = 0.0
-  for i, span in bridge.spans {
-    width = span.length / 48.0
-    for strip in 0..48 {
-      for within in [0.5 - 0.5 / 3.0.sqrt(), 0.5 + 0.5 / 3.0.sqrt()] {
-        load = model.start_of(bridge, i) + (F64(strip) + within) * width
-        ordinate = model.ordinate(bridge, station, effect, sense, load)
-        if sign_of(sense) * ordinate > 0.0 { harmful += ordinate * width / 2.0 }
-        whole += ordinate.abs() * width / 2.0
-      }
-    }
+// The tolerance is a part of the line's whole area, and a little more for a line that's all 0.
+fn compare_spread(job: Job, station: Station, effect: Effect) {
+  modeled = model.line_of(job.bridge(), station, effect)
+  tolerance = 1e-10 * (modeled.area(1.0) - modeled.area(-1.0)) + 1e-8
+  for sense in Sense.all {
+    found = job.extreme(station, effect, sense)
+    load = job.vehicles[found.cause.vehicle].spread_load
+    expect found.from_spread.is_near(load * modeled.area(sign_of(sense)), load * tolerance)
+    expect sign_of(sense) * found.from_spread >= 0.0
+    expect found.value == found.from_axles + found.from_spread
   }
-
-  (harmful, whole)
 }
 
 test "spread load covers what's harmful in the model, and nothing else" (
   draw: BridgeDraw,
   traffic: TrafficDraw,
-  question: Question,
+  at: StationDraw,
 ) {
   job = job_of(draw, traffic) else return
-  station = question.station.on(job.bridge())
-  found = job.extreme(station, question.effect, question.sense)
-  (harmful, whole) = areas(job.bridge(), station, question.effect, question.sense)
+  for effect in Effect.all { compare_spread(job, at.on(job.bridge()), effect) }
+}
 
-  load = job.vehicles[found.cause.vehicle].spread_load
-  expect found.from_spread.is_near(load * harmful, 1e-3 * load * whole + 1e-6)
-  expect sign_of(question.sense) * found.from_spread >= 0.0
-  expect found.value == found.from_axles + found.from_spread
+// Near a pier or a fixed end, a moment's line changes sign inside a span. Moving the station along
+// takes that crossing from one end of the span to the other, and leaves slivers of each sign.
+test "spread load follows a change of sign through a span" {
+  job = Job {
+    spans: [
+      Span { length: 3.15, stiffness: 2.0 },
+      Span { length: 24.37, stiffness: 8.3 },
+      Span { length: 6.1, stiffness: 11.9 },
+      Span { length: 17.85, stiffness: 7.7 },
+    ],
+    supports: [each(:free, :fixed), :pinned, each(:free, :pinned), :pinned, each(:pinned, :fixed)],
+    vehicles: [OwnedVehicle { weights: [0.0], spacings: [], spread_load: 9.3 }],
+    step_length: 100.0,
+  }
+
+  for span in 0..4 {
+    for hundredths in 0..=100 {
+      compare_spread(job, Station { span, fraction: F64(hundredths) / 100.0 }, :moment)
+    }
+  }
 }
 
 test "replaying an extreme's cause gives it again exactly" (
