@@ -59,7 +59,7 @@ fn movements(bridge: Bridge, loaded: Int, clamping: [F64; 4]) -> List<F64> {
   eliminate(rows)
 }
 
-fn start_of(spans: [Span], span: Int) -> F64 {
+pub fn start_of(spans: [Span], span: Int) -> F64 {
   var start = 0.0
   for earlier in spans[..span] { start += earlier.length }
   start

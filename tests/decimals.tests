@@ -1,0 +1,152 @@
+// Real sizes such as 24.37, 4.3 and 0.1 aren't exact in binary, so an axle that belongs right on a
+// station or a tip is rounded to one side of it. Here the library is given meters, while the model
+// works in whole millimeters, where nothing is rounded.
+
+import /girder
+import /src/bridge { Span, Support, is_stable }
+import /src/influence { Effect, Sense, Station }
+import /src/traffic { Cause, Traffic }
+import ./model
+import ./samples { Job, OwnedVehicle, Small }
+
+// Each quotient is the double that its decimal would be read as.
+fn in_meters(job: Job) -> Job {
+  Job {
+    spans: job.spans.map(span => Span { ..span, length: span.length / 1000.0 }),
+    supports: job.supports,
+    vehicles: job.vehicles.map(vehicle => OwnedVehicle {
+      ..vehicle,
+      spacings: vehicle.spacings.map(spacing => spacing / 1000.0),
+    }),
+    step_length: job.step_length / 1000.0,
+  }
+}
+
+// Returns the model's effect of a vehicle's axles at each step, until the last axle has left.
+fn crossing(
+  job: Job,
+  line: model.Line,
+  sense: Sense,
+  vehicle: Int,
+  is_backward: Bool,
+) -> List<F64> {
+  OwnedVehicle { weights, spacings, .. } = job.vehicles[vehicle]
+  length = model.start_of(job.spans, job.spans.size)
+  var effects = List<F64>()
+  loop {
+    var effect = 0.0, traveled = F64(effects.size) * job.step_length
+    for i, weight in weights {
+      if i > 0 { traveled -= spacings[i - 1] }
+      effect += weight
+        * line.ordinate(sense, if is_backward { length - traveled } else { traveled })
+    }
+
+    effects.push(effect)
+    if traveled > length { return effects }
+  }
+}
+
+// Compares every step, and then the extreme. `job` and `distance` are in millimeters.
+fn compare(job: Job, span: Int, distance: F64, effect: Effect, sense: Sense) {
+  line = model.line_at(job.bridge(), span, distance, effect)
+  per_unit = if effect == :moment { 1000.0 } else { 1.0 }
+  sign = if sense == :maximum { 1.0 } else { -1.0 }
+
+  real = in_meters(job)
+  traffic = Traffic { vehicles: real.vehicle_list(), step_length: real.step_length }
+  station = Station { span, fraction: distance / job.spans[span].length }
+
+  var worst = 0.0
+  for vehicle, owned in job.vehicles {
+    spread = owned.spread_load * line.area(sign) / 1000.0
+    for is_backward in [false, true] {
+      for step, axles in crossing(job, line, sense, vehicle, is_backward) {
+        cause = Cause { vehicle, is_backward, step }
+        found = girder.replay(real.bridge(), traffic, station, effect, sense, cause)
+        expect found.from_axles.is_near(axles / per_unit, tolerance)
+        expect found.from_spread.is_near(spread / per_unit, tolerance)
+        worst = max(worst, sign * (axles + spread) / per_unit)
+      }
+    }
+  }
+
+  expect real.extreme(station, effect, sense).value.is_near(sign * worst, tolerance)
+}
+
+// An axle on the wrong side of a station changes the shear by its weight, which is at least 0.1.
+const tolerance = 1e-5
+
+test "a design truck is on the right side of each station and tip of a real bridge" {
+  job = Job {
+    spans: [
+      Span { length: 3_130.0, stiffness: 6.1 },
+      Span { length: 24_370.0, stiffness: 8.3 },
+      Span { length: 4_700.0, stiffness: 6.1 },
+    ],
+    supports: [each(:free, :fixed), :pinned, :pinned, :free],
+    vehicles: [
+      OwnedVehicle { weights: [35.0, 145.0, 145.0], spacings: [4_300.0; 2], spread_load: 9.3 },
+    ],
+    step_length: 100.0,
+  }
+
+  // All but the first pier are a whole number of steps from each end.
+  (span, distance) =
+    each((0, 0.0), (0, 700.0), (1, 0.0), (1, 9_770.0), (1, 24_370.0), (2, 0.0), (2, 4_700.0))
+  compare(job, span, distance, each(Effect.all), each(Sense.all))
+}
+
+// Many lengths are a whole number of steps, so that axles often belong right on a station or a tip.
+// The others have some odd centimeters too.
+data LengthDraw { steps: Int, odd: Small? } where 0 <= steps <= 40
+
+fn LengthDraw.millimeters(self, step_length: F64) -> F64 {
+  F64(@steps) * step_length + 10.0 * F64(@odd else 0)
+}
+
+type Tenths = Int where 1 <= it <= 200
+
+data SpanDraw { length: LengthDraw, stiffness: Small, support_after: Support }
+
+data JobDraw {
+  step_in_centimeters: Int,
+  first_support: Support,
+  spans: List<SpanDraw>,
+  front: Tenths,
+  rest: List<(LengthDraw, Tenths)>,
+  spread_load: Tenths,
+} where 1 <= step_in_centimeters <= 99, 1 <= spans.size <= 4, rest.size <= 4
+
+fn JobDraw.job(self) -> Job {
+  step_length = 10.0 * F64(@step_in_centimeters)
+  vehicle = OwnedVehicle {
+    weights: [F64(@front) / 10.0] + @rest.map(axle => F64(axle.1) / 10.0),
+    spacings: @rest.map(axle => axle.0.millimeters(step_length)),
+    spread_load: F64(@spread_load) / 10.0,
+  }
+
+  // The model loses accuracy on a very short span, so each has a few steps more.
+  spans = @spans.map(span => Span {
+    length: span.length.millimeters(step_length) + 5.0 * step_length,
+    stiffness: F64(span.stiffness) * 1.1,
+  })
+
+  supports = [@first_support] + @spans.map(span => span.support_after)
+  Job { spans, supports, vehicles: [vehicle], step_length }
+}
+
+test "any job in decimal sizes agrees with the model at every step" (
+  draw: JobDraw,
+  which: u8,
+  inside: LengthDraw,
+  effect: Effect,
+) {
+  job = draw.job()
+  if not is_stable(job.supports) { return }
+
+  span = Int(which) % job.spans.size
+  length = job.spans[span].length
+  for distance in [0.0, inside.millimeters(job.step_length) % length, length] {
+    for sense in Sense.all { compare(job, span, distance, effect, sense) }
+  }
+}
