@@ -15,7 +15,7 @@
 6. An unstable support arrangement is refused, and a call that's refused leaves my arrays untouched.
 
 ## Other rules
-- An axle that's right on a station counts as being on the side that makes the shear worse. One that's right on an end of the bridge is on it. "Right on" means within 1e-12 of the bridge's length.
+- An axle that's right on a station counts as being on the side that makes the shear worse. One that's right on an end of the bridge is on it. "Right on" means within 1e-12 of the bridge's length, which covers the rounding of a vehicle that's up to a thousand times as long as the bridge.
 - A station is inside its span, so fraction 1 of one span and fraction 0 of the next give the two sides of a pier.
 - A vehicle's last step is past the far end, so every range includes 0.
 - Vehicles cross one at a time, with fixed spacings. For a spacing that varies, pass a vehicle for each value. For a spread load alone, pass one axle of weight 0.

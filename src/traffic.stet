@@ -66,17 +66,33 @@ fn Vehicle.is_valid(self) -> Bool {
     and is_amount(@spread_load)
 }
 
-// Returns none if the vehicle would need too many steps.
-pub fn train_of(vehicle: Vehicle, step_length: F64, bridge_length: F64) -> Train? {
-  var axles = List<Axle>(), offset = 0.0
-  for i, weight in vehicle.weights {
-    if i > 0 { offset += vehicle.spacings[i - 1] }
-    axles.push(Axle { weight, offset })
+// Returns how far each axle is behind the front one.
+//
+// What each addition loses to rounding is carried into the next (Kahan's sum). Otherwise a long
+// train's rear axles would drift by enough to miss a station that they should be right on.
+pub fn Vehicle.offsets(self) -> List<F64> {
+  var offsets: List<F64> = [0.0], offset = 0.0, lost = 0.0
+  for spacing in @spacings {
+    gap = spacing + lost
+    next = if gap > 0.0 { offset + gap } else { offset }
+    lost = gap - (next - offset)
+    offset = next
+    offsets.push(offset)
   }
 
-  steps = try ((bridge_length + offset) / step_length).ceil().to_int(0, max_steps)
+  offsets
+}
+
+// Returns none if the vehicle would need too many steps.
+pub fn train_of(vehicle: Vehicle, step_length: F64, bridge_length: F64) -> Train? {
+  offsets = vehicle.offsets()
+  distance = bridge_length + offsets[offsets.size - 1]
+  steps = try (distance / step_length).ceil().to_int(0, max_steps)
   Train {
-    axles,
+    axles: List.filled_by(offsets.size, i => Axle {
+      weight: vehicle.weights[i],
+      offset: offsets[i],
+    }),
     spread_load: vehicle.spread_load,
     step_length,
     bridge_length,

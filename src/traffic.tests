@@ -1,3 +1,4 @@
+import math
 import ./cubic { Cubic }
 import ./line { Piece }
 
@@ -41,4 +42,20 @@ test "a step has to be positive, and long enough to resolve" {
   expect fleet_of([truck()], each(0.0, -1.0, F64.infinity(), F64.nan())) fails :bad_step_length
   expect fleet_of([truck()], 1.2e-8) fails :step_too_short(0)
   expect fleet_of([truck()], 1.4e-8).trains[0].last_step == 928_571_430
+}
+
+test "each offset is the sum of the spacings before it, to the last bit or two" (
+  centimeters: List<u16>,
+  repeats: u8,
+) {
+  var gaps = List<F64>()
+  for _ in 0..=repeats % 32 { gaps.append(centimeters.map(gap => F64(gap) / 100.0)) }
+  offsets = Vehicle { weights: List.filled(gaps.size + 1, 1.0), spacings: gaps }.offsets()
+  expect offsets.size == gaps.size + 1
+
+  var sum = math.ExactSum.new()
+  for i, offset in offsets {
+    if i > 0 { sum.add(gaps[i - 1]) }
+    expect offset.is_near(sum.value(), 2.0 * F64.epsilon() * sum.value())
+  }
 }

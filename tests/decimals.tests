@@ -150,3 +150,25 @@ test "any job in decimal sizes agrees with the model at every step" (
     for sense in Sense.all { compare(job, span, distance, effect, sense) }
   }
 }
+
+// Added plainly, a long row of spacings drifts by more than a short bridge's margin for rounding.
+test "the last axle of a long train still lands right on a short bridge's support" {
+  (gaps, spacing) = each((200, 5_940.0), (400, 1_810.0), (400, 4_300.0), (400, 5_880.0))
+  job = in_meters(Job {
+    spans: [Span { length: 1_730.0, stiffness: 1.0 }],
+    supports: [:pinned, :pinned],
+    vehicles: [
+      OwnedVehicle {
+        weights: List.filled(gaps, 1.0) + [100.0],
+        spacings: List.filled(gaps, spacing),
+        spread_load: 0.0,
+      },
+    ],
+    step_length: 100.0,
+  })
+
+  // No two axles fit on the span, so the worst shear is the heavy one's whole weight.
+  left = job.extreme(Station { span: 0, fraction: 0.0 }, :shear, :maximum)
+  right = job.extreme(Station { span: 0, fraction: 1.0 }, :shear, :minimum)
+  expect left.value.is_near(100.0, tolerance) and right.value.is_near(-100.0, tolerance)
+}
