@@ -19,6 +19,8 @@ export fn envelope(
   edit moments: [Range],
   edit shears: [Range],
 ) fails Problem {
+  claim never panics except ["deep recursion"]
+  claim terminates
   claim if fails {
     identical(moments, old moments) and identical(shears, old shears)
   }
@@ -60,6 +62,8 @@ export fn replay(
   sense: Sense,
   cause: Cause,
 ) -> Loading fails Problem {
+  claim never panics
+  claim terminates
   claim if not is_stable(bridge.supports) { fails }
 
   beam = Beam(bridge)
@@ -80,6 +84,8 @@ export fn influence_line(
   positions: [F64],
   edit ordinates: [F64],
 ) fails Problem {
+  claim never panics
+  claim terminates
   claim if fails { identical(ordinates, old ordinates) }
   claim if not is_stable(bridge.supports) { fails }
 

@@ -22,6 +22,8 @@ pub data Segment {
 pub data Bay { length: F64, flexibility: Flexibility, segments: List<Segment> }
 
 pub fn Bay.new(spans: [Span]) -> Bay {
+  claim result.segments.size == spans.size
+
   var length = 0.0, distances: List<F64> = [0.0]
   for span in spans {
     length += span.length

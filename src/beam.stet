@@ -6,7 +6,7 @@
 // span adjoins a long one.
 
 import ./bay { Bay, Segment }
-import ./bridge { Bridge, Span }
+import ./bridge { Bridge, Span, Support, joints_are_in_order, length_of }
 import ./cubic { Cubic }
 import ./problem { Problem }
 import ./tridiagonal { Factors, Row }
@@ -34,16 +34,38 @@ pub type Beam {
   left_end: PinnedEnd?,
   right_end: PinnedEnd?,
 }
+  claim is_laid_out(@members, @length)
+  claim every member in @members { member.role.fits(@factors.size()) }
+  claim end_fits(@left_end, @factors.size()) and end_fits(@right_end, @factors.size())
+
+// Says that the members go from left to right, within a finite length.
+pub spec fn is_laid_out(members: [Member], length: F64) -> Bool {
+  0.0 <= length <= 1e40
+    and (every member in members {
+      member.length > 0.0 and 0.0 <= member.start and member.end() <= length
+    })
+    and every i in 1..members.size { members[i - 1].start <= members[i].start }
+}
+
+spec fn Role.fits(self, row_count: Int) -> Bool {
+  if self is :in_bay(part) { part.row + 1 < row_count } else { true }
+}
+
+spec fn end_fits(end: PinnedEnd?, row_count: Int) -> Bool {
+  if end is some(pinned) { pinned.row < row_count and pinned.inner_row < row_count } else { true }
+}
 
 // Checks a bridge, and factors its equations.
 pub fn Beam.new(bridge: Bridge) -> Beam fails Problem {
-  bridge.check()
-
-  var held = List<Size>()
-  for joint, support in bridge.supports {
-    if support != :free { held.push(joint) }
+  claim never panics
+  claim if succeeds {
+    result.members.size == bridge.spans.size
+      and identical(result.length, length_of(bridge.spans, bridge.spans.size))
   }
 
+  bridge.check()
+
+  held = held_joints(bridge.supports)
   (first, last) = (held[0], held[held.size - 1])
 
   // `List.filled` would read a case's unused bytes, which a caller's Valgrind reports.
@@ -51,6 +73,9 @@ pub fn Beam.new(bridge: Bridge) -> Beam fails Problem {
   var roles = List.filled_by(first, _ => Role.left_overhang(left_root))
   var rows = List<Row>()
   for i in 1..held.size {
+    invariant roles.size == held[i - 1] and rows.size <= 2 * (i - 1) and (i == 1 or rows.size >= 2)
+    invariant every role in roles { role.fits(rows.size) }
+
     joint = held[i - 1]
     bay = Bay(bridge.spans[joint..held[i]])
     if bay.is_nearly_hinged() { fail :nearly_hinged(joint) }
@@ -79,13 +104,30 @@ pub fn Beam.new(bridge: Bridge) -> Beam fails Problem {
     if end is some(pinned) { rows[max(pinned.row, pinned.inner_row)].left = 0.0 }
   }
 
-  Beam {
-    members: lay_out(bridge.spans, roles),
-    length: bridge.length(),
-    factors: tridiagonal.factor(rows),
-    left_end,
-    right_end,
+  members = lay_out(bridge.spans, roles)
+  proof joints_are_in_order(bridge.spans, 0, bridge.spans.size)
+  prove every i, member in members {
+    0.0 <= member.start <= member.end() <= length_of(bridge.spans, members.size)
+  } by {
+    joints_are_in_order(bridge.spans, i, i + 1)
+    joints_are_in_order(bridge.spans, i + 1, members.size)
   }
+
+  Beam { members, length: bridge.length(), factors: tridiagonal.factor(rows), left_end, right_end }
+}
+
+// Returns the joints whose supports aren't free.
+fn held_joints(supports: [Support]) -> List<Size> {
+  claim every joint in result { joint < supports.size and supports[joint] != :free }
+  claim every i in 1..result.size { result[i - 1] < result[i] }
+  claim every joint, support in supports { support == :free or result.has(joint) }
+
+  var held = List<Size>()
+  for joint, support in supports {
+    if support != :free { held.push(joint) }
+  }
+
+  held
 }
 
 fn pinned_end(rows: [Row], row: Size, inner_row: Size) -> PinnedEnd? {
@@ -93,8 +135,20 @@ fn pinned_end(rows: [Row], row: Size, inner_row: Size) -> PinnedEnd? {
 }
 
 fn lay_out(spans: [Span], roles: [Role]) -> List<Member> {
+  require roles.size == spans.size
+  claim result.size == spans.size
+  claim every i, member in result {
+    identical(member, Member {
+      start: length_of(spans, i),
+      length: spans[i].length,
+      role: roles[i],
+    })
+  }
+
   var members = List<Member>(), start = 0.0
   for i, span in spans {
+    invariant identical(start, length_of(spans, i))
+
     members.push(Member { start, length: span.length, role: roles[i] })
     start += span.length
   }
@@ -102,12 +156,18 @@ fn lay_out(spans: [Span], roles: [Role]) -> List<Member> {
   members
 }
 
+pub fn Beam.row_count(self) -> Size { @factors.size() }
+
 // Returns the influence line of `left` times the moment at a bay's left end plus `right` times the
 // moment at its right end, as a cubic for each span.
 //
 // The equations are symmetric, so one solve with those weights serves for a load anywhere.
 pub fn Beam.end_moment_line(self, row: Size, left: F64, right: F64) -> List<Cubic> {
-  var weights = List.filled(@factors.size(), 0.0)
+  require row + 1 < @row_count()
+  claim never panics
+  claim result.size == @members.size
+
+  var weights = List.filled(@row_count(), 0.0)
   (weights[row], weights[row + 1]) = (left, right)
 
   var solution = copy weights

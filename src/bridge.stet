@@ -1,5 +1,7 @@
 // A bridge as the caller describes it, and the checks that it has to pass.
 
+part proofs/bridge
+
 import ./problem { Problem, is_magnitude, resolution }
 
 // What holds the beam at one end of a span. The beam is continuous over all three kinds.
@@ -14,10 +16,26 @@ pub data Span { length: F64, stiffness: F64 }
 // `spans[i]` runs from `supports[i]` to `supports[i + 1]`, from left to right.
 pub data Bridge { spans: [Span], supports: [Support] }
 
+// The length of the first `count` spans, added from the left.
+pub spec fn length_of(spans: [Span], count: Int) -> F64 {
+  decreases count
+
+  if not 0 < count <= spans.size { return 0.0 }
+  length_of(spans, count - 1) + spans[count - 1].length
+}
+
 // Returns the distance from the bridge's left end to `supports[joint]`.
 pub fn Bridge.position_of(self, joint: Size) -> F64 {
+  require joint <= @spans.size
+  claim identical(result, length_of(@spans, joint))
+
   var position = 0.0
-  for span in @spans[..joint] { position += span.length }
+  for i, span in @spans[..joint] {
+    invariant identical(position, length_of(@spans, i))
+
+    position += span.length
+  }
+
   position
 }
 
@@ -34,6 +52,14 @@ pub fn is_stable(supports: [Support]) -> Bool {
 }
 
 pub fn Bridge.check(self) fails Problem {
+  claim if succeeds {
+    @spans.size > 0
+      and @supports.size == @spans.size + 1
+      and is_stable(@supports)
+      and (every span in @spans { span.length > 0.0 })
+      and not length_of(@spans, @spans.size) > 1e40
+  }
+
   if @spans.is_empty() { fail :no_spans }
   if @supports.size != @spans.size + 1 { fail :wrong_support_count }
   if not is_stable(@supports) { fail :unstable }

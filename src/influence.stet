@@ -41,6 +41,7 @@ const closeness = 1e-12
 // that's right on the station counts as being on its worse side.
 pub fn line_for(beam: Beam, station: Station, effect: Effect, sense: Sense) -> Line {
   require station.is_within(beam.members.size)
+  claim never panics
 
   home = beam.members[station.span]
   position = home.start + station.fraction * home.length
@@ -48,8 +49,16 @@ pub fn line_for(beam: Beam, station: Station, effect: Effect, sense: Sense) -> L
   sign = sense.orient(1.0)
   Sides { lefts, rights } = sides_of(beam, station, position, effect)
 
+  prove 0.0 <= home.start <= position <= home.end() <= beam.length
+  prove 0.0 <= margin <= 1e40
+  prove -margin <= position - margin <= position + margin <= beam.length + margin
+
   var pieces: List<Piece> = [Piece {}], breaks = List<F64>()
   for i, curve in lefts {
+    invariant breaks.size == i and breaks.is_sorted()
+    invariant i == 0
+      or (breaks[i - 1] <= beam.members[i - 1].start and breaks[i - 1] <= position - margin)
+
     member = beam.members[i]
     to = if i == station.span { station.fraction } else { 1.0 }
     breaks.push(if i == 0 { -margin } else { min(member.start, position - margin) })
@@ -62,6 +71,11 @@ pub fn line_for(beam: Beam, station: Station, effect: Effect, sense: Sense) -> L
   pieces.push(Piece { curve: Cubic { constant: max(just_left, just_right) } })
 
   for i, curve in rights {
+    invariant breaks.size > 0 and breaks.is_sorted()
+    invariant breaks[breaks.size - 1] <= beam.length + margin
+    invariant breaks[breaks.size - 1] <= position + margin
+      or (i > 0 and breaks[breaks.size - 1] <= beam.members[station.span + i - 1].start)
+
     member = beam.members[station.span + i]
     from = if i == 0 { station.fraction } else { 0.0 }
     breaks.push(max(member.start, position + margin))
@@ -82,6 +96,10 @@ fn piece_of(member: Member, curve: Cubic, from: F64, to: F64) -> Piece {
 data Sides { lefts: List<Cubic>, rights: List<Cubic> }
 
 fn sides_of(beam: Beam, station: Station, position: F64, effect: Effect) -> Sides {
+  require station.is_within(beam.members.size)
+  claim result.lefts.size == station.span + 1
+  claim result.rights.size == beam.members.size - station.span
+
   before = beam.members[..station.span + 1]
   after = beam.members[station.span..]
 
@@ -110,6 +128,10 @@ fn hanging_left(member: Member, position: F64, effect: Effect) -> Cubic {
 
 // In a bay, the effect is a mix of the two end moments, plus what it would be on simple supports.
 fn sides_in_bay(beam: Beam, station: Station, home: BayPart, effect: Effect) -> Sides {
+  require station.is_within(beam.members.size), home.row + 1 < beam.row_count()
+  claim result.lefts.size == station.span + 1
+  claim result.rights.size == beam.members.size - station.span
+
   at = home.segment.from + station.fraction * (home.segment.to - home.segment.from)
   (left, right) = match effect {
     :moment => (1.0 - at, at)
@@ -118,6 +140,8 @@ fn sides_in_bay(beam: Beam, station: Station, home: BayPart, effect: Effect) -> 
 
   var lefts = List<Cubic>(), rights = List<Cubic>()
   for i, curve in beam.end_moment_line(home.row, left, right) {
+    invariant lefts.size == min(i, station.span + 1) and rights.size == max(i - station.span, 0)
+
     var simple_left = Cubic {}, simple_right = Cubic {}
     if beam.members[i].role is :in_bay(part) and part.row == home.row {
       (from, to) = (part.segment.from, part.segment.to)

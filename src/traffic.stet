@@ -71,8 +71,14 @@ fn Vehicle.is_valid(self) -> Bool {
 // What each addition loses to rounding is carried into the next (Kahan's sum). Otherwise a long
 // train's rear axles would drift by enough to miss a station that they should be right on.
 pub fn Vehicle.offsets(self) -> List<F64> {
+  claim result.size == @spacings.size + 1 and result[0] == 0.0
+  claim every offset in result { 0.0 <= offset <= result[result.size - 1] }
+
   var offsets: List<F64> = [0.0], offset = 0.0, lost = 0.0
   for spacing in @spacings {
+    invariant offset >= 0.0 and identical(offsets[offsets.size - 1], offset)
+    invariant every earlier in offsets { 0.0 <= earlier <= offset }
+
     gap = spacing + lost
     next = if gap > 0.0 { offset + gap } else { offset }
     lost = gap - (next - offset)

@@ -11,6 +11,8 @@ pub data Row { left: F64, diagonal: F64 }
 
 // The matrix has to be positive definite, since rows are never exchanged.
 pub fn factor(rows: [Row]) -> Factors {
+  claim result.size() == rows.size
+
   var pivots = List<F64>(), multipliers = List<F64>()
   for row in rows {
     multiplier = if pivots.last() is some(above) { row.left / above } else { 0.0 }
