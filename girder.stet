@@ -7,6 +7,7 @@ import ./src/bridge { Bridge, is_stable }
 import ./src/extremes { Loading, Range, is_range }
 import ./src/influence { Effect, Sense, Station }
 import ./src/problem { Problem }
+import ./src/refusals { bridge_has, is_good_bridge, is_good_job, is_good_station, job_has }
 import ./src/traffic { Cause, Fleet, Traffic }
 
 // Sets `moments[i]` and `shears[i]` to the extremes at `stations[i]`, over every step of every
@@ -26,6 +27,22 @@ export fn envelope(
   }
 
   claim if not is_stable(bridge.supports) { fails }
+
+  spec has_room = moments.size == stations.size and shears.size == stations.size
+  claim if is_good_job(bridge, traffic, stations) and has_room {
+    succeeds or fails :nearly_hinged(_)
+  } else {
+    fails
+  }
+
+  claim if fails problem {
+    if problem == :wrong_output_size {
+      not has_room
+    } else {
+      job_has(bridge, traffic, stations, problem)
+    }
+  }
+
   claim if succeeds {
     Beam(bridge) returns beam
       and Fleet(traffic, beam.length) returns fleet
@@ -65,6 +82,10 @@ export fn replay(
   claim never panics
   claim terminates
   claim if not is_stable(bridge.supports) { fails }
+  claim if succeeds { is_good_job(bridge, traffic, [station]) }
+  claim if fails problem {
+    problem == :bad_cause or job_has(bridge, traffic, [station], problem)
+  }
 
   beam = Beam(bridge)
   fleet = Fleet(traffic, beam.length)
@@ -88,6 +109,26 @@ export fn influence_line(
   claim terminates
   claim if fails { identical(ordinates, old ordinates) }
   claim if not is_stable(bridge.supports) { fails }
+
+  spec first_nan = positions.find_where(position => position.is_nan())
+  spec has_room = ordinates.size == positions.size
+  claim if is_good_bridge(bridge)
+      and is_good_station(station, bridge)
+      and first_nan is none
+      and has_room {
+    succeeds or fails :nearly_hinged(_)
+  } else {
+    fails
+  }
+
+  claim if fails problem {
+    match problem {
+      :bad_station(i) => i == 0 and not is_good_station(station, bridge)
+      :bad_position(i) => first_nan == some(i)
+      :wrong_output_size => not has_room
+      else => bridge_has(bridge, problem)
+    }
+  }
 
   beam = Beam(bridge)
   if not station.is_within(beam.members.size) { fail :bad_station(0) }

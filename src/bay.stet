@@ -89,8 +89,8 @@ fn Flexibility.plus(self, other: Flexibility) -> Flexibility {
 const min_independence = 1e-8
 
 // Returns true if nearly all of the bay's bending is at one point. Moments at its two ends then do
-// almost the same thing, and the equations can't tell them apart.
+// almost the same thing, and the equations can't tell them apart. A single span bends all along.
 pub fn Bay.is_nearly_hinged(self) -> Bool {
   Flexibility { left, across, right } = @flexibility
-  1.0 - (across / left) * (across / right) < min_independence
+  @segments.size > 1 and 1.0 - (across / left) * (across / right) < min_independence
 }

@@ -9,6 +9,7 @@ import ./bay { Bay, Segment }
 import ./bridge { Bridge, Span, Support, joints_are_in_order, length_of }
 import ./cubic { Cubic }
 import ./problem { Problem }
+import ./refusals { bridge_has, is_good_bridge }
 import ./tridiagonal { Factors, Row }
 
 // The moment at the bay's left end is unknown number `row`, and the one at its right end is the
@@ -58,8 +59,10 @@ spec fn end_fits(end: PinnedEnd?, row_count: Int) -> Bool {
 // Checks a bridge, and factors its equations.
 pub fn Beam.new(bridge: Bridge) -> Beam fails Problem {
   claim never panics
+  claim if fails problem { bridge_has(bridge, problem) }
   claim if succeeds {
-    result.members.size == bridge.spans.size
+    is_good_bridge(bridge)
+      and result.members.size == bridge.spans.size
       and identical(result.length, length_of(bridge.spans, bridge.spans.size))
   }
 

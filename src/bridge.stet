@@ -3,6 +3,7 @@
 part proofs/bridge
 
 import ./problem { Problem, is_magnitude, resolution }
+import ./refusals { bridge_has, is_good_bridge }
 
 // What holds the beam at one end of a span. The beam is continuous over all three kinds.
 pub type Support =
@@ -52,13 +53,9 @@ pub fn is_stable(supports: [Support]) -> Bool {
 }
 
 pub fn Bridge.check(self) fails Problem {
-  claim if succeeds {
-    @spans.size > 0
-      and @supports.size == @spans.size + 1
-      and is_stable(@supports)
-      and (every span in @spans { span.length > 0.0 })
-      and not length_of(@spans, @spans.size) > 1e40
-  }
+  claim succeeds == is_good_bridge(self)
+  claim if fails problem { bridge_has(self, problem) }
+  claim if succeeds { not length_of(@spans, @spans.size) > 1e40 }
 
   if @spans.is_empty() { fail :no_spans }
   if @supports.size != @spans.size + 1 { fail :wrong_support_count }

@@ -4,6 +4,7 @@ part proofs/traffic
 
 import ./line { Line }
 import ./problem { Problem, is_amount, is_magnitude, max_steps }
+import ./refusals { crosses_in_time, is_good_traffic, is_good_vehicle, is_size, traffic_has }
 import ./rounding { scaling_keeps_order, sums_keep_order }
 
 // `weights` lists the axles from front to back, and `spacings` has the gap after each but the last.
@@ -40,6 +41,9 @@ pub data Train {
 pub data Fleet { trains: List<Train> } where trains.size > 0
 
 pub fn Fleet.new(traffic: Traffic, bridge_length: F64) -> Fleet fails Problem {
+  proved require 0.0 <= bridge_length <= 1e40
+  claim succeeds == is_good_traffic(traffic, bridge_length)
+  claim if fails problem { traffic_has(traffic, bridge_length, problem) }
   claim if succeeds {
     result.trains.size == traffic.vehicles.size and every i, vehicle in traffic.vehicles {
       identical(train_of(vehicle, traffic.step_length, bridge_length), some(result.trains[i]))
@@ -71,11 +75,14 @@ fn Vehicle.is_valid(self) -> Bool {
 // What each addition loses to rounding is carried into the next (Kahan's sum). Otherwise a long
 // train's rear axles would drift by enough to miss a station that they should be right on.
 pub fn Vehicle.offsets(self) -> List<F64> {
+  require @weights.size == @spacings.size + 1
+  claim never panics
   claim result.size == @spacings.size + 1 and result[0] == 0.0
   claim every offset in result { 0.0 <= offset <= result[result.size - 1] }
 
   var offsets: List<F64> = [0.0], offset = 0.0, lost = 0.0
-  for spacing in @spacings {
+  for i, spacing in @spacings {
+    invariant offsets.size == i + 1
     invariant offset >= 0.0 and identical(offsets[offsets.size - 1], offset)
     invariant every earlier in offsets { 0.0 <= earlier <= offset }
 
@@ -91,9 +98,13 @@ pub fn Vehicle.offsets(self) -> List<F64> {
 
 // Returns none if the vehicle would need too many steps.
 pub fn train_of(vehicle: Vehicle, step_length: F64, bridge_length: F64) -> Train? {
+  claim if is_good_vehicle(vehicle) and is_size(step_length) and bridge_length >= 0.0 {
+    (result is not none) == crosses_in_time(vehicle, step_length, bridge_length)
+  }
+
   offsets = vehicle.offsets()
   distance = bridge_length + offsets[offsets.size - 1]
-  steps = try (distance / step_length).ceil().to_int(0, max_steps)
+  steps = try steps_over(distance, step_length)
   Train {
     axles: List.filled_by(offsets.size, i => Axle {
       weight: vehicle.weights[i],
@@ -104,6 +115,23 @@ pub fn train_of(vehicle: Vehicle, step_length: F64, bridge_length: F64) -> Train
     bridge_length,
     last_step: steps + 1,
   }
+}
+
+fn steps_over(distance: F64, step_length: F64) -> Int? {
+  claim if distance >= 0.0 and step_length > 0.0 {
+    (result is not none) == (distance / step_length <= 1e9)
+  }
+
+  claim if result is some(steps) {
+    0 <= steps <= max_steps and F64(steps) >= distance / step_length
+  }
+
+  exact = distance / step_length
+  prove if distance >= 0.0 and step_length > 0.0 { not exact < 0.0 }
+  prove if 0.0 <= exact <= 1e9 { 0.0 <= exact.ceil() }
+  prove if 0.0 <= exact <= 1e9 { exact.ceil() <= 1e9 }
+  prove if 0.0 <= exact.ceil() <= 1e9 { exact.ceil().to_int(0, max_steps) is not none }
+  exact.ceil().to_int(0, max_steps)
 }
 
 pub fn Fleet.has(self, cause: Cause) -> Bool {
