@@ -3,11 +3,12 @@
 // Use any one system of units. No call keeps a pointer or any state, so threads may call at once.
 
 import ./src/beam { Beam }
-import ./src/bridge { Bridge, is_stable }
+import ./src/bridge { Bridge, is_stable, length_of }
 import ./src/extremes { Loading, Range, is_range }
 import ./src/influence { Effect, Sense, Station }
 import ./src/problem { Problem }
 import ./src/refusals { bridge_has, is_good_bridge, is_good_job, is_good_station, job_has }
+import ./src/steps { is_under_way }
 import ./src/traffic { Cause, Fleet, Traffic }
 
 // Sets `moments[i]` and `shears[i]` to the extremes at `stations[i]`, over every step of every
@@ -84,7 +85,11 @@ export fn replay(
   claim if not is_stable(bridge.supports) { fails }
   claim if succeeds { is_good_job(bridge, traffic, [station]) }
   claim if fails problem {
-    problem == :bad_cause or job_has(bridge, traffic, [station], problem)
+    if problem == :bad_cause {
+      not is_under_way(traffic, cause, length_of(bridge.spans, bridge.spans.size))
+    } else {
+      job_has(bridge, traffic, [station], problem)
+    }
   }
 
   beam = Beam(bridge)

@@ -62,6 +62,7 @@ pub fn Beam.new(bridge: Bridge) -> Beam fails Problem {
   claim if fails problem { bridge_has(bridge, problem) }
   claim if succeeds {
     is_good_bridge(bridge)
+      and result.length >= 1e-30
       and result.members.size == bridge.spans.size
       and identical(result.length, length_of(bridge.spans, bridge.spans.size))
   }
@@ -108,7 +109,7 @@ pub fn Beam.new(bridge: Bridge) -> Beam fails Problem {
   }
 
   members = lay_out(bridge.spans, roles)
-  proof joints_are_in_order(bridge.spans, 0, bridge.spans.size)
+  proof joints_are_in_order(bridge.spans, 1, bridge.spans.size)
   prove every i, member in members {
     0.0 <= member.start <= member.end() <= length_of(bridge.spans, members.size)
   } by {

@@ -6,6 +6,7 @@ import ./line { Line }
 import ./problem { Problem, is_amount, is_magnitude, max_steps }
 import ./refusals { crosses_in_time, is_good_traffic, is_good_vehicle, is_size, traffic_has }
 import ./rounding { scaling_keeps_order, sums_keep_order }
+import ./steps { has_left, is_under_way, traveled }
 
 // `weights` lists the axles from front to back, and `spacings` has the gap after each but the last.
 // `spread_load` is the weight per length of the traffic that goes with it. That's placed wherever
@@ -44,6 +45,12 @@ pub fn Fleet.new(traffic: Traffic, bridge_length: F64) -> Fleet fails Problem {
   proved require 0.0 <= bridge_length <= 1e40
   claim succeeds == is_good_traffic(traffic, bridge_length)
   claim if fails problem { traffic_has(traffic, bridge_length, problem) }
+  claim if succeeds and bridge_length >= 1e-30 {
+    every cause: Cause {
+      if is_under_way(traffic, cause, bridge_length) { result.has(cause) }
+    }
+  }
+
   claim if succeeds {
     result.trains.size == traffic.vehicles.size and every i, vehicle in traffic.vehicles {
       identical(train_of(vehicle, traffic.step_length, bridge_length), some(result.trains[i]))
@@ -102,9 +109,28 @@ pub fn train_of(vehicle: Vehicle, step_length: F64, bridge_length: F64) -> Train
     (result is not none) == crosses_in_time(vehicle, step_length, bridge_length)
   }
 
+  claim if result is some(train) and 1e-30 <= bridge_length <= 1e40 {
+    every step: Int {
+      if step >= train.last_step { has_left(vehicle, step, step_length, bridge_length) }
+    }
+  }
+
   offsets = vehicle.offsets()
-  distance = bridge_length + offsets[offsets.size - 1]
-  steps = try steps_over(distance, step_length)
+  length = offsets[offsets.size - 1]
+  steps = try steps_over(bridge_length + length, step_length)
+  prove every step: Int {
+    if step > steps and is_size(step_length) and 1e-30 <= bridge_length <= 1e40 {
+      has_left(vehicle, step, step_length, bridge_length)
+    }
+  } by {
+    prove every offset in offsets {
+      traveled(step, step_length, offset) > bridge_length + 1e-12 * bridge_length
+    } by {
+      one_more_step_clears(bridge_length, length, step_length, F64(steps))
+      later_is_further(steps + 1, step, step_length, length, offset)
+    }
+  }
+
   Train {
     axles: List.filled_by(offsets.size, i => Axle {
       weight: vehicle.weights[i],
@@ -140,8 +166,8 @@ pub fn Fleet.has(self, cause: Cause) -> Bool {
 
 // Each position is worked out from the step's number, so that rounding doesn't build up.
 fn Train.position(self, axle: Axle, is_backward: Bool, step: Step) -> F64 {
-  traveled = F64(step) * @step_length - axle.offset
-  if is_backward { @bridge_length - traveled } else { traveled }
+  distance = F64(step) * @step_length - axle.offset
+  if is_backward { @bridge_length - distance } else { distance }
 }
 
 // Returns the effect of the axles at one step.

@@ -53,3 +53,25 @@ proof fn Train.next_axle_keeps_order(
     weight * highest,
   )
 }
+
+// A step is at least a billionth of the way, which is far more than rounding and the margin.
+proof fn one_more_step_clears(bridge_length: F64, length: F64, step_length: F64, steps: F64) {
+  require 1e-30 <= bridge_length <= 1e40, 0.0 <= length, 1e-30 <= step_length <= 1e30
+  require 0.0 <= steps <= 1e9, (bridge_length + length) / step_length <= steps
+  claim length <= 1e41
+  claim (steps + 1.0) * step_length - length > bridge_length + 1e-12 * bridge_length
+
+  prove length <= 1e41
+  prove bridge_length + length <= (steps + 0.01) * step_length
+  prove bridge_length + length <= 1.1e9 * step_length
+}
+
+proof fn later_is_further(early: Int, late: Int, step_length: F64, behind: F64, ahead: F64) {
+  require 0 <= early <= late <= Int.max_value(),
+    1e-30 <= step_length <= 1e30,
+    0.0 <= ahead <= behind <= 1e41
+  claim traveled(late, step_length, ahead) >= traveled(early, step_length, behind)
+
+  prove F64(early) * step_length <= F64(late) * step_length
+  prove F64(early) * step_length - behind <= F64(late) * step_length - behind
+}
