@@ -8,7 +8,7 @@ import ./src/extremes { Loading, Range, is_range }
 import ./src/influence { Effect, Sense, Station }
 import ./src/problem { Problem }
 import ./src/refusals { bridge_has, is_good_bridge, is_good_job, is_good_station, job_has }
-import ./src/steps { is_under_way }
+import ./src/steps { is_loading_of, is_under_way }
 import ./src/traffic { Cause, Fleet, Traffic }
 
 // Sets `moments[i]` and `shears[i]` to the extremes at `stations[i]`, over every step of every
@@ -83,7 +83,19 @@ export fn replay(
   claim never panics
   claim terminates
   claim if not is_stable(bridge.supports) { fails }
-  claim if succeeds { is_good_job(bridge, traffic, [station]) }
+  claim if succeeds {
+    is_good_job(bridge, traffic, [station])
+      and Beam(bridge) returns beam
+      and is_loading_of(
+        result,
+        influence.line_for(beam, station, effect, sense),
+        sense,
+        traffic,
+        cause,
+        beam.length,
+      )
+  }
+
   claim if fails problem {
     if problem == :bad_cause {
       not is_under_way(traffic, cause, length_of(bridge.spans, bridge.spans.size))
@@ -97,7 +109,10 @@ export fn replay(
   if not station.is_within(beam.members.size) { fail :bad_station(0) }
   if not fleet.has(cause) { fail :bad_cause }
 
-  extremes.loading_of(influence.line_for(beam, station, effect, sense), sense, fleet, cause)
+  line = influence.line_for(beam, station, effect, sense)
+  spec vehicle = traffic.vehicles[cause.vehicle]
+  proof fleet.trains[cause.vehicle].carries_its_vehicle(vehicle, line, cause, vehicle.weights.size)
+  extremes.loading_of(line, sense, fleet, cause)
 }
 
 // Sets each of `ordinates` to the effect at a station of a unit load at the matching position,
@@ -113,6 +128,12 @@ export fn influence_line(
   claim never panics
   claim terminates
   claim if fails { identical(ordinates, old ordinates) }
+  claim if succeeds {
+    Beam(bridge) returns beam and every i, position in positions {
+      identical(ordinates[i], influence.line_for(beam, station, effect, :maximum).at(position))
+    }
+  }
+
   claim if not is_stable(bridge.supports) { fails }
 
   spec first_nan = positions.find_where(position => position.is_nan())

@@ -1,5 +1,7 @@
 // Says what a step means, in terms of the caller's own vehicle. Only claims use this.
 
+import ./extremes { Loading }
+import ./influence { Sense }
 import ./line { Line }
 import ./traffic { Cause, Traffic, Train, Vehicle }
 
@@ -25,4 +27,71 @@ pub spec fn is_under_way(traffic: Traffic, cause: Cause, bridge_length: F64) -> 
       traffic.step_length,
       bridge_length,
     )
+}
+
+// The effect of a vehicle's first `count` axles: each one's weight, times the line's height where
+// it stands.
+pub spec fn effect_of_axles(
+  line: Line,
+  vehicle: Vehicle,
+  offsets: [F64],
+  count: Int,
+  cause: Cause,
+  step_length: F64,
+  bridge_length: F64,
+) -> F64 {
+  decreases count
+
+  if not 0 < count <= min(vehicle.weights.size, offsets.size) { return 0.0 }
+  distance = traveled(cause.step, step_length, offsets[count - 1])
+  position = if cause.is_backward { bridge_length - distance } else { distance }
+  effect_of_axles(line, vehicle, offsets, count - 1, cause, step_length, bridge_length)
+    + vehicle.weights[count - 1] * line.at(position)
+}
+
+// Says that `found` is the effect of the cause's own axles and spread load. `line` has to have been
+// drawn for `sense`.
+pub spec fn is_loading_of(
+  found: Loading,
+  line: Line,
+  sense: Sense,
+  traffic: Traffic,
+  cause: Cause,
+  bridge_length: F64,
+) -> Bool {
+  vehicle = traffic.vehicles.get(cause.vehicle) else return false
+  count = vehicle.weights.size
+  if count != vehicle.spacings.size + 1 { return false }
+
+  axles = effect_of_axles(
+    line,
+    vehicle,
+    vehicle.offsets(),
+    count,
+    cause,
+    traffic.step_length,
+    bridge_length,
+  )
+  spread = vehicle.spread_load * line.positive_area()
+  found.cause == cause
+    and identical(found.from_axles, sense.orient(axles))
+    and identical(found.from_spread, sense.orient(spread))
+    and identical(found.value, sense.orient(axles + spread))
+}
+
+// Says that the train has the vehicle's own loads, and none other.
+pub spec fn is_train_of(
+  train: Train,
+  vehicle: Vehicle,
+  step_length: F64,
+  bridge_length: F64,
+) -> Bool {
+  vehicle.weights.size == vehicle.spacings.size + 1
+    and train.axles.size == vehicle.weights.size
+    and (every i, axle in train.axles {
+      identical(axle.weight, vehicle.weights[i]) and identical(axle.offset, vehicle.offsets()[i])
+    })
+    and identical(train.spread_load, vehicle.spread_load)
+    and identical(train.step_length, step_length)
+    and identical(train.bridge_length, bridge_length)
 }

@@ -6,7 +6,7 @@ import ./line { Line }
 import ./problem { Problem, is_amount, is_magnitude, max_steps }
 import ./refusals { crosses_in_time, is_good_traffic, is_good_vehicle, is_size, traffic_has }
 import ./rounding { scaling_keeps_order, sums_keep_order }
-import ./steps { has_left, is_under_way, traveled }
+import ./steps { effect_of_axles, has_left, is_train_of, is_under_way, traveled }
 
 // `weights` lists the axles from front to back, and `spacings` has the gap after each but the last.
 // `spread_load` is the weight per length of the traffic that goes with it. That's placed wherever
@@ -105,6 +105,7 @@ pub fn Vehicle.offsets(self) -> List<F64> {
 
 // Returns none if the vehicle would need too many steps.
 pub fn train_of(vehicle: Vehicle, step_length: F64, bridge_length: F64) -> Train? {
+  claim if result is some(train) { is_train_of(train, vehicle, step_length, bridge_length) }
   claim if is_good_vehicle(vehicle) and is_size(step_length) and bridge_length >= 0.0 {
     (result is not none) == crosses_in_time(vehicle, step_length, bridge_length)
   }

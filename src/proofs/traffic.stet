@@ -75,3 +75,21 @@ proof fn later_is_further(early: Int, late: Int, step_length: F64, behind: F64, 
   prove F64(early) * step_length <= F64(late) * step_length
   prove F64(early) * step_length - behind <= F64(late) * step_length - behind
 }
+
+pub proof fn Train.carries_its_vehicle(
+  self,
+  vehicle: Vehicle,
+  line: Line,
+  cause: Cause,
+  count: Int,
+) {
+  require is_train_of(self, vehicle, @step_length, @bridge_length)
+  require 0 <= cause.step <= @last_step, 0 <= count <= @axles.size
+  claim identical(
+    @effect_of_first(count, line, cause.is_backward, cause.step),
+    effect_of_axles(line, vehicle, vehicle.offsets(), count, cause, @step_length, @bridge_length),
+  )
+  decreases count
+
+  if count > 0 { @carries_its_vehicle(vehicle, line, cause, count - 1) }
+}
