@@ -6,6 +6,7 @@ import ./src/beam { Beam }
 import ./src/bridge { Bridge }
 import ./src/extremes { Loading, Range, is_extreme }
 import ./src/influence { Effect, Sense, Station }
+import ./src/steps
 import ./src/traffic { Cause, Fleet, Traffic }
 
 // One of the four extremes at `stations[index]`.
@@ -63,6 +64,30 @@ pub fn spread_load_never_helps(
 
   extreme = question.ask(traffic, edit outputs) else return proof_only(true)
   proof_only(not question.sense.is_worse(extreme.from_axles, extreme.value))
+}
+
+// A vehicle's steps take it right off the bridge, so no extreme is milder than an empty bridge.
+pub fn every_range_includes_zero(
+  question: Question,
+  traffic: Traffic,
+  edit outputs: Outputs,
+) -> ProofOnly<Bool> {
+  claim result
+
+  extreme = question.ask(traffic, edit outputs) else return proof_only(true)
+
+  spec beam = Beam(question.bridge)
+  spec fleet = Fleet(traffic, beam.length)
+  spec station = question.stations[question.index]
+  prove is_extreme(beam, fleet, station, question.effect, question.sense, extreme)
+  proof steps.the_last_step_reaches_zero(
+    influence.line_for(beam, station, question.effect, question.sense),
+    question.sense,
+    fleet,
+    extreme,
+    traffic.vehicles[extreme.cause.vehicle],
+  )
+  proof_only(not question.sense.is_worse(0.0, extreme.value))
 }
 
 // `more` has every vehicle of `fewer`, in any order, and any others.

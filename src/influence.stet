@@ -42,6 +42,7 @@ const closeness = 1e-12
 pub fn line_for(beam: Beam, station: Station, effect: Effect, sense: Sense) -> Line {
   require station.is_within(beam.members.size)
   claim never panics
+  claim result.is_zero_outside(beam.length)
 
   home = beam.members[station.span]
   position = home.start + station.fraction * home.length
@@ -56,6 +57,7 @@ pub fn line_for(beam: Beam, station: Station, effect: Effect, sense: Sense) -> L
   var pieces: List<Piece> = [Piece {}], breaks = List<F64>()
   for i, curve in lefts {
     invariant breaks.size == i and breaks.is_sorted()
+    invariant identical(pieces[0], Piece {}) and (i == 0 or identical(breaks[0], -margin))
     invariant i == 0
       or (breaks[i - 1] <= beam.members[i - 1].start and breaks[i - 1] <= position - margin)
 
@@ -72,6 +74,7 @@ pub fn line_for(beam: Beam, station: Station, effect: Effect, sense: Sense) -> L
 
   for i, curve in rights {
     invariant breaks.size > 0 and breaks.is_sorted()
+    invariant identical(pieces[0], Piece {}) and identical(breaks[0], -margin)
     invariant breaks[breaks.size - 1] <= beam.length + margin
     invariant breaks[breaks.size - 1] <= position + margin
       or (i > 0 and breaks[breaks.size - 1] <= beam.members[station.span + i - 1].start)

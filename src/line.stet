@@ -31,6 +31,13 @@ fn Line.index_at(self, position: F64) -> Size { @breaks.partition_point(at => at
 
 pub fn Line.at(self, position: F64) -> F64 { @pieces[@index_at(position)].at(position) }
 
+// Says that a load has no effect if it's off a bridge of this length, and not right on an end.
+pub spec fn Line.is_zero_outside(self, length: F64) -> Bool {
+  every position: F64 {
+    if position < -(1e-12 * length) or position > length + 1e-12 * length { @at(position) == 0.0 }
+  }
+}
+
 // Returns a number that `at` never exceeds from position `low` to `high`.
 pub fn Line.ceiling(self, low: F64, high: F64) -> F64 {
   claim every position: F64 {

@@ -1,19 +1,23 @@
 // Says what a step means, in terms of the caller's own vehicle. Only claims use this.
 
-import ./extremes { Loading }
+part proofs/steps
+
+import ./extremes { Loading, is_worst_on }
 import ./influence { Sense }
 import ./line { Line }
-import ./traffic { Cause, Traffic, Train, Vehicle }
+import ./refusals { is_good_vehicle }
+import ./search
+import ./traffic { Cause, Fleet, Traffic, Train, Vehicle }
 
 // How far an axle is past the end where its vehicle entered.
 pub spec fn traveled(step: Int, step_length: F64, offset: F64) -> F64 {
   F64(step) * step_length - offset
 }
 
-// Says that every axle is beyond the far end, and too far to count as being right on it.
+// Says that every axle is beyond the far end, and well clear of counting as right on it.
 pub spec fn has_left(vehicle: Vehicle, step: Int, step_length: F64, bridge_length: F64) -> Bool {
   vehicle.weights.size == vehicle.spacings.size + 1 and every offset in vehicle.offsets() {
-    traveled(step, step_length, offset) > bridge_length + 1e-12 * bridge_length
+    traveled(step, step_length, offset) > bridge_length + 1e-11 * bridge_length
   }
 }
 

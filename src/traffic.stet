@@ -125,7 +125,7 @@ pub fn train_of(vehicle: Vehicle, step_length: F64, bridge_length: F64) -> Train
     }
   } by {
     prove every offset in offsets {
-      traveled(step, step_length, offset) > bridge_length + 1e-12 * bridge_length
+      traveled(step, step_length, offset) > bridge_length + 1e-11 * bridge_length
     } by {
       one_more_step_clears(bridge_length, length, step_length, F64(steps))
       later_is_further(steps + 1, step, step_length, length, offset)

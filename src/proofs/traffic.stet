@@ -59,7 +59,7 @@ proof fn one_more_step_clears(bridge_length: F64, length: F64, step_length: F64,
   require 1e-30 <= bridge_length <= 1e40, 0.0 <= length, 1e-30 <= step_length <= 1e30
   require 0.0 <= steps <= 1e9, (bridge_length + length) / step_length <= steps
   claim length <= 1e41
-  claim (steps + 1.0) * step_length - length > bridge_length + 1e-12 * bridge_length
+  claim (steps + 1.0) * step_length - length > bridge_length + 1e-11 * bridge_length
 
   prove length <= 1e41
   prove bridge_length + length <= (steps + 0.01) * step_length

@@ -1,0 +1,85 @@
+// Why a vehicle that has left has no effect.
+
+part of steps
+
+proof fn axles_that_left_add_nothing(
+  line: Line,
+  vehicle: Vehicle,
+  count: Int,
+  cause: Cause,
+  step_length: F64,
+  bridge_length: F64,
+) {
+  require 1e-30 <= bridge_length <= 1e40, line.is_zero_outside(bridge_length)
+  require is_good_vehicle(vehicle), has_left(vehicle, cause.step, step_length, bridge_length)
+  claim effect_of_axles(line, vehicle, vehicle.offsets(), count, cause, step_length, bridge_length)
+    == 0.0
+  decreases count
+
+  if not 0 < count <= vehicle.weights.size { return }
+  axles_that_left_add_nothing(line, vehicle, count - 1, cause, step_length, bridge_length)
+  distance = traveled(cause.step, step_length, vehicle.offsets()[count - 1])
+  is_off_from_either_end(distance, bridge_length)
+  prove line.at(distance) == 0.0
+  prove line.at(bridge_length - distance) == 0.0
+
+  earlier =
+    effect_of_axles(line, vehicle, vehicle.offsets(), count - 1, cause, step_length, bridge_length)
+  position = if cause.is_backward { bridge_length - distance } else { distance }
+  adds_nothing(earlier, vehicle.weights[count - 1], line.at(position))
+}
+
+proof fn is_off_from_either_end(distance: F64, bridge_length: F64) {
+  require 1e-30 <= bridge_length <= 1e40, distance > bridge_length + 1e-11 * bridge_length
+  claim distance > bridge_length + 1e-12 * bridge_length
+  claim bridge_length - distance < -(1e-12 * bridge_length)
+
+  edge = bridge_length + 1e-11 * bridge_length
+  prove bridge_length - distance <= bridge_length - edge
+  prove bridge_length - edge < -(1e-12 * bridge_length)
+}
+
+pub proof fn the_last_step_reaches_zero(
+  line: Line,
+  sense: Sense,
+  fleet: Fleet,
+  found: Loading,
+  vehicle: Vehicle,
+) {
+  require is_worst_on(line, sense, fleet, found), is_good_vehicle(vehicle)
+
+  spec train = fleet.trains[found.cause.vehicle]
+
+  require 1e-30 <= train.bridge_length <= 1e40, line.is_zero_outside(train.bridge_length)
+  require is_train_of(train, vehicle, train.step_length, train.bridge_length)
+  require has_left(vehicle, train.last_step, train.step_length, train.bridge_length)
+
+  claim not sense.is_worse(0.0, found.value)
+
+  last = Cause { ..found.cause, step: train.last_step }
+  train.carries_its_vehicle(vehicle, line, last, train.axles.size)
+  axles_that_left_add_nothing(
+    line, vehicle, train.axles.size, last, train.step_length, train.bridge_length,
+  )
+  spread = train.spread_load * line.positive_area()
+  prove fleet.has(last)
+  prove not spread < 0.0
+  prove not sense.is_worse(sense.orient(search.effect_of(line, fleet, last)), found.value)
+  beats_spread_alone(
+    sense,
+    train.axle_effect(line, found.cause.is_backward, found.cause.step),
+    train.axle_effect(line, last.is_backward, last.step),
+    spread,
+  )
+}
+
+proof fn adds_nothing(sum: F64, weight: F64, height: F64) {
+  require sum == 0.0, 0.0 <= weight <= 1e30, height == 0.0
+  claim sum + weight * height == 0.0
+}
+
+proof fn beats_spread_alone(sense: Sense, axles: F64, zero: F64, spread: F64) {
+  require zero == 0.0, not spread < 0.0
+  require not sense.is_worse(sense.orient(zero + spread), sense.orient(axles + spread))
+  claim not sense.is_worse(0.0, sense.orient(axles + spread))
+}
