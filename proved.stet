@@ -63,7 +63,10 @@ pub fn spread_load_never_helps(
   claim result
 
   extreme = question.ask(traffic, edit outputs) else return proof_only(true)
-  proof_only(not question.sense.is_worse(extreme.from_axles, extreme.value))
+  proof_only(
+    not question.sense.is_worse(extreme.from_axles, extreme.value)
+      and not question.sense.is_worse(0.0, extreme.from_spread)
+  )
 }
 
 // A vehicle's steps take it right off the bridge, so no extreme is milder than an empty bridge.

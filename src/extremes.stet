@@ -23,6 +23,7 @@ pub fn loading_of(line: Line, sense: Sense, fleet: Fleet, cause: Cause) -> Loadi
   claim result.cause == cause
   claim identical(result.value, sense.orient(search.effect_of(line, fleet, cause)))
   claim not sense.is_worse(result.from_axles, result.value)
+  claim not sense.is_worse(0.0, result.from_spread)
 
   train = fleet.trains[cause.vehicle]
   axles = train.axle_effect(line, cause.is_backward, cause.step)
