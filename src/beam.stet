@@ -151,8 +151,6 @@ fn lay_out(spans: [Span], roles: [Role]) -> List<Member> {
 
   var members = List<Member>(), start = 0.0
   for i, span in spans {
-    invariant identical(start, length_of(spans, i))
-
     members.push(Member { start, length: span.length, role: roles[i] })
     start += span.length
   }

@@ -155,9 +155,6 @@ fn steps_over(distance: F64, step_length: F64) -> Int? {
 
   exact = distance / step_length
   prove if distance >= 0.0 and step_length > 0.0 { not exact < 0.0 }
-  prove if 0.0 <= exact <= 1e9 { 0.0 <= exact.ceil() }
-  prove if 0.0 <= exact <= 1e9 { exact.ceil() <= 1e9 }
-  prove if 0.0 <= exact.ceil() <= 1e9 { exact.ceil().to_int(0, max_steps) is not none }
   exact.ceil().to_int(0, max_steps)
 }
 

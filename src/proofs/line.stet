@@ -27,6 +27,7 @@ proof fn Line.stays_under(self, low: F64, position: F64, high: F64, ceiling: F64
 
   claim not @at(position) > ceiling
 
+  // The pieces are in the same order as the positions.
   @index_keeps_order(low, position)
 
   // So the position's piece is one of those that the ceiling covers.

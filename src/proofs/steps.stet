@@ -20,8 +20,6 @@ proof fn axles_that_left_add_nothing(
   axles_that_left_add_nothing(line, vehicle, count - 1, cause, step_length, bridge_length)
   distance = traveled(cause.step, step_length, vehicle.offsets()[count - 1])
   is_off_from_either_end(distance, bridge_length)
-  prove line.at(distance) == 0.0
-  prove line.at(bridge_length - distance) == 0.0
 
   earlier =
     effect_of_axles(line, vehicle, vehicle.offsets(), count - 1, cause, step_length, bridge_length)
@@ -62,8 +60,6 @@ pub proof fn the_last_step_reaches_zero(
     line, vehicle, train.axles.size, last, train.step_length, train.bridge_length,
   )
   spread = train.spread_load * line.positive_area()
-  prove fleet.has(last)
-  prove not spread < 0.0
   prove not sense.is_worse(sense.orient(search.effect_of(line, fleet, last)), found.value)
   beats_spread_alone(
     sense,

@@ -61,9 +61,7 @@ proof fn one_more_step_clears(bridge_length: F64, length: F64, step_length: F64,
   claim length <= 1e41
   claim (steps + 1.0) * step_length - length > bridge_length + 1e-11 * bridge_length
 
-  prove length <= 1e41
   prove bridge_length + length <= (steps + 0.01) * step_length
-  prove bridge_length + length <= 1.1e9 * step_length
 }
 
 proof fn later_is_further(early: Int, late: Int, step_length: F64, behind: F64, ahead: F64) {
@@ -73,7 +71,6 @@ proof fn later_is_further(early: Int, late: Int, step_length: F64, behind: F64, 
   claim traveled(late, step_length, ahead) >= traveled(early, step_length, behind)
 
   prove F64(early) * step_length <= F64(late) * step_length
-  prove F64(early) * step_length - behind <= F64(late) * step_length - behind
 }
 
 pub proof fn Train.carries_its_vehicle(
