@@ -52,3 +52,17 @@ test "an overhang carries only what's beyond the station, up to its very tip" {
   expect ordinates(supports, right, :shear, :maximum, positions)
     == [0.0, 0.0, 0.0, 0.0, 1.0, 1.0, 0.0]
 }
+
+test "a load counts as right on a station or a tip within 1e-12 of the bridge, and no further" {
+  supports: [Support; 3] = [:free, :fixed, :free]
+  (near, far) = (0.9e-12 * 20.0, 1.1e-12 * 20.0)
+  (left, right) = (Station { span: 0, fraction: 0.5 }, Station { span: 1, fraction: 0.5 })
+  expect ordinates(supports, left, :shear, :minimum, [-far, -near, 5.0 + near, 5.0 + far])
+    == [0.0, -1.0, -1.0, 0.0]
+  expect ordinates(supports, right, :shear, :maximum, [
+    15.0 - far,
+    15.0 - near,
+    20.0 + near,
+    20.0 + far,
+  ]) == [0.0, 1.0, 1.0, 0.0]
+}
