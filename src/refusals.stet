@@ -45,7 +45,8 @@ pub spec fn bridge_has(bridge: Bridge, problem: Problem) -> Bool {
     :wrong_support_count => bridge.supports.size != bridge.spans.size + 1
     :unstable => not stands(bridge.supports)
     :bad_span(i) => bridge.spans.find_where(span => not is_good_span(span)) == some(i)
-    :span_too_short(i) => bridge.spans.find_where(span => is_sliver(span, bridge)) == some(i)
+    :span_too_short(i) => (every span in bridge.spans { is_good_span(span) })
+      and bridge.spans.find_where(span => is_sliver(span, bridge)) == some(i)
     :nearly_hinged(i) => is_good_bridge(bridge) and starts_mixed_bay(bridge.supports, i)
     else => false
   }
@@ -75,9 +76,12 @@ pub spec fn traffic_has(traffic: Traffic, bridge_length: F64, problem: Problem) 
     :bad_step_length => not is_size(traffic.step_length)
     :bad_vehicle(i) =>
       traffic.vehicles.find_where(vehicle => not is_good_vehicle(vehicle)) == some(i)
-    :step_too_short(i) => traffic.vehicles.find_where(
-      vehicle => not crosses_in_time(vehicle, traffic.step_length, bridge_length)
-    ) == some(i)
+    :step_too_short(i) => is_size(traffic.step_length)
+      and 0 <= i < traffic.vehicles.size
+      and is_good_vehicle(traffic.vehicles[i])
+      and traffic.vehicles.find_where(
+        vehicle => not crosses_in_time(vehicle, traffic.step_length, bridge_length)
+      ) == some(i)
     else => false
   }
 }
