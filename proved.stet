@@ -3,7 +3,7 @@
 
 import ./girder
 import ./src/beam { Beam }
-import ./src/bridge { Bridge }
+import ./src/bridge { Bridge, length_of }
 import ./src/extremes { Loading, Range, is_extreme }
 import ./src/influence { Effect, Sense, Station }
 import ./src/steps
@@ -42,6 +42,7 @@ pub fn a_cause_reproduces_its_extreme(
   proof_only(identical(again, some(extreme)))
 }
 
+// Every step from a vehicle's entry until it has left can be replayed, and none beats the extreme.
 pub fn no_step_is_worse(
   question: Question,
   traffic: Traffic,
@@ -51,7 +52,9 @@ pub fn no_step_is_worse(
   claim result
 
   extreme = question.ask(traffic, edit outputs) else return proof_only(true)
-  other = question.replay(traffic, cause) else return proof_only(true)
+  spec length = length_of(question.bridge.spans, question.bridge.spans.size)
+  other = question.replay(traffic, cause)
+    else return proof_only(not steps.is_under_way(traffic, cause, length))
   proof_only(not question.sense.is_worse(other.value, extreme.value))
 }
 
