@@ -5,6 +5,7 @@
 - **Whose is the spread load?** Each vehicle carries its own, which may be 0, since codes pair one with a design truck and none with most permit trucks. It also lies under the vehicle, wherever that makes the effect worse.
 - **Does an axle that would relieve an effect count?** Yes. The spec only exempts the spread load, though some codes also leave out such axles.
 - **Which supports are there?** Each end of a span is free, pinned or fixed. The beam is continuous, so there are no hinges, and supports don't settle or spring.
+- **Should a vehicle over a thousand times as long as the bridge be refused?** It's accepted, but rounding may then put an axle that belongs right on a station just beside it, so that the worst shear is found a step away and is a little low.
 
 ## Rules that must always hold
 1. The bending and shear that I'm given are those of my beam: they agree with beam theory.
@@ -13,9 +14,10 @@
 4. Spread load is applied only where it makes the effect worse, and everywhere that it does.
 5. Adding a vehicle never narrows the range.
 6. An unstable support arrangement is refused, and a call that's refused leaves my arrays untouched.
+7. Input within the limits below is accepted, and a refusal tells me what's really wrong.
 
 ## Other rules
-- An axle that's right on a station counts as being on the side that makes the shear worse. One that's right on an end of the bridge is on it. "Right on" means within 1e-12 of the bridge's length, which covers the rounding of a vehicle that's up to a thousand times as long as the bridge.
+- An axle that's right on a station counts as being on the side that makes the shear worse. One that's right on an end of the bridge is on it. "Right on" means within 1e-12 of the bridge's length.
 - A station is inside its span, so fraction 1 of one span and fraction 0 of the next give the two sides of a pier.
 - A vehicle's last step is past the far end, so every range includes 0.
 - Vehicles cross one at a time, with fixed spacings. For a spacing that varies, pass a vehicle for each value. For a spread load alone, pass one axle of weight 0.

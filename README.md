@@ -50,17 +50,29 @@ out/girder.h explains each field. No call keeps any state, so threads may share 
 On one core, with 20 vehicles, 5 cm steps and 11 stations in each span, 5 spans take about 0.1 s, 20 take 0.6 s and 100 take 5 s. hosts/c/timing.c measures that.
 
 ## What's proved
-These hold in floating point, for every call that returns. The laws are in proved.stet.
+These hold in floating point, for every input. The claims are on the exports in girder.stet and in proved.stet, and src/refusals.stet and src/steps.stet define their terms.
+
+**Refusals**
+- Input within the limits in NOTES.md is accepted, even with no stations. The one exception is a beam that's nearly hinged, and that can only be said of one with a free joint between two supports.
+- Input outside those limits is refused, and so is a beam that has no fixed support and fewer than two pinned ones. A refused call leaves the output arrays as they were.
+- A refusal names a fault that the input has, and the first item that has it. For a near hinge, it's only proved to name a stretch between supports that has a free joint.
+- The three calls that calculate come to an end, and no check inside them fails. That leaves out running out of memory or stack.
+
+**Extremes**
 - Replaying an extreme's cause succeeds, and gives that extreme bit for bit.
-- No vehicle, direction or step that `girder_replay` accepts is worse than the extreme, although the search passes over most steps.
-- Adding vehicles, anywhere in the list, never narrows a range.
-- The spread load never makes an extreme milder than its axles alone.
-- A beam that has no fixed support and fewer than two pinned ones is refused. A refused call leaves the output arrays as they were.
+- Every step of every vehicle can be replayed, in both directions, from its entry until its last axle is past the far end. None is worse than the extreme, although the search passes over most of them.
+- A step's effect is each of that vehicle's weights times the influence line where the axle stands, plus its spread load times the area found for the line.
+- Adding vehicles, anywhere in the list, never narrows a range, and every range includes 0.
+- The spread load's part never has the helpful sign, so it never makes an extreme milder than its axles alone.
+
+**Where the proofs stop.** They take the influence line, its area and each axle's distance behind the front one as the code works them out, so they'd hold of wrong ones too. They also count a NaN as no worse than anything.
 
 ## What's only tested
-- That the numbers are right. The influence lines, the axles' positions and the places where the spread load lies are compared with textbook cases and a separate stiffness-method model. The proofs above would hold of a wrong influence line too.
-- That the steps carry a vehicle all the way across, and that good input is accepted.
-- Accuracy. Against exact arithmetic, influence lines are within 1e-10 of their scale when lengths and stiffnesses vary a thousandfold, and within 1e-6 when they vary by 1e8 and 1e27.
-- That no result is infinite or NaN, and that no call panics.
+- **The influence lines.** They're compared with textbook cases and a separate stiffness-method model. Against exact arithmetic, they're within 1e-10 of their scale when lengths and stiffnesses vary a thousandfold, and within 1e-6 when they vary by 1e8 and 1e27.
+- **Where the spread load lies.** Its effect is compared with the model's harmful area, to 1e-10 of the line's whole area plus 1e-8.
+- **Which side of a station or a tip an axle is on.** Jobs in decimal sizes, such as 24.37, 4.3 and 0.1, are compared at every step with the model in whole millimeters. Axles' distances are compared with exact sums of the spacings.
+- **Which beams count as nearly hinged.** That's compared with exact arithmetic, and no generated beam whose stiffnesses are within a billionfold is refused as one.
+- The words of each refusal, which cause wins a tie, that no result is infinite or NaN, and calls from C, also on several threads at once.
 
-Indexes are checked as the library runs. A failed check, a lack of memory or a number that's no member of its enum aborts the process, unless the call is inside `girder_TRY`.
+## What's checked at run time
+A number that's no member of its enum is caught on the way in. That, or a lack of memory, aborts the process, unless the call is inside `girder_TRY`.
