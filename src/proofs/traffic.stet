@@ -69,8 +69,6 @@ proof fn later_is_further(early: Int, late: Int, step_length: F64, behind: F64, 
     1e-30 <= step_length <= 1e30,
     0.0 <= ahead <= behind <= 1e41
   claim traveled(late, step_length, ahead) >= traveled(early, step_length, behind)
-
-  prove F64(early) * step_length <= F64(late) * step_length
 }
 
 pub proof fn Train.carries_its_vehicle(
