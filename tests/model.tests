@@ -1,7 +1,6 @@
 // A slow model of a beam, by the stiffness method with dense elimination. The library uses the
 // three-moment equations, so the two share no formula and no code.
 
-import arrays
 import /src/bridge { Bridge, Span }
 import /src/influence { Effect, Sense, Station }
 
@@ -132,10 +131,9 @@ pub fn Line.area(self, sign: F64) -> F64 {
   for i, span in @spans {
     cut = if i == @span { @distance } else { 0.0 }
     for (from, to, is_passed) in [(0.0, cut, true), (cut, span.length, false)] {
-      [a, b, c, d] = arrays.map(
-        [0.0, 1.0, 2.0, 3.0],
-        n => sign * @effect_of(i, from + (to - from) * n / 3.0, is_passed),
-      )
+      heights =
+        List.filled_by(4, third => @effect_of(i, from + (to - from) * F64(third) / 3.0, is_passed))
+      (a, b, c, d) = (sign * heights[0], sign * heights[1], sign * heights[2], sign * heights[3])
       controls = [
         a,
         (18.0 * b - 5.0 * a - 9.0 * c + 2.0 * d) / 6.0,
