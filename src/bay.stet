@@ -4,6 +4,7 @@
 
 import ./bridge { Span }
 import ./cubic { Cubic }
+import ./distance { Distance }
 
 // How far a unit moment at one end of a bay turns that end, or the other one.
 pub data Flexibility { left: F64 = 0.0, across: F64 = 0.0, right: F64 = 0.0 }
@@ -24,12 +25,13 @@ pub data Bay { length: F64, flexibility: Flexibility, segments: List<Segment> }
 pub fn Bay.new(spans: [Span]) -> Bay {
   claim result.segments.size == spans.size
 
-  var length = 0.0, distances: List<F64> = [0.0]
+  var end = Distance {}, distances: List<F64> = [0.0]
   for span in spans {
-    length += span.length
-    distances.push(length)
+    end = end.plus(span.length)
+    distances.push(end.value)
   }
 
+  length = end.value
   joints = distances.map(distance => distance / length)
   shares = List.filled_by(spans.size, i => share_of(spans[i], joints[i], joints[i + 1]))
 

@@ -6,8 +6,9 @@
 // span adjoins a long one.
 
 import ./bay { Bay, Segment }
-import ./bridge { Bridge, Span, Support, joints_are_in_order, length_of }
+import ./bridge { Bridge, Span, Support, distance_over, joints_are_in_order, length_of }
 import ./cubic { Cubic }
+import ./distance { Distance }
 import ./problem { Problem }
 import ./refusals { bridge_has, is_good_bridge }
 import ./tridiagonal { Factors, Row }
@@ -19,10 +20,9 @@ pub data BayPart { bay_length: F64, row: Size, segment: Segment }
 // An overhang holds the position of the support that it hangs from.
 pub type Role = left_overhang(F64) | in_bay(BayPart) | right_overhang(F64)
 
-// A span, and its place in the beam.
-pub data Member { start: F64, length: F64, role: Role }
-
-pub fn Member.end(self) -> F64 { @start + @length }
+// A span, and its place in the beam. `start` and `end` are rounded, so the gap between them can
+// differ a little from `length`.
+pub data Member { start: F64, end: F64, length: F64, role: Role }
 
 // An outermost support that's pinned. The moment there comes from the overhang alone, so its row
 // is left out of the equations. `across` is its bay's flexibility from one end to the other.
@@ -43,7 +43,7 @@ pub type Beam {
 pub spec fn is_laid_out(members: [Member], length: F64) -> Bool {
   0.0 <= length <= 1e40
     and (every member in members {
-      member.length > 0.0 and 0.0 <= member.start and member.end() <= length
+      0.0 < member.length <= 1e30 and 0.0 <= member.start <= member.end <= length
     })
     and every i in 1..members.size { members[i - 1].start <= members[i].start }
 }
@@ -111,7 +111,7 @@ pub fn Beam.new(bridge: Bridge) -> Beam fails Problem {
   members = lay_out(bridge.spans, roles)
   proof joints_are_in_order(bridge.spans, 1, bridge.spans.size)
   prove every i, member in members {
-    0.0 <= member.start <= member.end() <= length_of(bridge.spans, members.size)
+    0.0 <= member.start <= member.end <= length_of(bridge.spans, members.size)
   } by {
     joints_are_in_order(bridge.spans, i, i + 1)
     joints_are_in_order(bridge.spans, i + 1, members.size)
@@ -144,15 +144,19 @@ fn lay_out(spans: [Span], roles: [Role]) -> List<Member> {
   claim every i, member in result {
     identical(member, Member {
       start: length_of(spans, i),
+      end: length_of(spans, i + 1),
       length: spans[i].length,
       role: roles[i],
     })
   }
 
-  var members = List<Member>(), start = 0.0
+  var members = List<Member>(), start = Distance {}
   for i, span in spans {
-    members.push(Member { start, length: span.length, role: roles[i] })
-    start += span.length
+    invariant identical(start, distance_over(spans, i))
+
+    end = start.plus(span.length)
+    members.push(Member { start: start.value, end: end.value, length: span.length, role: roles[i] })
+    start = end
   }
 
   members
@@ -182,10 +186,9 @@ pub fn Beam.end_moment_line(self, row: Size, left: F64, right: F64) -> List<Cubi
   left_carry = carry_over(@left_end, weights, solution)
   right_carry = carry_over(@right_end, weights, solution)
   @members.map(member => match member.role {
-    :left_overhang(root) =>
-      cubic.straight(member.start - root, member.end() - root).times(left_carry)
+    :left_overhang(root) => cubic.straight(member.start - root, member.end - root).times(left_carry)
     :right_overhang(root) =>
-      cubic.straight(root - member.start, root - member.end()).times(right_carry)
+      cubic.straight(root - member.start, root - member.end).times(right_carry)
     :in_bay(part) => {
       from_left = part.segment.left_shape.times(-solution[part.row])
       from_left.plus(part.segment.right_shape.times(-solution[part.row + 1]))

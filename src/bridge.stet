@@ -2,6 +2,7 @@
 
 part proofs/bridge
 
+import ./distance { Distance, is_past }
 import ./problem { Problem, is_magnitude, resolution }
 import ./refusals { bridge_has, is_good_bridge }
 
@@ -18,11 +19,13 @@ pub data Span { length: F64, stiffness: F64 }
 pub data Bridge { spans: [Span], supports: [Support] }
 
 // The length of the first `count` spans, added from the left.
-pub spec fn length_of(spans: [Span], count: Int) -> F64 {
+pub spec fn length_of(spans: [Span], count: Int) -> F64 { distance_over(spans, count).value }
+
+pub spec fn distance_over(spans: [Span], count: Int) -> Distance {
   decreases count
 
-  if not 0 < count <= spans.size { return 0.0 }
-  length_of(spans, count - 1) + spans[count - 1].length
+  if not 0 < count <= spans.size { return Distance {} }
+  distance_over(spans, count - 1).plus(spans[count - 1].length)
 }
 
 // Returns the distance from the bridge's left end to `supports[joint]`.
@@ -30,14 +33,14 @@ pub fn Bridge.position_of(self, joint: Size) -> F64 {
   require joint <= @spans.size
   claim identical(result, length_of(@spans, joint))
 
-  var position = 0.0
+  var position = Distance {}
   for i, span in @spans[..joint] {
-    invariant identical(position, length_of(@spans, i))
+    invariant identical(position, distance_over(@spans, i))
 
-    position += span.length
+    position = position.plus(span.length)
   }
 
-  position
+  position.value
 }
 
 pub fn Bridge.length(self) -> F64 { @position_of(@spans.size) }

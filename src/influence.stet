@@ -45,12 +45,12 @@ pub fn line_for(beam: Beam, station: Station, effect: Effect, sense: Sense) -> L
   claim result.is_zero_outside(beam.length)
 
   home = beam.members[station.span]
-  position = home.start + station.fraction * home.length
+  position = min(home.start + station.fraction * home.length, home.end)
   margin = closeness * beam.length
   sign = sense.orient(1.0)
   Sides { lefts, rights } = sides_of(beam, station, position, effect)
 
-  prove 0.0 <= home.start <= position <= home.end() <= beam.length
+  prove 0.0 <= home.start <= position <= home.end <= beam.length
   prove 0.0 <= margin <= 1e40
   prove -margin <= position - margin <= position + margin <= beam.length + margin
 
@@ -124,7 +124,7 @@ fn sides_of(beam: Beam, station: Station, position: F64, effect: Effect) -> Side
 // has the same formula with the other sign.
 fn hanging_left(member: Member, position: F64, effect: Effect) -> Cubic {
   match effect {
-    :moment => cubic.straight(member.start - position, member.end() - position)
+    :moment => cubic.straight(member.start - position, member.end - position)
     :shear => Cubic { constant: -1.0 }
   }
 }

@@ -2,6 +2,7 @@
 
 part proofs/traffic
 
+import ./distance { Distance }
 import ./line { Line }
 import ./problem { Problem, is_amount, is_magnitude, max_steps }
 import ./refusals { crosses_in_time, is_good_traffic, is_good_vehicle, is_size, traffic_has }
@@ -78,26 +79,20 @@ fn Vehicle.is_valid(self) -> Bool {
 }
 
 // Returns how far each axle is behind the front one.
-//
-// What each addition loses to rounding is carried into the next (Kahan's sum). Otherwise a long
-// train's rear axles would drift by enough to miss a station that they should be right on.
 pub fn Vehicle.offsets(self) -> List<F64> {
   require @weights.size == @spacings.size + 1
   claim never panics
   claim result.size == @spacings.size + 1 and result[0] == 0.0
   claim every offset in result { 0.0 <= offset <= result[result.size - 1] }
 
-  var offsets: List<F64> = [0.0], offset = 0.0, lost = 0.0
+  var offsets: List<F64> = [0.0], offset = Distance {}
   for i, spacing in @spacings {
     invariant offsets.size == i + 1
-    invariant offset >= 0.0 and identical(offsets[offsets.size - 1], offset)
-    invariant every earlier in offsets { 0.0 <= earlier <= offset }
+    invariant offset.value >= 0.0 and identical(offsets[offsets.size - 1], offset.value)
+    invariant every earlier in offsets { 0.0 <= earlier <= offset.value }
 
-    gap = spacing + lost
-    next = if gap > 0.0 { offset + gap } else { offset }
-    lost = gap - (next - offset)
-    offset = next
-    offsets.push(offset)
+    offset = offset.plus(spacing)
+    offsets.push(offset.value)
   }
 
   offsets
