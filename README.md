@@ -50,7 +50,7 @@ out/girder.h explains each field. No call keeps any state, so threads may share 
 On one core, with 20 vehicles, 5 cm steps and 11 stations in each span, 5 spans take about 0.1 s, 20 take 0.6 s and 100 take 5 s. hosts/c/timing.c measures that.
 
 ## What's proved
-These hold in floating point, for every input. The claims are on the exports in girder.stet and in proved.stet, and src/refusals.stet and src/steps.stet define their terms.
+These hold in floating point, for every input. Most of the claims are on the exports in girder.stet and in proved.stet, and src/refusals.stet and src/steps.stet define their terms.
 
 **Refusals**
 - Input within the limits in NOTES.md is accepted, even with no stations. The one exception is a beam that's nearly hinged, and that can only be said of one with a free joint between two supports.
@@ -62,15 +62,16 @@ These hold in floating point, for every input. The claims are on the exports in 
 - Replaying an extreme's cause succeeds, and gives that extreme bit for bit.
 - Every step of every vehicle can be replayed, in both directions, from its entry until its last axle is past the far end. None is worse than the extreme, although the search passes over most of them.
 - A step's effect is each of that vehicle's weights times the influence line where the axle stands, plus its spread load times the area found for the line.
+- Each axle is its spacing behind the one before, and each joint is its span's length past the one before, to within 1e-14 of the distance so far plus 1e-49.
 - Adding vehicles, anywhere in the list, never narrows a range, and every range includes 0.
 - The spread load's part never has the helpful sign, so it never makes an extreme milder than its axles alone.
 
-**Where the proofs stop.** They take the influence line, its area and each axle's distance behind the front one as the code works them out, so they'd hold of wrong ones too. They also count a NaN as no worse than anything.
+**Where the proofs stop.** They take the influence line and its area as the code works them out, so they'd hold of wrong ones too. They don't stop the roundings in a long row of spans or axles from piling up. They also count a NaN as no worse than anything.
 
 ## What's only tested
 - **The influence lines.** They're compared with textbook cases and a separate stiffness-method model. Against exact arithmetic, they're within 1e-10 of their scale when lengths and stiffnesses vary a thousandfold, and within 1e-6 when they vary by 1e8 and 1e27.
 - **Where the spread load lies.** Its effect is compared with the model's harmful area, to 1e-10 of the line's whole area plus 1e-8.
-- **Which side of a station or a tip an axle is on.** Jobs in decimal sizes, such as 24.37, 4.3 and 0.1, are compared at every step with the model in whole millimeters. Axles' distances are compared with exact sums of the spacings.
+- **Which side of a station or a tip an axle is on.** Jobs in decimal sizes, such as 24.37, 4.3 and 0.1, are compared at every step with the model in whole millimeters. Axles' distances are compared with exact sums of the spacings, and stations and tips with exact sums of thousands of spans.
 - **Which beams count as nearly hinged.** That's compared with exact arithmetic, and no generated beam whose stiffnesses are within a billionfold is refused as one.
 - The words of each refusal, which cause wins a tie, that no result is infinite or NaN, and calls from C, also on several threads at once.
 

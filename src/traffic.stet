@@ -2,7 +2,7 @@
 
 part proofs/traffic
 
-import ./distance { Distance }
+import ./distance { Distance, is_past }
 import ./line { Line }
 import ./problem { Problem, is_amount, is_magnitude, max_steps }
 import ./refusals { crosses_in_time, is_good_traffic, is_good_vehicle, is_size, traffic_has }
@@ -84,12 +84,24 @@ pub fn Vehicle.offsets(self) -> List<F64> {
   claim never panics
   claim result.size == @spacings.size + 1 and result[0] == 0.0
   claim every offset in result { 0.0 <= offset <= result[result.size - 1] }
+  claim if is_good_vehicle(self) and result[result.size - 1] <= 1e40 {
+    every i, spacing in @spacings { is_past(result[i + 1], result[i], spacing) }
+  }
 
   var offsets: List<F64> = [0.0], offset = Distance {}
   for i, spacing in @spacings {
     invariant offsets.size == i + 1
     invariant offset.value >= 0.0 and identical(offsets[offsets.size - 1], offset.value)
     invariant every earlier in offsets { 0.0 <= earlier <= offset.value }
+    invariant if is_good_vehicle(self) and offset.value <= 1e40 {
+      offset.is_close() and every j in 0..i { is_past(offsets[j + 1], offsets[j], @spacings[j]) }
+    }
+
+    prove if is_good_vehicle(self) and offset.value <= 1e40 {
+      offset.plus(spacing).is_close() and is_past(offset.plus(spacing).value, offset.value, spacing)
+    } by {
+      offset.moves_on(spacing)
+    }
 
     offset = offset.plus(spacing)
     offsets.push(offset.value)
