@@ -76,4 +76,4 @@ These hold in floating point, for every input. Most of the claims are on the exp
 - The words of each refusal, which cause wins a tie, that no result is infinite or NaN, and calls from C, also on several threads at once.
 
 ## What's checked at run time
-A number that's no member of its enum is caught on the way in. That, or a lack of memory, aborts the process, unless the call is inside `girder_TRY`.
+A number that's no member of its enum is caught on the way in, and so is an output array that overlaps another argument. Either of those, or a lack of memory or of stack for the recursion, aborts the process, unless the call is inside `girder_TRY`.

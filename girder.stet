@@ -12,8 +12,8 @@ import ./src/steps { is_loading_of, is_under_way }
 import ./src/traffic { Cause, Fleet, Traffic }
 
 // Sets `moments[i]` and `shears[i]` to the extremes at `stations[i]`, over every step of every
-// vehicle in both directions. The two arrays needn't be initialized. If the call is refused, it
-// writes nothing.
+// vehicle in both directions. The two arrays needn't be initialized, but mustn't overlap each other
+// or the input. If the call is refused, it writes nothing.
 export fn envelope(
   bridge: Bridge,
   traffic: Traffic,
@@ -117,7 +117,7 @@ export fn replay(
 
 // Sets each of `ordinates` to the effect at a station of a unit load at the matching position,
 // which is measured from the bridge's left end. A load that's right on the station counts as being
-// just to its right. If the call is refused, it writes nothing.
+// just to its right. The two arrays mustn't overlap. If the call is refused, it writes nothing.
 export fn influence_line(
   bridge: Bridge,
   station: Station,

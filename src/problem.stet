@@ -8,7 +8,7 @@ export const max_magnitude = 1e30
 // this.
 export const resolution = 1e-9
 
-// For the same reason, a vehicle has to get across in this many steps.
+// A vehicle has to get across in this many steps, since positions couldn't resolve shorter ones.
 export const max_steps = 1_000_000_000
 
 // Returns true if the number can be a length or a stiffness.

@@ -117,6 +117,18 @@ static void test_bad_tag(void) {
   girder_free_heap(&heap);
 }
 
+// So does an output array that overlaps another argument, as in a call that's made in place.
+static void test_overlap(void) {
+  double numbers[] = {16, 48};
+  girder_F64Slice positions = {numbers, COUNT(numbers)};
+  girder_MutableF64Slice ordinates = {numbers, COUNT(numbers)};
+  girder_Heap heap = {0};
+  EXPECT(girder_TRY(&heap, girder_influence_line(&two_spans, &pier, girder_Effect_moment, positions, ordinates))
+         != girder_RETURNED);
+  EXPECT(numbers[0] == 16 && numbers[1] == 48);
+  girder_free_heap(&heap);
+}
+
 static bool is_described_as(girder_Problem problem, const char *wanted) {
   girder_Text text = girder_describe(&problem);
   bool is_same = text.size == strlen(wanted) && memcmp(text.data, wanted, text.size) == 0;
@@ -141,6 +153,7 @@ int main(void) {
   test_threads();
   test_unstable();
   test_bad_tag();
+  test_overlap();
   test_describe();
   puts("The C tests passed.");
 }
