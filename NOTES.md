@@ -1,11 +1,11 @@
 # Notes
 
 ## Open questions about the spec
-- **What is a step?** The spec gives no size. The caller passes one length, and step k puts the front axle k of them past the end where the vehicle enters. A peak that falls between two steps is missed, so the answer is the worst *step*, and can be a little under the worst position.
+- **What is a step?** The spec gives no size. The caller passes one length, and step k puts the front axle k of them past the end where the vehicle enters. A peak that falls between two steps is missed, so the answer is the worst *step*, and is usually a little under the worst position. Within a step of a free tip it can be far under, since an axle may step right over that stretch. Axles of 35, 145 and 145 that are 4.27 apart, in steps of 0.05, give a tip a shear of 35 and not 145. Also trying each axle right on each station and tip would mend that, but a cause would no longer be a step.
 - **Whose is the spread load?** Each vehicle carries its own, which may be 0, since codes pair one with a design truck and none with most permit trucks. It also lies under the vehicle, wherever that makes the effect worse.
 - **Does an axle that would relieve an effect count?** Yes. The spec only exempts the spread load, though some codes also leave out such axles.
 - **Which supports are there?** Each end of a span is free, pinned or fixed. The beam is continuous, so there are no hinges, and supports don't settle or spring.
-- **Should a vehicle over a thousand times as long as the bridge be refused?** It's accepted, but rounding may then put an axle that belongs right on a station just beside it, so that the worst shear is found a step away and is a little low.
+- **Should a vehicle over a thousand times as long as the bridge be refused?** It's accepted, but rounding may then put an axle that belongs right on a station just beside it, so that the worst shear is found a step away. That was seen from 5,000 times, and loses as much as any missed peak: 31% on a span of 1.73 in steps of 0.6, and all of it if a step is longer than the span. Refusing would also turn away a 2 km train on a 1.73 m culvert, which comes out right.
 
 ## Rules that must always hold
 1. The bending and shear that I'm given are those of my beam: they agree with beam theory.

@@ -44,7 +44,7 @@ out/girder.h explains each field. No call keeps any state, so threads may share 
 
 - **Supports** are free, pinned or fixed. A free one is an overhang's tip, or a change of section between two piers.
 - **Signs.** Weights push down, and a sagging moment is positive. Shear is positive at the left end of a simple span.
-- **Steps.** At step k, the front axle is `k * step_length` past the end where the vehicle entered. A peak between two steps is missed, so keep the step small beside your shortest span. Short steps cost little.
+- **Steps.** At step k, the front axle is `k * step_length` past the end where the vehicle entered. A peak between two steps is missed, so keep the step small beside your shortest span. Within a step of a free tip a whole axle can be missed, unless the step divides every spacing. Short steps usually cost little, but where the worst effect is level, as under a tandem at the middle of a simple span, every step of that stretch is tried. That takes about 0.25 s for a million steps.
 - **Factors** are yours to apply. A result gives the axles' and the spread load's parts, but the cause is chosen by their plain sum. So if you factor the two differently, as for impact, scale the weights before the call.
 
 On one core, with 20 vehicles, 5 cm steps and 11 stations in each span, 5 spans take about 0.1 s, 20 take 0.6 s and 100 take 5 s. hosts/c/timing.c measures that.
