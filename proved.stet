@@ -119,6 +119,8 @@ pub fn more_vehicles_never_narrow_the_range(
   spec many = Fleet(more, beam.length)
   spec station = question.stations[question.index]
   prove is_extreme(beam, few, station, question.effect, question.sense, before)
+
+  // That vehicle is somewhere in the longer list.
   prove any i in 0..more.vehicles.size {
     identical(more.vehicles[i], fewer.vehicles[before.cause.vehicle])
   }

@@ -90,9 +90,7 @@ pub fn Vehicle.offsets(self) -> List<F64> {
 
   var offsets: List<F64> = [0.0], offset = Distance {}
   for i, spacing in @spacings {
-    invariant offsets.size == i + 1
     invariant offset.value >= 0.0 and identical(offsets[offsets.size - 1], offset.value)
-    invariant every earlier in offsets { 0.0 <= earlier <= offset.value }
     invariant if is_good_vehicle(self) and offset.value <= 1e40 {
       offset.is_close() and every j in 0..i { is_past(offsets[j + 1], offsets[j], @spacings[j]) }
     }

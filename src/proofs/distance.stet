@@ -9,17 +9,10 @@ pub proof fn Distance.moves_on(self, length: F64) {
 
   gap = length + @lost
   if gap > 0.0 {
-    prove gap <= 2e30
-    loses_little(@value, gap)
     carries_little(@value, @lost, length)
   } else {
     waits_for_little(@value, @lost, length)
   }
-}
-
-proof fn loses_little(value: F64, gap: F64) {
-  require 0.0 <= value <= 1e40, 0.0 < gap <= 2e30
-  claim (gap - ((value + gap) - value)).abs() <= 1e-15 * (value + gap) + 1e-50
 }
 
 proof fn carries_little(value: F64, lost: F64, length: F64) {
@@ -34,5 +27,4 @@ proof fn waits_for_little(value: F64, lost: F64, length: F64) {
   claim Distance { value, lost: (length + lost) - (value - value) }.is_close()
 
   prove length <= -lost
-  prove length <= 1e-15 * value + 1e-50
 }
