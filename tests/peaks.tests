@@ -1,0 +1,65 @@
+// A line's sharp peaks are at its station and at free tips, where a whole step may never land.
+
+import /src/bridge { Span, Support }
+import /src/influence { Station }
+import ./samples { Job, OwnedVehicle }
+
+fn job_with(
+  lengths: [F64],
+  supports: [Support],
+  vehicles: [OwnedVehicle],
+  step_length: F64,
+) -> Job {
+  Job {
+    spans: lengths.map(length => Span { length, stiffness: 1.0 }),
+    supports,
+    vehicles,
+    step_length,
+  }
+}
+
+fn truck(spread_load: F64 = 0.0) -> OwnedVehicle {
+  OwnedVehicle { weights: [35.0, 145.0, 145.0], spacings: [4.27, 4.27], spread_load }
+}
+
+fn one_axle() -> OwnedVehicle {
+  OwnedVehicle { weights: [100.0], spacings: [], spread_load: 0.0 }
+}
+
+const two_pins: [Support; 2] = [:pinned, :pinned]
+const left_end = Station { span: 0, fraction: 0.0 }
+const midspan = Station { span: 0, fraction: 0.5 }
+
+test "the shear at a free tip is that of the heaviest axle" {
+  right = job_with([20.0, 3.0], [:pinned, :pinned, :free], [truck()], 0.05)
+  expect right.extreme(Station { span: 1, fraction: 1.0 }, :shear, :maximum).value == 145.0
+
+  left = job_with([3.0, 20.0], [:free, :pinned, :pinned], [truck()], 0.05)
+  expect left.extreme(left_end, :shear, :minimum).value == -145.0
+}
+
+test "an overhang's root is bent most by a heavy axle on the tip" {
+  job = job_with([20.0, 1.2], [:pinned, :pinned, :free], [truck()], 0.5)
+  found = job.extreme(Station { span: 1, fraction: 0.0 }, :moment, :minimum)
+  expect found.value.is_near(-174.0, 1e-9)
+}
+
+test "a span's end shear has the rear axle right on the support" {
+  job = job_with([12.0], two_pins, [truck(spread_load: 9.3)], 0.5)
+  found = job.extreme(left_end, :shear, :maximum)
+  expect found.value.is_near(304.2958, 5e-5) and found.from_spread.is_near(55.8, 1e-9)
+}
+
+test "an axle whose steps pass over midspan is still tried there" {
+  job = job_with([10.0], two_pins, [one_axle()], 3.0)
+  expect job.extreme(midspan, :moment, :maximum).value.is_near(250.0, 1e-9)
+  expect job.extreme(midspan, :shear, :minimum).value.is_near(-50.0, 1e-9)
+  expect job.extreme(midspan, :shear, :maximum).value.is_near(50.0, 1e-9)
+}
+
+test "a vehicle governs even if none of its whole steps would" {
+  pair = OwnedVehicle { weights: [10.0, 100.0], spacings: [1.0], spread_load: 0.0 }
+  job = job_with([10.0], two_pins, [one_axle(), pair], 5.0)
+  found = job.extreme(midspan, :moment, :maximum)
+  expect found.value.is_near(270.0, 1e-9) and found.cause.vehicle == 1
+}
