@@ -22,31 +22,33 @@ fn in_meters(job: Job) -> Job {
   }
 }
 
-// Returns the model's effect of a vehicle's axles at each step, until the last axle has left.
-fn crossing(
+fn step_when_gone(job: Job, vehicle: OwnedVehicle) -> Int {
+  way = job.length() + vehicle.offset_of(vehicle.spacings.size)
+  ((way / job.step_length).floor().to_int() else panic("a small number")) + 1
+}
+
+// Returns the model's effect of a vehicle's axles, when the front one is `front` past the end where
+// it entered.
+fn axle_effect(
   job: Job,
   line: model.Line,
   sense: Sense,
-  vehicle: Int,
+  vehicle: OwnedVehicle,
   is_backward: Bool,
-) -> List<F64> {
-  OwnedVehicle { weights, spacings, .. } = job.vehicles[vehicle]
-  length = model.start_of(job.spans, job.spans.size)
-  var effects = List<F64>()
-  loop {
-    var effect = 0.0, traveled = F64(effects.size) * job.step_length
-    for i, weight in weights {
-      if i > 0 { traveled -= spacings[i - 1] }
-      effect += weight
-        * line.ordinate(sense, if is_backward { length - traveled } else { traveled })
-    }
-
-    effects.push(effect)
-    if traveled > length { return effects }
+  front: F64,
+) -> F64 {
+  var effect = 0.0
+  for i, weight in vehicle.weights {
+    traveled = front - vehicle.offset_of(i)
+    effect += weight
+      * line.ordinate(sense, if is_backward { job.length() - traveled } else { traveled })
   }
+
+  effect
 }
 
-// Compares every step, and then the extreme. `job` and `distance` are in millimeters.
+// Compares every whole step. Then the extreme has to be the worst of those and of each axle on the
+// station and on each free tip. `job` and `distance` are in millimeters.
 fn compare(job: Job, span: Int, distance: F64, effect: Effect, sense: Sense) {
   line = model.line_at(job.bridge(), span, distance, effect)
   per_unit = if effect == :moment { 1000.0 } else { 1.0 }
@@ -60,11 +62,17 @@ fn compare(job: Job, span: Int, distance: F64, effect: Effect, sense: Sense) {
   for vehicle, owned in job.vehicles {
     spread = owned.spread_load * line.area(sign) / 1000.0
     for is_backward in [false, true] {
-      for step, axles in crossing(job, line, sense, vehicle, is_backward) {
+      for step in 0..=step_when_gone(job, owned) {
+        axles = axle_effect(job, line, sense, owned, is_backward, F64(step) * job.step_length)
         cause = Cause { vehicle, is_backward, step }
         found = girder.replay(real.bridge(), traffic, station, effect, sense, cause)
         expect found.from_axles.is_near(axles / per_unit, tolerance)
         expect found.from_spread.is_near(spread / per_unit, tolerance)
+        worst = max(worst, sign * (axles + spread) / per_unit)
+      }
+
+      for front in job.fronts_on_peaks(owned, is_backward, span, distance) {
+        axles = axle_effect(job, line, sense, owned, is_backward, front)
         worst = max(worst, sign * (axles + spread) / per_unit)
       }
     }

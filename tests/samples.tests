@@ -6,6 +6,7 @@ import /src/bridge { Bridge, Span, Support, is_stable }
 import /src/extremes { Loading, Range }
 import /src/influence { Effect, Sense, Station }
 import /src/traffic { Cause, Traffic, Vehicle }
+import ./model
 
 pub type Small = Int where 1 <= it <= 12
 pub type Eighths = Int where 0 <= it <= 8
@@ -49,6 +50,13 @@ pub data Job {
 
 pub data OwnedVehicle { weights: List<F64>, spacings: List<F64>, spread_load: F64 }
 
+// Returns how far `weights[index]` is behind the front axle.
+pub fn OwnedVehicle.offset_of(self, index: Int) -> F64 {
+  var offset = 0.0
+  for spacing in @spacings[..index] { offset += spacing }
+  offset
+}
+
 pub fn VehicleDraw.vehicle(self) -> OwnedVehicle {
   OwnedVehicle {
     weights: [F64(@front)] + @rest.map(axle => F64(axle.1)),
@@ -69,6 +77,33 @@ pub fn job_of(bridge: BridgeDraw, traffic: TrafficDraw) -> Job? {
 }
 
 pub fn Job.bridge(self) -> Bridge { Bridge { spans: @spans, supports: @supports } }
+
+pub fn Job.length(self) -> F64 { model.start_of(@spans, @spans.size) }
+
+// Returns the positions of the section that's `distance` along `spans[span]`, and of the free tips.
+pub fn Job.peaks(self, span: Int, distance: F64) -> List<F64> {
+  var peaks: List<F64> = [model.start_of(@spans, span) + distance]
+  if @supports[0] == :free { peaks.push(0.0) }
+  if @supports[@spans.size] == :free { peaks.push(@length()) }
+  peaks
+}
+
+// Returns how far the front axle is past the end where it entered, for each axle on each peak.
+pub fn Job.fronts_on_peaks(
+  self,
+  vehicle: OwnedVehicle,
+  is_backward: Bool,
+  span: Int,
+  distance: F64,
+) -> List<F64> {
+  var fronts = List<F64>()
+  for peak in @peaks(span, distance) {
+    traveled = if is_backward { @length() - peak } else { peak }
+    for i in 0..vehicle.weights.size { fronts.push(traveled + vehicle.offset_of(i)) }
+  }
+
+  fronts
+}
 
 pub fn Job.vehicle_list(self) -> List<Vehicle> {
   var vehicles = List<Vehicle>()
