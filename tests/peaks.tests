@@ -63,3 +63,11 @@ test "a vehicle governs even if none of its whole steps would" {
   found = job.extreme(midspan, :moment, :maximum)
   expect found.value.is_near(270.0, 1e-9) and found.cause.vehicle == 1
 }
+
+test "an axle far behind the front one still lands right on each support" {
+  long = OwnedVehicle { weights: [0.0, 100.0], spacings: [15_000.6], spread_load: 0.0 }
+  job = job_with([1.73], two_pins, [long], 0.6)
+  expect job.extreme(left_end, :shear, :maximum).value.is_near(100.0, 1e-9)
+  expect job.extreme(Station { span: 0, fraction: 1.0 }, :shear, :minimum).value
+    .is_near(-100.0, 1e-9)
+}
