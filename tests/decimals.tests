@@ -180,3 +180,40 @@ test "the last axle of a long train still lands right on a short bridge's suppor
   right = job.extreme(Station { span: 0, fraction: 1.0 }, :shear, :minimum)
   expect left.value.is_near(100.0, tolerance) and right.value.is_near(-100.0, tolerance)
 }
+
+// The spacing is from twice the bridge's length to 1e26 times it, and rounds in any way.
+data TrainDraw { digits: Int, power: Int, steps: Int, ahead: u8, behind: u8 }
+  where 2_000 <= digits <= 99_999, 0 <= power <= 24, 1 <= steps <= 10_000
+
+test "an axle is right on the station and on each tip, however long its vehicle is" (
+  draw: JobDraw,
+  train: TrainDraw,
+  which: u8,
+  inside: LengthDraw,
+  effect: Effect,
+) {
+  job = draw.job()
+  if not is_stable(job.supports) { return }
+
+  // One axle weighs anything, and the others only make the vehicle long.
+  var real = in_meters(job)
+  spacing = real.length() * F64.from_decimal(train.digits, train.power - 3)
+  weights = List.filled(train.ahead % 8, 0.0) + [1.0] + List.filled(train.behind % 8, 0.0)
+  spacings = List.filled(weights.size - 1, spacing)
+  real.vehicles = [OwnedVehicle { weights, spacings, spread_load: 0.0 }]
+  real.step_length = spacing / F64(train.steps)
+
+  span = Int(which) % job.spans.size
+  length = job.spans[span].length
+  per_unit = if effect == :moment { 1000.0 } else { 1.0 }
+  for distance in [0.0, inside.millimeters(job.step_length) % length, length] {
+    line = model.line_at(job.bridge(), span, distance, effect)
+    station = Station { span, fraction: distance / length }
+    for peak in job.peaks(span, distance) {
+      expect real.extreme(station, effect, :maximum).value
+        >= line.ordinate(:maximum, peak) / per_unit - tolerance
+      expect real.extreme(station, effect, :minimum).value
+        <= line.ordinate(:minimum, peak) / per_unit + tolerance
+    }
+  }
+}
