@@ -8,7 +8,7 @@ import ./src/extremes { Loading, Range, is_range }
 import ./src/influence { Effect, Sense, Station }
 import ./src/problem { Problem }
 import ./src/refusals { bridge_has, is_good_bridge, is_good_job, is_good_station, job_has }
-import ./src/steps { is_loading_of, is_under_way }
+import ./src/steps { is_loading_of, is_real }
 import ./src/traffic { Cause, Fleet, Traffic }
 
 // Sets `moments[i]` and `shears[i]` to the extremes at `stations[i]`, over every step of every
@@ -69,9 +69,9 @@ export fn envelope(
   }
 }
 
-// Returns the effect at a station of one vehicle at one step. An extreme's own cause gives that
-// extreme again, exactly. `sense` says which side of the station an axle that's right on it is on:
-// the one that makes the effect higher, or lower.
+// Returns the effect at a station of the vehicle that a cause names, standing where the cause says.
+// An extreme's own cause gives that extreme again, exactly. `sense` says which side of the station
+// an axle that's right on it is on: the one that makes the effect higher, or lower.
 export fn replay(
   bridge: Bridge,
   traffic: Traffic,
@@ -98,7 +98,7 @@ export fn replay(
 
   claim if fails problem {
     if problem == :bad_cause {
-      not is_under_way(traffic, cause, length_of(bridge.spans, bridge.spans.size))
+      not is_real(traffic, cause, length_of(bridge.spans, bridge.spans.size))
     } else {
       job_has(bridge, traffic, [station], problem)
     }

@@ -54,7 +54,7 @@ pub fn no_step_is_worse(
   extreme = question.ask(traffic, edit outputs) else return proof_only(true)
   spec length = length_of(question.bridge.spans, question.bridge.spans.size)
   other = question.replay(traffic, cause)
-    else return proof_only(not steps.is_under_way(traffic, cause, length))
+    else return proof_only(not steps.is_real(traffic, cause, length))
   proof_only(not question.sense.is_worse(other.value, extreme.value))
 }
 

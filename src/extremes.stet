@@ -20,13 +20,13 @@ pub data Range { minimum: Loading, maximum: Loading }
 // `line` has to have been drawn for `sense`.
 pub fn loading_of(line: Line, sense: Sense, fleet: Fleet, cause: Cause) -> Loading {
   require fleet.has(cause)
-  claim result.cause == cause
+  claim identical(result.cause, cause)
   claim identical(result.value, sense.orient(search.effect_of(line, fleet, cause)))
   claim not sense.is_worse(result.from_axles, result.value)
   claim not sense.is_worse(0.0, result.from_spread)
 
   train = fleet.trains[cause.vehicle]
-  axles = train.axle_effect(line, cause.is_backward, cause.step)
+  axles = train.axle_effect(line, train.stance_of(cause))
   spread = train.spread_load * line.positive_area()
   prove not spread < 0.0
   prove not axles > axles + spread

@@ -16,7 +16,7 @@ data Crossing { line: read Line, train: read Train, vehicle: Int, is_backward: B
 pub spec fn effect_of(line: Line, fleet: Fleet, cause: Cause) -> F64 {
   if not fleet.has(cause) { return 0.0 }
   train = fleet.trains[cause.vehicle]
-  train.axle_effect(line, cause.is_backward, cause.step) + train.spread_load * line.positive_area()
+  train.axle_effect(line, train.stance_of(cause)) + train.spread_load * line.positive_area()
 }
 
 // Of causes that tie, this returns the earlier vehicle, and then the forward direction.
@@ -54,7 +54,7 @@ fn crossing_of(line: Line, area: F64, fleet: Fleet, vehicle: Size, is_backward: 
 fn Crossing.at(self, step: Step) -> Candidate {
   Candidate {
     cause: Cause { vehicle: @vehicle, is_backward: @is_backward, step },
-    effect: @train.axle_effect(@line, @is_backward, step) + @spread,
+    effect: @train.axle_effect(@line, @train.at_step(@is_backward, step)) + @spread,
   }
 }
 
@@ -64,7 +64,12 @@ fn Crossing.ceiling(self, first: Step, last: Step) -> F64 {
 
   axles = @train.axle_ceiling(@line, @is_backward, first, last)
   prove every step in first..last + 1 { not @at(step).effect > axles + @spread } by {
-    sums_keep_order(@train.axle_effect(@line, @is_backward, step), @spread, axles, @spread)
+    sums_keep_order(
+      @train.axle_effect(@line, @train.at_step(@is_backward, step)),
+      @spread,
+      axles,
+      @spread,
+    )
   }
 
   axles + @spread

@@ -11,7 +11,7 @@ fn worst_of_every_step(line: Line, fleet: Fleet) -> Cause {
     spread = train.spread_load * line.positive_area()
     for is_backward in [false, true] {
       for step in 0..=train.last_step {
-        effect = train.axle_effect(line, is_backward, step) + spread
+        effect = train.axle_effect(line, train.at_step(is_backward, step)) + spread
         if effect > highest {
           (worst, highest) = (Cause { vehicle, is_backward, step }, effect)
         }

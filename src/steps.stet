@@ -7,7 +7,7 @@ import ./influence { Sense }
 import ./line { Line }
 import ./refusals { is_good_vehicle }
 import ./search
-import ./traffic { Cause, Fleet, Traffic, Train, Vehicle }
+import ./traffic { Cause, Fleet, Traffic, Train, Vehicle, placed_step }
 
 // How far an axle is past the end where its vehicle entered.
 pub spec fn traveled(step: Int, step_length: F64, offset: F64) -> F64 {
@@ -21,16 +21,33 @@ pub spec fn has_left(vehicle: Vehicle, step: Int, step_length: F64, bridge_lengt
   }
 }
 
-// Says that the cause names one of the vehicles, at a step from its entry until it has left.
-pub spec fn is_under_way(traffic: Traffic, cause: Cause, bridge_length: F64) -> Bool {
-  0 <= cause.vehicle < traffic.vehicles.size
-    and cause.step >= 0
-    and not has_left(
-      traffic.vehicles[cause.vehicle],
-      cause.step,
-      traffic.step_length,
-      bridge_length,
-    )
+// Says that the cause names one of the vehicles, either at a step from its entry until it has left,
+// or with one of its axles placed on the bridge.
+pub spec fn is_real(traffic: Traffic, cause: Cause, bridge_length: F64) -> Bool {
+  vehicle = traffic.vehicles.get(cause.vehicle) else return false
+  if cause.step == placed_step {
+    1 <= cause.axle <= vehicle.weights.size and 0.0 <= cause.position <= bridge_length
+  } else {
+    cause.step >= 0 and not has_left(vehicle, cause.step, traffic.step_length, bridge_length)
+  }
+}
+
+// Where the cause puts the axle that's `offsets[index]` behind the front one.
+pub spec fn axle_position(
+  offsets: [F64],
+  index: Int,
+  cause: Cause,
+  step_length: F64,
+  bridge_length: F64,
+) -> F64 {
+  offset = offsets.get(index) else return 0.0
+  if cause.step == placed_step {
+    ahead = (offsets.get(cause.axle - 1) else 0.0) - offset
+    if cause.is_backward { cause.position - ahead } else { cause.position + ahead }
+  } else {
+    distance = traveled(cause.step, step_length, offset)
+    if cause.is_backward { bridge_length - distance } else { 0.0 + distance }
+  }
 }
 
 // The effect of a vehicle's first `count` axles: each one's weight, times the line's height where
@@ -47,8 +64,7 @@ pub spec fn effect_of_axles(
   decreases count
 
   if not 0 < count <= min(vehicle.weights.size, offsets.size) { return 0.0 }
-  distance = traveled(cause.step, step_length, offsets[count - 1])
-  position = if cause.is_backward { bridge_length - distance } else { distance }
+  position = axle_position(offsets, count - 1, cause, step_length, bridge_length)
   effect_of_axles(line, vehicle, offsets, count - 1, cause, step_length, bridge_length)
     + vehicle.weights[count - 1] * line.at(position)
 }
@@ -77,7 +93,7 @@ pub spec fn is_loading_of(
     bridge_length,
   )
   spread = vehicle.spread_load * line.positive_area()
-  found.cause == cause
+  identical(found.cause, cause)
     and identical(found.from_axles, sense.orient(axles))
     and identical(found.from_spread, sense.orient(spread))
     and identical(found.value, sense.orient(axles + spread))

@@ -7,7 +7,7 @@ import ./line { Line }
 import ./problem { Problem, is_amount, is_magnitude, max_steps }
 import ./refusals { crosses_in_time, is_good_traffic, is_good_vehicle, is_size, traffic_has }
 import ./rounding { scaling_keeps_order, sums_keep_order }
-import ./steps { effect_of_axles, has_left, is_train_of, is_under_way, traveled }
+import ./steps { effect_of_axles, has_left, is_real, is_train_of, traveled }
 
 // `weights` lists the axles from front to back, and `spacings` has the gap after each but the last.
 // `spread_load` is the weight per length of the traffic that goes with it. That's placed wherever
@@ -17,12 +17,18 @@ pub data Vehicle { weights: [F64], spacings: [F64], spread_load: F64 = 0.0 }
 // Each vehicle crosses alone, `step_length` at a time.
 pub data Traffic { vehicles: [Vehicle], step_length: F64 }
 
-// Where a vehicle stands. Its front axle is `step * step_length` past the end at which it entered,
-// which is the bridge's left end, or its right end if `is_backward`.
+// The `step` of a cause that puts an axle right on a station or a tip.
+export const placed_step = -1
+
+// Where a vehicle stands. It entered at the bridge's left end, or its right end if `is_backward`.
+//
+// If `step` is 0 or more, the front axle is `step * step_length` past that end, and the last two
+// fields are ignored. If it's `placed_step`, axle number `axle` is right at `position`, which is
+// measured from the bridge's left end. The front axle is number 1, so that 0 names none.
 //
 // The direction is a Bool because C can then pass an output array that it hasn't initialized. A
 // variant's tag would be tested on the way in.
-pub data Cause { vehicle: Int, is_backward: Bool, step: Int }
+pub data Cause { vehicle: Int, is_backward: Bool, step: Int, axle: Int = 0, position: F64 = 0.0 }
 
 // `offset` is how far the axle is behind the front one.
 pub data Axle { weight: F64, offset: F64 } where weight >= 0.0, offset.is_finite()
@@ -48,7 +54,7 @@ pub fn Fleet.new(traffic: Traffic, bridge_length: F64) -> Fleet fails Problem {
   claim if fails problem { traffic_has(traffic, bridge_length, problem) }
   claim if succeeds and bridge_length >= 1e-30 {
     every cause: Cause {
-      if is_under_way(traffic, cause, bridge_length) { result.has(cause) }
+      if is_real(traffic, cause, bridge_length) { result.has(cause) }
     }
   }
 
@@ -164,23 +170,49 @@ fn steps_over(distance: F64, step_length: F64) -> Int? {
 }
 
 pub fn Fleet.has(self, cause: Cause) -> Bool {
-  0 <= cause.vehicle < @trains.size and 0 <= cause.step <= @trains[cause.vehicle].last_step
+  0 <= cause.vehicle < @trains.size and @trains[cause.vehicle].has(cause)
 }
 
-// Each position is worked out from the step's number, so that rounding doesn't build up.
-fn Train.position(self, axle: Axle, is_backward: Bool, step: Step) -> F64 {
-  distance = F64(step) * @step_length - axle.offset
-  if is_backward { @bridge_length - distance } else { distance }
+pub fn Train.has(self, cause: Cause) -> Bool {
+  if cause.step == placed_step {
+    1 <= cause.axle <= @axles.size and 0.0 <= cause.position <= @bridge_length
+  } else {
+    0 <= cause.step <= @last_step
+  }
 }
 
-// Returns the effect of the axles at one step.
-pub fn Train.axle_effect(self, line: Line, is_backward: Bool, step: Step) -> F64 {
-  claim identical(result, @effect_of_first(@axles.size, line, is_backward, step))
+// A train's front axle is `lead` past position `origin`, in the direction that it's going.
+pub data Stance { is_backward: Bool, origin: F64, lead: F64 }
+
+// The offset comes off the lead first. An axle whose offset is the lead is then exactly at the
+// origin, however large the two are.
+fn Stance.position_of(self, axle: Axle) -> F64 {
+  distance = @lead - axle.offset
+  if @is_backward { @origin - distance } else { @origin + distance }
+}
+
+// Each stance is worked out from the step's number, so that rounding doesn't build up.
+pub fn Train.at_step(self, is_backward: Bool, step: Step) -> Stance {
+  origin = if is_backward { @bridge_length } else { 0.0 }
+  Stance { is_backward, origin, lead: F64(step) * @step_length }
+}
+
+pub fn Train.stance_of(self, cause: Cause) -> Stance {
+  require @has(cause)
+
+  if cause.step != placed_step { return @at_step(cause.is_backward, cause.step) }
+  Stance {
+    is_backward: cause.is_backward,
+    origin: cause.position,
+    lead: @axles[cause.axle - 1].offset,
+  }
+}
+
+pub fn Train.axle_effect(self, line: Line, stance: Stance) -> F64 {
+  claim identical(result, @effect_of_first(@axles.size, line, stance))
 
   var effect = 0.0
-  for axle in @axles {
-    effect += axle.weight * line.at(@position(axle, is_backward, step))
-  }
+  for axle in @axles { effect += axle.weight * line.at(stance.position_of(axle)) }
 
   effect
 }
@@ -188,24 +220,27 @@ pub fn Train.axle_effect(self, line: Line, is_backward: Bool, step: Step) -> F64
 // Returns a number that `axle_effect` never exceeds, from step `first` to step `last`.
 pub fn Train.axle_ceiling(self, line: Line, is_backward: Bool, first: Step, last: Step) -> F64 {
   require first <= last
-  claim every step in first..last + 1 { not @axle_effect(line, is_backward, step) > result }
+  claim every step in first..last + 1 {
+    not @axle_effect(line, @at_step(is_backward, step)) > result
+  }
 
   var ceiling = 0.0
   for i, axle in @axles {
     invariant every step in first..last + 1 {
-      not @effect_of_first(i, line, is_backward, step) > ceiling
+      not @effect_of_first(i, line, @at_step(is_backward, step)) > ceiling
     }
 
-    start = @position(axle, is_backward, first)
-    end = @position(axle, is_backward, last)
+    start = @at_step(is_backward, first).position_of(axle)
+    end = @at_step(is_backward, last).position_of(axle)
     (low, high) = if is_backward { (end, start) } else { (start, end) }
     highest = line.ceiling(low, high)
     prove every step in first..last + 1 {
-      not @effect_of_first(i + 1, line, is_backward, step) > ceiling + axle.weight * highest
+      not @effect_of_first(i + 1, line, @at_step(is_backward, step))
+        > ceiling + axle.weight * highest
     } by {
       @moves_one_way(axle, is_backward, first, step)
       @moves_one_way(axle, is_backward, step, last)
-      @next_axle_keeps_order(i, line, is_backward, step, ceiling, highest)
+      @next_axle_keeps_order(i, line, @at_step(is_backward, step), ceiling, highest)
     }
 
     ceiling += axle.weight * highest

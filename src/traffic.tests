@@ -19,8 +19,8 @@ test "a vehicle enters front first from either end, and is gone by its last step
   train = fleet.trains[0]
   expect train.last_step == 8
 
-  forward = List.filled_by(9, step => train.axle_effect(line, false, step))
-  backward = List.filled_by(9, step => train.axle_effect(line, true, step))
+  forward = List.filled_by(9, step => train.axle_effect(line, train.at_step(false, step)))
+  backward = List.filled_by(9, step => train.axle_effect(line, train.at_step(true, step)))
   expect forward == [1.0, 13.0, 35.0, 257.0, 479.0, 690.0, 800.0, 0.0, 0.0]
   expect backward == [9.0, 97.0, 75.0, 853.0, 631.0, 410.0, 200.0, 0.0, 0.0]
 }

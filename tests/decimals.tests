@@ -5,7 +5,7 @@
 import /girder
 import /src/bridge { Span, Support, is_stable }
 import /src/influence { Effect, Sense, Station }
-import /src/traffic { Cause, Traffic }
+import /src/traffic { Cause, Traffic, placed_step }
 import ./model
 import ./samples { Job, OwnedVehicle, Small }
 
@@ -214,6 +214,46 @@ test "an axle is right on the station and on each tip, however long its vehicle 
         >= line.ordinate(:maximum, peak) / per_unit - tolerance
       expect real.extreme(station, effect, :minimum).value
         <= line.ordinate(:minimum, peak) / per_unit + tolerance
+    }
+  }
+}
+
+test "a cause that places an axle keeps the vehicle there, at any station and for either effect" (
+  draw: JobDraw,
+  which: u8,
+  inside: LengthDraw,
+  along: LengthDraw,
+  is_backward: Bool,
+) {
+  job = draw.job()
+  if not is_stable(job.supports) { return }
+
+  real = in_meters(job)
+  traffic = Traffic { vehicles: real.vehicle_list(), step_length: real.step_length }
+  span = Int(which) % job.spans.size
+  distance = inside.millimeters(job.step_length) % job.spans[span].length
+  station = Station { span, fraction: distance / job.spans[span].length }
+  position = along.millimeters(job.step_length) % job.length()
+  traveled = if is_backward { job.length() - position } else { position }
+
+  for effect in Effect.all {
+    line = model.line_at(job.bridge(), span, distance, effect)
+    per_unit = if effect == :moment { 1000.0 } else { 1.0 }
+    for i in 0..job.vehicles[0].weights.size {
+      front = traveled + job.vehicles[0].offset_of(i)
+      cause = Cause {
+        vehicle: 0,
+        is_backward,
+        step: placed_step,
+        axle: i + 1,
+        position: position / 1000.0,
+      }
+
+      for sense in Sense.all {
+        found = girder.replay(real.bridge(), traffic, station, effect, sense, cause)
+        axles = axle_effect(job, line, sense, job.vehicles[0], is_backward, front)
+        expect found.from_axles.is_near(axles / per_unit, tolerance)
+      }
     }
   }
 }

@@ -87,6 +87,22 @@ static void *test_envelope(void *unused) {
   return unused;
 }
 
+// A cause of just a vehicle, a direction and a step means that step, whatever else its memory holds.
+static void test_step_cause(void) {
+  girder_Cause named = {.vehicle = 0, .is_backward = false, .step = 160};
+  girder_Cause assigned = garbage().moments[0].minimum.cause;
+  assigned.vehicle = 0;
+  assigned.is_backward = false;
+  assigned.step = 160;
+
+  girder_Cause causes[] = {named, assigned};
+  for (size_t i = 0; i < COUNT(causes); i++) {
+    girder_LoadingOrProblem found =
+      girder_replay(&two_spans, &traffic, &pier, girder_Effect_moment, girder_Sense_minimum, &causes[i]);
+    EXPECT(found.kind == girder_LoadingOrProblem_ok && is_near(found.ok.from_axles, -300));
+  }
+}
+
 static void *repeat_envelope(void *unused) {
   for (int i = 0; i < 50; i++) test_envelope(NULL);
   return unused;
@@ -150,6 +166,7 @@ static void test_describe(void) {
 int main(void) {
   test_influence_line();
   test_envelope(NULL);
+  test_step_cause();
   test_threads();
   test_unstable();
   test_bad_tag();

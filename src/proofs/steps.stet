@@ -11,7 +11,8 @@ proof fn axles_that_left_add_nothing(
   bridge_length: F64,
 ) {
   require 1e-30 <= bridge_length <= 1e40, line.is_zero_outside(bridge_length)
-  require is_good_vehicle(vehicle), has_left(vehicle, cause.step, step_length, bridge_length)
+  require cause.step >= 0, is_good_vehicle(vehicle)
+  require has_left(vehicle, cause.step, step_length, bridge_length)
   claim effect_of_axles(line, vehicle, vehicle.offsets(), count, cause, step_length, bridge_length)
     == 0.0
   decreases count
@@ -23,7 +24,7 @@ proof fn axles_that_left_add_nothing(
 
   earlier =
     effect_of_axles(line, vehicle, vehicle.offsets(), count - 1, cause, step_length, bridge_length)
-  position = if cause.is_backward { bridge_length - distance } else { distance }
+  position = axle_position(vehicle.offsets(), count - 1, cause, step_length, bridge_length)
   adds_nothing(earlier, vehicle.weights[count - 1], line.at(position))
 }
 
@@ -63,8 +64,8 @@ pub proof fn the_last_step_reaches_zero(
   prove not sense.is_worse(sense.orient(search.effect_of(line, fleet, last)), found.value)
   beats_spread_alone(
     sense,
-    train.axle_effect(line, found.cause.is_backward, found.cause.step),
-    train.axle_effect(line, last.is_backward, last.step),
+    train.axle_effect(line, train.stance_of(found.cause)),
+    train.axle_effect(line, train.stance_of(last)),
     spread,
   )
 }

@@ -2,28 +2,21 @@
 
 part of traffic
 
-pub spec fn Train.effect_of_first(
-  self,
-  count: Int,
-  line: Line,
-  is_backward: Bool,
-  step: Step,
-) -> F64 {
+pub spec fn Train.effect_of_first(self, count: Int, line: Line, stance: Stance) -> F64 {
   decreases count
 
   if not 0 < count <= @axles.size { return 0.0 }
   axle = @axles[count - 1]
-  @effect_of_first(count - 1, line, is_backward, step)
-    + axle.weight * line.at(@position(axle, is_backward, step))
+  @effect_of_first(count - 1, line, stance) + axle.weight * line.at(stance.position_of(axle))
 }
 
 proof fn Train.moves_one_way(self, axle: Axle, is_backward: Bool, early: Step, late: Step) {
   require early <= late
-  claim if is_backward {
-    @position(axle, is_backward, early) >= @position(axle, is_backward, late)
-  } else {
-    @position(axle, is_backward, early) <= @position(axle, is_backward, late)
-  }
+
+  spec start = @at_step(is_backward, early).position_of(axle)
+  spec end = @at_step(is_backward, late).position_of(axle)
+
+  claim if is_backward { start >= end } else { start <= end }
 
   prove F64(early) * @step_length <= F64(late) * @step_length
   prove F64(early) * @step_length - axle.offset <= F64(late) * @step_length - axle.offset
@@ -33,25 +26,19 @@ proof fn Train.next_axle_keeps_order(
   self,
   i: Size,
   line: Line,
-  is_backward: Bool,
-  step: Step,
+  stance: Stance,
   ceiling: F64,
   highest: F64,
 ) {
   require i < @axles.size
-  require not @effect_of_first(i, line, is_backward, step) > ceiling
-  require not line.at(@position(@axles[i], is_backward, step)) > highest
-  claim not @effect_of_first(i + 1, line, is_backward, step) > ceiling + @axles[i].weight * highest
+  require not @effect_of_first(i, line, stance) > ceiling
+  require not line.at(stance.position_of(@axles[i])) > highest
+  claim not @effect_of_first(i + 1, line, stance) > ceiling + @axles[i].weight * highest
 
   weight = @axles[i].weight
-  ordinate = line.at(@position(@axles[i], is_backward, step))
+  ordinate = line.at(stance.position_of(@axles[i]))
   scaling_keeps_order(weight, ordinate, highest)
-  sums_keep_order(
-    @effect_of_first(i, line, is_backward, step),
-    weight * ordinate,
-    ceiling,
-    weight * highest,
-  )
+  sums_keep_order(@effect_of_first(i, line, stance), weight * ordinate, ceiling, weight * highest)
 }
 
 // A step is at least a billionth of the way, which is far more than rounding and the margin.
@@ -79,9 +66,9 @@ pub proof fn Train.carries_its_vehicle(
   count: Int,
 ) {
   require is_train_of(self, vehicle, @step_length, @bridge_length)
-  require 0 <= cause.step <= @last_step, 0 <= count <= @axles.size
+  require @has(cause), 0 <= count <= @axles.size
   claim identical(
-    @effect_of_first(count, line, cause.is_backward, cause.step),
+    @effect_of_first(count, line, @stance_of(cause)),
     effect_of_axles(line, vehicle, vehicle.offsets(), count, cause, @step_length, @bridge_length),
   )
   decreases count
