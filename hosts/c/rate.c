@@ -24,13 +24,31 @@ static const girder_Vehicle vehicles[VEHICLES] = {
    .spread_load = 0},
 };
 
+static const girder_Bridge bridge = {.spans = {spans, SPANS}, .supports = {supports, SPANS + 1}};
+static const girder_Traffic traffic = {.vehicles = {vehicles, VEHICLES}, .step_length = 0.05};
+
+static double bridge_length(void) {
+  double length = 0;
+  for (int i = 0; i < SPANS; i++) length += spans[i].length;
+  return length;
+}
+
+// Returns how far the front axle is past the end where its vehicle entered.
+static double front_of(girder_Cause cause, const girder_Traffic *traffic, double bridge_length) {
+  if (cause.step != girder_placed_step) return cause.step * traffic->step_length;
+
+  double front = cause.is_backward ? bridge_length - cause.position : cause.position;
+  for (int64_t i = 0; i < cause.axle - 1; i++) front += traffic->vehicles.data[cause.vehicle].spacings.data[i];
+  return front;
+}
+
 static void print_loading(girder_Loading loading) {
-  printf("  %8.1f %-6s %s %4" PRId64, loading.value, names[loading.cause.vehicle],
-         loading.cause.is_backward ? "<-" : "->", loading.cause.step);
+  printf("  %8.1f %-6s %s %6.2f", loading.value, names[loading.cause.vehicle],
+         loading.cause.is_backward ? "<-" : "->", front_of(loading.cause, &traffic, bridge_length()));
 }
 
 static void print_table(const char *title, const girder_Station *stations, const girder_Range *ranges) {
-  printf("%s\nspan   at   minimum cause     step   maximum cause     step\n", title);
+  printf("%s\nspan   at   minimum cause      front   maximum cause      front\n", title);
   for (int i = 0; i < STATIONS; i++) {
     printf("%4" PRId64 " %4.1f", stations[i].span, stations[i].fraction);
     print_loading(ranges[i].minimum);
@@ -40,9 +58,6 @@ static void print_table(const char *title, const girder_Station *stations, const
 }
 
 int main(void) {
-  girder_Bridge bridge = {.spans = {spans, SPANS}, .supports = {supports, SPANS + 1}};
-  girder_Traffic traffic = {.vehicles = {vehicles, VEHICLES}, .step_length = 0.05};
-
   girder_Station stations[STATIONS];
   for (int i = 0; i < STATIONS; i++) {
     stations[i].span = i / (DIVISIONS + 1);
