@@ -12,8 +12,9 @@ import ./src/steps { is_loading_of, is_real }
 import ./src/traffic { Cause, Fleet, Traffic }
 
 // Sets `moments[i]` and `shears[i]` to the extremes at `stations[i]`, over every step of every
-// vehicle in both directions. The two arrays needn't be initialized, but mustn't overlap each other
-// or the input. If the call is refused, it writes nothing.
+// vehicle in both directions. Each axle is also tried right on the station and on each free tip.
+// The two arrays needn't be initialized, but mustn't overlap each other or the input. If the call
+// is refused, it writes nothing.
 export fn envelope(
   bridge: Bridge,
   traffic: Traffic,

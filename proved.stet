@@ -88,6 +88,7 @@ pub fn every_range_includes_zero(
   prove is_extreme(beam, fleet, station, question.effect, question.sense, extreme)
   proof steps.the_last_step_reaches_zero(
     influence.line_for(beam, station, question.effect, question.sense),
+    influence.peaks_for(beam, station),
     question.sense,
     fleet,
     extreme,
@@ -127,6 +128,7 @@ pub fn more_vehicles_never_narrow_the_range(
 
   proof extremes.a_shared_train_is_covered(
     influence.line_for(beam, station, question.effect, question.sense),
+    influence.peaks_for(beam, station),
     question.sense,
     few,
     before,

@@ -31,11 +31,13 @@ data PinnedEnd { row: Size, inner_row: Size, across: F64 }
 pub type Beam {
   pub readonly members: List<Member>,
   pub readonly length: F64,
+  pub readonly free_tips: List<F64>,
   factors: Factors,
   left_end: PinnedEnd?,
   right_end: PinnedEnd?,
 }
   claim is_laid_out(@members, @length)
+  claim every tip in @free_tips { 0.0 <= tip <= @length }
   claim every member in @members { member.role.fits(@factors.size()) }
   claim end_fits(@left_end, @factors.size()) and end_fits(@right_end, @factors.size())
 
@@ -117,7 +119,14 @@ pub fn Beam.new(bridge: Bridge) -> Beam fails Problem {
     joints_are_in_order(bridge.spans, i + 1, members.size)
   }
 
-  Beam { members, length: bridge.length(), factors: tridiagonal.factor(rows), left_end, right_end }
+  Beam {
+    members,
+    length: bridge.length(),
+    free_tips: bridge.free_tips(),
+    factors: tridiagonal.factor(rows),
+    left_end,
+    right_end,
+  }
 }
 
 // Returns the joints whose supports aren't free.

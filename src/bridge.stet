@@ -45,6 +45,16 @@ pub fn Bridge.position_of(self, joint: Size) -> F64 {
 
 pub fn Bridge.length(self) -> F64 { @position_of(@spans.size) }
 
+// Returns the position of each end of the bridge that nothing holds.
+pub fn Bridge.free_tips(self) -> List<F64> {
+  require @supports.size == @spans.size + 1
+
+  var tips = List<F64>()
+  if @supports[0] == :free { tips.push(0.0) }
+  if @supports[@spans.size] == :free { tips.push(@length()) }
+  tips
+}
+
 // Returns true unless the beam could drop or tip over without bending.
 pub fn is_stable(supports: [Support]) -> Bool {
   claim result

@@ -38,7 +38,7 @@ pub fn loading_of(line: Line, sense: Sense, fleet: Fleet, cause: Cause) -> Loadi
   }
 }
 
-// Says that `found` is what its own cause gives, and that no other cause gives worse.
+// Says that `found` is what its own cause gives, and that no other step gives worse.
 pub spec fn is_extreme(
   beam: Beam,
   fleet: Fleet,
@@ -49,15 +49,28 @@ pub spec fn is_extreme(
 ) -> Bool {
   station.is_within(beam.members.size)
     and influence.line_for(beam, station, effect, sense) returns _
-    and is_worst_on(influence.line_for(beam, station, effect, sense), sense, fleet, found)
+    and influence.peaks_for(beam, station) returns _
+    and is_worst_on(
+      influence.line_for(beam, station, effect, sense),
+      influence.peaks_for(beam, station),
+      sense,
+      fleet,
+      found,
+    )
 }
 
-pub spec fn is_worst_on(line: Line, sense: Sense, fleet: Fleet, found: Loading) -> Bool {
-  fleet.has(found.cause)
+pub spec fn is_worst_on(
+  line: Line,
+  peaks: [F64],
+  sense: Sense,
+  fleet: Fleet,
+  found: Loading,
+) -> Bool {
+  search.is_tried(found.cause, fleet, peaks)
     and loading_of(line, sense, fleet, found.cause) returns _
     and identical(loading_of(line, sense, fleet, found.cause), found)
     and every other: Cause {
-      if fleet.has(other) {
+      if search.is_tried(other, fleet, peaks) {
         not sense.is_worse(sense.orient(search.effect_of(line, fleet, other)), found.value)
       }
     }
@@ -76,18 +89,21 @@ pub spec fn is_range(
 }
 
 fn extreme(beam: Beam, fleet: Fleet, station: Station, effect: Effect, sense: Sense) -> Loading {
+  proved require fleet.crosses(beam.length)
   claim is_extreme(beam, fleet, station, effect, sense, result)
 
-  worst_on(influence.line_for(beam, station, effect, sense), sense, fleet)
+  line = influence.line_for(beam, station, effect, sense)
+  worst_on(line, influence.peaks_for(beam, station), sense, fleet)
 }
 
-fn worst_on(line: Line, sense: Sense, fleet: Fleet) -> Loading {
-  claim is_worst_on(line, sense, fleet, result)
+fn worst_on(line: Line, peaks: [F64], sense: Sense, fleet: Fleet) -> Loading {
+  proved require fleet.reaches(peaks)
+  claim is_worst_on(line, peaks, sense, fleet, result)
 
-  cause = search.worst_cause(line, fleet)
+  cause = search.worst_cause(line, peaks, fleet)
   found = loading_of(line, sense, fleet, cause)
   prove every other: Cause {
-    if fleet.has(other) {
+    if search.is_tried(other, fleet, peaks) {
       not sense.is_worse(sense.orient(search.effect_of(line, fleet, other)), found.value)
     }
   } by {
@@ -101,6 +117,7 @@ fn worst_on(line: Line, sense: Sense, fleet: Fleet) -> Loading {
 }
 
 pub fn range_at(beam: Beam, fleet: Fleet, station: Station, effect: Effect) -> Range {
+  proved require fleet.crosses(beam.length)
   claim is_range(beam, fleet, station, effect, result)
 
   Range {
@@ -111,19 +128,20 @@ pub fn range_at(beam: Beam, fleet: Fleet, station: Station, effect: Effect) -> R
 
 pub proof fn a_shared_train_is_covered(
   line: Line,
+  peaks: [F64],
   sense: Sense,
   few: Fleet,
   before: Loading,
   many: Fleet,
   after: Loading,
 ) {
-  require is_worst_on(line, sense, few, before), is_worst_on(line, sense, many, after)
+  require is_worst_on(line, peaks, sense, few, before), is_worst_on(line, peaks, sense, many, after)
   require any train in many.trains { identical(train, few.trains[before.cause.vehicle]) }
   claim not sense.is_worse(before.value, after.value)
 
   vehicle =
     many.trains.find_where(train => identical(train, few.trains[before.cause.vehicle])) else return
   same = Cause { ..before.cause, vehicle }
-  prove many.has(same)
+  prove search.is_tried(same, many, peaks)
   prove identical(search.effect_of(line, many, same), search.effect_of(line, few, before.cause))
 }

@@ -12,6 +12,24 @@ pub fn Station.is_within(self, span_count: Size) -> Bool {
   0 <= @span < span_count and 0.0 <= @fraction <= 1.0
 }
 
+// Returns the station's distance from the bridge's left end.
+fn Station.position_on(self, beam: Beam) -> F64 {
+  require @is_within(beam.members.size)
+  claim 0.0 <= beam.members[@span].start <= result <= beam.members[@span].end <= beam.length
+
+  home = beam.members[@span]
+  min(home.start + @fraction * home.length, home.end)
+}
+
+// Returns the positions where the station's lines can jump or come to a point, which are its own
+// and those of the free tips. A whole step may never put an axle there.
+pub fn peaks_for(beam: Beam, station: Station) -> List<F64> {
+  require station.is_within(beam.members.size)
+  claim every peak in result { 0.0 <= peak <= beam.length }
+
+  [station.position_on(beam)] + beam.free_tips
+}
+
 // A moment is positive if it sags the beam. Shear is positive if the forces to the left of the
 // station add up to a push upward.
 pub type Effect = moment | shear
@@ -44,13 +62,11 @@ pub fn line_for(beam: Beam, station: Station, effect: Effect, sense: Sense) -> L
   claim never panics
   claim result.is_zero_outside(beam.length)
 
-  home = beam.members[station.span]
-  position = min(home.start + station.fraction * home.length, home.end)
+  position = station.position_on(beam)
   margin = closeness * beam.length
   sign = sense.orient(1.0)
   Sides { lefts, rights } = sides_of(beam, station, position, effect)
 
-  prove 0.0 <= home.start <= position <= home.end <= beam.length
   prove 0.0 <= margin <= 1e40
   prove -margin <= position - margin <= position + margin <= beam.length + margin
 

@@ -2,10 +2,11 @@
 //
 // The answer is that of trying every step, but most are never tried. A run of steps is passed over
 // if a ceiling on its effects is no higher than the worst so far, and is otherwise cut in half.
+// Each axle is then placed right on each of the line's peaks, which counts as a further step.
 
 import ./line { Line }
 import ./rounding { sums_keep_order }
-import ./traffic { Cause, Fleet, Step, Train }
+import ./traffic { Cause, Fleet, Step, Train, placed_step }
 
 data Candidate { cause: Cause, effect: F64 }
 
@@ -19,28 +20,35 @@ pub spec fn effect_of(line: Line, fleet: Fleet, cause: Cause) -> F64 {
   train.axle_effect(line, train.stance_of(cause)) + train.spread_load * line.positive_area()
 }
 
+// Says that the cause is a whole step of a crossing, or places an axle on one of the peaks.
+pub spec fn is_tried(cause: Cause, fleet: Fleet, peaks: [F64]) -> Bool {
+  fleet.has(cause)
+    and (cause.step != placed_step or any peak in peaks { identical(peak, cause.position) })
+}
+
 // Of causes that tie, this returns the earlier vehicle, and then the forward direction.
-pub fn worst_cause(line: Line, fleet: Fleet) -> Cause {
-  claim fleet.has(result)
+pub fn worst_cause(line: Line, peaks: [F64], fleet: Fleet) -> Cause {
+  proved require fleet.reaches(peaks)
+  claim is_tried(result, fleet, peaks)
   claim every other: Cause {
-    if fleet.has(other) {
+    if is_tried(other, fleet, peaks) {
       not effect_of(line, fleet, other) > effect_of(line, fleet, result)
     }
   }
 
   area = line.positive_area()
   var worst = crossing_of(line, area, fleet, 0, false).at(0)
-  for vehicle, train in fleet.trains {
-    invariant fleet.has(worst.cause)
+  for vehicle in 0..fleet.trains.size {
+    invariant is_tried(worst.cause, fleet, peaks)
       and identical(worst.effect, effect_of(line, fleet, worst.cause))
     invariant every other: Cause {
-      if fleet.has(other) and other.vehicle < vehicle {
+      if is_tried(other, fleet, peaks) and other.vehicle < vehicle {
         not effect_of(line, fleet, other) > worst.effect
       }
     }
 
-    crossing_of(line, area, fleet, vehicle, false).explore(0, train.last_step, edit worst)
-    crossing_of(line, area, fleet, vehicle, true).explore(0, train.last_step, edit worst)
+    crossing_of(line, area, fleet, vehicle, false).search(peaks, edit worst)
+    crossing_of(line, area, fleet, vehicle, true).search(peaks, edit worst)
   }
 
   worst.cause
@@ -55,6 +63,22 @@ fn Crossing.at(self, step: Step) -> Candidate {
   Candidate {
     cause: Cause { vehicle: @vehicle, is_backward: @is_backward, step },
     effect: @train.axle_effect(@line, @train.at_step(@is_backward, step)) + @spread,
+  }
+}
+
+fn Crossing.placing(self, axle: Int, position: F64) -> Candidate {
+  cause = Cause { vehicle: @vehicle, is_backward: @is_backward, step: placed_step, axle, position }
+  Candidate { cause, effect: @train.axle_effect(@line, @train.stance_of(cause)) + @spread }
+}
+
+// Updates `worst` with the whole steps, and then with each axle on each peak.
+fn Crossing.search(self, peaks: [F64], edit worst: Candidate) {
+  @explore(0, @train.last_step, edit worst)
+  for peak in peaks {
+    for axle in 1..@train.axles.size + 1 {
+      found = @placing(axle, peak)
+      if found.effect > worst.effect { worst = found }
+    }
   }
 }
 

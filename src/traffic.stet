@@ -173,6 +173,17 @@ pub fn Fleet.has(self, cause: Cause) -> Bool {
   0 <= cause.vehicle < @trains.size and @trains[cause.vehicle].has(cause)
 }
 
+pub spec fn Fleet.crosses(self, bridge_length: F64) -> Bool {
+  every train in @trains { identical(train.bridge_length, bridge_length) }
+}
+
+// Says that each position is on the bridge that the trains cross.
+pub spec fn Fleet.reaches(self, positions: [F64]) -> Bool {
+  every train in @trains {
+    every position in positions { 0.0 <= position <= train.bridge_length }
+  }
+}
+
 pub fn Train.has(self, cause: Cause) -> Bool {
   if cause.step == placed_step {
     1 <= cause.axle <= @axles.size and 0.0 <= cause.position <= @bridge_length

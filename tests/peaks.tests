@@ -2,6 +2,7 @@
 
 import /src/bridge { Span, Support }
 import /src/influence { Station }
+import /src/traffic { Cause }
 import ./samples { Job, OwnedVehicle }
 
 fn job_with(
@@ -48,6 +49,7 @@ test "a span's end shear has the rear axle right on the support" {
   job = job_with([12.0], two_pins, [truck(spread_load: 9.3)], 0.5)
   found = job.extreme(left_end, :shear, :maximum)
   expect found.value.is_near(304.2958, 5e-5) and found.from_spread.is_near(55.8, 1e-9)
+  expect not found.cause.is_backward and job.front_of(found.cause).is_near(8.54, 1e-9)
 }
 
 test "an axle whose steps pass over midspan is still tried there" {
@@ -62,6 +64,48 @@ test "a vehicle governs even if none of its whole steps would" {
   job = job_with([10.0], two_pins, [one_axle(), pair], 5.0)
   found = job.extreme(midspan, :moment, :maximum)
   expect found.value.is_near(270.0, 1e-9) and found.cause.vehicle == 1
+  expect job.front_of(found.cause) == 6.0
+}
+
+test "a cause that's replayed at another station leaves the vehicle where it was" {
+  job = job_with([10.0], two_pins, [one_axle()], 3.0)
+  placed = job.extreme(midspan, :moment, :maximum).cause
+  fifth = Station { span: 0, fraction: 0.2 }
+  expect job.replay(fifth, :moment, :maximum, placed).value.is_near(100.0, 1e-9)
+
+  second_step = Cause { vehicle: 0, is_backward: false, step: 2 }
+  expect job.replay(midspan, :moment, :maximum, second_step).value.is_near(200.0, 1e-9)
+}
+
+test "a tie goes to the earlier vehicle and then to forward, whether a step or a placing makes it" {
+  // Only this vehicle's whole steps reach midspan.
+  led = OwnedVehicle { weights: [0.0, 100.0], spacings: [1.0], spread_load: 0.0 }
+  vehicles = each([one_axle(), led], [led, one_axle()])
+  cause = job_with([10.0], two_pins, vehicles, 3.0).extreme(midspan, :moment, :maximum).cause
+  expect cause.vehicle == 0 and not cause.is_backward
+
+  // Only a backward step reaches this station.
+  job = job_with([8.0], two_pins, [one_axle()], 3.0)
+  expect not job.extreme(Station { span: 0, fraction: 0.25 }, :moment, :maximum).cause.is_backward
+}
+
+test "a rounded peak is still found by a whole step, as in README.md's example" {
+  design_truck = OwnedVehicle { ..truck(spread_load: 9.3), spacings: [4.3, 4.3] }
+  job = Job {
+    spans: [Span { length: 30.0, stiffness: 8e6 }; 2],
+    supports: [:pinned; 3],
+    vehicles: [design_truck],
+    step_length: 0.05,
+  }
+
+  pier = Station { span: 0, fraction: 1.0 }
+  found = job.extreme(pier, :moment, :minimum)
+  expect found.value.is_near(-1947.6495, 5e-5)
+
+  // The two directions are mirror images, but rounding makes backward worse by the last bit.
+  expect found.cause == Cause { vehicle: 0, is_backward: true, step: 973 }
+  forward = job.replay(pier, :moment, :minimum, Cause { ..found.cause, is_backward: false })
+  expect found.value < forward.value < found.value + 1e-12
 }
 
 test "an axle far behind the front one still lands right on each support" {

@@ -5,7 +5,7 @@ import /girder
 import /src/bridge { Bridge, Span, Support, is_stable }
 import /src/extremes { Loading, Range }
 import /src/influence { Effect, Sense, Station }
-import /src/traffic { Cause, Traffic, Vehicle }
+import /src/traffic { Cause, Traffic, Vehicle, placed_step }
 import ./model
 
 pub type Small = Int where 1 <= it <= 12
@@ -103,6 +103,18 @@ pub fn Job.fronts_on_peaks(
   }
 
   fronts
+}
+
+// Returns how far the front axle is past the end where it entered, in the way that README.md gives.
+pub fn Job.front_of(self, cause: Cause) -> F64 {
+  if cause.step != placed_step { return F64(cause.step) * @step_length }
+  traveled = if cause.is_backward { @length() - cause.position } else { cause.position }
+  traveled + @vehicles[cause.vehicle].offset_of(cause.axle - 1)
+}
+
+pub fn Job.replay(self, station: Station, effect: Effect, sense: Sense, cause: Cause) -> Loading {
+  traffic = Traffic { vehicles: @vehicle_list(), step_length: @step_length }
+  girder.replay(@bridge(), traffic, station, effect, sense, cause)
 }
 
 pub fn Job.vehicle_list(self) -> List<Vehicle> {

@@ -103,6 +103,21 @@ static void test_step_cause(void) {
   }
 }
 
+// No whole step puts the truck's rear axle on this station, which is 12.34 from the left end.
+static void test_placed_cause(void) {
+  girder_Station station = {.span = 0, .fraction = 12.34 / 32};
+  girder_Range moment, shear;
+  EXPECT(is_ok(girder_envelope(&two_spans, &traffic, (girder_StationSlice){&station, 1},
+                               (girder_MutableRangeSlice){&moment, 1}, (girder_MutableRangeSlice){&shear, 1})));
+  girder_Cause cause = shear.maximum.cause;
+  EXPECT(cause.vehicle == 1 && !cause.is_backward && cause.step == girder_placed_step);
+  EXPECT(cause.axle == 3 && is_near(cause.position, 12.34));
+
+  girder_LoadingOrProblem again =
+    girder_replay(&two_spans, &traffic, &station, girder_Effect_shear, girder_Sense_maximum, &cause);
+  EXPECT(again.kind == girder_LoadingOrProblem_ok && again.ok.value == shear.maximum.value);
+}
+
 static void *repeat_envelope(void *unused) {
   for (int i = 0; i < 50; i++) test_envelope(NULL);
   return unused;
@@ -167,6 +182,7 @@ int main(void) {
   test_influence_line();
   test_envelope(NULL);
   test_step_cause();
+  test_placed_cause();
   test_threads();
   test_unstable();
   test_bad_tag();

@@ -40,12 +40,13 @@ proof fn is_off_from_either_end(distance: F64, bridge_length: F64) {
 
 pub proof fn the_last_step_reaches_zero(
   line: Line,
+  peaks: [F64],
   sense: Sense,
   fleet: Fleet,
   found: Loading,
   vehicle: Vehicle,
 ) {
-  require is_worst_on(line, sense, fleet, found), is_good_vehicle(vehicle)
+  require is_worst_on(line, peaks, sense, fleet, found), is_good_vehicle(vehicle)
 
   spec train = fleet.trains[found.cause.vehicle]
 
