@@ -8,7 +8,7 @@ import ./src/extremes { Loading, Range, is_range }
 import ./src/influence { Effect, Sense, Station }
 import ./src/problem { Problem }
 import ./src/refusals { bridge_has, is_good_bridge, is_good_job, is_good_station, job_has }
-import ./src/steps { is_loading_of, is_real }
+import ./src/steps { is_loading_of, is_real, is_right_on }
 import ./src/traffic { Cause, Fleet, Traffic }
 
 // Sets `moments[i]` and `shears[i]` to the extremes at `stations[i]`, over every step of every
@@ -97,6 +97,10 @@ export fn replay(
       )
   }
 
+  claim if succeeds and cause.step < 0 {
+    is_right_on(traffic, cause, length_of(bridge.spans, bridge.spans.size))
+  }
+
   claim if fails problem {
     if problem == :bad_cause {
       not is_real(traffic, cause, length_of(bridge.spans, bridge.spans.size))
@@ -113,6 +117,7 @@ export fn replay(
   line = influence.line_for(beam, station, effect, sense)
   spec vehicle = traffic.vehicles[cause.vehicle]
   proof fleet.trains[cause.vehicle].carries_its_vehicle(vehicle, line, cause, vehicle.weights.size)
+  proof steps.a_placed_axle_stays_put(fleet.trains[cause.vehicle], vehicle, cause)
   extremes.loading_of(line, sense, fleet, cause)
 }
 

@@ -6,8 +6,9 @@ import ./src/beam { Beam }
 import ./src/bridge { Bridge, length_of }
 import ./src/extremes { Loading, Range, is_extreme }
 import ./src/influence { Effect, Sense, Station }
+import ./src/search
 import ./src/steps
-import ./src/traffic { Cause, Fleet, Traffic }
+import ./src/traffic { Cause, Fleet, Traffic, placed_step }
 
 // One of the four extremes at `stations[index]`.
 pub data Question { bridge: Bridge, stations: [Station], index: Size, effect: Effect, sense: Sense }
@@ -38,23 +39,48 @@ pub fn a_cause_reproduces_its_extreme(
   claim result
 
   extreme = question.ask(traffic, edit outputs) else return proof_only(true)
+
+  spec beam = Beam(question.bridge)
+  spec fleet = Fleet(traffic, beam.length)
+  spec station = question.stations[question.index]
+  spec line = influence.line_for(beam, station, question.effect, question.sense)
+  prove is_extreme(beam, fleet, station, question.effect, question.sense, extreme)
+  prove fleet.has(extreme.cause)
+  prove identical(extremes.loading_of(line, question.sense, fleet, extreme.cause), extreme)
+
   again = question.replay(traffic, extreme.cause)
   proof_only(identical(again, some(extreme)))
 }
 
 // Every step from a vehicle's entry until it has left can be replayed, and none beats the extreme.
+// That includes the further steps that put an axle on the station or on a free tip.
 pub fn no_step_is_worse(
   question: Question,
   traffic: Traffic,
   cause: Cause,
   edit outputs: Outputs,
 ) -> ProofOnly<Bool> {
+  proved require cause.step != placed_step
+    or steps.is_peak(cause.position, question.bridge, question.stations[question.index])
   claim result
 
   extreme = question.ask(traffic, edit outputs) else return proof_only(true)
   spec length = length_of(question.bridge.spans, question.bridge.spans.size)
   other = question.replay(traffic, cause)
     else return proof_only(not steps.is_real(traffic, cause, length))
+
+  spec beam = Beam(question.bridge)
+  spec fleet = Fleet(traffic, beam.length)
+  spec station = question.stations[question.index]
+  spec line = influence.line_for(beam, station, question.effect, question.sense)
+  spec peaks = influence.peaks_for(beam, station)
+  prove is_extreme(beam, fleet, station, question.effect, question.sense, extreme)
+  prove if cause.step == placed_step {
+    any peak in peaks { identical(peak, cause.position) }
+  }
+
+  prove search.is_tried(cause, fleet, peaks)
+  prove identical(other.value, question.sense.orient(search.effect_of(line, fleet, cause)))
   proof_only(not question.sense.is_worse(other.value, extreme.value))
 }
 

@@ -67,6 +67,12 @@ pub fn Beam.new(bridge: Bridge) -> Beam fails Problem {
       and result.length >= 1e-30
       and result.members.size == bridge.spans.size
       and identical(result.length, length_of(bridge.spans, bridge.spans.size))
+      and identical(result.free_tips, bridge.free_tips())
+      and every i, member in result.members {
+        identical(member.start, length_of(bridge.spans, i))
+          and identical(member.end, length_of(bridge.spans, i + 1))
+          and identical(member.length, bridge.spans[i].length)
+      }
   }
 
   bridge.check()

@@ -66,6 +66,7 @@ pub spec fn is_worst_on(
   fleet: Fleet,
   found: Loading,
 ) -> Bool {
+  opaque
   search.is_tried(found.cause, fleet, peaks)
     and loading_of(line, sense, fleet, found.cause) returns _
     and identical(loading_of(line, sense, fleet, found.cause), found)

@@ -66,19 +66,75 @@ fn Crossing.at(self, step: Step) -> Candidate {
   }
 }
 
-fn Crossing.placing(self, axle: Int, position: F64) -> Candidate {
-  cause = Cause { vehicle: @vehicle, is_backward: @is_backward, step: placed_step, axle, position }
-  Candidate { cause, effect: @train.axle_effect(@line, @train.stance_of(cause)) + @spread }
+fn Crossing.effect_of(self, cause: Cause) -> F64 {
+  require @train.has(cause)
+
+  @train.axle_effect(@line, @train.stance_of(cause)) + @spread
+}
+
+spec fn Crossing.tries(self, cause: Cause, peaks: [F64]) -> Bool {
+  cause.vehicle == @vehicle
+    and cause.is_backward == @is_backward
+    and @train.has(cause)
+    and (cause.step != placed_step or any peak in peaks { identical(peak, cause.position) })
+}
+
+// Says that `after` is `before`, or else something worse from this crossing.
+spec fn Crossing.updates(self, before: Candidate, after: Candidate, peaks: [F64]) -> Bool {
+  identical(after, before)
+    or (after.effect > before.effect
+      and @tries(after.cause, peaks)
+      and identical(after.effect, @effect_of(after.cause)))
 }
 
 // Updates `worst` with the whole steps, and then with each axle on each peak.
 fn Crossing.search(self, peaks: [F64], edit worst: Candidate) {
+  proved require every peak in peaks { 0.0 <= peak <= @train.bridge_length }
+  claim every other: Cause {
+    if @tries(other, peaks) { not @effect_of(other) > worst.effect }
+  }
+
+  claim @updates(old worst, worst, peaks)
+
   @explore(0, @train.last_step, edit worst)
-  for peak in peaks {
-    for axle in 1..@train.axles.size + 1 {
-      found = @placing(axle, peak)
-      if found.effect > worst.effect { worst = found }
+  for i, peak in peaks {
+    invariant @updates(old worst, worst, peaks)
+    invariant every other: Cause {
+      if @tries(other, peaks[..i]) { not @effect_of(other) > worst.effect }
     }
+
+    @place_each_axle(peak, edit worst)
+  }
+}
+
+fn Crossing.place_each_axle(self, position: F64, edit worst: Candidate) {
+  proved require 0.0 <= position <= @train.bridge_length
+  claim every other: Cause {
+    if @tries(other, [position]) and other.step == placed_step {
+      not @effect_of(other) > worst.effect
+    }
+  }
+
+  claim @updates(old worst, worst, [position])
+
+  for axle in 1..@train.axles.size + 1 {
+    invariant @updates(old worst, worst, [position])
+    invariant every other: Cause {
+      if @tries(other, [position]) and other.step == placed_step and other.axle < axle {
+        not @effect_of(other) > worst.effect
+      }
+    }
+
+    cause = Cause {
+      vehicle: @vehicle,
+      is_backward: @is_backward,
+      step: placed_step,
+      axle,
+      position,
+    }
+
+    effect = @effect_of(cause)
+    if effect > worst.effect { worst = Candidate { cause, effect } }
   }
 }
 

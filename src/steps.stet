@@ -2,8 +2,9 @@
 
 part proofs/steps
 
+import ./bridge { Bridge, length_of }
 import ./extremes { Loading, is_worst_on }
-import ./influence { Sense }
+import ./influence { Sense, Station }
 import ./line { Line }
 import ./refusals { is_good_vehicle }
 import ./search
@@ -32,6 +33,16 @@ pub spec fn is_real(traffic: Traffic, cause: Cause, bridge_length: F64) -> Bool 
   }
 }
 
+// Says that the position is that of the station, or of an end of the bridge that nothing holds.
+pub spec fn is_peak(position: F64, bridge: Bridge, station: Station) -> Bool {
+  Bridge { spans, supports } = bridge
+  span = spans.get(station.span) else return false
+  along = length_of(spans, station.span) + station.fraction * span.length
+  identical(position, min(along, length_of(spans, station.span + 1)))
+    or (supports.first() == some(:free) and identical(position, 0.0))
+    or (supports.last() == some(:free) and identical(position, length_of(spans, spans.size)))
+}
+
 // Where the cause puts the axle that's `offsets[index]` behind the front one.
 pub spec fn axle_position(
   offsets: [F64],
@@ -48,6 +59,16 @@ pub spec fn axle_position(
     distance = traveled(cause.step, step_length, offset)
     if cause.is_backward { bridge_length - distance } else { 0.0 + distance }
   }
+}
+
+// Says that the cause places one of a vehicle's axles on the bridge, and that no rounding moves it.
+pub spec fn is_right_on(traffic: Traffic, cause: Cause, bridge_length: F64) -> Bool {
+  vehicle = traffic.vehicles.get(cause.vehicle) else return false
+  cause.step == placed_step
+    and is_real(traffic, cause, bridge_length)
+    and vehicle.weights.size == vehicle.spacings.size + 1
+    and axle_position(vehicle.offsets(), cause.axle - 1, cause, traffic.step_length, bridge_length)
+      == cause.position
 }
 
 // The effect of a vehicle's first `count` axles: each one's weight, times the line's height where

@@ -1,4 +1,4 @@
-// Why a vehicle that has left has no effect.
+// Why a vehicle that has left has no effect, and why a placed axle is right where it was put.
 
 part of steps
 
@@ -30,7 +30,7 @@ proof fn axles_that_left_add_nothing(
 
 proof fn is_off_from_either_end(distance: F64, bridge_length: F64) {
   require 1e-30 <= bridge_length <= 1e40, distance > bridge_length + 1e-11 * bridge_length
-  claim distance > bridge_length + 1e-12 * bridge_length
+  claim 0.0 + distance > bridge_length + 1e-12 * bridge_length
   claim bridge_length - distance < -(1e-12 * bridge_length)
 
   edge = bridge_length + 1e-11 * bridge_length
@@ -80,4 +80,23 @@ proof fn beats_spread_alone(sense: Sense, axles: F64, zero: F64, spread: F64) {
   require zero == 0.0, not spread < 0.0
   require not sense.is_worse(sense.orient(zero + spread), sense.orient(axles + spread))
   claim not sense.is_worse(0.0, sense.orient(axles + spread))
+}
+
+pub proof fn a_placed_axle_stays_put(train: Train, vehicle: Vehicle, cause: Cause) {
+  require is_train_of(train, vehicle, train.step_length, train.bridge_length), train.has(cause)
+  claim if cause.step == placed_step {
+    axle_position(vehicle.offsets(), cause.axle - 1, cause, train.step_length, train.bridge_length)
+      == cause.position
+  }
+
+  if cause.step != placed_step { return }
+  prove identical(vehicle.offsets()[cause.axle - 1], train.axles[cause.axle - 1].offset)
+  cancels(train.axles[cause.axle - 1].offset, cause.position)
+}
+
+proof fn cancels(offset: F64, position: F64) {
+  require offset.is_finite(), position >= 0.0
+  claim position + (offset - offset) == position and position - (offset - offset) == position
+
+  prove offset - offset == 0.0
 }

@@ -19,7 +19,10 @@ proof fn Train.moves_one_way(self, axle: Axle, is_backward: Bool, early: Step, l
   claim if is_backward { start >= end } else { start <= end }
 
   prove F64(early) * @step_length <= F64(late) * @step_length
-  prove F64(early) * @step_length - axle.offset <= F64(late) * @step_length - axle.offset
+  (near, far) = (F64(early) * @step_length - axle.offset, F64(late) * @step_length - axle.offset)
+  prove near <= far
+  prove @bridge_length - near >= @bridge_length - far
+  prove 0.0 + near <= 0.0 + far
 }
 
 proof fn Train.next_axle_keeps_order(
