@@ -14,10 +14,11 @@ dist/tests
 compile rate
 dist/rate | diff hosts/c/rate.expected -
 
-# A long viaduct, and nearly the most steps that a crossing may have.
+# A long viaduct, nearly the most steps that a crossing may have, and a train of 200 axles.
 compile timing
 dist/timing 40 20 0.05
 dist/timing 2 5 0.00000012
+dist/timing 5 1 0.05 200
 
 cc -O2 -fPIC -shared -DSTET_HIDES_NOTHING dist/c/girder_rt.c dist/c/girder_try.c dist/c/libgirder.a -pthread -o dist/libgirder.so
 python3 -B hosts/python/exact.py dist/libgirder.so 100

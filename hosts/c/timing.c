@@ -1,13 +1,15 @@
 // Times one envelope of a bridge of spans about 35 m long, with a station at each tenth of each.
 //
-//     timing SPANS VEHICLES STEP_LENGTH
+//     timing SPANS VEHICLES STEP_LENGTH [AXLES]
+//
+// Without AXLES, the vehicles are road trucks of 2 to 11 axles.
 #include <stdio.h>
 #include <stdlib.h>
 #include <time.h>
 
 #include "girder.h"
 
-enum { STATIONS_PER_SPAN = 11, MAX_AXLES = 11 };
+enum { STATIONS_PER_SPAN = 11, MAX_TRUCK_AXLES = 11 };
 
 static void *allocate(size_t count, size_t size) {
   void *block = calloc(count, size);
@@ -23,8 +25,8 @@ static double seconds(void) {
 }
 
 int main(int argc, char **argv) {
-  if (argc != 4) {
-    fputs("usage: timing SPANS VEHICLES STEP_LENGTH\n", stderr);
+  if (argc != 4 && argc != 5) {
+    fputs("usage: timing SPANS VEHICLES STEP_LENGTH [AXLES]\n", stderr);
     return 2;
   }
   size_t span_count = strtoul(argv[1], NULL, 10), vehicle_count = strtoul(argv[2], NULL, 10);
@@ -40,15 +42,15 @@ int main(int argc, char **argv) {
   }
 
   girder_Vehicle *vehicles = allocate(vehicle_count, sizeof *vehicles);
-  struct { double weights[MAX_AXLES], spacings[MAX_AXLES]; } *axles = allocate(vehicle_count, sizeof *axles);
   for (size_t i = 0; i < vehicle_count; i++) {
-    size_t size = 2 + i * 3 % (MAX_AXLES - 1);
+    size_t size = argc == 5 ? strtoul(argv[4], NULL, 10) : 2 + i * 3 % (MAX_TRUCK_AXLES - 1);
+    double *weights = allocate(size, sizeof *weights), *spacings = allocate(size, sizeof *spacings);
     for (size_t j = 0; j < size; j++) {
-      axles[i].weights[j] = 50 + (i * 37 + j * 53) % 71;
-      axles[i].spacings[j] = 1.2 + (i * 11 + j * 29) % 47 / 10.0;
+      weights[j] = 50 + (i * 37 + j * 53) % 71;
+      spacings[j] = 1.2 + (i * 11 + j * 29) % 47 / 10.0;
     }
     vehicles[i] = (girder_Vehicle){
-      .weights = {axles[i].weights, size}, .spacings = {axles[i].spacings, size - 1}, .spread_load = size < 5 ? 9.3 : 0};
+      .weights = {weights, size}, .spacings = {spacings, size - 1}, .spread_load = size < 5 ? 9.3 : 0};
   }
 
   girder_Bridge bridge = {.spans = {spans, span_count}, .supports = {supports, span_count + 1}};
