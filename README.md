@@ -1,5 +1,5 @@
 # Girder
-A library for C programs that finds the worst bending and shear that trucks cause along a continuous bridge beam. It solves the beam once, draws each station's influence lines, and moves every vehicle over them in both directions. For each station you get the lowest and highest moment and shear, each with the vehicle, direction and step that cause it.
+A library for C programs that finds the worst bending and shear that trucks cause along a continuous bridge beam. It solves the beam once, draws each station's influence lines, and moves every vehicle over them in both directions. For each station you get the lowest and highest moment and shear, each with the vehicle, direction and position that cause it.
 
 ## Using it
 Put this in example.c. It's a truck on two 30 m spans, in kN and meters, though any one system of units will do.
@@ -36,7 +36,7 @@ It prints `-1948 kN m over the pier, at step 973`. hosts/c/rate.c is a fuller ca
 | Function | What it does |
 |-|-|
 | `girder_envelope` | Fills your arrays with the extremes at each station |
-| `girder_replay` | Gives the effect of one vehicle, direction and step |
+| `girder_replay` | Gives the effect of one cause, at any station |
 | `girder_influence_line` | Gives the effect of a unit load at positions that you choose |
 | `girder_describe` | Puts a refusal into words, which you free with `girder_drop_Text` |
 
@@ -44,10 +44,26 @@ out/girder.h explains each field. No call keeps any state, so threads may share 
 
 - **Supports** are free, pinned or fixed. A free one is an overhang's tip, or a change of section between two piers.
 - **Signs.** Weights push down, and a sagging moment is positive. Shear is positive at the left end of a simple span.
-- **Steps.** At step k, the front axle is `k * step_length` past the end where the vehicle entered. A peak between two steps is missed, so keep the step small beside your shortest span. Within a step of a free tip a whole axle can be missed, unless the step divides every spacing. Short steps usually cost little, but where the worst effect is level, as under a tandem at the middle of a simple span, every step of that stretch is tried. That takes about 0.25 s for a million steps.
+- **Steps.** At step k, the front axle is `k * step_length` past the end where the vehicle entered. Each axle is also tried right on the station and right on each free tip, which count as further steps. A rounded peak, such as the moment over a pier, may still fall between steps. So may one where an axle that relieves the effect is just off an end of the bridge. So keep the step small beside your shortest span. Short steps usually cost little, but where the worst effect is level, as under a tandem at the middle of a simple span, every step of that stretch is tried. That takes about 0.25 s for a million steps.
+- **Very long vehicles.** An axle that's put on a station or a tip is right on it, however long the vehicle is. Rounding can move the other axles, and any axle at a whole step, by about 1e-15 of the vehicle's length. Up to 1,000 times the bridge's length, that's too little to matter. Beyond that, a second axle that belongs right on the station or a tip at the same moment may be taken as beside it, and its whole effect lost. From about 1e15 times, axles that are a bridge's length apart may be taken as one.
 - **Factors** are yours to apply. A result gives the axles' and the spread load's parts, but the cause is chosen by their plain sum. So if you factor the two differently, as for impact, scale the weights before the call.
 
-On one core, with 20 vehicles, 5 cm steps and 11 stations in each span, 5 spans take about 0.1 s, 20 take 0.6 s and 100 take 5 s. hosts/c/timing.c measures that.
+On one core, with 20 vehicles, 5 cm steps and 11 stations in each span, 5 spans take about 0.1 s, 20 take 0.6 s and 100 take 5 s. One train of 200 axles on those 5 spans takes about 3 s, or 50 ms a station. About 8 ms of that is for putting its axles on the station, and each free tip adds as much again. The time grows as the square of the number of axles. hosts/c/timing.c measures these.
+
+### Where the vehicle stood
+A cause has a `vehicle`, `is_backward` and a `step`. If the step is `girder_placed_step`, which is -1, then axle number `axle` is right at `position`. Axles count from 1 at the front, and a position is measured from the bridge's left end. With any other step those two fields are ignored, so you needn't set them. Either way, the vehicle stays where it is if you replay the cause at another station or for the other effect.
+
+This gives the front axle's position from any cause, as rate.c prints it:
+```c
+// Returns how far the front axle is past the end where its vehicle entered.
+static double front_of(girder_Cause cause, const girder_Traffic *traffic, double bridge_length) {
+  if (cause.step != girder_placed_step) return cause.step * traffic->step_length;
+
+  double front = cause.is_backward ? bridge_length - cause.position : cause.position;
+  for (int64_t i = 0; i < cause.axle - 1; i++) front += traffic->vehicles.data[cause.vehicle].spacings.data[i];
+  return front;
+}
+```
 
 ## What's proved
 These hold in floating point, for every input. Most of the claims are on the exports in girder.stet and in proved.stet, and src/refusals.stet and src/steps.stet define their terms.
@@ -61,7 +77,9 @@ These hold in floating point, for every input. Most of the claims are on the exp
 **Extremes**
 - Replaying an extreme's cause succeeds, and gives that extreme bit for bit.
 - Every step of every vehicle can be replayed, in both directions, from its entry until its last axle is past the far end. None is worse than the extreme, although the search passes over most of them.
-- A step's effect is each of that vehicle's weights times the influence line where the axle stands, plus its spread load times the area found for the line.
+- Every position with an axle on the station or on a free tip can be replayed too, and none is worse than the extreme.
+- A placed axle is exactly at its cause's position, however long the vehicle is. A cause that places an axle which doesn't exist, or one off the bridge, is refused.
+- A cause's effect is each of that vehicle's weights times the influence line where the axle stands, plus its spread load times the area found for the line.
 - Each axle is its spacing behind the one before, and each joint is its span's length past the one before, to within 1e-14 of the distance so far plus 1e-49.
 - Adding vehicles, anywhere in the list, never narrows a range, and every range includes 0.
 - The spread load's part never has the helpful sign, so it never makes an extreme milder than its axles alone.
@@ -71,7 +89,7 @@ These hold in floating point, for every input. Most of the claims are on the exp
 ## What's only tested
 - **The influence lines.** They're compared with textbook cases and a separate stiffness-method model. Against exact arithmetic, they're within 1e-10 of their scale when lengths and stiffnesses vary a thousandfold, and within 1e-6 when they vary by 1e8 and 1e27.
 - **Where the spread load lies.** Its effect is compared with the model's harmful area, to 1e-10 of the line's whole area plus 1e-8.
-- **Which side of a station or a tip an axle is on.** Jobs in decimal sizes, such as 24.37, 4.3 and 0.1, are compared at every step with the model in whole millimeters. Axles' distances are compared with exact sums of the spacings, and stations and tips with exact sums of thousands of spans.
+- **Which side of a station or a tip an axle is on.** Jobs in decimal sizes, such as 24.37, 4.3 and 0.1, are compared at every step with the model in whole millimeters. That includes causes that place an axle, and the extreme has to be the worst of just the steps and placings. A placed axle is also tried in vehicles up to about 1e27 times their bridge. Axles' distances are compared with exact sums of the spacings, and stations and tips with exact sums of thousands of spans.
 - **Which beams count as nearly hinged.** That's compared with exact arithmetic, and no generated beam whose stiffnesses are within a billionfold is refused as one.
 - The words of each refusal, which cause wins a tie, that no result is infinite or NaN, and calls from C, also on several threads at once.
 
