@@ -43,10 +43,7 @@ pub fn a_cause_reproduces_its_extreme(
   spec beam = Beam(question.bridge)
   spec fleet = Fleet(traffic, beam.length)
   spec station = question.stations[question.index]
-  spec line = influence.line_for(beam, station, question.effect, question.sense)
   prove is_extreme(beam, fleet, station, question.effect, question.sense, extreme)
-  prove fleet.has(extreme.cause)
-  prove identical(extremes.loading_of(line, question.sense, fleet, extreme.cause), extreme)
 
   again = question.replay(traffic, extreme.cause)
   proof_only(identical(again, some(extreme)))

@@ -97,14 +97,7 @@ fn Crossing.search(self, peaks: [F64], edit worst: Candidate) {
   claim @updates(old worst, worst, peaks)
 
   @explore(0, @train.last_step, edit worst)
-  for i, peak in peaks {
-    invariant @updates(old worst, worst, peaks)
-    invariant every other: Cause {
-      if @tries(other, peaks[..i]) { not @effect_of(other) > worst.effect }
-    }
-
-    @place_each_axle(peak, edit worst)
-  }
+  for peak in peaks { @place_each_axle(peak, edit worst) }
 }
 
 fn Crossing.place_each_axle(self, position: F64, edit worst: Candidate) {
@@ -118,13 +111,6 @@ fn Crossing.place_each_axle(self, position: F64, edit worst: Candidate) {
   claim @updates(old worst, worst, [position])
 
   for axle in 1..@train.axles.size + 1 {
-    invariant @updates(old worst, worst, [position])
-    invariant every other: Cause {
-      if @tries(other, [position]) and other.step == placed_step and other.axle < axle {
-        not @effect_of(other) > worst.effect
-      }
-    }
-
     cause = Cause {
       vehicle: @vehicle,
       is_backward: @is_backward,

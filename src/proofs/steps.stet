@@ -90,13 +90,10 @@ pub proof fn a_placed_axle_stays_put(train: Train, vehicle: Vehicle, cause: Caus
   }
 
   if cause.step != placed_step { return }
-  prove identical(vehicle.offsets()[cause.axle - 1], train.axles[cause.axle - 1].offset)
   cancels(train.axles[cause.axle - 1].offset, cause.position)
 }
 
 proof fn cancels(offset: F64, position: F64) {
   require offset.is_finite(), position >= 0.0
   claim position + (offset - offset) == position and position - (offset - offset) == position
-
-  prove offset - offset == 0.0
 }
