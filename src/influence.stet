@@ -103,7 +103,9 @@ pub fn line_for(beam: Beam, station: Station, effect: Effect, sense: Sense) -> L
 
   breaks.push(beam.length + margin)
   pieces.push(Piece {})
-  Line { pieces, breaks }
+  line = Line { pieces, breaks }
+  proof line.is_zero_on_the_road(beam.length)
+  line
 }
 
 fn piece_of(member: Member, curve: Cubic, from: F64, to: F64) -> Piece {

@@ -1,4 +1,4 @@
-// Why an influence line stays under its ceiling.
+// Why an influence line stays under its ceiling, and is 0 off the bridge.
 
 part of line
 
@@ -38,4 +38,12 @@ proof fn Line.stays_under(self, low: F64, position: F64, high: F64, ceiling: F64
 proof fn Line.index_keeps_order(self, low: F64, high: F64) {
   require low <= high
   claim @index_at(low) <= @index_at(high)
+}
+
+pub proof fn Line.is_zero_on_the_road(self, length: F64) {
+  require 0.0 <= length <= 1e40, @breaks.size > 0
+  require identical(@pieces[0], Piece {}), identical(@breaks[0], -(1e-12 * length))
+  require identical(@pieces[@breaks.size], Piece {})
+  require identical(@breaks[@breaks.size - 1], length + 1e-12 * length)
+  claim @is_zero_outside(length)
 }
