@@ -2,11 +2,11 @@
 
 part proofs/traffic
 
+import ./axles { Axle, Stance, add_ceiling, add_effect, stays_under_ceiling, with_first }
 import ./distance { Distance, is_past }
 import ./line { Line }
 import ./problem { Problem, is_amount, is_magnitude, max_steps }
 import ./refusals { crosses_in_time, is_good_traffic, is_good_vehicle, is_size, traffic_has }
-import ./rounding { scaling_keeps_order, sums_keep_order }
 import ./steps { effect_of_axles, has_left, is_real, is_train_of, traveled }
 
 // `weights` lists the axles from front to back, and `spacings` has the gap after each but the last.
@@ -29,9 +29,6 @@ export const placed_step = -1
 // The direction is a Bool because C can then pass an output array that it hasn't initialized. A
 // variant's tag would be tested on the way in.
 pub data Cause { vehicle: Int, is_backward: Bool, step: Int, axle: Int = 0, position: F64 = 0.0 }
-
-// `offset` is how far the axle is behind the front one.
-pub data Axle { weight: F64, offset: F64 } where weight >= 0.0, offset.is_finite()
 
 pub type Step = Int where 0 <= it <= max_steps + 1
 
@@ -192,16 +189,6 @@ pub fn Train.has(self, cause: Cause) -> Bool {
   }
 }
 
-// A train's front axle is `lead` past position `origin`, in the direction that it's going.
-pub data Stance { is_backward: Bool, origin: F64, lead: F64 }
-
-// The offset comes off the lead first. An axle whose offset is the lead is then exactly at the
-// origin, however large the two are.
-fn Stance.position_of(self, axle: Axle) -> F64 {
-  distance = @lead - axle.offset
-  if @is_backward { @origin - distance } else { @origin + distance }
-}
-
 // Each stance is worked out from the step's number, so that rounding doesn't build up.
 pub fn Train.at_step(self, is_backward: Bool, step: Step) -> Stance {
   origin = if is_backward { @bridge_length } else { 0.0 }
@@ -220,12 +207,7 @@ pub fn Train.stance_of(self, cause: Cause) -> Stance {
 }
 
 pub fn Train.axle_effect(self, line: Line, stance: Stance) -> F64 {
-  claim identical(result, @effect_of_first(@axles.size, line, stance))
-
-  var effect = 0.0
-  for axle in @axles { effect += axle.weight * line.at(stance.position_of(axle)) }
-
-  effect
+  add_effect(0.0, @axles, line, stance)
 }
 
 // Returns a number that `axle_effect` never exceeds, from step `first` to step `last`.
@@ -235,27 +217,21 @@ pub fn Train.axle_ceiling(self, line: Line, is_backward: Bool, first: Step, last
     not @axle_effect(line, @at_step(is_backward, step)) > result
   }
 
-  var ceiling = 0.0
-  for i, axle in @axles {
-    invariant every step in first..last + 1 {
-      not @effect_of_first(i, line, @at_step(is_backward, step)) > ceiling
-    }
-
-    start = @at_step(is_backward, first).position_of(axle)
-    end = @at_step(is_backward, last).position_of(axle)
-    (low, high) = if is_backward { (end, start) } else { (start, end) }
-    highest = line.ceiling(low, high)
-    prove every step in first..last + 1 {
-      not @effect_of_first(i + 1, line, @at_step(is_backward, step))
-        > ceiling + axle.weight * highest
-    } by {
-      @moves_one_way(axle, is_backward, first, step)
-      @moves_one_way(axle, is_backward, step, last)
-      @next_axle_keeps_order(i, line, @at_step(is_backward, step), ceiling, highest)
-    }
-
-    ceiling += axle.weight * highest
+  (start, end) = (@at_step(is_backward, first), @at_step(is_backward, last))
+  prove every step in first..last + 1 {
+    not @axle_effect(line, @at_step(is_backward, step)) > add_ceiling(0.0, @axles, line, start, end)
+  } by {
+    stays_under_ceiling(
+      0.0,
+      0.0,
+      @axles,
+      @axles.size,
+      line,
+      @at_step(is_backward, step),
+      start,
+      end,
+    )
   }
 
-  ceiling
+  add_ceiling(0.0, @axles, line, start, end)
 }

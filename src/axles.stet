@@ -1,0 +1,60 @@
+// A row of axles that move together, and their effect on an influence line.
+
+part proofs/axles
+
+import ./line { Line }
+import ./rounding { scaling_keeps_order, sums_keep_order }
+
+// `offset` is how far the axle is behind its vehicle's front one.
+pub data Axle { weight: F64, offset: F64 } where weight >= 0.0, offset.is_finite()
+
+// A train's front axle is `lead` past position `origin`, in the direction that it's going.
+pub data Stance { is_backward: Bool, origin: F64, lead: F64 }
+
+// The offset comes off the lead first. An axle whose offset is the lead is then exactly at the
+// origin, however large the two are.
+pub fn Stance.position_of(self, axle: Axle) -> F64 {
+  distance = @lead - axle.offset
+  if @is_backward { @origin - distance } else { @origin + distance }
+}
+
+// Says that `other` is on the same trip, and at least as far along.
+pub spec fn Stance.trails(self, other: Stance) -> Bool {
+  @is_backward == other.is_backward
+    and identical(@origin, other.origin)
+    and @origin.is_finite()
+    and -1e60 <= @lead <= other.lead <= 1e60
+}
+
+pub spec fn Stance.is_between(self, one: Stance, other: Stance) -> Bool {
+  (one.trails(self) and @trails(other)) or (other.trails(self) and @trails(one))
+}
+
+// Returns `sum` plus the effect of each axle in turn.
+pub fn add_effect(sum: F64, axles: [Axle], line: Line, stance: Stance) -> F64 {
+  claim identical(result, with_first(sum, axles, axles.size, line, stance))
+
+  var effect = sum
+  for axle in axles { effect += axle.weight * line.at(stance.position_of(axle)) }
+
+  effect
+}
+
+// Returns a number that `add_effect` never exceeds, for a sum of up to `limit` and a stance between
+// the two that are given.
+pub fn add_ceiling(limit: F64, axles: [Axle], line: Line, one: Stance, other: Stance) -> F64 {
+  claim identical(result, ceiling_with_first(limit, axles, axles.size, line, one, other))
+
+  var ceiling = limit
+  for axle in axles {
+    ceiling += axle.weight * highest_under(axle, line, one, other)
+  }
+
+  ceiling
+}
+
+fn highest_under(axle: Axle, line: Line, one: Stance, other: Stance) -> F64 {
+  (start, end) = (one.position_of(axle), other.position_of(axle))
+  (low, high) = if end < start { (end, start) } else { (start, end) }
+  line.ceiling(low, high)
+}

@@ -1,0 +1,85 @@
+// Why the effect of a row of axles stays under its ceiling.
+
+part of axles
+
+pub spec fn with_first(sum: F64, axles: [Axle], count: Int, line: Line, stance: Stance) -> F64 {
+  decreases count
+
+  if not 0 < count <= axles.size { return sum }
+  axle = axles[count - 1]
+  with_first(sum, axles, count - 1, line, stance) + axle.weight * line.at(stance.position_of(axle))
+}
+
+pub spec fn ceiling_with_first(
+  limit: F64,
+  axles: [Axle],
+  count: Int,
+  line: Line,
+  one: Stance,
+  other: Stance,
+) -> F64 {
+  decreases count
+
+  if not 0 < count <= axles.size { return limit }
+  axle = axles[count - 1]
+  ceiling_with_first(limit, axles, count - 1, line, one, other)
+    + axle.weight * highest_under(axle, line, one, other)
+}
+
+pub proof fn stays_under_ceiling(
+  sum: F64,
+  limit: F64,
+  axles: [Axle],
+  count: Int,
+  line: Line,
+  stance: Stance,
+  one: Stance,
+  other: Stance,
+) {
+  require not sum > limit, stance.is_between(one, other)
+  claim not with_first(sum, axles, count, line, stance)
+    > ceiling_with_first(limit, axles, count, line, one, other)
+  decreases count
+
+  if not 0 < count <= axles.size { return }
+  stays_under_ceiling(sum, limit, axles, count - 1, line, stance, one, other)
+
+  axle = axles[count - 1]
+  (ordinate, highest) = (line.at(stance.position_of(axle)), highest_under(axle, line, one, other))
+  stays_under_highest(axle, line, stance, one, other)
+  scaling_keeps_order(axle.weight, ordinate, highest)
+  sums_keep_order(
+    with_first(sum, axles, count - 1, line, stance),
+    axle.weight * ordinate,
+    ceiling_with_first(limit, axles, count - 1, line, one, other),
+    axle.weight * highest,
+  )
+}
+
+proof fn stays_under_highest(axle: Axle, line: Line, stance: Stance, one: Stance, other: Stance) {
+  require stance.is_between(one, other)
+  claim not line.at(stance.position_of(axle)) > highest_under(axle, line, one, other)
+
+  (behind, ahead) = if one.trails(stance) and stance.trails(other) {
+    (one, other)
+  } else {
+    (other, one)
+  }
+
+  moves_one_way(axle, behind, stance)
+  moves_one_way(axle, stance, ahead)
+}
+
+proof fn moves_one_way(axle: Axle, behind: Stance, ahead: Stance) {
+  require behind.trails(ahead)
+
+  spec start = behind.position_of(axle)
+  spec end = ahead.position_of(axle)
+
+  claim if behind.is_backward { start >= end } else { start <= end }
+
+  (near, far) = (behind.lead - axle.offset, ahead.lead - axle.offset)
+  prove near <= far
+  prove behind.origin - near >= behind.origin - far
+  prove behind.origin + near <= behind.origin + far
+}
