@@ -46,7 +46,8 @@ Problem is Shown {
         "between spans[{i}] and the next support, the beam is too like a hinge to solve accurately"
       :no_vehicles => "there are no vehicles"
       :bad_vehicle(i) =>
-        "vehicles[{i}] needs one more weight than spacings, and numbers from 0 to 1e30"
+        "vehicles[{i}] needs one more weight than spacings, and numbers from 0 to 1e30. "
+          + "A gap that varies must exist, with a longest from its spacing to 1e30, or infinity"
       :bad_step_length => "the step length must be from 1e-30 to 1e30"
       :step_too_short(i) => "vehicles[{i}] would need over a billion steps to cross"
       :bad_cause => "the cause names a vehicle or a step that this traffic doesn't have"

@@ -57,11 +57,21 @@ pub spec fn is_good_vehicle(vehicle: Vehicle) -> Bool {
     and (every weight in vehicle.weights { is_load(weight) })
     and (every spacing in vehicle.spacings { is_load(spacing) })
     and is_load(vehicle.spread_load)
+    and has_good_gap(vehicle)
+}
+
+spec fn has_good_gap(vehicle: Vehicle) -> Bool {
+  longest = vehicle.longest_gap
+  if vehicle.varying_gap == 0 { return longest == 0.0 }
+  shortest = vehicle.spacings.get(vehicle.varying_gap - 1) else return false
+  shortest <= longest and (longest <= 1e30 or not longest.is_finite())
 }
 
 pub spec fn crosses_in_time(vehicle: Vehicle, step_length: F64, bridge_length: F64) -> Bool {
-  vehicle.weights.size == vehicle.spacings.size + 1
-    and (bridge_length + vehicle.offsets()[vehicle.spacings.size]) / step_length <= 1e9
+  if vehicle.weights.size != vehicle.spacings.size + 1 { return false }
+  gap = vehicle.gap(step_length, bridge_length)
+  length = vehicle.offsets()[vehicle.spacings.size] + (gap.last - gap.shortest)
+  (bridge_length + length) / step_length <= 1e9
 }
 
 pub spec fn is_good_traffic(traffic: Traffic, bridge_length: F64) -> Bool {

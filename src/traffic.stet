@@ -4,6 +4,7 @@ part proofs/traffic
 
 import ./axles { Axle, Stance, add_ceiling, add_effect, stays_under_ceiling, with_first }
 import ./distance { Distance, is_past }
+import ./gap { Gap }
 import ./line { Line }
 import ./problem { Problem, is_amount, is_magnitude, max_steps }
 import ./refusals { crosses_in_time, is_good_traffic, is_good_vehicle, is_size, traffic_has }
@@ -12,7 +13,16 @@ import ./steps { effect_of_axles, has_left, is_real, is_train_of, traveled }
 // `weights` lists the axles from front to back, and `spacings` has the gap after each but the last.
 // `spread_load` is the weight per length of the traffic that goes with it. That's placed wherever
 // it makes the effect worse, even under the vehicle.
-pub data Vehicle { weights: [F64], spacings: [F64], spread_load: F64 = 0.0 }
+//
+// Gap number `varying_gap` may have any length from its spacing to `longest_gap`, which may be
+// infinity. The front gap is number 1. If no gap varies, both fields have to be 0.
+pub data Vehicle {
+  weights: [F64],
+  spacings: [F64],
+  spread_load: F64 = 0.0,
+  varying_gap: Int = 0,
+  longest_gap: F64 = 0.0,
+}
 
 // Each vehicle crosses alone, `step_length` at a time.
 pub data Traffic { vehicles: [Vehicle], step_length: F64 }
@@ -79,6 +89,20 @@ fn Vehicle.is_valid(self) -> Bool {
     and @weights.all(is_amount)
     and @spacings.all(is_amount)
     and is_amount(@spread_load)
+    and @has_valid_gap()
+}
+
+fn Vehicle.has_valid_gap(self) -> Bool {
+  if @varying_gap == 0 { return @longest_gap == 0.0 }
+  1 <= @varying_gap <= @spacings.size
+    and @longest_gap >= @spacings[@varying_gap - 1]
+    and (is_amount(@longest_gap) or @longest_gap == F64.infinity())
+}
+
+// A vehicle with no varying gap is treated as having one of length 0, behind its last axle.
+pub fn Vehicle.gap(self, step_length: F64, bridge_length: F64) -> Gap {
+  shortest = if 1 <= @varying_gap <= @spacings.size { @spacings[@varying_gap - 1] } else { 0.0 }
+  Gap(shortest, @longest_gap, step_length, bridge_length)
 }
 
 // Returns how far each axle is behind the front one.
@@ -126,6 +150,8 @@ pub fn train_of(vehicle: Vehicle, step_length: F64, bridge_length: F64) -> Train
 
   offsets = vehicle.offsets()
   length = offsets[offsets.size - 1]
+  gap = vehicle.gap(step_length, bridge_length)
+  _ = try steps_over(bridge_length + (length + (gap.last - gap.shortest)), step_length)
   steps = try steps_over(bridge_length + length, step_length)
   prove every step: Int {
     if step > steps and is_size(step_length) and 1e-30 <= bridge_length <= 1e40 {

@@ -3,21 +3,7 @@
 import /src/bridge { Span, Support }
 import /src/influence { Station }
 import /src/traffic { Cause }
-import ./samples { Job, OwnedVehicle }
-
-fn job_with(
-  lengths: [F64],
-  supports: [Support],
-  vehicles: [OwnedVehicle],
-  step_length: F64,
-) -> Job {
-  Job {
-    spans: lengths.map(length => Span { length, stiffness: 1.0 }),
-    supports,
-    vehicles,
-    step_length,
-  }
-}
+import ./samples { Job, OwnedVehicle, job_with }
 
 fn truck(spread_load: F64 = 0.0) -> OwnedVehicle {
   OwnedVehicle { weights: [35.0, 145.0, 145.0], spacings: [4.27, 4.27], spread_load }

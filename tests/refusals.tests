@@ -65,7 +65,8 @@ test "refused traffic is told what's wrong with it" {
   expect envelope_words(Job { ..good_job(), step_length: 0.0 })
     == "the step length must be from 1e-30 to 1e30"
   expect envelope_words(with_second_spacing(-1.0))
-    == "vehicles[1] needs one more weight than spacings, and numbers from 0 to 1e30"
+    == "vehicles[1] needs one more weight than spacings, and numbers from 0 to 1e30. "
+      + "A gap that varies must exist, with a longest from its spacing to 1e30, or infinity"
   expect envelope_words(with_second_spacing(1e9))
     == "vehicles[1] would need over a billion steps to cross"
 }

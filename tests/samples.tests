@@ -48,7 +48,13 @@ pub data Job {
   step_length: F64,
 }
 
-pub data OwnedVehicle { weights: List<F64>, spacings: List<F64>, spread_load: F64 }
+pub data OwnedVehicle {
+  weights: List<F64>,
+  spacings: List<F64>,
+  spread_load: F64,
+  varying_gap: Int = 0,
+  longest_gap: F64 = 0.0,
+}
 
 // Returns how far `weights[index]` is behind the front axle.
 pub fn OwnedVehicle.offset_of(self, index: Int) -> F64 {
@@ -73,6 +79,20 @@ pub fn job_of(bridge: BridgeDraw, traffic: TrafficDraw) -> Job? {
     supports: bridge.support_list(),
     vehicles: traffic.vehicles.map(draw => draw.vehicle()),
     step_length: F64(traffic.step_in_halves) / 2.0,
+  }
+}
+
+pub fn job_with(
+  lengths: [F64],
+  supports: [Support],
+  vehicles: [OwnedVehicle],
+  step_length: F64,
+) -> Job {
+  Job {
+    spans: lengths.map(length => Span { length, stiffness: 1.0 }),
+    supports,
+    vehicles,
+    step_length,
   }
 }
 
@@ -124,6 +144,8 @@ pub fn Job.vehicle_list(self) -> List<Vehicle> {
       weights: owned.weights,
       spacings: owned.spacings,
       spread_load: owned.spread_load,
+      varying_gap: owned.varying_gap,
+      longest_gap: owned.longest_gap,
     })
   }
 

@@ -1,0 +1,24 @@
+// The lengths that a vehicle's varying gap may have, and those that are tried.
+
+// A whole length is the shortest plus a whole number of steps. `last` is the longest that's tried.
+pub data Gap { shortest: F64, longest: F64, step_length: F64, last: F64 }
+
+// A gap that's longer than the bridge by this part of it keeps the vehicle's parts from being on it
+// together, even though an axle that's within rounding of an end counts as on it.
+const clearance = 1e-11
+
+pub fn Gap.new(shortest: F64, longest: F64, step_length: F64, bridge_length: F64) -> Gap {
+  gap = Gap { shortest, longest, step_length, last: shortest }
+  reach = bridge_length + clearance * bridge_length
+  if shortest > reach { return gap }
+  Gap { ..gap, last: min(gap.after(gap.steps_within(reach) + 1), longest) }
+}
+
+pub fn Gap.after(self, steps: Int) -> F64 { @shortest + F64(steps) * @step_length }
+
+// Returns the steps in the last whole length that's no longer than `length`.
+pub fn Gap.steps_within(self, length: F64) -> Int {
+  // A length may be infinite, and the clamp is far beyond any that's tried.
+  nearest = ((length - @shortest) / @step_length).round().to_int_clamped(0, 1 << 62)
+  if nearest > 0 and @after(nearest) > length { nearest - 1 } else { nearest }
+}
