@@ -8,13 +8,14 @@ import ./rounding { scaling_keeps_order, sums_keep_order }
 // `offset` is how far the axle is behind its vehicle's front one.
 pub data Axle { weight: F64, offset: F64 } where weight >= 0.0, offset.is_finite()
 
-// A train's front axle is `lead` past position `origin`, in the direction that it's going.
-pub data Stance { is_backward: Bool, origin: F64, lead: F64 }
+// The axles are `lag` behind where they'd be if their vehicle's front axle were `lead` past
+// position `origin`, in the direction that it's going.
+pub data Stance { is_backward: Bool, origin: F64, lead: F64, lag: F64 = 0.0 }
 
-// The offset comes off the lead first. An axle whose offset is the lead is then exactly at the
-// origin, however large the two are.
+// The offset comes off the lead first. An axle whose offset is the lead is then exactly `lag` from
+// the origin, however large the two are.
 pub fn Stance.position_of(self, axle: Axle) -> F64 {
-  distance = @lead - axle.offset
+  distance = (@lead - axle.offset) - @lag
   if @is_backward { @origin - distance } else { @origin + distance }
 }
 
@@ -24,6 +25,7 @@ pub spec fn Stance.trails(self, other: Stance) -> Bool {
     and identical(@origin, other.origin)
     and @origin.is_finite()
     and -1e60 <= @lead <= other.lead <= 1e60
+    and -1e60 <= other.lag <= @lag <= 1e60
 }
 
 pub spec fn Stance.is_between(self, one: Stance, other: Stance) -> Bool {

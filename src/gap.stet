@@ -18,7 +18,15 @@ pub fn Gap.after(self, steps: Int) -> F64 { @shortest + F64(steps) * @step_lengt
 
 // Returns the steps in the last whole length that's no longer than `length`.
 pub fn Gap.steps_within(self, length: F64) -> Int {
+  if length == @shortest { return 0 }
+
   // A length may be infinite, and the clamp is far beyond any that's tried.
   nearest = ((length - @shortest) / @step_length).round().to_int_clamped(0, 1 << 62)
   if nearest > 0 and @after(nearest) > length { nearest - 1 } else { nearest }
+}
+
+// Returns the steps in the first whole length that's no shorter than `length`.
+pub fn Gap.steps_to(self, length: F64) -> Int {
+  steps = @steps_within(length)
+  if @after(steps) < length { steps + 1 } else { steps }
 }

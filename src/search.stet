@@ -17,7 +17,7 @@ data Crossing { line: read Line, train: read Train, vehicle: Int, is_backward: B
 pub spec fn effect_of(line: Line, fleet: Fleet, cause: Cause) -> F64 {
   if not fleet.has(cause) { return 0.0 }
   train = fleet.trains[cause.vehicle]
-  train.axle_effect(line, train.stance_of(cause)) + train.spread_load * line.positive_area()
+  train.axle_effect(line, train.pose_of(cause)) + train.spread_load * line.positive_area()
 }
 
 // Says that the cause is a whole step of a crossing, or places an axle on one of the peaks.
@@ -59,17 +59,18 @@ fn crossing_of(line: Line, area: F64, fleet: Fleet, vehicle: Size, is_backward: 
   Crossing { line, train, vehicle, is_backward, spread: train.spread_load * area }
 }
 
+fn Crossing.cause_at(self, step: Step) -> Cause {
+  Cause { vehicle: @vehicle, is_backward: @is_backward, step, gap_length: @train.gap.shortest }
+}
+
 fn Crossing.at(self, step: Step) -> Candidate {
-  Candidate {
-    cause: Cause { vehicle: @vehicle, is_backward: @is_backward, step },
-    effect: @train.axle_effect(@line, @train.at_step(@is_backward, step)) + @spread,
-  }
+  Candidate { cause: @cause_at(step), effect: @effect_of(@cause_at(step)) }
 }
 
 fn Crossing.effect_of(self, cause: Cause) -> F64 {
-  require @train.has(cause)
+  proved require @train.has(cause)
 
-  @train.axle_effect(@line, @train.stance_of(cause)) + @spread
+  @train.axle_effect(@line, @train.pose_of(cause)) + @spread
 }
 
 spec fn Crossing.tries(self, cause: Cause, peaks: [F64]) -> Bool {
@@ -117,6 +118,7 @@ fn Crossing.place_each_axle(self, position: F64, edit worst: Candidate) {
       step: placed_step,
       axle,
       position,
+      gap_length: @train.gap.shortest,
     }
 
     effect = @effect_of(cause)
@@ -128,10 +130,11 @@ fn Crossing.ceiling(self, first: Step, last: Step) -> F64 {
   require first <= last
   claim every step in first..last + 1 { not @at(step).effect > result }
 
-  axles = @train.axle_ceiling(@line, @is_backward, first, last)
+  axles =
+    @train.axle_ceiling(@line, @train.pose_of(@cause_at(first)), @train.pose_of(@cause_at(last)))
   prove every step in first..last + 1 { not @at(step).effect > axles + @spread } by {
     sums_keep_order(
-      @train.axle_effect(@line, @train.at_step(@is_backward, step)),
+      @train.axle_effect(@line, @train.pose_of(@cause_at(step))),
       @spread,
       axles,
       @spread,

@@ -18,7 +18,7 @@ fn worst_of_every_step(line: Line, peaks: [F64], fleet: Fleet) -> Cause {
       }
 
       for cause in causes {
-        effect = train.axle_effect(line, train.stance_of(cause)) + spread
+        effect = train.axle_effect(line, train.pose_of(cause)) + spread
         if effect > highest { (worst, highest) = (cause, effect) }
       }
     }

@@ -15,21 +15,50 @@ pub spec fn traveled(step: Int, step_length: F64, offset: F64) -> F64 {
   F64(step) * step_length - offset
 }
 
+// Says that `weights[index]` is behind the vehicle's varying gap.
+pub spec fn is_in_rear(vehicle: Vehicle, index: Int) -> Bool { 0 < vehicle.varying_gap <= index }
+
+// How far `weights[index]` is past that end at the cause's step. If it's behind the gap, it's held
+// back by the whole steps in that gap, and then by what's left over.
+pub spec fn traveled_by(
+  vehicle: Vehicle,
+  index: Int,
+  offset: F64,
+  cause: Cause,
+  step_length: F64,
+  bridge_length: F64,
+) -> F64 {
+  if not is_in_rear(vehicle, index) { return traveled(cause.step, step_length, offset) }
+  gap = vehicle.gap(step_length, bridge_length)
+  steps = gap.steps_within(cause.gap_length)
+  traveled(cause.step - steps, step_length, offset) - (cause.gap_length - gap.after(steps))
+}
+
 // Says that every axle is beyond the far end, and well clear of counting as right on it.
-pub spec fn has_left(vehicle: Vehicle, step: Int, step_length: F64, bridge_length: F64) -> Bool {
-  vehicle.weights.size == vehicle.spacings.size + 1 and every offset in vehicle.offsets() {
-    traveled(step, step_length, offset) > bridge_length + 1e-11 * bridge_length
+pub spec fn has_left(vehicle: Vehicle, cause: Cause, step_length: F64, bridge_length: F64) -> Bool {
+  vehicle.weights.size == vehicle.spacings.size + 1 and every i, offset in vehicle.offsets() {
+    traveled_by(vehicle, i, offset, cause, step_length, bridge_length)
+      > bridge_length + 1e-11 * bridge_length
   }
 }
 
+// Says that the vehicle's varying gap can have this length, or else that it has no such gap.
+pub spec fn is_in_range(vehicle: Vehicle, length: F64) -> Bool {
+  shortest = vehicle.spacings.get(vehicle.varying_gap - 1) else return true
+  shortest <= length <= vehicle.longest_gap
+}
+
 // Says that the cause names one of the vehicles, either at a step from its entry until it has left,
-// or with one of its axles placed on the bridge.
+// or with one of its axles placed on the bridge. Only a gap far longer than any that's tried can
+// keep a vehicle from leaving by the limit on the step.
 pub spec fn is_real(traffic: Traffic, cause: Cause, bridge_length: F64) -> Bool {
   vehicle = traffic.vehicles.get(cause.vehicle) else return false
+  if not is_in_range(vehicle, cause.gap_length) { return false }
   if cause.step == placed_step {
     1 <= cause.axle <= vehicle.weights.size and 0.0 <= cause.position <= bridge_length
   } else {
-    cause.step >= 0 and not has_left(vehicle, cause.step, traffic.step_length, bridge_length)
+    0 <= cause.step <= 1_000_000_000_000
+      and not has_left(vehicle, cause, traffic.step_length, bridge_length)
   }
 }
 
@@ -43,8 +72,16 @@ pub spec fn is_peak(position: F64, bridge: Bridge, station: Station) -> Bool {
     or (supports.last() == some(:free) and identical(position, length_of(spans, spans.size)))
 }
 
-// Where the cause puts the axle that's `offsets[index]` behind the front one.
+// How much further `weights[index]` is behind the placed axle than it is with the shortest gap.
+pub spec fn lag_of(vehicle: Vehicle, index: Int, cause: Cause) -> F64 {
+  shortest = vehicle.spacings.get(vehicle.varying_gap - 1) else return 0.0
+  if is_in_rear(vehicle, index) == is_in_rear(vehicle, cause.axle - 1) { return 0.0 }
+  if is_in_rear(vehicle, index) { cause.gap_length - shortest } else { shortest - cause.gap_length }
+}
+
+// Where the cause puts the axle that's `offsets[index]` behind the front one at the shortest gap.
 pub spec fn axle_position(
+  vehicle: Vehicle,
   offsets: [F64],
   index: Int,
   cause: Cause,
@@ -53,10 +90,10 @@ pub spec fn axle_position(
 ) -> F64 {
   offset = offsets.get(index) else return 0.0
   if cause.step == placed_step {
-    ahead = (offsets.get(cause.axle - 1) else 0.0) - offset
+    ahead = ((offsets.get(cause.axle - 1) else 0.0) - offset) - lag_of(vehicle, index, cause)
     if cause.is_backward { cause.position - ahead } else { cause.position + ahead }
   } else {
-    distance = traveled(cause.step, step_length, offset)
+    distance = traveled_by(vehicle, index, offset, cause, step_length, bridge_length)
     if cause.is_backward { bridge_length - distance } else { 0.0 + distance }
   }
 }
@@ -67,8 +104,14 @@ pub spec fn is_right_on(traffic: Traffic, cause: Cause, bridge_length: F64) -> B
   cause.step == placed_step
     and is_real(traffic, cause, bridge_length)
     and vehicle.weights.size == vehicle.spacings.size + 1
-    and axle_position(vehicle.offsets(), cause.axle - 1, cause, traffic.step_length, bridge_length)
-      == cause.position
+    and axle_position(
+      vehicle,
+      vehicle.offsets(),
+      cause.axle - 1,
+      cause,
+      traffic.step_length,
+      bridge_length,
+    ) == cause.position
 }
 
 // The effect of a vehicle's first `count` axles: each one's weight, times the line's height where
@@ -85,7 +128,7 @@ pub spec fn effect_of_axles(
   decreases count
 
   if not 0 < count <= min(vehicle.weights.size, offsets.size) { return 0.0 }
-  position = axle_position(offsets, count - 1, cause, step_length, bridge_length)
+  position = axle_position(vehicle, offsets, count - 1, cause, step_length, bridge_length)
   effect_of_axles(line, vehicle, offsets, count - 1, cause, step_length, bridge_length)
     + vehicle.weights[count - 1] * line.at(position)
 }
@@ -132,6 +175,9 @@ pub spec fn is_train_of(
     and (every i, axle in train.axles {
       identical(axle.weight, vehicle.weights[i]) and identical(axle.offset, vehicle.offsets()[i])
     })
+    and train.front_count
+      == (if vehicle.varying_gap == 0 { train.axles.size } else { vehicle.varying_gap })
+    and identical(train.gap, vehicle.gap(step_length, bridge_length))
     and identical(train.spread_load, vehicle.spread_load)
     and identical(train.step_length, step_length)
     and identical(train.bridge_length, bridge_length)

@@ -8,7 +8,7 @@ import ./gap { Gap }
 import ./line { Line }
 import ./problem { Problem, is_amount, is_magnitude, max_steps }
 import ./refusals { crosses_in_time, is_good_traffic, is_good_vehicle, is_size, traffic_has }
-import ./steps { effect_of_axles, has_left, is_real, is_train_of, traveled }
+import ./steps { effect_of_axles, has_left, is_in_range, is_real, is_train_of, traveled }
 
 // `weights` lists the axles from front to back, and `spacings` has the gap after each but the last.
 // `spread_load` is the weight per length of the traffic that goes with it. That's placed wherever
@@ -32,25 +32,41 @@ export const placed_step = -1
 
 // Where a vehicle stands. It entered at the bridge's left end, or its right end if `is_backward`.
 //
-// If `step` is 0 or more, the front axle is `step * step_length` past that end, and the last two
-// fields are ignored. If it's `placed_step`, axle number `axle` is right at `position`, which is
-// measured from the bridge's left end. The front axle is number 1, so that 0 names none.
+// If `step` is 0 or more, the front axle is `step * step_length` past that end, and `axle` and
+// `position` are ignored. If it's `placed_step`, axle number `axle` is right at `position`, which
+// is measured from the bridge's left end. The front axle is number 1, so that 0 names none.
+//
+// `gap_length` is the length of the vehicle's varying gap, and is ignored if it has none.
 //
 // The direction is a Bool because C can then pass an output array that it hasn't initialized. A
 // variant's tag would be tested on the way in.
-pub data Cause { vehicle: Int, is_backward: Bool, step: Int, axle: Int = 0, position: F64 = 0.0 }
+pub data Cause {
+  vehicle: Int,
+  is_backward: Bool,
+  step: Int,
+  axle: Int = 0,
+  position: F64 = 0.0,
+  gap_length: F64 = 0.0,
+}
 
 pub type Step = Int where 0 <= it <= max_steps + 1
 
 // A vehicle that's ready to cross one bridge. At step 0 it's just entering, and by `last_step` it
-// has left.
+// has left. That and the axles' offsets are for the gap at its shortest. The first `front_count`
+// axles are ahead of the gap, which is all of them if it doesn't vary.
 pub data Train {
   axles: List<Axle>,
+  front_count: Size,
+  gap: Gap,
   spread_load: F64,
   step_length: F64,
   bridge_length: F64,
   last_step: Step,
-} where spread_load >= 0.0, is_magnitude(step_length), bridge_length.is_finite()
+}
+  where front_count <= axles.size,
+    spread_load >= 0.0,
+    is_magnitude(step_length),
+    bridge_length.is_finite()
 
 // Traffic that has been checked, with a train for each vehicle.
 pub data Fleet { trains: List<Train> } where trains.size > 0
@@ -143,9 +159,7 @@ pub fn train_of(vehicle: Vehicle, step_length: F64, bridge_length: F64) -> Train
   }
 
   claim if result is some(train) and 1e-30 <= bridge_length <= 1e40 {
-    every step: Int {
-      if step >= train.last_step { has_left(vehicle, step, step_length, bridge_length) }
-    }
+    train.is_left_by_last_step(vehicle)
   }
 
   offsets = vehicle.offsets()
@@ -155,7 +169,9 @@ pub fn train_of(vehicle: Vehicle, step_length: F64, bridge_length: F64) -> Train
   steps = try steps_over(bridge_length + length, step_length)
   prove every step: Int {
     if step > steps and is_size(step_length) and 1e-30 <= bridge_length <= 1e40 {
-      has_left(vehicle, step, step_length, bridge_length)
+      every offset in offsets {
+        traveled(step, step_length, offset) > bridge_length + 1e-11 * bridge_length
+      }
     }
   } by {
     prove every offset in offsets {
@@ -171,6 +187,8 @@ pub fn train_of(vehicle: Vehicle, step_length: F64, bridge_length: F64) -> Train
       weight: vehicle.weights[i],
       offset: offsets[i],
     }),
+    front_count: if vehicle.varying_gap == 0 { offsets.size } else { vehicle.varying_gap },
+    gap,
     spread_load: vehicle.spread_load,
     step_length,
     bridge_length,
@@ -207,57 +225,80 @@ pub spec fn Fleet.reaches(self, positions: [F64]) -> Bool {
   }
 }
 
+pub fn Train.varies(self) -> Bool { @front_count < @axles.size }
+
+fn Train.length_in(self, cause: Cause) -> F64 {
+  if @varies() { cause.gap_length } else { @gap.shortest }
+}
+
+pub fn Train.last_step_at(self, gap_length: F64) -> Int { @last_step + @gap.steps_to(gap_length) }
+
 pub fn Train.has(self, cause: Cause) -> Bool {
+  length = @length_in(cause)
+  if not @gap.shortest <= length <= @gap.longest { return false }
   if cause.step == placed_step {
     1 <= cause.axle <= @axles.size and 0.0 <= cause.position <= @bridge_length
   } else {
-    0 <= cause.step <= @last_step
+    0 <= cause.step <= @last_step_at(length)
   }
 }
 
+// Where the parts on each side of a train's gap are.
+pub data Pose { front: Stance, rear: Stance }
+
+pub spec fn Pose.is_between(self, one: Pose, other: Pose) -> Bool {
+  @front.is_between(one.front, other.front) and @rear.is_between(one.rear, other.rear)
+}
+
 // Each stance is worked out from the step's number, so that rounding doesn't build up.
-pub fn Train.at_step(self, is_backward: Bool, step: Step) -> Stance {
+pub fn Train.at_step(self, is_backward: Bool, step: Int) -> Stance {
   origin = if is_backward { @bridge_length } else { 0.0 }
   Stance { is_backward, origin, lead: F64(step) * @step_length }
 }
 
-pub fn Train.stance_of(self, cause: Cause) -> Stance {
-  require @has(cause)
+pub fn Train.pose_of(self, cause: Cause) -> Pose {
+  proved require @has(cause)
 
-  if cause.step != placed_step { return @at_step(cause.is_backward, cause.step) }
-  Stance {
+  length = @length_in(cause)
+  if cause.step != placed_step {
+    // Each whole step in the gap puts the rear part exactly where it was one step earlier.
+    steps = @gap.steps_within(length)
+    rear = @at_step(cause.is_backward, cause.step - steps)
+    return Pose {
+      front: @at_step(cause.is_backward, cause.step),
+      rear: Stance { ..rear, lag: length - @gap.after(steps) },
+    }
+  }
+
+  // The part that has the placed axle stays put, however long the gap is.
+  placed = Stance {
     is_backward: cause.is_backward,
     origin: cause.position,
     lead: @axles[cause.axle - 1].offset,
   }
+
+  if cause.axle <= @front_count {
+    Pose { front: placed, rear: Stance { ..placed, lag: length - @gap.shortest } }
+  } else {
+    Pose { front: Stance { ..placed, lag: @gap.shortest - length }, rear: placed }
+  }
 }
 
-pub fn Train.axle_effect(self, line: Line, stance: Stance) -> F64 {
-  add_effect(0.0, @axles, line, stance)
+pub fn Train.front(self) -> [Axle] { @axles[..@front_count] }
+
+pub fn Train.rear(self) -> [Axle] { @axles[@front_count..] }
+
+pub fn Train.axle_effect(self, line: Line, pose: Pose) -> F64 {
+  add_effect(add_effect(0.0, @front(), line, pose.front), @rear(), line, pose.rear)
 }
 
-// Returns a number that `axle_effect` never exceeds, from step `first` to step `last`.
-pub fn Train.axle_ceiling(self, line: Line, is_backward: Bool, first: Step, last: Step) -> F64 {
-  require first <= last
-  claim every step in first..last + 1 {
-    not @axle_effect(line, @at_step(is_backward, step)) > result
+// Returns a number that `axle_effect` never exceeds, while each part goes from one pose to the
+// other.
+pub fn Train.axle_ceiling(self, line: Line, one: Pose, other: Pose) -> F64 {
+  claim every pose: Pose {
+    if pose.is_between(one, other) { not @axle_effect(line, pose) > result }
   }
 
-  (start, end) = (@at_step(is_backward, first), @at_step(is_backward, last))
-  prove every step in first..last + 1 {
-    not @axle_effect(line, @at_step(is_backward, step)) > add_ceiling(0.0, @axles, line, start, end)
-  } by {
-    stays_under_ceiling(
-      0.0,
-      0.0,
-      @axles,
-      @axles.size,
-      line,
-      @at_step(is_backward, step),
-      start,
-      end,
-    )
-  }
-
-  add_ceiling(0.0, @axles, line, start, end)
+  front = add_ceiling(0.0, @front(), line, one.front, other.front)
+  add_ceiling(front, @rear(), line, one.rear, other.rear)
 }

@@ -11,6 +11,10 @@ fn fleet_of(vehicles: [Vehicle], step_length: F64) -> Fleet {
   Fleet(Traffic { vehicles, step_length }, 8.0)
 }
 
+fn effect_at(train: Train, line: Line, is_backward: Bool, step: Int) -> F64 {
+  train.axle_effect(line, train.pose_of(Cause { vehicle: 0, is_backward, step }))
+}
+
 test "a vehicle enters front first from either end, and is gone by its last step" {
   // A load's effect on this line is its position plus 1, anywhere from 0 to 8.
   ramp = Piece { curve: Cubic { constant: 1.0, linear: 8.0 }, span_length: 8.0, to: 1.0 }
@@ -19,8 +23,8 @@ test "a vehicle enters front first from either end, and is gone by its last step
   train = fleet.trains[0]
   expect train.last_step == 8
 
-  forward = List.filled_by(9, step => train.axle_effect(line, train.at_step(false, step)))
-  backward = List.filled_by(9, step => train.axle_effect(line, train.at_step(true, step)))
+  forward = List.filled_by(9, step => effect_at(train, line, false, step))
+  backward = List.filled_by(9, step => effect_at(train, line, true, step))
   expect forward == [1.0, 13.0, 35.0, 257.0, 479.0, 690.0, 800.0, 0.0, 0.0]
   expect backward == [9.0, 97.0, 75.0, 853.0, 631.0, 410.0, 200.0, 0.0, 0.0]
 }

@@ -17,6 +17,7 @@ fn in_meters(job: Job) -> Job {
     vehicles: job.vehicles.map(vehicle => OwnedVehicle {
       ..vehicle,
       spacings: vehicle.spacings.map(spacing => spacing / 1000.0),
+      longest_gap: vehicle.longest_gap / 1000.0,
     }),
     step_length: job.step_length / 1000.0,
   }
@@ -255,5 +256,56 @@ test "a cause that places an axle keeps the vehicle there, at any station and fo
         expect found.from_axles.is_near(axles / per_unit, tolerance)
       }
     }
+  }
+}
+
+// `extra` is how much longer than its spacing the gap may be, or none if it has no limit.
+data GapDraw { which: u8, extra: LengthDraw? }
+
+// Returns none if the bridge is unstable or the vehicle has only one axle.
+fn JobDraw.job_with_gap(self, gap: GapDraw) -> Job? {
+  var job = @job()
+  if not is_stable(job.supports) or @rest.is_empty() { return none }
+
+  index = Int(gap.which) % @rest.size
+  extra = gap.extra.map(length => length.millimeters(job.step_length)) else F64.infinity()
+  job.vehicles[0].varying_gap = index + 1
+  job.vehicles[0].longest_gap = job.vehicles[0].spacings[index] + extra
+  job
+}
+
+test "a cause with any length in range puts every axle where the model has it" (
+  draw: JobDraw,
+  gap: GapDraw,
+  extra: LengthDraw,
+  which: u8,
+  inside: LengthDraw,
+  along: LengthDraw,
+  is_backward: Bool,
+  effect: Effect,
+  sense: Sense,
+) {
+  job = draw.job_with_gap(gap) else return
+  owned = job.vehicles[0]
+  shortest = owned.spacings[owned.varying_gap - 1]
+  length = min(shortest + extra.millimeters(job.step_length), owned.longest_gap)
+  fixed = owned.fixed_at(length)
+
+  span = Int(which) % job.spans.size
+  distance = inside.millimeters(job.step_length) % job.spans[span].length
+  station = Station { span, fraction: distance / job.spans[span].length }
+  line = model.line_at(job.bridge(), span, distance, effect)
+  per_unit = if effect == :moment { 1000.0 } else { 1.0 }
+
+  position = along.millimeters(job.step_length) % job.length()
+  placed = Cause { vehicle: 0, is_backward, step: placed_step, position, gap_length: length }
+  steps = List.filled_by(step_when_gone(job, fixed) + 1, step => Cause { ..placed, step })
+  placings = List.filled_by(owned.weights.size, i => Cause { ..placed, axle: i + 1 })
+
+  real = in_meters(job)
+  for cause in steps + placings {
+    same = Cause { ..cause, position: position / 1000.0, gap_length: length / 1000.0 }
+    axles = axle_effect(job, line, sense, fixed, is_backward, job.front_of(cause))
+    expect real.replay(station, effect, sense, same).from_axles.is_near(axles / per_unit, tolerance)
   }
 }

@@ -88,7 +88,7 @@ fn replay_words(job: Job, cause: Cause) -> Text {
 }
 
 expect replay_words(good_job(), Cause { vehicle: 2, is_backward: false, step: 0 })
-  == "the cause names a vehicle or a step that this traffic doesn't have"
+  == "the cause names a vehicle, a step or a gap length that this traffic doesn't have"
 
 fn line_words(job: Job, positions: [F64]) -> Text {
   var ordinates = List.filled(positions.size, 0.0)

@@ -63,6 +63,13 @@ pub fn OwnedVehicle.offset_of(self, index: Int) -> F64 {
   offset
 }
 
+// Returns the same vehicle, with any varying gap fixed at this length.
+pub fn OwnedVehicle.fixed_at(self, gap_length: F64) -> OwnedVehicle {
+  var fixed = OwnedVehicle { ..self, varying_gap: 0, longest_gap: 0.0 }
+  if @varying_gap > 0 { fixed.spacings[@varying_gap - 1] = gap_length }
+  fixed
+}
+
 pub fn VehicleDraw.vehicle(self) -> OwnedVehicle {
   OwnedVehicle {
     weights: [F64(@front)] + @rest.map(axle => F64(axle.1)),
@@ -129,7 +136,7 @@ pub fn Job.fronts_on_peaks(
 pub fn Job.front_of(self, cause: Cause) -> F64 {
   if cause.step != placed_step { return F64(cause.step) * @step_length }
   traveled = if cause.is_backward { @length() - cause.position } else { cause.position }
-  traveled + @vehicles[cause.vehicle].offset_of(cause.axle - 1)
+  traveled + @vehicles[cause.vehicle].fixed_at(cause.gap_length).offset_of(cause.axle - 1)
 }
 
 pub fn Job.replay(self, station: Station, effect: Effect, sense: Sense, cause: Cause) -> Loading {

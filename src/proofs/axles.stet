@@ -78,7 +78,8 @@ proof fn moves_one_way(axle: Axle, behind: Stance, ahead: Stance) {
 
   claim if behind.is_backward { start >= end } else { start <= end }
 
-  (near, far) = (behind.lead - axle.offset, ahead.lead - axle.offset)
+  near = (behind.lead - axle.offset) - behind.lag
+  far = (ahead.lead - axle.offset) - ahead.lag
   prove near <= far
   prove behind.origin - near >= behind.origin - far
   prove behind.origin + near <= behind.origin + far

@@ -12,19 +12,20 @@ proof fn axles_that_left_add_nothing(
 ) {
   require 1e-30 <= bridge_length <= 1e40, line.is_zero_outside(bridge_length)
   require cause.step >= 0, is_good_vehicle(vehicle)
-  require has_left(vehicle, cause.step, step_length, bridge_length)
+  require has_left(vehicle, cause, step_length, bridge_length)
   claim effect_of_axles(line, vehicle, vehicle.offsets(), count, cause, step_length, bridge_length)
     == 0.0
   decreases count
 
   if not 0 < count <= vehicle.weights.size { return }
   axles_that_left_add_nothing(line, vehicle, count - 1, cause, step_length, bridge_length)
-  distance = traveled(cause.step, step_length, vehicle.offsets()[count - 1])
+  distance =
+    traveled_by(vehicle, count - 1, vehicle.offsets()[count - 1], cause, step_length, bridge_length)
   is_off_from_either_end(distance, bridge_length)
 
   earlier =
     effect_of_axles(line, vehicle, vehicle.offsets(), count - 1, cause, step_length, bridge_length)
-  position = axle_position(vehicle.offsets(), count - 1, cause, step_length, bridge_length)
+  position = axle_position(vehicle, vehicle.offsets(), count - 1, cause, step_length, bridge_length)
   adds_nothing(earlier, vehicle.weights[count - 1], line.at(position))
 }
 
@@ -52,11 +53,11 @@ pub proof fn the_last_step_reaches_zero(
 
   require 1e-30 <= train.bridge_length <= 1e40, line.is_zero_outside(train.bridge_length)
   require is_train_of(train, vehicle, train.step_length, train.bridge_length)
-  require has_left(vehicle, train.last_step, train.step_length, train.bridge_length)
+  require train.is_left_by_last_step(vehicle)
 
   claim not sense.is_worse(0.0, found.value)
 
-  last = Cause { ..found.cause, step: train.last_step }
+  last = Cause { ..found.cause, step: train.last_step, gap_length: train.gap.shortest }
   train.carries_its_vehicle(vehicle, line, last, train.axles.size)
   axles_that_left_add_nothing(
     line, vehicle, train.axles.size, last, train.step_length, train.bridge_length,
@@ -65,8 +66,8 @@ pub proof fn the_last_step_reaches_zero(
   prove not sense.is_worse(sense.orient(search.effect_of(line, fleet, last)), found.value)
   beats_spread_alone(
     sense,
-    train.axle_effect(line, train.stance_of(found.cause)),
-    train.axle_effect(line, train.stance_of(last)),
+    train.axle_effect(line, train.pose_of(found.cause)),
+    train.axle_effect(line, train.pose_of(last)),
     spread,
   )
 }
@@ -85,8 +86,14 @@ proof fn beats_spread_alone(sense: Sense, axles: F64, zero: F64, spread: F64) {
 pub proof fn a_placed_axle_stays_put(train: Train, vehicle: Vehicle, cause: Cause) {
   require is_train_of(train, vehicle, train.step_length, train.bridge_length), train.has(cause)
   claim if cause.step == placed_step {
-    axle_position(vehicle.offsets(), cause.axle - 1, cause, train.step_length, train.bridge_length)
-      == cause.position
+    axle_position(
+      vehicle,
+      vehicle.offsets(),
+      cause.axle - 1,
+      cause,
+      train.step_length,
+      train.bridge_length,
+    ) == cause.position
   }
 
   if cause.step != placed_step { return }
