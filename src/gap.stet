@@ -30,3 +30,12 @@ pub fn Gap.steps_to(self, length: F64) -> Int {
   steps = @steps_within(length)
   if @after(steps) < length { steps + 1 } else { steps }
 }
+
+// The lengths that are tried are numbered from 0 to `last_index`. Only the last may not be whole.
+pub fn Gap.length_at(self, index: Int) -> F64 { min(@after(index), @last) }
+
+pub fn Gap.last_index(self) -> Int { @steps_to(@last) }
+
+pub spec fn Gap.is_tried(self, length: F64) -> Bool {
+  any index in 0..@last_index() + 1 { identical(length, @length_at(index)) }
+}

@@ -3,10 +3,12 @@
 // The answer is that of trying every step, but most are never tried. A run of steps is passed over
 // if a ceiling on its effects is no higher than the worst so far, and is otherwise cut in half.
 // Each axle is then placed right on each of the line's peaks, which counts as a further step.
+//
+// A gap that varies is searched in the same way, with runs of lengths in place of runs of steps.
 
 import ./line { Line }
 import ./rounding { sums_keep_order }
-import ./traffic { Cause, Fleet, Step, Train, placed_step }
+import ./traffic { Cause, Fleet, Train, placed_step }
 
 data Candidate { cause: Cause, effect: F64 }
 
@@ -20,10 +22,15 @@ pub spec fn effect_of(line: Line, fleet: Fleet, cause: Cause) -> F64 {
   train.axle_effect(line, train.pose_of(cause)) + train.spread_load * line.positive_area()
 }
 
-// Says that the cause is a whole step of a crossing, or places an axle on one of the peaks.
 pub spec fn is_tried(cause: Cause, fleet: Fleet, peaks: [F64]) -> Bool {
-  fleet.has(cause)
-    and (cause.step != placed_step or any peak in peaks { identical(peak, cause.position) })
+  fleet.has(cause) and is_tried_on(fleet.trains[cause.vehicle], cause, peaks)
+}
+
+// Says that the cause is a whole step of a crossing or places an axle on one of the peaks, and that
+// any varying gap has a length that's tried.
+pub spec fn is_tried_on(train: Train, cause: Cause, peaks: [F64]) -> Bool {
+  (cause.step != placed_step or any peak in peaks { identical(peak, cause.position) })
+    and (not train.varies() or train.gap.is_tried(cause.gap_length))
 }
 
 // Of causes that tie, this returns the earlier vehicle, and then the forward direction.
@@ -37,7 +44,8 @@ pub fn worst_cause(line: Line, peaks: [F64], fleet: Fleet) -> Cause {
   }
 
   area = line.positive_area()
-  var worst = crossing_of(line, area, fleet, 0, false).at(0)
+  first = crossing_of(line, area, fleet, 0, false)
+  var worst = first.at(first.entry(0), 0)
   for vehicle in 0..fleet.trains.size {
     invariant is_tried(worst.cause, fleet, peaks)
       and identical(worst.effect, effect_of(line, fleet, worst.cause))
@@ -59,17 +67,28 @@ fn crossing_of(line: Line, area: F64, fleet: Fleet, vehicle: Size, is_backward: 
   Crossing { line, train, vehicle, is_backward, spread: train.spread_load * area }
 }
 
-fn Crossing.cause_at(self, step: Step) -> Cause {
-  Cause { vehicle: @vehicle, is_backward: @is_backward, step, gap_length: @train.gap.shortest }
+// Returns step 0, with the gap at one of the lengths that are tried.
+fn Crossing.entry(self, length_index: Int) -> Cause {
+  gap_length = @train.gap.length_at(length_index)
+  Cause { vehicle: @vehicle, is_backward: @is_backward, step: 0, gap_length }
 }
 
-fn Crossing.at(self, step: Step) -> Candidate {
-  Candidate { cause: @cause_at(step), effect: @effect_of(@cause_at(step)) }
+// A row is the causes that differ from `row` only in their step. If `row` places an axle, they
+// differ only in their gap's length instead. Either way, each part of the train moves one way along
+// a row.
+fn Crossing.cause_at(self, row: Cause, index: Size) -> Cause {
+  if row.step == placed_step {
+    Cause { ..row, gap_length: @train.gap.length_at(index) }
+  } else {
+    Cause { ..row, step: index }
+  }
+}
+
+fn Crossing.at(self, row: Cause, index: Size) -> Candidate {
+  Candidate { cause: @cause_at(row, index), effect: @effect_of(@cause_at(row, index)) }
 }
 
 fn Crossing.effect_of(self, cause: Cause) -> F64 {
-  proved require @train.has(cause)
-
   @train.axle_effect(@line, @train.pose_of(cause)) + @spread
 }
 
@@ -77,7 +96,7 @@ spec fn Crossing.tries(self, cause: Cause, peaks: [F64]) -> Bool {
   cause.vehicle == @vehicle
     and cause.is_backward == @is_backward
     and @train.has(cause)
-    and (cause.step != placed_step or any peak in peaks { identical(peak, cause.position) })
+    and is_tried_on(@train, cause, peaks)
 }
 
 // Says that `after` is `before`, or else something worse from this crossing.
@@ -97,8 +116,14 @@ fn Crossing.search(self, peaks: [F64], edit worst: Candidate) {
 
   claim @updates(old worst, worst, peaks)
 
-  @explore(0, @train.last_step, edit worst)
+  @step_across(0, edit worst)
   for peak in peaks { @place_each_axle(peak, edit worst) }
+  if @train.varies() { @step_across(@train.gap.last_index(), edit worst) }
+}
+
+fn Crossing.step_across(self, length_index: Int, edit worst: Candidate) {
+  row = @entry(length_index)
+  @explore(row, 0, @train.last_step_at(row.gap_length), edit worst)
 }
 
 fn Crossing.place_each_axle(self, position: F64, edit worst: Candidate) {
@@ -112,29 +137,20 @@ fn Crossing.place_each_axle(self, position: F64, edit worst: Candidate) {
   claim @updates(old worst, worst, [position])
 
   for axle in 1..@train.axles.size + 1 {
-    cause = Cause {
-      vehicle: @vehicle,
-      is_backward: @is_backward,
-      step: placed_step,
-      axle,
-      position,
-      gap_length: @train.gap.shortest,
-    }
-
-    effect = @effect_of(cause)
-    if effect > worst.effect { worst = Candidate { cause, effect } }
+    row = Cause { ..@entry(0), step: placed_step, axle, position }
+    @explore(row, 0, @train.gap.last_index(), edit worst)
   }
 }
 
-fn Crossing.ceiling(self, first: Step, last: Step) -> F64 {
+fn Crossing.ceiling(self, row: Cause, first: Size, last: Size) -> F64 {
   require first <= last
-  claim every step in first..last + 1 { not @at(step).effect > result }
+  claim every index in first..last + 1 { not @at(row, index).effect > result }
 
-  axles =
-    @train.axle_ceiling(@line, @train.pose_of(@cause_at(first)), @train.pose_of(@cause_at(last)))
-  prove every step in first..last + 1 { not @at(step).effect > axles + @spread } by {
+  (start, end) = (@train.pose_of(@cause_at(row, first)), @train.pose_of(@cause_at(row, last)))
+  axles = @train.axle_ceiling(@line, start, end)
+  prove every index in first..last + 1 { not @at(row, index).effect > axles + @spread } by {
     sums_keep_order(
-      @train.axle_effect(@line, @train.pose_of(@cause_at(step))),
+      @train.axle_effect(@line, @train.pose_of(@cause_at(row, index))),
       @spread,
       axles,
       @spread,
@@ -144,33 +160,32 @@ fn Crossing.ceiling(self, first: Step, last: Step) -> F64 {
   axles + @spread
 }
 
-// Updates `worst` with the steps from `first` to `last`. It recurses at most 31 deep.
-fn Crossing.explore(self, first: Step, last: Step, edit worst: Candidate) {
+// Updates `worst` with a row's causes from `first` to `last`. It recurses at most 31 deep.
+fn Crossing.explore(self, row: Cause, first: Size, last: Size, edit worst: Candidate) {
   require first <= last
-  claim every step in first..last + 1 { not @at(step).effect > worst.effect }
+  claim every index in first..last + 1 { not @at(row, index).effect > worst.effect }
   claim identical(worst, old worst)
     or (worst.effect > (old worst).effect
-      and first <= worst.cause.step <= last
-      and identical(worst, @at(worst.cause.step)))
+      and any index in first..last + 1 { identical(worst, @at(row, index)) })
   decreases last - first
 
   if first == last {
-    found = @at(first)
+    found = @at(row, first)
     if found.effect > worst.effect { worst = found }
     return
   }
 
   middle = (first + last) / 2
-  early = @ceiling(first, middle)
-  late = @ceiling(middle + 1, last)
+  early = @ceiling(row, first, middle)
+  late = @ceiling(row, middle + 1, last)
 
   // The likelier half goes first, since what it finds may rule out the other.
   if late > early {
-    if not worst.rules_out(late) { @explore(middle + 1, last, edit worst) }
-    if not worst.rules_out(early) { @explore(first, middle, edit worst) }
+    if not worst.rules_out(late) { @explore(row, middle + 1, last, edit worst) }
+    if not worst.rules_out(early) { @explore(row, first, middle, edit worst) }
   } else {
-    if not worst.rules_out(early) { @explore(first, middle, edit worst) }
-    if not worst.rules_out(late) { @explore(middle + 1, last, edit worst) }
+    if not worst.rules_out(early) { @explore(row, first, middle, edit worst) }
+    if not worst.rules_out(late) { @explore(row, middle + 1, last, edit worst) }
   }
 }
 

@@ -257,7 +257,11 @@ pub fn Train.at_step(self, is_backward: Bool, step: Int) -> Stance {
 }
 
 pub fn Train.pose_of(self, cause: Cause) -> Pose {
-  proved require @has(cause)
+  proved require if cause.step == placed_step {
+    1 <= cause.axle <= @axles.size
+  } else {
+    cause.step >= 0
+  }
 
   length = @length_in(cause)
   if cause.step != placed_step {

@@ -142,3 +142,35 @@ test "a cause's length is ignored if its vehicle has no varying gap" {
 
   expect on_pins([10.0], fixed, 1.0).replay(midspan, :moment, :maximum, cause).value == 310.0
 }
+
+fn lowest_over_pier(span: F64, vehicle: OwnedVehicle, step_length: F64) -> F64 {
+  on_pins([span; 2], vehicle, step_length).extreme(pier, :moment, :minimum).value
+}
+
+test "a design truck bends a pier between short spans most at its longest" {
+  job = on_pins([12.0; 2], design_truck(), 0.1)
+  found = job.extreme(pier, :moment, :minimum)
+  expect found.value.is_near(-525.7479, 5e-5) and found.from_spread.is_near(-167.4, 1e-9)
+  expect found.cause.gap_length == 9.0 and job.front_of(found.cause).is_near(20.5, 1e-9)
+  expect lowest_over_pier(12.0, design_truck(4.3), 0.1).is_near(-474.4712, 5e-5)
+}
+
+test "a design truck bends a simple span most at its shortest" {
+  found = on_pins([20.0], design_truck(), 0.5).extreme(midspan, :moment, :maximum)
+  expect found.value.is_near(1703.0, 1e-9) and found.cause.gap_length == 4.3
+}
+
+test "the longest length is tried even if it isn't a whole number of steps" {
+  found = on_pins([10.0; 2], pair(100.0, 100.0, 6.0, 7.25), 0.5).extreme(pier, :moment, :minimum)
+  expect found.value.is_near(-189.0586, 5e-5) and found.cause.gap_length == 7.25
+  expect lowest_over_pier(10.0, pair(100.0, 100.0, 6.0, 7.0), 0.5).is_near(-187.6875, 1e-9)
+}
+
+test "a light axle keeps off the spans where it relieves, if its gap lets it" {
+  middle = Station { span: 1, fraction: 0.5 }
+  endless = on_pins([10.0; 3], pair(100.0, 10.0, 8.0, infinity), 0.5)
+  expect endless.extreme(middle, :moment, :maximum).value.is_near(175.0, 1e-9)
+
+  limited = on_pins([10.0; 3], pair(100.0, 10.0, 8.0, 12.0), 0.5)
+  expect limited.extreme(middle, :moment, :maximum).value.is_near(172.27, 5e-3)
+}
