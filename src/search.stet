@@ -6,9 +6,11 @@
 //
 // A gap that varies is searched in the same way, with runs of lengths in place of runs of steps.
 
+part lengths
+
 import ./line { Line }
 import ./rounding { sums_keep_order }
-import ./traffic { Cause, Fleet, Train, placed_step }
+import ./traffic { Cause, Fleet, Pose, Train, placed_step }
 
 data Candidate { cause: Cause, effect: F64 }
 
@@ -107,7 +109,8 @@ spec fn Crossing.updates(self, before: Candidate, after: Candidate, peaks: [F64]
       and identical(after.effect, @effect_of(after.cause)))
 }
 
-// Updates `worst` with the whole steps, and then with each axle on each peak.
+// Updates `worst` with the whole steps, and then with each axle on each peak. The steps at a
+// varying gap's other lengths come last, since by then most of them can be ruled out.
 fn Crossing.search(self, peaks: [F64], edit worst: Candidate) {
   proved require every peak in peaks { 0.0 <= peak <= @train.bridge_length }
   claim every other: Cause {
@@ -118,7 +121,10 @@ fn Crossing.search(self, peaks: [F64], edit worst: Candidate) {
 
   @step_across(0, edit worst)
   for peak in peaks { @place_each_axle(peak, edit worst) }
-  if @train.varies() { @step_across(@train.gap.last_index(), edit worst) }
+  if not @train.varies() { return }
+
+  @step_across(@train.gap.last_index(), edit worst)
+  @step_across_at_each_length(edit worst)
 }
 
 fn Crossing.step_across(self, length_index: Int, edit worst: Candidate) {

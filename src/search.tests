@@ -1,19 +1,23 @@
-import /tests/samples { BridgeDraw, StationDraw, TrafficDraw, job_of }
+import /tests/samples { BridgeDraw, GapDraw, Job, StationDraw, TrafficDraw, job_of }
 import ./beam { Beam }
 import ./extremes
 import ./influence { Effect, Sense }
 import ./traffic { Traffic }
 
-// The plain version, which tries every step, and each axle on each peak.
+// The plain version, which tries every step, and each axle on each peak, at every length.
 fn worst_of_every_step(line: Line, peaks: [F64], fleet: Fleet) -> Cause {
   var worst = Cause { vehicle: -1, is_backward: false, step: 0 }, highest = -F64.infinity()
   for vehicle, train in fleet.trains {
     spread = train.spread_load * line.positive_area()
     for is_backward in [false, true] {
-      var causes = List.filled_by(train.last_step + 1, step => Cause { vehicle, is_backward, step })
-      for axle in 1..=train.axles.size {
-        for position in peaks {
-          causes.push(Cause { vehicle, is_backward, step: placed_step, axle, position })
+      var causes = List<Cause>()
+      for index in 0..=train.gap.last_index() {
+        entry = Cause { vehicle, is_backward, step: 0, gap_length: train.gap.length_at(index) }
+        for step in 0..=train.last_step + index { causes.push(Cause { ..entry, step }) }
+        for axle in 1..=train.axles.size {
+          for position in peaks {
+            causes.push(Cause { ..entry, step: placed_step, axle, position })
+          }
         }
       }
 
@@ -27,6 +31,17 @@ fn worst_of_every_step(line: Line, peaks: [F64], fleet: Fleet) -> Cause {
   worst
 }
 
+fn compare(job: Job, step_length: F64, at: StationDraw, effect: Effect, sense: Sense) {
+  beam = Beam(job.bridge())
+  line = influence.line_for(beam, at.on(job.bridge()), effect, sense)
+  peaks = influence.peaks_for(beam, at.on(job.bridge()))
+  fleet = Fleet(Traffic { vehicles: job.vehicle_list(), step_length }, beam.length)
+  (found, wanted) = (worst_cause(line, peaks, fleet), worst_of_every_step(line, peaks, fleet))
+  expect extremes.loading_of(line, sense, fleet, found).value
+    == extremes.loading_of(line, sense, fleet, wanted).value
+  expect found.vehicle == wanted.vehicle and found.is_backward == wanted.is_backward
+}
+
 test "passing over steps changes neither the effect, the vehicle nor the direction" (
   draw: BridgeDraw,
   traffic: TrafficDraw,
@@ -35,17 +50,19 @@ test "passing over steps changes neither the effect, the vehicle nor the directi
   sense: Sense,
 ) {
   job = job_of(draw, traffic) else return
-  beam = Beam(job.bridge())
-  line = influence.line_for(beam, at.on(job.bridge()), effect, sense)
-  peaks = influence.peaks_for(beam, at.on(job.bridge()))
 
   // These steps are short, and aren't exact in binary.
-  fleet = Fleet(
-    Traffic { vehicles: job.vehicle_list(), step_length: job.step_length / 10.0 },
-    beam.length,
-  )
-  (found, wanted) = (worst_cause(line, peaks, fleet), worst_of_every_step(line, peaks, fleet))
-  expect extremes.loading_of(line, sense, fleet, found).value
-    == extremes.loading_of(line, sense, fleet, wanted).value
-  expect found.vehicle == wanted.vehicle and found.is_backward == wanted.is_backward
+  compare(job, job.step_length / 10.0, at, effect, sense)
+}
+
+test "passing over lengths changes neither the effect, the vehicle nor the direction" (
+  draw: BridgeDraw,
+  traffic: TrafficDraw,
+  gaps: [GapDraw; 2],
+  at: StationDraw,
+  effect: Effect,
+  sense: Sense,
+) {
+  job = job_of(draw, traffic) else return
+  compare(job.with_gaps(gaps), job.step_length * 0.3, at, effect, sense)
 }

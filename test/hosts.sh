@@ -20,5 +20,9 @@ dist/timing 40 20 0.05
 dist/timing 2 5 0.00000012
 dist/timing 5 1 0.05 200
 
+# Gaps that vary: on five spans, and with nearly the most steps at the longest length.
+dist/timing 5 design 0.05
+dist/timing 2 design 0.00000015
+
 cc -O2 -fPIC -shared -DSTET_HIDES_NOTHING dist/c/girder_rt.c dist/c/girder_try.c dist/c/libgirder.a -pthread -o dist/libgirder.so
 python3 -B hosts/python/exact.py dist/libgirder.so 100

@@ -174,3 +174,37 @@ test "a light axle keeps off the spans where it relieves, if its gap lets it" {
   limited = on_pins([10.0; 3], pair(100.0, 10.0, 8.0, 12.0), 0.5)
   expect limited.extreme(middle, :moment, :maximum).value.is_near(172.27, 5e-3)
 }
+
+fn two_trucks(longest_gap: F64) -> OwnedVehicle {
+  OwnedVehicle {
+    weights: [31.5, 130.5, 130.5, 31.5, 130.5, 130.5],
+    spacings: [4.3, 4.3, 15.0, 4.3, 4.3],
+    spread_load: 8.37,
+    varying_gap: 3,
+    longest_gap,
+  }
+}
+
+test "two trucks bend a pier most at a length between the shortest and the longest" {
+  job = on_pins([30.0; 2], two_trucks(infinity), 0.25)
+  found = job.extreme(pier, :moment, :minimum)
+  expect found.value.is_near(-2562.2157, 5e-5)
+  expect found.cause.gap_length == 17.25 and job.front_of(found.cause) == 48.75
+  expect lowest_over_pier(30.0, two_trucks(15.0).fixed_at(15.0), 0.25).is_near(-2551.6389, 5e-5)
+}
+
+test "two axles each find their own span's peak, among a hundred million lengths" {
+  // A load bends the pier most when it's 1/√3 of a span from the outer end.
+  found =
+    on_pins([30.0; 2], pair(100.0, 50.0, 1.0, infinity), 5e-7).extreme(pier, :moment, :minimum)
+  expect found.value.is_near(-150.0 * 30.0 / (6.0 * 3.0.sqrt()), 1e-9)
+  expect found.cause.gap_length.is_near(60.0 - 60.0 / 3.0.sqrt(), 1e-5)
+}
+
+test "a tie between lengths goes to the earlier vehicle, and then to forward" {
+  // Every length of 5 or more ties, in each direction.
+  (fixed, varying) = (pair(100.0, 0.0, 5.0, 5.0).fixed_at(5.0), pair(0.0, 100.0, 5.0, infinity))
+  job = job_with([10.0], [:pinned; 2], each([fixed, varying], [varying, fixed]), 0.5)
+  cause = job.extreme(midspan, :moment, :maximum).cause
+  expect cause.vehicle == 0 and not cause.is_backward
+}

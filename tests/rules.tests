@@ -5,7 +5,9 @@ import /src/bridge { Span }
 import /src/influence { Effect, Sense, Station }
 import /src/traffic { Traffic }
 import ./model
-import ./samples { BridgeDraw, Job, OwnedVehicle, StationDraw, TrafficDraw, VehicleDraw, job_of }
+import ./samples {
+  BridgeDraw, GapDraw, Job, OwnedVehicle, StationDraw, TrafficDraw, VehicleDraw, job_of,
+}
 
 data Question { station: StationDraw, effect: Effect, sense: Sense }
 
@@ -132,4 +134,38 @@ test "adding a vehicle, anywhere in the list, never narrows the range" (
   job.vehicles.insert(Int(place) % (job.vehicles.size + 1), added.vehicle())
   after = job.extreme(station, question.effect, question.sense)
   expect sign_of(question.sense) * (after.value - before.value) >= 0.0
+}
+
+test "letting gaps vary never narrows the range, even by a bit" (
+  draw: BridgeDraw,
+  traffic: TrafficDraw,
+  gaps: [GapDraw; 3],
+  question: Question,
+) {
+  var job = job_of(draw, traffic) else return
+  job.step_length *= 0.1
+  station = question.station.on(job.bridge())
+  before = job.extreme(station, question.effect, question.sense)
+  after = job.with_gaps(gaps).extreme(station, question.effect, question.sense)
+  expect sign_of(question.sense) * (after.value - before.value) >= 0.0
+}
+
+test "an extreme's gap is in range, and its cause gives it again, even with the gap fixed there" (
+  draw: BridgeDraw,
+  traffic: TrafficDraw,
+  gaps: [GapDraw; 3],
+  question: Question,
+) {
+  var job = (job_of(draw, traffic) else return).with_gaps(gaps)
+  job.step_length *= 0.1
+  (station, effect, sense) = (question.station.on(job.bridge()), question.effect, question.sense)
+  found = job.extreme(station, effect, sense)
+  expect job.replay(station, effect, sense, found.cause) == found
+
+  vehicle = job.vehicles[found.cause.vehicle]
+  shortest = vehicle.spacings.get(vehicle.varying_gap - 1) else 0.0
+  expect shortest <= found.cause.gap_length <= vehicle.longest_gap
+
+  job.vehicles[found.cause.vehicle] = vehicle.fixed_at(found.cause.gap_length)
+  expect job.replay(station, effect, sense, found.cause).value.is_near(found.value, 1e-9)
 }

@@ -103,6 +103,24 @@ pub fn job_with(
   }
 }
 
+// A gap that may be some quarters longer than its spacing, or any amount if that's none.
+pub data GapDraw { which: u8, quarters: Int? } where 0 <= (quarters else 0) <= 60
+
+// Lets a gap vary in as many of the vehicles as `gaps` has items for.
+pub fn Job.with_gaps(self, gaps: [GapDraw]) -> Job {
+  var job = copy self
+  for i, edit vehicle in job.vehicles {
+    gap = gaps.get(i) else break
+    if vehicle.spacings.is_empty() { continue }
+
+    index = Int(gap.which) % vehicle.spacings.size
+    extra = gap.quarters.map(count => F64(count) / 4.0) else F64.infinity()
+    (vehicle.varying_gap, vehicle.longest_gap) = (index + 1, vehicle.spacings[index] + extra)
+  }
+
+  job
+}
+
 pub fn Job.bridge(self) -> Bridge { Bridge { spans: @spans, supports: @supports } }
 
 pub fn Job.length(self) -> F64 { model.start_of(@spans, @spans.size) }

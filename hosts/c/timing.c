@@ -2,14 +2,25 @@
 //
 //     timing SPANS VEHICLES STEP_LENGTH [AXLES]
 //
-// Without AXLES, the vehicles are road trucks of 2 to 11 axles.
+// Without AXLES, the vehicles are road trucks of 2 to 11 axles. If VEHICLES is the word `design`,
+// they're README.md's two vehicles with a gap that varies.
+#include <math.h>
 #include <stdio.h>
 #include <stdlib.h>
+#include <string.h>
 #include <time.h>
 
 #include "girder.h"
 
 enum { STATIONS_PER_SPAN = 11, MAX_TRUCK_AXLES = 11 };
+
+static const girder_Vehicle design_vehicles[] = {
+  {.weights = {(double[]){35, 145, 145}, 3}, .spacings = {(double[]){4.3, 4.3}, 2},
+   .spread_load = 9.3, .varying_gap = 2, .longest_gap = 9},
+  {.weights = {(double[]){31.5, 130.5, 130.5, 31.5, 130.5, 130.5}, 6},
+   .spacings = {(double[]){4.3, 4.3, 15, 4.3, 4.3}, 5},
+   .spread_load = 8.37, .varying_gap = 3, .longest_gap = INFINITY},
+};
 
 static void *allocate(size_t count, size_t size) {
   void *block = calloc(count, size);
@@ -55,6 +66,7 @@ int main(int argc, char **argv) {
 
   girder_Bridge bridge = {.spans = {spans, span_count}, .supports = {supports, span_count + 1}};
   girder_Traffic traffic = {.vehicles = {vehicles, vehicle_count}, .step_length = strtod(argv[3], NULL)};
+  if (strcmp(argv[2], "design") == 0) traffic.vehicles = (girder_VehicleSlice){design_vehicles, 2};
   girder_Range *moments = allocate(count, sizeof *moments), *shears = allocate(count, sizeof *shears);
 
   double start = seconds();
