@@ -5,6 +5,7 @@
 // Each axle is then placed right on each of the line's peaks, which counts as a further step.
 //
 // A gap that varies is searched in the same way, with runs of lengths in place of runs of steps.
+// It's also stretched to put an axle of each part on a peak.
 
 part lengths
 
@@ -29,10 +30,18 @@ pub spec fn is_tried(cause: Cause, fleet: Fleet, peaks: [F64]) -> Bool {
 }
 
 // Says that the cause is a whole step of a crossing or places an axle on one of the peaks, and that
-// any varying gap has a length that's tried.
+// any varying gap has a length that's tried, or one that puts a second axle on a peak.
 pub spec fn is_tried_on(train: Train, cause: Cause, peaks: [F64]) -> Bool {
   (cause.step != placed_step or any peak in peaks { identical(peak, cause.position) })
-    and (not train.varies() or train.gap.is_tried(cause.gap_length))
+    and (not train.varies()
+      or train.gap.is_tried(cause.gap_length)
+      or is_stretched(train, cause, peaks))
+}
+
+pub spec fn is_stretched(train: Train, cause: Cause, peaks: [F64]) -> Bool {
+  cause.step == placed_step and 1 <= cause.axle <= train.front_count and any peak in peaks {
+    any other in train.rear() { identical(train.stretched_to(cause, other, peak), cause) }
+  }
 }
 
 // Of causes that tie, this returns the earlier vehicle, and then the forward direction.
@@ -120,7 +129,7 @@ fn Crossing.search(self, peaks: [F64], edit worst: Candidate) {
   claim @updates(old worst, worst, peaks)
 
   @step_across(0, edit worst)
-  for peak in peaks { @place_each_axle(peak, edit worst) }
+  for peak in peaks { @place_each_axle(peak, peaks, edit worst) }
   if not @train.varies() { return }
 
   @step_across(@train.gap.last_index(), edit worst)
@@ -132,7 +141,7 @@ fn Crossing.step_across(self, length_index: Int, edit worst: Candidate) {
   @explore(row, 0, @train.last_step_at(row.gap_length), edit worst)
 }
 
-fn Crossing.place_each_axle(self, position: F64, edit worst: Candidate) {
+fn Crossing.place_each_axle(self, position: F64, peaks: [F64], edit worst: Candidate) {
   proved require 0.0 <= position <= @train.bridge_length
   claim every other: Cause {
     if @tries(other, [position]) and other.step == placed_step {
@@ -145,6 +154,20 @@ fn Crossing.place_each_axle(self, position: F64, edit worst: Candidate) {
   for axle in 1..@train.axles.size + 1 {
     row = Cause { ..@entry(0), step: placed_step, axle, position }
     @explore(row, 0, @train.gap.last_index(), edit worst)
+    if axle <= @train.front_count { @stretch_to_each_peak(row, peaks, edit worst) }
+  }
+}
+
+// `placed` has an axle of the front part on a peak. This tries each of the rear part's on one too.
+fn Crossing.stretch_to_each_peak(self, placed: Cause, peaks: [F64], edit worst: Candidate) {
+  for other in @train.rear() {
+    for peak in peaks {
+      cause = @train.stretched_to(placed, other, peak)
+      if not @train.has(cause) { continue }
+
+      effect = @effect_of(cause)
+      if effect > worst.effect { worst = Candidate { cause, effect } }
+    }
   }
 }
 

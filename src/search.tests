@@ -4,6 +4,20 @@ import ./extremes
 import ./influence { Effect, Sense }
 import ./traffic { Traffic }
 
+fn stretched_causes(train: Train, crossing: Cause, peaks: [F64]) -> List<Cause> {
+  var causes = List<Cause>()
+  for axle in 1..=train.front_count {
+    for position in peaks {
+      for other in train.rear() {
+        placed = Cause { ..crossing, axle, position }
+        causes.append(peaks.map(peak => train.stretched_to(placed, other, peak)))
+      }
+    }
+  }
+
+  causes.filter(cause => train.has(cause))
+}
+
 // The plain version, which tries every step, and each axle on each peak, at every length.
 fn worst_of_every_step(line: Line, peaks: [F64], fleet: Fleet) -> Cause {
   var worst = Cause { vehicle: -1, is_backward: false, step: 0 }, highest = -F64.infinity()
@@ -21,6 +35,9 @@ fn worst_of_every_step(line: Line, peaks: [F64], fleet: Fleet) -> Cause {
         }
       }
 
+      causes.append(
+        stretched_causes(train, Cause { vehicle, is_backward, step: placed_step }, peaks)
+      )
       for cause in causes {
         effect = train.axle_effect(line, train.pose_of(cause)) + spread
         if effect > highest { (worst, highest) = (cause, effect) }

@@ -288,6 +288,16 @@ pub fn Train.pose_of(self, cause: Cause) -> Pose {
   }
 }
 
+// `placed` has an axle of the front part at its position. This gives it the gap that also puts
+// `other`, an axle of the rear part, at `target`. That length may be out of range.
+pub fn Train.stretched_to(self, placed: Cause, other: Axle, target: F64) -> Cause {
+  require 1 <= placed.axle <= @axles.size
+
+  wanted = if placed.is_backward { target - placed.position } else { placed.position - target }
+  closest = other.offset - @axles[placed.axle - 1].offset
+  Cause { ..placed, gap_length: @gap.shortest + (wanted - closest) }
+}
+
 pub fn Train.front(self) -> [Axle] { @axles[..@front_count] }
 
 pub fn Train.rear(self) -> [Axle] { @axles[@front_count..] }

@@ -7,7 +7,7 @@ import /src/bridge { Span, Support, is_stable }
 import /src/influence { Effect, Sense, Station }
 import /src/traffic { Cause, Traffic, placed_step }
 import ./model
-import ./samples { Job, OwnedVehicle, Small }
+import ./samples { Job, OwnedVehicle, Small, job_with }
 
 // Each quotient is the double that its decimal would be read as.
 fn in_meters(job: Job) -> Job {
@@ -308,4 +308,102 @@ test "a cause with any length in range puts every axle where the model has it" (
     axles = axle_effect(job, line, sense, fixed, is_backward, job.front_of(cause))
     expect real.replay(station, effect, sense, same).from_axles.is_near(axles / per_unit, tolerance)
   }
+}
+
+// The rest of this file follows NOTES.md's words for what's tried, in whole millimeters.
+fn lengths_tried(job: Job, vehicle: OwnedVehicle) -> List<F64> {
+  var lengths: List<F64> = [vehicle.spacings[vehicle.varying_gap - 1]]
+  while lengths.last() is some(last) and last < vehicle.longest_gap and last <= job.length() {
+    lengths.push(min(last + job.step_length, vehicle.longest_gap))
+  }
+
+  lengths
+}
+
+// Returns the gap's length and the front axle's way, for each two axles that it can put on two
+// peaks.
+fn stretches(job: Job, is_backward: Bool, span: Int, distance: F64) -> List<(F64, F64)> {
+  vehicle = job.vehicles[0]
+  closed = vehicle.fixed_at(0.0)
+  ways = job.peaks(span, distance).map(peak => if is_backward { job.length() - peak } else { peak })
+
+  var found = List<(F64, F64)>()
+  for i, ahead in ways {
+    for j, behind in ways {
+      for front in 0..vehicle.varying_gap {
+        for rear in vehicle.varying_gap..vehicle.weights.size {
+          length = ahead - behind - (closed.offset_of(rear) - closed.offset_of(front))
+          if i != j and vehicle.spacings[vehicle.varying_gap - 1] <= length <= vehicle.longest_gap {
+            found.push((length, ahead + closed.offset_of(front)))
+          }
+        }
+      }
+    }
+  }
+
+  found
+}
+
+fn compare_with_gap(job: Job, span: Int, distance: F64, effect: Effect, sense: Sense) {
+  line = model.line_at(job.bridge(), span, distance, effect)
+  per_unit = if effect == :moment { 1000.0 } else { 1.0 }
+  sign = if sense == :maximum { 1.0 } else { -1.0 }
+  vehicle = job.vehicles[0]
+
+  var worst = 0.0
+  for is_backward in [false, true] {
+    for length in lengths_tried(job, vehicle) {
+      fixed = vehicle.fixed_at(length)
+      steps = List.filled_by(step_when_gone(job, fixed), step => F64(step) * job.step_length)
+      for front in steps + job.fronts_on_peaks(fixed, is_backward, span, distance) {
+        worst = max(worst, sign * axle_effect(job, line, sense, fixed, is_backward, front))
+      }
+    }
+
+    for (length, front) in stretches(job, is_backward, span, distance) {
+      fixed = vehicle.fixed_at(length)
+      worst = max(worst, sign * axle_effect(job, line, sense, fixed, is_backward, front))
+    }
+  }
+
+  station = Station { span, fraction: distance / job.spans[span].length }
+  found = in_meters(job).extreme(station, effect, sense)
+  spread = vehicle.spread_load * line.area(sign) / 1000.0
+  expect found.value.is_near((sign * worst + spread) / per_unit, tolerance)
+}
+
+test "with a gap that varies, an extreme is the model's worst of just the positions that are tried" (
+  draw: JobDraw,
+  gap: GapDraw,
+  which: u8,
+  inside: LengthDraw,
+  effect: Effect,
+) {
+  job = draw.job_with_gap(gap) else return
+  span = Int(which) % job.spans.size
+  distance = min(inside.millimeters(job.step_length), job.spans[span].length)
+  for sense in Sense.all { compare_with_gap(job, span, distance, effect, sense) }
+}
+
+// A longest or shortest length of 11.43 or 14.97 is just what two of the peaks need.
+test "a gap's ends don't lose a peak to rounding, between the overhangs of a real bridge" {
+  (spacing, longest_gap) = each(
+    (3_000.0, each(11_420.0, 11_430.0, 14_960.0, 14_970.0)),
+    (each(11_430.0, 11_440.0, 14_970.0), F64.infinity()),
+  )
+  job = job_with(
+    [1_330.0, 12_470.0, 2_370.0],
+    [:free, :pinned, :pinned, :free],
+    [
+      OwnedVehicle {
+        weights: [35.0, 145.0, 110.0],
+        spacings: [1_200.0, spacing],
+        spread_load: 9.3,
+        varying_gap: 2,
+        longest_gap,
+      },
+    ],
+    700.0,
+  )
+  compare_with_gap(job, 1, each(2_210.0, 3_410.0, 10_100.0), each(Effect.all), each(Sense.all))
 }

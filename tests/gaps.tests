@@ -208,3 +208,40 @@ test "a tie between lengths goes to the earlier vehicle, and then to forward" {
   cause = job.extreme(midspan, :moment, :maximum).cause
   expect cause.vehicle == 0 and not cause.is_backward
 }
+
+test "a gap stretches to put an axle on each tip" {
+  job = job_with(
+    [1.2, 10.0, 1.2],
+    [:free, :pinned, :pinned, :free],
+    [pair(100.0, 100.0, 3.0, infinity)],
+    0.5,
+  )
+  found = job.extreme(Station { span: 1, fraction: 0.5 }, :moment, :minimum)
+  expect found.value.is_near(-120.0, 1e-9) and found.cause.gap_length.is_near(12.4, 1e-9)
+  expect job.front_of(found.cause).is_near(12.4, 1e-9)
+}
+
+test "a gap stretches to put an axle on a tip and another on the station, and stays so if replayed" {
+  job = overhung_job()
+  found = job.extreme(Station { span: 0, fraction: 0.2 }, :shear, :minimum)
+  expect found.value.is_near(-35.0, 1e-9) and not found.cause.is_backward
+  expect found.cause.gap_length.is_near(10.3, 1e-9)
+    and job.front_of(found.cause).is_near(12.3, 1e-9)
+  expect job.replay(midspan, :moment, each(:minimum, :maximum), found.cause).value
+    .is_near(-55.0, 1e-9)
+}
+
+test "two axles are right on a tip and the station, however far behind the front one they are" {
+  var job = overhung_job()
+  lead = each(15_000.6, 1.23e7, 4.56e11)
+  job.vehicles[0] = OwnedVehicle {
+    ..job.vehicles[0],
+    weights: [0.0, 100.0, 60.0],
+    spacings: [lead, 3.1],
+    varying_gap: 2,
+  }
+
+  job.step_length = lead / 7.0
+  expect job.extreme(Station { span: 0, fraction: 0.2 }, :shear, :minimum).value
+    .is_near(-35.0, 1e-9)
+}

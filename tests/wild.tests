@@ -21,6 +21,7 @@ test "a call is either refused, or gives finite extremes on each side of 0" (
   weight: Power,
   spread: Power,
   eighths: Eighths,
+  longest_gap: Power?,
 ) {
   scale = ten_to(wild.scale)
   spans = wild.spans.map(span => Span {
@@ -35,7 +36,9 @@ test "a call is either refused, or gives finite extremes on each side of 0" (
     spread_load: ten_to(spread),
   }
 
-  traffic = Traffic { vehicles: [vehicle], step_length: max(scale / 64.0, 1e-30) }
+  longest = longest_gap.map(power => max(ten_to(power), scale / 3.0)) else F64.infinity()
+  varying = Vehicle { ..vehicle, varying_gap: 1, longest_gap: longest }
+  traffic = Traffic { vehicles: [each(vehicle, varying)], step_length: max(scale / 64.0, 1e-30) }
 
   for span in 0..spans.size {
     station = Station { span, fraction: F64(eighths) / 8.0 }
