@@ -1,10 +1,12 @@
 // Prints the worst bending and shear along a three-span bridge, in kN and meters.
 #include <inttypes.h>
+#include <math.h>
 #include <stdio.h>
 
 #include "girder.h"
+#include "positions.h"
 
-enum { SPANS = 3, VEHICLES = 3, DIVISIONS = 5, STATIONS = SPANS * (DIVISIONS + 1) };
+enum { SPANS = 3, VEHICLES = 4, DIVISIONS = 5, STATIONS = SPANS * (DIVISIONS + 1) };
 
 static const girder_Span spans[SPANS] = {
   {.length = 24, .stiffness = 8.0e6},
@@ -15,13 +17,17 @@ static const girder_Support supports[SPANS + 1] = {
   girder_Support_pinned, girder_Support_pinned, girder_Support_pinned, girder_Support_pinned,
 };
 
-static const char *const names[VEHICLES] = {"truck", "tandem", "permit"};
+static const char *const names[VEHICLES] = {"truck", "tandem", "permit", "pair"};
 static const girder_Vehicle vehicles[VEHICLES] = {
   {.weights = {(double[]){35, 145, 145}, 3}, .spacings = {(double[]){4.3, 4.3}, 2}, .spread_load = 9.3},
   {.weights = {(double[]){110, 110}, 2}, .spacings = {(double[]){1.2}, 1}, .spread_load = 9.3},
   {.weights = {(double[]){60, 100, 100, 110, 110, 110}, 6},
    .spacings = {(double[]){4.5, 1.4, 7, 1.4, 1.4}, 5},
    .spread_load = 0},
+  // Two trucks at 90 %, at least 15 m apart.
+  {.weights = {(double[]){31.5, 130.5, 130.5, 31.5, 130.5, 130.5}, 6},
+   .spacings = {(double[]){4.3, 4.3, 15, 4.3, 4.3}, 5},
+   .spread_load = 8.37, .varying_gap = 3, .longest_gap = INFINITY},
 };
 
 static const girder_Bridge bridge = {.spans = {spans, SPANS}, .supports = {supports, SPANS + 1}};
@@ -33,22 +39,15 @@ static double bridge_length(void) {
   return length;
 }
 
-// Returns how far the front axle is past the end where its vehicle entered.
-static double front_of(girder_Cause cause, const girder_Traffic *traffic, double bridge_length) {
-  if (cause.step != girder_placed_step) return cause.step * traffic->step_length;
-
-  double front = cause.is_backward ? bridge_length - cause.position : cause.position;
-  for (int64_t i = 0; i < cause.axle - 1; i++) front += traffic->vehicles.data[cause.vehicle].spacings.data[i];
-  return front;
-}
-
 static void print_loading(girder_Loading loading) {
   printf("  %8.1f %-6s %s %6.2f", loading.value, names[loading.cause.vehicle],
          loading.cause.is_backward ? "<-" : "->", front_of(loading.cause, &traffic, bridge_length()));
+  if (vehicles[loading.cause.vehicle].varying_gap) printf(" %6.2f", loading.cause.gap_length);
+  else printf(" %6s", "-");
 }
 
 static void print_table(const char *title, const girder_Station *stations, const girder_Range *ranges) {
-  printf("%s\nspan   at   minimum cause      front   maximum cause      front\n", title);
+  printf("%s\nspan   at   minimum cause      front    gap   maximum cause      front    gap\n", title);
   for (int i = 0; i < STATIONS; i++) {
     printf("%4" PRId64 " %4.1f", stations[i].span, stations[i].fraction);
     print_loading(ranges[i].minimum);

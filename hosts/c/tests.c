@@ -6,6 +6,7 @@
 #include <string.h>
 
 #include "girder.h"
+#include "positions.h"
 
 #define COUNT(array) (sizeof(array) / sizeof *(array))
 #define EXPECT(condition) expect(condition, #condition, __LINE__)
@@ -118,6 +119,42 @@ static void test_placed_cause(void) {
   EXPECT(again.kind == girder_LoadingOrProblem_ok && again.ok.value == shear.maximum.value);
 }
 
+// Loads at the positions that README.md gives add up to the extreme, whichever kind of cause it has.
+static void expect_positions(const girder_Traffic *varying, const girder_Station *station, girder_Loading extreme) {
+  girder_F64Slice weights = varying->vehicles.data[extreme.cause.vehicle].weights;
+  double effect = 0;
+  for (size_t i = 0; i < weights.size; i++) {
+    double position = position_of(i + 1, extreme.cause, varying, 64), ordinate;
+    EXPECT(is_ok(girder_influence_line(&two_spans, station, girder_Effect_moment, (girder_F64Slice){&position, 1},
+                                       (girder_MutableF64Slice){&ordinate, 1})));
+    effect += weights.data[i] * ordinate;
+  }
+  EXPECT(is_near(effect, extreme.from_axles));
+}
+
+static void test_varying_gap(void) {
+  girder_Vehicle truck = vehicles[1];
+  truck.varying_gap = 2;
+  truck.longest_gap = INFINITY;
+  girder_Traffic varying = {.vehicles = {&truck, 1}, .step_length = 0.7};
+
+  Results results = garbage();
+  girder_StationSlice all = {stations, STATIONS};
+  girder_MutableRangeSlice moments = {results.moments, STATIONS}, shears = {results.shears, STATIONS};
+  EXPECT(is_ok(girder_envelope(&two_spans, &varying, all, moments, shears)));
+  EXPECT(results.moments[1].maximum.cause.step == girder_placed_step);
+  EXPECT(results.moments[2].minimum.cause.step >= 0 && results.moments[2].minimum.cause.gap_length > 20);
+  for (int i = 0; i < STATIONS; i++) {
+    expect_positions(&varying, &stations[i], results.moments[i].minimum);
+    expect_positions(&varying, &stations[i], results.moments[i].maximum);
+  }
+
+  truck.longest_gap = NAN;
+  results = garbage();
+  girder_NothingOrProblem outcome = girder_envelope(&two_spans, &varying, all, moments, shears);
+  EXPECT(!is_ok(outcome) && outcome.failed.kind == girder_Problem_bad_vehicle && is_untouched(&results));
+}
+
 static void *repeat_envelope(void *unused) {
   for (int i = 0; i < 50; i++) test_envelope(NULL);
   return unused;
@@ -183,6 +220,7 @@ int main(void) {
   test_envelope(NULL);
   test_step_cause();
   test_placed_cause();
+  test_varying_gap();
   test_threads();
   test_unstable();
   test_bad_tag();
