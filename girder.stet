@@ -8,11 +8,14 @@ import ./src/extremes { Loading, Range, is_range }
 import ./src/influence { Effect, Sense, Station }
 import ./src/problem { Problem }
 import ./src/refusals { bridge_has, is_good_bridge, is_good_job, is_good_station, job_has }
-import ./src/steps { is_loading_of, is_real, is_right_on }
+import ./src/steps { is_in_range, is_loading_of, is_real, is_right_on }
 import ./src/traffic { Cause, Fleet, Traffic }
 
 // Sets `moments[i]` and `shears[i]` to the extremes at `stations[i]`, over every step of every
 // vehicle in both directions. Each axle is also tried right on the station and on each free tip.
+// A gap that varies is tried at its shortest, at each step length more, at its longest, and at each
+// length that puts axles on a free tip and on the station or the other tip.
+//
 // The two arrays needn't be initialized, but mustn't overlap each other or the input. If the call
 // is refused, it writes nothing.
 export fn envelope(
@@ -95,6 +98,10 @@ export fn replay(
         cause,
         beam.length,
       )
+  }
+
+  claim if succeeds {
+    is_in_range(traffic.vehicles[cause.vehicle], cause.gap_length)
   }
 
   claim if succeeds and cause.step < 0 {

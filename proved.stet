@@ -50,15 +50,15 @@ pub fn a_cause_reproduces_its_extreme(
 }
 
 // Every step from a vehicle's entry until it has left can be replayed, and none beats the extreme.
-// That includes the further steps that put an axle on the station or on a free tip.
+// That includes the further steps that put an axle on the station or on a free tip, each length of
+// a varying gap that's tried, and the lengths that put a second axle on one of those peaks.
 pub fn no_step_is_worse(
   question: Question,
   traffic: Traffic,
   cause: Cause,
   edit outputs: Outputs,
 ) -> ProofOnly<Bool> {
-  proved require cause.step != placed_step
-    or steps.is_peak(cause.position, question.bridge, question.stations[question.index])
+  proved require steps.is_tried(traffic, cause, question.bridge, question.stations[question.index])
   claim result
 
   extreme = question.ask(traffic, edit outputs) else return proof_only(true)
@@ -72,10 +72,20 @@ pub fn no_step_is_worse(
   spec line = influence.line_for(beam, station, question.effect, question.sense)
   spec peaks = influence.peaks_for(beam, station)
   prove is_extreme(beam, fleet, station, question.effect, question.sense, extreme)
-  prove if cause.step == placed_step {
-    any peak in peaks { identical(peak, cause.position) }
+  prove every position: F64 {
+    if steps.is_peak(position, question.bridge, station) {
+      any peak in peaks { identical(peak, position) }
+    }
   }
 
+  proof steps.a_tried_cause_is_tried(
+    traffic,
+    cause,
+    question.bridge,
+    station,
+    fleet.trains[cause.vehicle],
+    peaks,
+  )
   prove search.is_tried(cause, fleet, peaks)
   prove identical(other.value, question.sense.orient(search.effect_of(line, fleet, cause)))
   proof_only(not question.sense.is_worse(other.value, extreme.value))
@@ -150,6 +160,52 @@ pub fn more_vehicles_never_narrow_the_range(
   }
 
   proof extremes.a_shared_train_is_covered(
+    influence.line_for(beam, station, question.effect, question.sense),
+    influence.peaks_for(beam, station),
+    question.sense,
+    few,
+    before,
+    many,
+    after,
+  )
+  proof_only(not question.sense.is_worse(before.value, after.value))
+}
+
+// `fixed` has the vehicles of `varying`, but any of their gaps may be fixed at its shortest.
+pub fn a_varying_gap_never_narrows_the_range(
+  question: Question,
+  fixed: Traffic,
+  varying: Traffic,
+  edit outputs: Outputs,
+) -> ProofOnly<Bool> {
+  proved require identical(fixed.step_length, varying.step_length)
+  proved require fixed.vehicles.size == varying.vehicles.size
+  proved require every i, vehicle in fixed.vehicles {
+    steps.is_same_or_fixed(vehicle, varying.vehicles[i])
+  }
+
+  claim result
+
+  before = question.ask(fixed, edit outputs) else return proof_only(true)
+  after = question.ask(varying, edit outputs) else return proof_only(true)
+
+  // The cause of the earlier extreme is still a candidate, at the shortest length.
+  spec beam = Beam(question.bridge)
+  spec few = Fleet(fixed, beam.length)
+  spec many = Fleet(varying, beam.length)
+  spec station = question.stations[question.index]
+  prove is_extreme(beam, few, station, question.effect, question.sense, before)
+
+  spec i = before.cause.vehicle
+  proof steps.fixing_a_gap_fixes_the_train(
+    fixed.vehicles[i],
+    varying.vehicles[i],
+    fixed.step_length,
+    beam.length,
+    few.trains[i],
+    many.trains[i],
+  )
+  proof steps.a_freed_train_is_covered(
     influence.line_for(beam, station, question.effect, question.sense),
     influence.peaks_for(beam, station),
     question.sense,

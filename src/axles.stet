@@ -3,7 +3,7 @@
 part proofs/axles
 
 import ./line { Line }
-import ./rounding { scaling_keeps_order, sums_keep_order }
+import ./rounding { adding_keeps_order, is_at_most, scaling_keeps_order, sums_keep_order }
 
 // `offset` is how far the axle is behind its vehicle's front one.
 pub data Axle { weight: F64, offset: F64 } where weight >= 0.0, offset.is_finite()
@@ -19,13 +19,18 @@ pub fn Stance.position_of(self, axle: Axle) -> F64 {
   if @is_backward { @origin - distance } else { @origin + distance }
 }
 
+spec fn Stance.is_finite(self) -> Bool {
+  @origin.is_finite() and @lead.is_finite() and @lag.is_finite()
+}
+
 // Says that `other` is on the same trip, and at least as far along.
 pub spec fn Stance.trails(self, other: Stance) -> Bool {
   @is_backward == other.is_backward
     and identical(@origin, other.origin)
-    and @origin.is_finite()
-    and -1e60 <= @lead <= other.lead <= 1e60
-    and -1e60 <= other.lag <= @lag <= 1e60
+    and @lead <= other.lead
+    and other.lag <= @lag
+    and @is_finite()
+    and other.is_finite()
 }
 
 pub spec fn Stance.is_between(self, one: Stance, other: Stance) -> Bool {

@@ -8,11 +8,14 @@
 
 part of search
 
-// The steps from `first` to `last`. The rear part's are negative until it's due at the bridge.
-data Run { first: Int, last: Int } where first <= last
+// A step of each part. The rear one's are negative until it's due at the bridge.
+data Pair { front: Int, rear: Int }
+
+// The steps from `first` to `last`.
+data Run { first: Int, last: Int } where -(1 << 40) <= first <= last <= 1 << 40
 
 // Each step of the front part, paired with each step of the rear one that's from 0 to `slack` less.
-data Block { front: Run, rear: Run, slack: Int }
+data Block { front: Run, rear: Run, slack: Size }
 
 fn Run.width(self) -> Int { @last - @first }
 
@@ -41,6 +44,12 @@ fn Block.size(self) -> Int { @front.width() + @rear.width() }
 
 fn Block.halves(self) -> (Block, Block) {
   require @size() > 0
+  proved require @is_trimmed()
+  claim result.0.is_part_of(self) and result.1.is_part_of(self)
+  claim every pair: Pair {
+    if @has(pair) { result.0.has(pair) or result.1.has(pair) }
+  }
+
   claim result.0.size() < @size() and result.1.size() < @size()
 
   if @front.width() > @rear.width() {
@@ -57,52 +66,91 @@ fn Block.is_full(self) -> Bool {
   @front.first >= @rear.last and @front.last - @rear.first <= @slack
 }
 
-// Updates `worst` with every step at every whole length that's tried.
-fn Crossing.step_across_at_each_length(self, edit worst: Candidate) {
+fn Crossing.all_pairs(self) -> Block {
+  claim if @train.varies() { @holds(result) }
+
+  proof @train.gap.has_few_steps_within(@train.gap.last)
   slack = @train.gap.steps_within(@train.gap.last)
-  block = Block {
+  Block {
     front: Run { first: 0, last: @train.last_step + slack },
     rear: Run { first: -slack, last: @train.last_step },
     slack,
   }
+}
+
+// Updates `worst` with every step at every whole length that's tried.
+fn Crossing.step_across_at_each_length(self, edit worst: Candidate) {
+  proved require @train.varies()
+  claim @covers(@all_pairs(), worst.effect)
+  claim @updates(old worst, worst, [])
 
   front_part = Train { ..@train, axles: copy @train.front() }
   alone = Crossing { ..self, train: front_part, spread: 0.0 }
-  @explore_block(alone, block, edit worst)
+  @explore_block(alone, @all_pairs(), edit worst)
 }
 
-fn Crossing.pose_at(self, front: Int, rear: Int) -> Pose {
-  Pose { front: @train.at_step(@is_backward, front), rear: @train.at_step(@is_backward, rear) }
-}
-
-fn Crossing.at_pair(self, front: Int, rear: Int) -> Candidate {
-  Candidate {
-    cause: Cause { ..@entry(front - rear), step: front },
-    effect: @train.axle_effect(@line, @pose_at(front, rear)) + @spread,
+fn Crossing.pose_at(self, pair: Pair) -> Pose {
+  Pose {
+    front: @train.at_step(@is_backward, pair.front),
+    rear: @train.at_step(@is_backward, pair.rear),
   }
 }
 
+fn Crossing.effect_at(self, pair: Pair) -> F64 {
+  @train.axle_effect(@line, @pose_at(pair)) + @spread
+}
+
 fn Crossing.block_ceiling(self, block: Block) -> F64 {
-  start = @pose_at(block.front.first, block.rear.first)
-  end = @pose_at(block.front.last, block.rear.last)
-  @train.axle_ceiling(@line, start, end) + @spread
+  claim @covers(block, result)
+
+  start = @pose_at(Pair { front: block.front.first, rear: block.rear.first })
+  end = @pose_at(Pair { front: block.front.last, rear: block.rear.last })
+  axles = @train.axle_ceiling(@line, start, end)
+  prove every pair: Pair {
+    if block.has(pair) { not @effect_at(pair) > axles + @spread }
+  } by {
+    @stays_between(block, pair)
+    sums_keep_order(@train.axle_effect(@line, @pose_at(pair)), @spread, axles, @spread)
+  }
+
+  axles + @spread
 }
 
 fn Crossing.worst_step(self, run: Run) -> Int {
+  proved require run.first >= 0, not @train.varies(), identical(@spread, 0.0)
+  claim run.first <= result <= run.last
+  claim every step in run.first..run.last + 1 {
+    is_at_most(@front_effect(step), @front_effect(result))
+  }
+
+  proof @train.gap.lengths_grow(0, 0)
   row = @entry(0)
   var worst = Candidate { cause: @cause_at(row, run.first), effect: -F64.infinity() }
   @explore(row, run.first, run.last, edit worst)
+  prove every step in run.first..run.last + 1 {
+    is_at_most(@front_effect(step), @front_effect(worst.cause.step))
+  } by {
+    @is_its_front_effect(step)
+    @is_its_front_effect(worst.cause.step)
+  }
+
   worst.cause.step
 }
 
 // Updates `worst` with a trimmed block's pairs. `alone` is the same crossing by the front part
 // only.
 fn Crossing.explore_block(self, alone: Crossing, block: Block, edit worst: Candidate) {
+  proved require @holds(block), alone.is_front_of(self)
+  claim @covers(block, worst.effect)
+  claim @updates(old worst, worst, [])
   decreases block.size()
 
   if block.size() == 0 {
-    found = @at_pair(block.front.first, block.rear.first)
-    if found.effect > worst.effect { worst = found }
+    pair = Pair { front: block.front.first, rear: block.rear.first }
+    proof @a_pair_is_a_cause(pair)
+    cause = Cause { ..@entry(pair.front - pair.rear), step: pair.front }
+    effect = @effect_at(pair)
+    if effect > worst.effect { worst = Candidate { cause, effect } }
     return
   }
 
@@ -111,6 +159,7 @@ fn Crossing.explore_block(self, alone: Crossing, block: Block, edit worst: Candi
 
     // allow(deep-input): a run of a billion steps is halved 30 times, so this goes under 64 deep.
     @explore_block(alone, Block { ..block, front: Run { first: step, last: step } }, edit worst)
+    proof @the_worst_front_covers(block, step, worst.effect)
     return
   }
 

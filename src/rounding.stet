@@ -18,3 +18,14 @@ pub proof fn scaling_keeps_order(weight: F64, a: F64, limit: F64) {
   require weight >= 0.0, not a > limit
   claim not weight * a > weight * limit
 }
+
+// Says that `a` doesn't exceed `b`, counting a NaN as the lowest of all. Unlike `not a > b`, this
+// passes on a limit of `b`'s to `a`.
+pub spec fn is_at_most(a: F64, b: F64) -> Bool { a <= b or not a > -F64.infinity() }
+
+pub proof fn adding_keeps_order(a: F64, b: F64, term: F64) {
+  require is_at_most(a, b)
+  claim is_at_most(a + term, b + term)
+
+  prove if a <= b { not a + term > b + term }
+}

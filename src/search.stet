@@ -7,10 +7,11 @@
 // A gap that varies is searched in the same way, with runs of lengths in place of runs of steps.
 // It's also stretched to put an axle of each part on a peak.
 
-part lengths
+part lengths, proofs/search
 
+import ./axles { a_higher_sum_stays_higher, with_first }
 import ./line { Line }
-import ./rounding { sums_keep_order }
+import ./rounding { adding_keeps_order, is_at_most, sums_keep_order }
 import ./traffic { Cause, Fleet, Pose, Train, placed_step }
 
 data Candidate { cause: Cause, effect: F64 }
@@ -56,6 +57,7 @@ pub fn worst_cause(line: Line, peaks: [F64], fleet: Fleet) -> Cause {
 
   area = line.positive_area()
   first = crossing_of(line, area, fleet, 0, false)
+  proof first.train.gap.gives_back(0)
   var worst = first.at(first.entry(0), 0)
   for vehicle in 0..fleet.trains.size {
     invariant is_tried(worst.cause, fleet, peaks)
@@ -96,10 +98,14 @@ fn Crossing.cause_at(self, row: Cause, index: Size) -> Cause {
 }
 
 fn Crossing.at(self, row: Cause, index: Size) -> Candidate {
+  proved require @can_vary(row)
+
   Candidate { cause: @cause_at(row, index), effect: @effect_of(@cause_at(row, index)) }
 }
 
 fn Crossing.effect_of(self, cause: Cause) -> F64 {
+  proved require @train.can_pose(cause)
+
   @train.axle_effect(@line, @train.pose_of(cause)) + @spread
 }
 
@@ -134,50 +140,143 @@ fn Crossing.search(self, peaks: [F64], edit worst: Candidate) {
 
   @step_across(@train.gap.last_index(), edit worst)
   @step_across_at_each_length(edit worst)
+  prove every other: Cause {
+    if @tries(other, peaks) and other.step != placed_step { not @effect_of(other) > worst.effect }
+  } by {
+    @every_step_is_covered(other, worst.effect)
+  }
 }
 
 fn Crossing.step_across(self, length_index: Int, edit worst: Candidate) {
+  proved require length_index == 0 or (@train.varies() and length_index == @train.gap.last_index())
+  claim @covers_steps(length_index, worst.effect)
+  claim @updates(old worst, worst, [])
+
+  proof @train.gap.lengths_grow(length_index, length_index)
+  proof @train.gap.has_few_steps_within(@train.gap.length_at(length_index))
+  proof @train.gap.gives_back(0)
   row = @entry(length_index)
   @explore(row, 0, @train.last_step_at(row.gap_length), edit worst)
+  prove every other: Cause {
+    if @tries(other, [])
+        and other.step != placed_step
+        and (not @train.varies() or identical(other.gap_length, row.gap_length)) {
+      not @effect_of(other) > worst.effect
+    }
+  } by {
+    prove identical(@train.pose_of(other), @train.pose_of(@cause_at(row, other.step)))
+    prove not @at(row, other.step).effect > worst.effect
+  }
 }
 
 fn Crossing.place_each_axle(self, position: F64, peaks: [F64], edit worst: Candidate) {
   proved require 0.0 <= position <= @train.bridge_length
+  proved require any peak in peaks { identical(peak, position) }
   claim every other: Cause {
-    if @tries(other, [position]) and other.step == placed_step {
+    if @tries(other, peaks) and other.step == placed_step and identical(other.position, position) {
       not @effect_of(other) > worst.effect
     }
   }
 
-  claim @updates(old worst, worst, [position])
+  claim @updates(old worst, worst, peaks)
 
+  proof @train.gap.lengths_grow(0, 0)
   for axle in 1..@train.axles.size + 1 {
+    invariant every other: Cause {
+      if @tries(other, peaks)
+          and other.step == placed_step
+          and identical(other.position, position)
+          and other.axle < axle {
+        not @effect_of(other) > worst.effect
+      }
+    }
+
     row = Cause { ..@entry(0), step: placed_step, axle, position }
-    @explore(row, 0, @train.gap.last_index(), edit worst)
+    @place_at_each_length(row, peaks, edit worst)
     if axle <= @train.front_count { @stretch_to_each_peak(row, peaks, edit worst) }
+    prove every other: Cause {
+      if @tries(other, peaks) and is_same_placing(other, row) {
+        not @effect_of(other) > worst.effect
+      }
+    }
   }
+}
+
+// Says that the cause is of this crossing and puts an axle on a peak, whatever its gap's length.
+spec fn Crossing.places(self, cause: Cause, peaks: [F64]) -> Bool {
+  cause.vehicle == @vehicle
+    and cause.is_backward == @is_backward
+    and cause.step == placed_step
+    and @is_row(cause)
+    and any peak in peaks { identical(peak, cause.position) }
+}
+
+fn Crossing.place_at_each_length(self, placed: Cause, peaks: [F64], edit worst: Candidate) {
+  proved require @places(placed, peaks)
+  claim every other: Cause {
+    if is_same_placing(other, placed)
+        and (not @train.varies() or @train.gap.is_tried(other.gap_length)) {
+      not @effect_of(other) > worst.effect
+    }
+  }
+
+  claim @updates(old worst, worst, peaks)
+
+  proof @train.gap.has_few_steps_within(@train.gap.last)
+  prove every index in 0..@train.gap.last_index() + 1 {
+    @tries(@cause_at(placed, index), peaks)
+  } by {
+    @train.gap.lengths_grow(index, index)
+  }
+
+  @explore(placed, 0, @train.gap.last_index(), edit worst)
+  prove not @at(placed, 0).effect > worst.effect
+}
+
+spec fn is_same_placing(one: Cause, other: Cause) -> Bool {
+  identical(one, Cause { ..other, gap_length: one.gap_length })
 }
 
 // `placed` has an axle of the front part on a peak. This tries each of the rear part's on one too.
 fn Crossing.stretch_to_each_peak(self, placed: Cause, peaks: [F64], edit worst: Candidate) {
+  proved require @places(placed, peaks), placed.axle <= @train.front_count
+  claim every other: Cause {
+    if is_same_placing(other, placed) and @train.has(other) and is_stretched(@train, other, peaks) {
+      not @effect_of(other) > worst.effect
+    }
+  }
+
+  claim @updates(old worst, worst, peaks)
+
   for other in @train.rear() {
     for peak in peaks {
       cause = @train.stretched_to(placed, other, peak)
       if not @train.has(cause) { continue }
 
+      prove identical(@train.stretched_to(cause, other, peak), cause)
       effect = @effect_of(cause)
       if effect > worst.effect { worst = Candidate { cause, effect } }
+    }
+  }
+
+  prove every other in @train.rear() {
+    every peak in peaks {
+      if @train.has(@train.stretched_to(placed, other, peak)) {
+        not @effect_of(@train.stretched_to(placed, other, peak)) > worst.effect
+      }
     }
   }
 }
 
 fn Crossing.ceiling(self, row: Cause, first: Size, last: Size) -> F64 {
   require first <= last
+  proved require @is_row(row)
   claim every index in first..last + 1 { not @at(row, index).effect > result }
 
   (start, end) = (@train.pose_of(@cause_at(row, first)), @train.pose_of(@cause_at(row, last)))
   axles = @train.axle_ceiling(@line, start, end)
   prove every index in first..last + 1 { not @at(row, index).effect > axles + @spread } by {
+    @moves_one_way(row, first, index, last)
     sums_keep_order(
       @train.axle_effect(@line, @train.pose_of(@cause_at(row, index))),
       @spread,
@@ -192,6 +291,7 @@ fn Crossing.ceiling(self, row: Cause, first: Size, last: Size) -> F64 {
 // Updates `worst` with a row's causes from `first` to `last`. It recurses at most 31 deep.
 fn Crossing.explore(self, row: Cause, first: Size, last: Size, edit worst: Candidate) {
   require first <= last
+  proved require @is_row(row)
   claim every index in first..last + 1 { not @at(row, index).effect > worst.effect }
   claim identical(worst, old worst)
     or (worst.effect > (old worst).effect

@@ -2,13 +2,16 @@
 
 part proofs/steps
 
+import ./axles
 import ./bridge { Bridge, length_of }
 import ./extremes { Loading, is_worst_on }
 import ./influence { Sense, Station }
 import ./line { Line }
-import ./refusals { is_good_vehicle }
+import ./refusals { crosses_in_time, is_good_vehicle, is_size }
 import ./search
-import ./traffic { Cause, Fleet, Traffic, Train, Vehicle, placed_step }
+import ./traffic {
+  Cause, Fleet, Traffic, Train, Vehicle, parts_fit_the_whole, placed_step, train_of,
+}
 
 // How far an axle is past the end where its vehicle entered.
 pub spec fn traveled(step: Int, step_length: F64, offset: F64) -> F64 {
@@ -72,11 +75,53 @@ pub spec fn is_peak(position: F64, bridge: Bridge, station: Station) -> Bool {
     or (supports.last() == some(:free) and identical(position, length_of(spans, spans.size)))
 }
 
+// Says that the length is the shortest plus some whole steps, or is the longest, and that no
+// shorter whole length keeps the two parts from being on the bridge together. It may still be out
+// of range.
+pub spec fn is_tried_length(
+  vehicle: Vehicle,
+  length: F64,
+  step_length: F64,
+  bridge_length: F64,
+) -> Bool {
+  shortest = vehicle.spacings.get(vehicle.varying_gap - 1) else return true
+  is_whole = any steps: Size { identical(length, shortest + F64(steps) * step_length) }
+  (is_whole or shortest < length == vehicle.longest_gap) and every steps: Size {
+    not bridge_length + 1e-11 * bridge_length < shortest + F64(steps) * step_length < length
+  }
+}
+
+// Says that the cause places an axle of the front part, and that its gap has the length that it
+// takes to put `weights[index]`, in the rear part, at `target`.
+pub spec fn reaches(vehicle: Vehicle, cause: Cause, index: Int, target: F64) -> Bool {
+  shortest = vehicle.spacings.get(vehicle.varying_gap - 1) else return false
+  if vehicle.weights.size != vehicle.spacings.size + 1 { return false }
+  if not 1 <= cause.axle <= vehicle.varying_gap <= index < vehicle.weights.size { return false }
+
+  wanted = if cause.is_backward { cause.position - target } else { target - cause.position }
+  ahead = vehicle.offsets()[cause.axle - 1] - vehicle.offsets()[index]
+  cause.step == placed_step and identical(cause.gap_length, shortest + (ahead - wanted))
+}
+
+// Says that the cause is one of those that NOTES.md says are tried, if it's real.
+pub spec fn is_tried(traffic: Traffic, cause: Cause, bridge: Bridge, station: Station) -> Bool {
+  vehicle = traffic.vehicles.get(cause.vehicle) else return true
+  bridge_length = length_of(bridge.spans, bridge.spans.size)
+  (cause.step != placed_step or is_peak(cause.position, bridge, station))
+    and (is_tried_length(vehicle, cause.gap_length, traffic.step_length, bridge_length)
+      or any index in 0..vehicle.weights.size {
+        any target: F64 {
+          is_peak(target, bridge, station) and reaches(vehicle, cause, index, target)
+        }
+      })
+}
+
 // How much further `weights[index]` is behind the placed axle than it is with the shortest gap.
 pub spec fn lag_of(vehicle: Vehicle, index: Int, cause: Cause) -> F64 {
   shortest = vehicle.spacings.get(vehicle.varying_gap - 1) else return 0.0
   if is_in_rear(vehicle, index) == is_in_rear(vehicle, cause.axle - 1) { return 0.0 }
-  if is_in_rear(vehicle, index) { cause.gap_length - shortest } else { shortest - cause.gap_length }
+  extra = cause.gap_length - shortest
+  if is_in_rear(vehicle, index) { extra } else { 0.0 - extra }
 }
 
 // Where the cause puts the axle that's `offsets[index]` behind the front one at the shortest gap.
@@ -161,6 +206,12 @@ pub spec fn is_loading_of(
     and identical(found.from_axles, sense.orient(axles))
     and identical(found.from_spread, sense.orient(spread))
     and identical(found.value, sense.orient(axles + spread))
+}
+
+// Says that `fixed` is `vehicle` with its gap fixed at the shortest, or just as it is.
+pub spec fn is_same_or_fixed(fixed: Vehicle, vehicle: Vehicle) -> Bool {
+  identical(fixed, vehicle)
+    or identical(fixed, Vehicle { ..vehicle, varying_gap: 0, longest_gap: 0.0 })
 }
 
 // Says that the train has the vehicle's own loads, and none other.

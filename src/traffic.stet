@@ -2,13 +2,18 @@
 
 part proofs/traffic
 
-import ./axles { Axle, Stance, add_ceiling, add_effect, stays_under_ceiling, with_first }
+import ./axles {
+  Axle, Stance, add_ceiling, add_effect, ceiling_with_first, stays_under_ceiling, with_first,
+}
 import ./distance { Distance, is_past }
 import ./gap { Gap }
 import ./line { Line }
 import ./problem { Problem, is_amount, is_magnitude, max_steps }
 import ./refusals { crosses_in_time, is_good_traffic, is_good_vehicle, is_size, traffic_has }
-import ./steps { effect_of_axles, has_left, is_in_range, is_real, is_train_of, traveled }
+import ./steps {
+  axle_position, is_in_rear, lag_of, effect_of_axles, has_left, is_in_range, is_real, is_train_of,
+  traveled, traveled_by,
+}
 
 // `weights` lists the axles from front to back, and `spacings` has the gap after each but the last.
 // `spread_load` is the weight per length of the traffic that goes with it. That's placed wherever
@@ -64,6 +69,8 @@ pub data Train {
   last_step: Step,
 }
   where front_count <= axles.size,
+    gap.is_sound(),
+    gap.step_length == step_length,
     spread_load >= 0.0,
     is_magnitude(step_length),
     bridge_length.is_finite()
@@ -153,36 +160,21 @@ pub fn Vehicle.offsets(self) -> List<F64> {
 
 // Returns none if the vehicle would need too many steps.
 pub fn train_of(vehicle: Vehicle, step_length: F64, bridge_length: F64) -> Train? {
+  require vehicle.is_valid(), is_magnitude(step_length), 0.0 <= bridge_length <= 1e40
+  claim (result is not none) == crosses_in_time(vehicle, step_length, bridge_length)
   claim if result is some(train) { is_train_of(train, vehicle, step_length, bridge_length) }
-  claim if is_good_vehicle(vehicle) and is_size(step_length) and bridge_length >= 0.0 {
-    (result is not none) == crosses_in_time(vehicle, step_length, bridge_length)
-  }
-
-  claim if result is some(train) and 1e-30 <= bridge_length <= 1e40 {
-    train.is_left_by_last_step(vehicle)
-  }
+  claim if result is some(train) and 1e-30 <= bridge_length { train.is_left_by_last_step(vehicle) }
 
   offsets = vehicle.offsets()
   length = offsets[offsets.size - 1]
   gap = vehicle.gap(step_length, bridge_length)
+  prove 0.0 <= gap.last - gap.shortest <= 1e50
   _ = try steps_over(bridge_length + (length + (gap.last - gap.shortest)), step_length)
+  proof shorter_is_sooner(bridge_length, length, gap.last - gap.shortest, step_length)
   steps = try steps_over(bridge_length + length, step_length)
-  prove every step: Int {
-    if step > steps and is_size(step_length) and 1e-30 <= bridge_length <= 1e40 {
-      every offset in offsets {
-        traveled(step, step_length, offset) > bridge_length + 1e-11 * bridge_length
-      }
-    }
-  } by {
-    prove every offset in offsets {
-      traveled(step, step_length, offset) > bridge_length + 1e-11 * bridge_length
-    } by {
-      one_more_step_clears(bridge_length, length, step_length, F64(steps))
-      later_is_further(steps + 1, step, step_length, length, offset)
-    }
-  }
+  proof the_gap_is_sound(vehicle, step_length, bridge_length)
 
-  Train {
+  train = Train {
     axles: List.filled_by(offsets.size, i => Axle {
       weight: vehicle.weights[i],
       offset: offsets[i],
@@ -194,6 +186,12 @@ pub fn train_of(vehicle: Vehicle, step_length: F64, bridge_length: F64) -> Train
     bridge_length,
     last_step: steps + 1,
   }
+
+  prove if 1e-30 <= bridge_length { train.is_left_by_last_step(vehicle) } by {
+    train.leaves_by_last_step(vehicle)
+  }
+
+  train
 }
 
 fn steps_over(distance: F64, step_length: F64) -> Int? {
@@ -256,12 +254,12 @@ pub fn Train.at_step(self, is_backward: Bool, step: Int) -> Stance {
   Stance { is_backward, origin, lead: F64(step) * @step_length }
 }
 
+pub spec fn Train.can_pose(self, cause: Cause) -> Bool {
+  if cause.step == placed_step { 1 <= cause.axle <= @axles.size } else { cause.step >= 0 }
+}
+
 pub fn Train.pose_of(self, cause: Cause) -> Pose {
-  proved require if cause.step == placed_step {
-    1 <= cause.axle <= @axles.size
-  } else {
-    cause.step >= 0
-  }
+  proved require @can_pose(cause)
 
   length = @length_in(cause)
   if cause.step != placed_step {
@@ -281,10 +279,11 @@ pub fn Train.pose_of(self, cause: Cause) -> Pose {
     lead: @axles[cause.axle - 1].offset,
   }
 
+  extra = length - @gap.shortest
   if cause.axle <= @front_count {
-    Pose { front: placed, rear: Stance { ..placed, lag: length - @gap.shortest } }
+    Pose { front: placed, rear: Stance { ..placed, lag: extra } }
   } else {
-    Pose { front: Stance { ..placed, lag: @gap.shortest - length }, rear: placed }
+    Pose { front: Stance { ..placed, lag: 0.0 - extra }, rear: placed }
   }
 }
 
@@ -293,9 +292,10 @@ pub fn Train.pose_of(self, cause: Cause) -> Pose {
 pub fn Train.stretched_to(self, placed: Cause, other: Axle, target: F64) -> Cause {
   require 1 <= placed.axle <= @axles.size
 
-  wanted = if placed.is_backward { target - placed.position } else { placed.position - target }
-  closest = other.offset - @axles[placed.axle - 1].offset
-  Cause { ..placed, gap_length: @gap.shortest + (wanted - closest) }
+  // Each of these is a distance ahead of the placed axle.
+  wanted = if placed.is_backward { placed.position - target } else { target - placed.position }
+  at_shortest = @axles[placed.axle - 1].offset - other.offset
+  Cause { ..placed, gap_length: @gap.shortest + (at_shortest - wanted) }
 }
 
 pub fn Train.front(self) -> [Axle] { @axles[..@front_count] }
@@ -311,6 +311,14 @@ pub fn Train.axle_effect(self, line: Line, pose: Pose) -> F64 {
 pub fn Train.axle_ceiling(self, line: Line, one: Pose, other: Pose) -> F64 {
   claim every pose: Pose {
     if pose.is_between(one, other) { not @axle_effect(line, pose) > result }
+  }
+
+  prove every pose: Pose {
+    if pose.is_between(one, other) {
+      not @axle_effect(line, pose) > @ceiling_between(line, one, other)
+    }
+  } by {
+    @stays_under_ceiling(line, pose, one, other)
   }
 
   front = add_ceiling(0.0, @front(), line, one.front, other.front)

@@ -80,7 +80,50 @@ proof fn moves_one_way(axle: Axle, behind: Stance, ahead: Stance) {
 
   near = (behind.lead - axle.offset) - behind.lag
   far = (ahead.lead - axle.offset) - ahead.lag
+  prove behind.lead - axle.offset <= ahead.lead - axle.offset
+  prove near <= (ahead.lead - axle.offset) - behind.lag
+  prove (ahead.lead - axle.offset) - behind.lag <= far
   prove near <= far
   prove behind.origin - near >= behind.origin - far
   prove behind.origin + near <= behind.origin + far
+}
+
+pub proof fn a_higher_sum_stays_higher(
+  low: F64,
+  high: F64,
+  axles: [Axle],
+  count: Int,
+  line: Line,
+  stance: Stance,
+) {
+  require is_at_most(low, high)
+  claim is_at_most(
+    with_first(low, axles, count, line, stance),
+    with_first(high, axles, count, line, stance),
+  )
+  decreases count
+
+  if not 0 < count <= axles.size { return }
+  a_higher_sum_stays_higher(low, high, axles, count - 1, line, stance)
+  axle = axles[count - 1]
+  adding_keeps_order(
+    with_first(low, axles, count - 1, line, stance),
+    with_first(high, axles, count - 1, line, stance),
+    axle.weight * line.at(stance.position_of(axle)),
+  )
+}
+
+pub proof fn adds_in_two_parts(axles: [Axle], split: Int, count: Int, line: Line, stance: Stance) {
+  require 0 <= split <= axles.size, 0 <= count <= axles.size
+
+  spec front = with_first(0.0, axles[..split], min(count, split), line, stance)
+
+  claim identical(
+    with_first(front, axles[split..], count - split, line, stance),
+    with_first(0.0, axles, count, line, stance),
+  )
+
+  decreases count
+
+  if count > 0 { adds_in_two_parts(axles, split, count - 1, line, stance) }
 }

@@ -1,4 +1,5 @@
-// Why a vehicle that has left has no effect, and why a placed axle is right where it was put.
+// Why a vehicle that has left has no effect, why a placed axle is right where it was put, and why
+// the search tries the causes that it should.
 
 part of steps
 
@@ -57,7 +58,9 @@ pub proof fn the_last_step_reaches_zero(
 
   claim not sense.is_worse(0.0, found.value)
 
-  last = Cause { ..found.cause, step: train.last_step, gap_length: train.gap.shortest }
+  last = Cause { ..found.cause, step: train.last_step, gap_length: train.gap.length_at(0) }
+  train.gap.gives_back(0)
+  prove search.is_tried(last, fleet, peaks)
   train.carries_its_vehicle(vehicle, line, last, train.axles.size)
   axles_that_left_add_nothing(
     line, vehicle, train.axles.size, last, train.step_length, train.bridge_length,
@@ -103,4 +106,255 @@ pub proof fn a_placed_axle_stays_put(train: Train, vehicle: Vehicle, cause: Caus
 proof fn cancels(offset: F64, position: F64) {
   require offset.is_finite(), position >= 0.0
   claim position + (offset - offset) == position and position - (offset - offset) == position
+}
+
+// `reaches` shares its formula with the code, so this says that the second axle gets there, closely
+// enough to count as right on it. How long the rest of the vehicle is doesn't matter.
+pub proof fn a_stretched_gap_reaches(
+  vehicle: Vehicle,
+  cause: Cause,
+  index: Int,
+  target: F64,
+  step_length: F64,
+  bridge_length: F64,
+) {
+  require is_good_vehicle(vehicle), reaches(vehicle, cause, index, target)
+  require 1e-30 <= bridge_length <= 1e40,
+    0.0 <= cause.position <= bridge_length,
+    0.0 <= target <= bridge_length
+  require is_in_range(vehicle, cause.gap_length), cause.gap_length <= 2.0 * bridge_length
+
+  spec offsets = vehicle.offsets()
+
+  require (offsets[cause.axle - 1] - offsets[index]).abs() <= 2.0 * bridge_length
+
+  claim (axle_position(vehicle, offsets, index, cause, step_length, bridge_length) - target).abs()
+    <= 1e-13 * bridge_length
+
+  shortest = vehicle.spacings[vehicle.varying_gap - 1]
+  ahead = offsets[cause.axle - 1] - offsets[index]
+  wanted = if cause.is_backward { cause.position - target } else { target - cause.position }
+  prove wanted.abs() <= 1.1 * bridge_length
+  stretches_as_wanted(shortest, ahead, wanted, bridge_length)
+  lands_near(
+    cause.is_backward,
+    cause.position,
+    target,
+    ahead - (cause.gap_length - shortest),
+    bridge_length,
+  )
+}
+
+proof fn stretches_as_wanted(shortest: F64, ahead: F64, wanted: F64, size: F64) {
+  require 1e-30 <= size <= 1e40, 0.0 <= shortest <= 2.0 * size
+  require ahead.abs() <= 2.0 * size, wanted.abs() <= 1.1 * size
+
+  spec extra = (shortest + (ahead - wanted)) - shortest
+
+  claim ((ahead - extra) - wanted).abs() <= 4e-14 * size
+  claim (ahead - extra).abs() <= 8.0 * size
+
+  prove (ahead - wanted).abs() <= 4.0 * size
+  prove (extra - (ahead - wanted)).abs() <= 1e-14 * size by { cases ahead - wanted >= 0.0 }
+  prove extra.abs() <= 5.0 * size
+  undoes(ahead, wanted, extra, size)
+}
+
+proof fn undoes(ahead: F64, wanted: F64, extra: F64, size: F64) {
+  require 1e-30 <= size <= 1e40, ahead.abs() <= 2.0 * size, wanted.abs() <= 1.1 * size
+  require extra.abs() <= 5.0 * size, (extra - (ahead - wanted)).abs() <= 1e-14 * size
+  claim ((ahead - extra) - wanted).abs() <= 4e-14 * size by {
+    cases ahead - wanted >= 0.0
+    cases ahead - extra >= 0.0
+    cases extra - (ahead - wanted) >= 0.0
+    cases (ahead - extra) - wanted >= 0.0
+  }
+}
+
+proof fn lands_near(is_backward: Bool, position: F64, target: F64, distance: F64, size: F64) {
+  require 1e-30 <= size <= 1e40,
+    0.0 <= position <= size,
+    0.0 <= target <= size,
+    distance.abs() <= 8.0 * size
+
+  spec wanted = if is_backward { position - target } else { target - position }
+  spec end = if is_backward { position - distance } else { position + distance }
+
+  require (distance - wanted).abs() <= 4e-14 * size
+
+  claim (end - target).abs() <= 1e-13 * size by {
+    cases is_backward
+    cases wanted >= 0.0
+    cases end >= 0.0
+    cases distance - wanted >= 0.0
+    cases end - target >= 0.0
+  }
+}
+
+pub proof fn a_tried_length_is_tried(train: Train, vehicle: Vehicle, length: F64) {
+  require is_good_vehicle(vehicle),
+    is_train_of(train, vehicle, train.step_length, train.bridge_length)
+  require train.varies(), is_in_range(vehicle, length), 0.0 <= train.bridge_length <= 1e40
+  require crosses_in_time(vehicle, train.step_length, train.bridge_length)
+  require is_tried_length(vehicle, length, train.step_length, train.bridge_length)
+  claim train.gap.is_tried(length)
+
+  gap = train.gap
+  reach = train.bridge_length + 1e-11 * train.bridge_length
+  parts_fit_the_whole(
+    train.bridge_length,
+    vehicle.offsets()[vehicle.spacings.size],
+    gap.last - gap.shortest,
+    train.step_length,
+  )
+  prove 0.0 <= reach <= 2e9 * train.step_length
+  prove gap.shortest <= length <= gap.longest
+  if gap.shortest > reach {
+    prove gap.after(0) == gap.shortest and gap.last == gap.shortest
+    prove not reach < gap.after(0) < length
+    prove length <= gap.last
+  } else {
+    gap.has_few_steps_within(reach)
+    apart = gap.after(gap.steps_within(reach) + 1)
+    prove reach < apart
+    prove not reach < apart < length
+    prove identical(gap.last, min(apart, gap.longest))
+    prove length <= gap.last
+  }
+
+  prove length <= gap.last
+  if gap.shortest < length == vehicle.longest_gap {
+    gap.tries_the_last_length()
+  } else {
+    prove every steps: Size {
+      if identical(length, gap.after(steps)) { gap.is_tried(length) }
+    } by {
+      gap.tries_each_whole_length(steps)
+    }
+  }
+}
+
+pub proof fn a_tried_cause_is_tried(
+  traffic: Traffic,
+  cause: Cause,
+  bridge: Bridge,
+  station: Station,
+  train: Train,
+  peaks: [F64],
+) {
+  require 0 <= cause.vehicle < traffic.vehicles.size, is_tried(traffic, cause, bridge, station)
+
+  spec vehicle = traffic.vehicles[cause.vehicle]
+  spec bridge_length = length_of(bridge.spans, bridge.spans.size)
+
+  require is_good_vehicle(vehicle), is_train_of(train, vehicle, traffic.step_length, bridge_length)
+  require train.has(cause),
+    0.0 <= bridge_length <= 1e40,
+    crosses_in_time(vehicle, traffic.step_length, bridge_length)
+  require every position: F64 {
+    if is_peak(position, bridge, station) {
+      any peak in peaks { identical(peak, position) }
+    }
+  }
+
+  claim search.is_tried_on(train, cause, peaks)
+
+  if not train.varies() { return }
+  if is_tried_length(vehicle, cause.gap_length, traffic.step_length, bridge_length) {
+    a_tried_length_is_tried(train, vehicle, cause.gap_length)
+    return
+  }
+
+  prove every index in 0..vehicle.weights.size {
+    every peak in peaks {
+      if reaches(vehicle, cause, index, peak) { search.is_stretched(train, cause, peaks) }
+    }
+  } by {
+    prove identical(train.stretched_to(cause, train.rear()[index - train.front_count], peak), cause)
+  }
+}
+
+// Says that `train` is `fixed` with a gap that may vary.
+pub spec fn frees(train: Train, fixed: Train) -> Bool {
+  not fixed.varies()
+    and identical(fixed, Train { ..train, front_count: fixed.front_count, gap: fixed.gap })
+}
+
+pub proof fn the_shortest_gap_changes_nothing(
+  line: Line,
+  peaks: [F64],
+  fixed: Train,
+  train: Train,
+  cause: Cause,
+) {
+  require frees(train, fixed), fixed.has(cause), search.is_tried_on(fixed, cause, peaks)
+
+  spec same = Cause { ..cause, gap_length: train.gap.length_at(0) }
+
+  claim train.has(same) and search.is_tried_on(train, same, peaks)
+  claim identical(
+    train.axle_effect(line, train.pose_of(same)),
+    fixed.axle_effect(line, fixed.pose_of(cause)),
+  )
+
+  train.gap.gives_back(0)
+  fixed.gap.gives_back(0)
+  prove identical(train.gap.after(0) - train.gap.shortest, 0.0)
+  prove identical(0.0 - (same.gap_length - train.gap.shortest), 0.0)
+  stance = fixed.pose_of(cause).front
+  prove identical(stance.lag, 0.0)
+  prove identical(train.pose_of(same).front.lag, 0.0) by { cases train.varies() }
+  prove identical(train.pose_of(same).front, stance)
+  prove if train.varies() { identical(train.pose_of(same).rear, stance) }
+  axles.adds_in_two_parts(train.axles, train.front_count, train.axles.size, line, stance)
+}
+
+pub proof fn a_freed_train_is_covered(
+  line: Line,
+  peaks: [F64],
+  sense: Sense,
+  few: Fleet,
+  before: Loading,
+  many: Fleet,
+  after: Loading,
+) {
+  require is_worst_on(line, peaks, sense, few, before), is_worst_on(line, peaks, sense, many, after)
+
+  spec index = before.cause.vehicle
+
+  require few.trains.size == many.trains.size
+  require identical(many.trains[index], few.trains[index])
+    or frees(many.trains[index], few.trains[index])
+
+  claim not sense.is_worse(before.value, after.value)
+
+  if identical(many.trains[index], few.trains[index]) {
+    extremes.a_shared_train_is_covered(line, peaks, sense, few, before, many, after)
+    return
+  }
+
+  the_shortest_gap_changes_nothing(line, peaks, few.trains[index], many.trains[index], before.cause)
+  same = Cause { ..before.cause, gap_length: many.trains[index].gap.length_at(0) }
+  prove search.is_tried(same, many, peaks)
+  prove identical(search.effect_of(line, many, same), search.effect_of(line, few, before.cause))
+}
+
+pub proof fn fixing_a_gap_fixes_the_train(
+  fixed: Vehicle,
+  vehicle: Vehicle,
+  step_length: F64,
+  bridge_length: F64,
+  few: Train,
+  many: Train,
+) {
+  require is_same_or_fixed(fixed, vehicle), is_good_vehicle(fixed), is_good_vehicle(vehicle)
+  require is_size(step_length), 0.0 <= bridge_length <= 1e40
+  require identical(train_of(fixed, step_length, bridge_length), some(few))
+  require identical(train_of(vehicle, step_length, bridge_length), some(many))
+  claim identical(many, few) or frees(many, few)
+
+  if identical(fixed, vehicle) { return }
+  prove identical(fixed.offsets(), vehicle.offsets())
+  prove identical(few.axles, many.axles)
+  prove few.last_step == many.last_step
 }

@@ -1,6 +1,106 @@
-// Why a train has left by its last step, and has the effect of its vehicle's axles.
+// Why a train stays under its ceiling, has left by its last step, and has the effect of its
+// vehicle's axles.
 
 part of traffic
+
+spec fn Train.ceiling_between(self, line: Line, one: Pose, other: Pose) -> F64 {
+  front = ceiling_with_first(0.0, @front(), @front().size, line, one.front, other.front)
+  ceiling_with_first(front, @rear(), @rear().size, line, one.rear, other.rear)
+}
+
+proof fn Train.stays_under_ceiling(self, line: Line, pose: Pose, one: Pose, other: Pose) {
+  require pose.is_between(one, other)
+  claim not @axle_effect(line, pose) > @ceiling_between(line, one, other)
+
+  (front, rear) = (@front(), @rear())
+  stays_under_ceiling(0.0, 0.0, front, front.size, line, pose.front, one.front, other.front)
+  sum = with_first(0.0, front, front.size, line, pose.front)
+  limit = ceiling_with_first(0.0, front, front.size, line, one.front, other.front)
+  stays_under_ceiling(sum, limit, rear, rear.size, line, pose.rear, one.rear, other.rear)
+}
+
+pub proof fn Train.steps_move_on(self, is_backward: Bool, early: Int, late: Int) {
+  require Int.min_value() <= early <= late <= Int.max_value()
+  claim @at_step(is_backward, early).trails(@at_step(is_backward, late))
+
+  prove F64(early) * @step_length <= F64(late) * @step_length
+}
+
+pub proof fn Train.later_is_further_on(self, early: Cause, late: Cause) {
+  require 0 <= early.step <= late.step, identical(late, Cause { ..early, step: late.step })
+  require @gap.shortest <= early.gap_length <= @gap.last
+  claim @pose_of(early).front.trails(@pose_of(late).front)
+  claim @pose_of(early).rear.trails(@pose_of(late).rear)
+
+  steps = @gap.steps_within(@length_in(early))
+  @gap.more_steps_are_longer(steps, steps)
+  @steps_move_on(early.is_backward, early.step, late.step)
+  @steps_move_on(early.is_backward, early.step - steps, late.step - steps)
+}
+
+pub proof fn Train.longer_is_further_apart(self, short: Cause, long: Cause) {
+  require short.step == placed_step, 1 <= short.axle <= @axles.size, short.position.is_finite()
+  require identical(long, Cause { ..short, gap_length: long.gap_length })
+  require @gap.shortest <= short.gap_length <= long.gap_length <= @gap.last
+  claim @pose_of(short).front.trails(@pose_of(long).front)
+  claim @pose_of(long).rear.trails(@pose_of(short).rear)
+
+  prove 0.0 <= @length_in(short) - @gap.shortest <= @length_in(long) - @gap.shortest <= 1e40
+}
+
+proof fn the_gap_is_sound(vehicle: Vehicle, step_length: F64, bridge_length: F64) {
+  require is_good_vehicle(vehicle), is_size(step_length), 0.0 <= bridge_length <= 1e40
+  require crosses_in_time(vehicle, step_length, bridge_length)
+  claim vehicle.gap(step_length, bridge_length).is_sound()
+
+  gap = vehicle.gap(step_length, bridge_length)
+  offsets = vehicle.offsets()
+  length = offsets[vehicle.spacings.size]
+  prove gap.shortest <= gap.last <= gap.longest
+  parts_fit_the_whole(bridge_length, length, gap.last - gap.shortest, step_length)
+  if vehicle.varying_gap > 0 {
+    prove is_past(offsets[vehicle.varying_gap], offsets[vehicle.varying_gap - 1], gap.shortest)
+    a_spacing_fits(
+      offsets[vehicle.varying_gap],
+      offsets[vehicle.varying_gap - 1],
+      gap.shortest,
+      gap.last,
+      length,
+      step_length,
+    )
+  }
+}
+
+proof fn shorter_is_sooner(bridge_length: F64, length: F64, extra: F64, step_length: F64) {
+  require 0.0 <= bridge_length <= 1e40, 0.0 <= length, 0.0 <= extra <= 1e50, is_size(step_length)
+  claim (bridge_length + length) / step_length <= (bridge_length + (length + extra)) / step_length
+
+  prove length <= length + extra
+  prove bridge_length + length <= bridge_length + (length + extra)
+}
+
+pub proof fn parts_fit_the_whole(bridge_length: F64, length: F64, extra: F64, step_length: F64) {
+  require 0.0 <= bridge_length <= 1e40, 0.0 <= length, 0.0 <= extra, is_size(step_length)
+  require (bridge_length + (length + extra)) / step_length <= 1e9
+  claim length + extra <= 1.1e9 * step_length and length <= 1e40
+  claim bridge_length <= 1.1e9 * step_length
+
+  prove bridge_length + (length + extra) <= 1e41
+}
+
+proof fn a_spacing_fits(
+  end: F64,
+  start: F64,
+  shortest: F64,
+  last: F64,
+  length: F64,
+  step_length: F64,
+) {
+  require 0.0 <= start <= length, 0.0 <= end <= length <= 1e40, is_past(end, start, shortest)
+  require 0.0 <= shortest <= 1e30, shortest <= last <= 1e50, is_size(step_length)
+  require length + (last - shortest) <= 1.1e9 * step_length
+  claim last <= 2e9 * step_length
+}
 
 pub spec fn Train.is_left_by_last_step(self, vehicle: Vehicle) -> Bool {
   every cause: Cause {
@@ -9,6 +109,91 @@ pub spec fn Train.is_left_by_last_step(self, vehicle: Vehicle) -> Bool {
       has_left(vehicle, cause, @step_length, @bridge_length)
     }
   }
+}
+
+proof fn Train.leaves_by_last_step(self, vehicle: Vehicle) {
+  require is_good_vehicle(vehicle), is_train_of(self, vehicle, @step_length, @bridge_length)
+  require 1e-30 <= @bridge_length <= 1e40, @last_step >= 1
+  require (@bridge_length + vehicle.offsets()[vehicle.spacings.size]) / @step_length
+    <= F64(@last_step - 1)
+  claim @is_left_by_last_step(vehicle)
+
+  prove every cause: Cause {
+    if is_in_range(vehicle, cause.gap_length)
+        and @last_step_at(@length_in(cause)) <= cause.step <= 1_000_000_000_000 {
+      has_left(vehicle, cause, @step_length, @bridge_length)
+    }
+  } by {
+    prove every i, offset in vehicle.offsets() {
+      traveled_by(vehicle, i, offset, cause, @step_length, @bridge_length)
+        > @bridge_length + 1e-11 * @bridge_length
+    } by {
+      @an_axle_leaves(vehicle, cause, i)
+    }
+  }
+}
+
+proof fn Train.an_axle_leaves(self, vehicle: Vehicle, cause: Cause, index: Int) {
+  require is_good_vehicle(vehicle), is_train_of(self, vehicle, @step_length, @bridge_length)
+  require 1e-30 <= @bridge_length <= 1e40, @last_step >= 1, 0 <= index < @axles.size
+
+  spec length = vehicle.offsets()[vehicle.spacings.size]
+  spec offset = vehicle.offsets()[index]
+
+  require (@bridge_length + length) / @step_length <= F64(@last_step - 1)
+  require is_in_range(vehicle, cause.gap_length)
+  require @last_step_at(@length_in(cause)) <= cause.step <= 1_000_000_000_000
+
+  claim traveled_by(vehicle, index, offset, cause, @step_length, @bridge_length)
+    > @bridge_length + 1e-11 * @bridge_length
+
+  one_more_step_clears(@bridge_length, length, @step_length, F64(@last_step - 1))
+  if index < @front_count {
+    later_is_further(@last_step, cause.step, @step_length, length, offset)
+    return
+  }
+
+  steps = @gap.steps_within(cause.gap_length)
+  over = cause.gap_length - @gap.after(steps)
+  prove identical(
+    traveled_by(vehicle, index, offset, cause, @step_length, @bridge_length),
+    traveled(cause.step - steps, @step_length, offset) - over,
+  )
+  @gap.leaves_about_a_step_over(cause.gap_length)
+  if @gap.after(steps) < cause.gap_length {
+    two_more_steps_clear(@bridge_length, length, @step_length, F64(@last_step - 1), over)
+    later_is_further(@last_step + 1, cause.step - steps, @step_length, length, offset)
+    taking_keeps_order(
+      traveled(@last_step + 1, @step_length, length),
+      traveled(cause.step - steps, @step_length, offset),
+      over,
+    )
+  } else {
+    prove over == 0.0
+    later_is_further(@last_step, cause.step - steps, @step_length, length, offset)
+    prove traveled(cause.step - steps, @step_length, offset) - over
+      == traveled(cause.step - steps, @step_length, offset)
+  }
+}
+
+proof fn taking_keeps_order(near: F64, far: F64, over: F64) {
+  require near <= far, 0.0 <= over <= 1e40
+  claim near - over <= far - over
+}
+
+proof fn two_more_steps_clear(
+  bridge_length: F64,
+  length: F64,
+  step_length: F64,
+  steps: F64,
+  over: F64,
+) {
+  require 1e-30 <= bridge_length <= 1e40, 0.0 <= length <= 1e41, 1e-30 <= step_length <= 1e30
+  require 0.0 <= steps <= 1e9, (bridge_length + length) / step_length <= steps
+  require 0.0 <= over <= 1.5 * step_length
+  claim ((steps + 2.0) * step_length - length) - over > bridge_length + 1e-11 * bridge_length
+
+  prove bridge_length + length <= (steps + 0.01) * step_length
 }
 
 // A step is at least a billionth of the way, which is far more than rounding and the margin.
@@ -49,5 +234,46 @@ pub proof fn Train.carries_its_vehicle(
   )
   decreases count
 
-  if count > 0 { @carries_its_vehicle(vehicle, line, cause, count - 1) }
+  if count == 0 { return }
+  @carries_its_vehicle(vehicle, line, cause, count - 1)
+  @stands_as_its_vehicle(vehicle, cause, count - 1)
+  @adds_one_axle(count, line, @pose_of(cause))
+}
+
+spec fn Train.position_of(self, index: Int, pose: Pose) -> F64 {
+  axle = @axles.get(index) else return 0.0
+  if index < @front_count { pose.front.position_of(axle) } else { pose.rear.position_of(axle) }
+}
+
+proof fn Train.adds_one_axle(self, count: Int, line: Line, pose: Pose) {
+  require 0 < count <= @axles.size
+  claim identical(
+    @effect_of_first(count, line, pose),
+    @effect_of_first(count - 1, line, pose)
+      + @axles[count - 1].weight * line.at(@position_of(count - 1, pose)),
+  ) by {
+    cases count <= @front_count
+  }
+}
+
+proof fn Train.stands_as_its_vehicle(self, vehicle: Vehicle, cause: Cause, index: Int) {
+  require is_train_of(self, vehicle, @step_length, @bridge_length)
+  require @has(cause), 0 <= index < @axles.size
+  claim identical(
+    @position_of(index, @pose_of(cause)),
+    axle_position(vehicle, vehicle.offsets(), index, cause, @step_length, @bridge_length),
+  )
+
+  prove is_in_rear(vehicle, index) == (index >= @front_count)
+
+  if cause.step == placed_step {
+    pose = @pose_of(cause)
+    prove identical(
+      lag_of(vehicle, index, cause),
+      if index < @front_count { pose.front.lag } else { pose.rear.lag },
+    )
+  } else {
+    distance = F64(cause.step) * @step_length - @axles[index].offset
+    prove identical(distance - 0.0, distance)
+  }
 }
