@@ -69,7 +69,6 @@ pub fn no_step_is_worse(
   spec beam = Beam(question.bridge)
   spec fleet = Fleet(traffic, beam.length)
   spec station = question.stations[question.index]
-  spec line = influence.line_for(beam, station, question.effect, question.sense)
   spec peaks = influence.peaks_for(beam, station)
   prove is_extreme(beam, fleet, station, question.effect, question.sense, extreme)
   prove every position: F64 {
@@ -87,7 +86,6 @@ pub fn no_step_is_worse(
     peaks,
   )
   prove search.is_tried(cause, fleet, peaks)
-  prove identical(other.value, question.sense.orient(search.effect_of(line, fleet, cause)))
   proof_only(not question.sense.is_worse(other.value, extreme.value))
 }
 
@@ -197,6 +195,8 @@ pub fn a_varying_gap_never_narrows_the_range(
   prove is_extreme(beam, few, station, question.effect, question.sense, before)
 
   spec i = before.cause.vehicle
+
+  // That vehicle's two trains differ only in their gap.
   proof steps.fixing_a_gap_fixes_the_train(
     fixed.vehicles[i],
     varying.vehicles[i],

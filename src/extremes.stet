@@ -144,5 +144,4 @@ pub proof fn a_shared_train_is_covered(
     many.trains.find_where(train => identical(train, few.trains[before.cause.vehicle])) else return
   same = Cause { ..before.cause, vehicle }
   prove search.is_tried(same, many, peaks)
-  prove identical(search.effect_of(line, many, same), search.effect_of(line, few, before.cause))
 }

@@ -19,15 +19,7 @@ pub fn Gap.new(shortest: F64, longest: F64, step_length: F64, bridge_length: F64
   gap = Gap { shortest, longest, step_length, last: shortest }
   reach = bridge_length + clearance * bridge_length
   if shortest > reach { return gap }
-
-  steps = gap.steps_within(reach) + 1
-  prove if is_amount(shortest) and is_magnitude(step_length) {
-    shortest <= gap.after(steps) <= 1e50
-  } by {
-    gap.more_steps_are_longer(steps, steps)
-  }
-
-  Gap { ..gap, last: min(gap.after(steps), longest) }
+  Gap { ..gap, last: min(gap.after(gap.steps_within(reach) + 1), longest) }
 }
 
 // Says that a step is long enough, beside the shortest length, that rounding can't lose it.

@@ -69,7 +69,6 @@ fn Block.is_full(self) -> Bool {
 fn Crossing.all_pairs(self) -> Block {
   claim if @train.varies() { @holds(result) }
 
-  proof @train.gap.has_few_steps_within(@train.gap.last)
   slack = @train.gap.steps_within(@train.gap.last)
   Block {
     front: Run { first: 0, last: @train.last_step + slack },

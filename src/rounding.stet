@@ -26,6 +26,4 @@ pub spec fn is_at_most(a: F64, b: F64) -> Bool { a <= b or not a > -F64.infinity
 pub proof fn adding_keeps_order(a: F64, b: F64, term: F64) {
   require is_at_most(a, b)
   claim is_at_most(a + term, b + term)
-
-  prove if a <= b { not a + term > b + term }
 }

@@ -153,7 +153,6 @@ fn Crossing.step_across(self, length_index: Int, edit worst: Candidate) {
   claim @updates(old worst, worst, [])
 
   proof @train.gap.lengths_grow(length_index, length_index)
-  proof @train.gap.has_few_steps_within(@train.gap.length_at(length_index))
   proof @train.gap.gives_back(0)
   row = @entry(length_index)
   @explore(row, 0, @train.last_step_at(row.gap_length), edit worst)
@@ -164,7 +163,6 @@ fn Crossing.step_across(self, length_index: Int, edit worst: Candidate) {
       not @effect_of(other) > worst.effect
     }
   } by {
-    prove identical(@train.pose_of(other), @train.pose_of(@cause_at(row, other.step)))
     prove not @at(row, other.step).effect > worst.effect
   }
 }
@@ -194,11 +192,6 @@ fn Crossing.place_each_axle(self, position: F64, peaks: [F64], edit worst: Candi
     row = Cause { ..@entry(0), step: placed_step, axle, position }
     @place_at_each_length(row, peaks, edit worst)
     if axle <= @train.front_count { @stretch_to_each_peak(row, peaks, edit worst) }
-    prove every other: Cause {
-      if @tries(other, peaks) and is_same_placing(other, row) {
-        not @effect_of(other) > worst.effect
-      }
-    }
   }
 }
 

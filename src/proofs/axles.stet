@@ -66,7 +66,10 @@ proof fn stays_under_highest(axle: Axle, line: Line, stance: Stance, one: Stance
     (other, one)
   }
 
+  // The axle has passed where it was at one end.
   moves_one_way(axle, behind, stance)
+
+  // It hasn't passed where it will be at the other.
   moves_one_way(axle, stance, ahead)
 }
 

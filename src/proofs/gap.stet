@@ -5,8 +5,6 @@ part of gap
 pub proof fn Gap.more_steps_are_longer(self, few: Int, many: Int) {
   require 0.0 <= @shortest <= 1e30, is_magnitude(@step_length), 0 <= few <= many <= Int.max_value()
   claim @shortest <= @after(few) <= @after(many) <= 1e50
-
-  prove 0.0 <= F64(few) * @step_length <= F64(many) * @step_length <= 1e49
 }
 
 proof fn Gap.one_step_adds_a_step(self, steps: Int) {
@@ -41,7 +39,6 @@ pub proof fn Gap.gives_back(self, steps: Int) {
 
   @has_few_steps_within(@last)
   @more_steps_are_longer(steps, @steps_within(@last))
-  @has_few_steps_within(@after(steps))
   found = @steps_within(@after(steps))
   @one_step_adds_a_step(steps)
   if found < steps { @more_steps_are_longer(found + 1, steps) }
@@ -51,8 +48,6 @@ pub proof fn Gap.gives_back(self, steps: Int) {
 pub proof fn Gap.lengths_grow(self, early: Int, late: Int) {
   require @is_sound(), 0 <= early <= late <= Int.max_value()
   claim @shortest <= @length_at(early) <= @length_at(late) <= @last
-
-  @more_steps_are_longer(early, late)
 }
 
 pub proof fn Gap.tries_each_whole_length(self, steps: Int) {
@@ -61,7 +56,6 @@ pub proof fn Gap.tries_each_whole_length(self, steps: Int) {
 
   @has_few_steps_within(@last)
   if steps > @steps_within(@last) { @more_steps_are_longer(@steps_within(@last) + 1, steps) }
-  prove steps <= @last_index() and identical(@after(steps), @length_at(steps))
 }
 
 pub proof fn Gap.tries_the_last_length(self) {
@@ -69,5 +63,4 @@ pub proof fn Gap.tries_the_last_length(self) {
   claim @is_tried(@last)
 
   @has_few_steps_within(@last)
-  prove identical(@last, @length_at(@last_index()))
 }

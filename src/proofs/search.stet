@@ -96,7 +96,6 @@ proof fn Crossing.a_pair_is_a_cause(self, pair: Pair) {
   claim identical(@effect_of(cause), @effect_at(pair))
 
   @train.gap.gives_back(pair.front - pair.rear)
-  prove identical(@train.pose_of(cause), @pose_at(pair))
 }
 
 // Says that no pair in the block is worse than `limit`.
@@ -119,7 +118,6 @@ proof fn Crossing.the_worst_front_covers(self, block: Block, step: Int, limit: F
     if block.has(pair) { not @effect_at(pair) > limit }
   } by {
     @a_worse_front_is_worse(pair, step)
-    prove not @effect_at(Pair { ..pair, front: step }) > limit
   }
 }
 

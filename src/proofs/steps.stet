@@ -264,14 +264,6 @@ pub proof fn a_tried_cause_is_tried(
     a_tried_length_is_tried(train, vehicle, cause.gap_length)
     return
   }
-
-  prove every index in 0..vehicle.weights.size {
-    every peak in peaks {
-      if reaches(vehicle, cause, index, peak) { search.is_stretched(train, cause, peaks) }
-    }
-  } by {
-    prove identical(train.stretched_to(cause, train.rear()[index - train.front_count], peak), cause)
-  }
 }
 
 // Says that `train` is `fixed` with a gap that may vary.
@@ -302,10 +294,7 @@ pub proof fn the_shortest_gap_changes_nothing(
   prove identical(train.gap.after(0) - train.gap.shortest, 0.0)
   prove identical(0.0 - (same.gap_length - train.gap.shortest), 0.0)
   stance = fixed.pose_of(cause).front
-  prove identical(stance.lag, 0.0)
-  prove identical(train.pose_of(same).front.lag, 0.0) by { cases train.varies() }
-  prove identical(train.pose_of(same).front, stance)
-  prove if train.varies() { identical(train.pose_of(same).rear, stance) }
+  prove identical(train.pose_of(same).front.lag, 0.0)
   axles.adds_in_two_parts(train.axles, train.front_count, train.axles.size, line, stance)
 }
 
@@ -328,15 +317,9 @@ pub proof fn a_freed_train_is_covered(
 
   claim not sense.is_worse(before.value, after.value)
 
-  if identical(many.trains[index], few.trains[index]) {
-    extremes.a_shared_train_is_covered(line, peaks, sense, few, before, many, after)
-    return
-  }
+  if identical(many.trains[index], few.trains[index]) { return }
 
   the_shortest_gap_changes_nothing(line, peaks, few.trains[index], many.trains[index], before.cause)
-  same = Cause { ..before.cause, gap_length: many.trains[index].gap.length_at(0) }
-  prove search.is_tried(same, many, peaks)
-  prove identical(search.effect_of(line, many, same), search.effect_of(line, few, before.cause))
 }
 
 pub proof fn fixing_a_gap_fixes_the_train(
@@ -354,7 +337,4 @@ pub proof fn fixing_a_gap_fixes_the_train(
   claim identical(many, few) or frees(many, few)
 
   if identical(fixed, vehicle) { return }
-  prove identical(fixed.offsets(), vehicle.offsets())
-  prove identical(few.axles, many.axles)
-  prove few.last_step == many.last_step
 }

@@ -22,8 +22,6 @@ proof fn Train.stays_under_ceiling(self, line: Line, pose: Pose, one: Pose, othe
 pub proof fn Train.steps_move_on(self, is_backward: Bool, early: Int, late: Int) {
   require Int.min_value() <= early <= late <= Int.max_value()
   claim @at_step(is_backward, early).trails(@at_step(is_backward, late))
-
-  prove F64(early) * @step_length <= F64(late) * @step_length
 }
 
 pub proof fn Train.later_is_further_on(self, early: Cause, late: Cause) {
@@ -237,23 +235,11 @@ pub proof fn Train.carries_its_vehicle(
   if count == 0 { return }
   @carries_its_vehicle(vehicle, line, cause, count - 1)
   @stands_as_its_vehicle(vehicle, cause, count - 1)
-  @adds_one_axle(count, line, @pose_of(cause))
 }
 
 spec fn Train.position_of(self, index: Int, pose: Pose) -> F64 {
   axle = @axles.get(index) else return 0.0
   if index < @front_count { pose.front.position_of(axle) } else { pose.rear.position_of(axle) }
-}
-
-proof fn Train.adds_one_axle(self, count: Int, line: Line, pose: Pose) {
-  require 0 < count <= @axles.size
-  claim identical(
-    @effect_of_first(count, line, pose),
-    @effect_of_first(count - 1, line, pose)
-      + @axles[count - 1].weight * line.at(@position_of(count - 1, pose)),
-  ) by {
-    cases count <= @front_count
-  }
 }
 
 proof fn Train.stands_as_its_vehicle(self, vehicle: Vehicle, cause: Cause, index: Int) {
@@ -264,15 +250,7 @@ proof fn Train.stands_as_its_vehicle(self, vehicle: Vehicle, cause: Cause, index
     axle_position(vehicle, vehicle.offsets(), index, cause, @step_length, @bridge_length),
   )
 
-  prove is_in_rear(vehicle, index) == (index >= @front_count)
-
-  if cause.step == placed_step {
-    pose = @pose_of(cause)
-    prove identical(
-      lag_of(vehicle, index, cause),
-      if index < @front_count { pose.front.lag } else { pose.rear.lag },
-    )
-  } else {
+  if cause.step != placed_step {
     distance = F64(cause.step) * @step_length - @axles[index].offset
     prove identical(distance - 0.0, distance)
   }
