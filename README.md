@@ -1,5 +1,5 @@
 # Girder
-A library for C programs that finds the worst bending and shear that trucks cause along a continuous bridge beam. It solves the beam once, draws each station's influence lines, and moves every vehicle over them in both directions. For each station you get the lowest and highest moment and shear, each with the vehicle, direction and position that cause it.
+A library for C programs that finds the worst bending and shear that trucks cause along a continuous bridge beam. It solves the beam once, draws each station's influence lines, and moves every vehicle over them in both directions. For each station you get the lowest and highest moment and shear, each with the vehicle, direction and position that cause it. One gap in each vehicle may vary, and you then get its worst length too.
 
 ## Using it
 Put this in example.c. It's a truck on two 30 m spans, in kN and meters, though any one system of units will do.
@@ -40,28 +40,61 @@ It prints `-1948 kN m over the pier, at step 973`. hosts/c/rate.c is a fuller ca
 | `girder_influence_line` | Gives the effect of a unit load at positions that you choose |
 | `girder_describe` | Puts a refusal into words, which you free with `girder_drop_Text` |
 
-out/girder.h explains each field. No call keeps any state, so threads may share out the stations. `girder_envelope` recurses, at most 31 deep, and the build advises leaving it a little over 1 MiB of stack.
+out/girder.h explains each field. No call keeps any state, so threads may share out the stations. `girder_envelope` recurses, at most 64 deep, and the build advises leaving it a little over 1 MiB of stack.
 
 - **Supports** are free, pinned or fixed. A free one is an overhang's tip, or a change of section between two piers.
 - **Signs.** Weights push down, and a sagging moment is positive. Shear is positive at the left end of a simple span.
 - **Steps.** At step k, the front axle is `k * step_length` past the end where the vehicle entered. Each axle is also tried right on the station and right on each free tip, which count as further steps. A rounded peak, such as the moment over a pier, may still fall between steps. So may one where an axle that relieves the effect is just off an end of the bridge. So keep the step small beside your shortest span. Short steps usually cost little, but where the worst effect is level, as under a tandem at the middle of a simple span, every step of that stretch is tried. That takes about 0.25 s for a million steps.
-- **Very long vehicles.** An axle that's put on a station or a tip is right on it, however long the vehicle is. Rounding can move the other axles, and any axle at a whole step, by about 1e-15 of the vehicle's length. Up to 1,000 times the bridge's length, that's too little to matter. Beyond that, a second axle that belongs right on the station or a tip at the same moment may be taken as beside it, and its whole effect lost. From about 1e15 times, axles that are a bridge's length apart may be taken as one.
+- **Very long vehicles.** An axle that's put on a station or a tip is right on it, however long the vehicle is. Rounding can move the other axles, and any axle at a whole step, by about 1e-15 of the vehicle's length. Up to 1,000 times the bridge's length, that's too little to matter. Beyond that, a second axle that belongs right on the station or a tip at the same moment may be taken as beside it, and its whole effect lost, unless a varying gap was stretched to put it there. From about 1e15 times, axles that are a bridge's length apart may be taken as one.
 - **Factors** are yours to apply. A result gives the axles' and the spread load's parts, but the cause is chosen by their plain sum. So if you factor the two differently, as for impact, scale the weights before the call.
 
 On one core, with 20 vehicles, 5 cm steps and 11 stations in each span, 5 spans take about 0.1 s, 20 take 0.6 s and 100 take 5 s. One train of 200 axles on those 5 spans takes about 3 s, or 50 ms a station. About 8 ms of that is for putting its axles on the station, and each free tip adds as much again. The time grows as the square of the number of axles. hosts/c/timing.c measures these.
 
-### Where the vehicle stood
-A cause has a `vehicle`, `is_backward` and a `step`. If the step is `girder_placed_step`, which is -1, then axle number `axle` is right at `position`. Axles count from 1 at the front, and a position is measured from the bridge's left end. With any other step those two fields are ignored, so you needn't set them. Either way, the vehicle stays where it is if you replay the cause at another station or for the other effect.
-
-This gives the front axle's position from any cause, as rate.c prints it:
+### A gap that varies
+Set `varying_gap` to the gap's number, counting from 1 at the front, and `longest_gap` to its longest length. Its spacing is its shortest. Both fields have to be 0 in a vehicle that has no such gap. An initializer or `calloc` sees to that, but a vehicle that's filled in field by field has to set them.
 ```c
+// A design truck, whose rear gap is from 4.3 to 9.
+girder_Vehicle truck = {
+  .weights = {(double[]){35, 145, 145}, 3}, .spacings = {(double[]){4.3, 4.3}, 2},
+  .spread_load = 9.3, .varying_gap = 2, .longest_gap = 9};
+
+// Two trucks at 90 %, at least 15 apart. INFINITY is in math.h.
+girder_Vehicle two_trucks = {
+  .weights = {(double[]){31.5, 130.5, 130.5, 31.5, 130.5, 130.5}, 6},
+  .spacings = {(double[]){4.3, 4.3, 15, 4.3, 4.3}, 5},
+  .spread_load = 8.37, .varying_gap = 3, .longest_gap = INFINITY};
+```
+The gap is tried at its shortest, at each step length more and at its longest, up to the first length that's longer than the bridge. At each, the vehicle is tried as a fixed one is. The gap is also stretched, where its range allows, to put an axle of one part on a free tip and an axle of the other on the station or the other tip. A rounded peak may fall between lengths, as it may between steps.
+
+On spans of 28, 35, 42, 34 and 41, with 11 stations in each and steps of 0.05, those two vehicles together take about 0.08 s. On 20 spans they take 0.5 s, and on 100 they take 4.5 s. A gap that goes to infinity makes a vehicle 10 to 20 times as slow as a fixed one, so the train of 200 axles would take about 20 s.
+
+### Where the vehicle stood
+A cause has a `vehicle`, `is_backward` and a `step`. If the step is `girder_placed_step`, which is -1, then axle number `axle` is right at `position`. Axles count from 1 at the front, and a position is measured from the bridge's left end. With any other step those two fields are ignored, so you needn't set them. `gap_length` is the length of the vehicle's varying gap, and is ignored if it has none. A cause that you build may have any length that's in range. Every axle stays where it is if you replay the cause at another station or for the other effect.
+
+These give each axle's position from any cause. They're in hosts/c/positions.h, which rate.c uses.
+```c
+// Returns how far an axle is behind the front one.
+static inline double offset_of(int64_t axle, girder_Cause cause, const girder_Traffic *traffic) {
+  const girder_Vehicle *vehicle = &traffic->vehicles.data[cause.vehicle];
+  double offset = 0;
+  for (int64_t gap = 1; gap < axle; gap++) {
+    offset += gap == vehicle->varying_gap ? cause.gap_length : vehicle->spacings.data[gap - 1];
+  }
+  return offset;
+}
+
 // Returns how far the front axle is past the end where its vehicle entered.
-static double front_of(girder_Cause cause, const girder_Traffic *traffic, double bridge_length) {
+static inline double front_of(girder_Cause cause, const girder_Traffic *traffic, double bridge_length) {
   if (cause.step != girder_placed_step) return cause.step * traffic->step_length;
 
-  double front = cause.is_backward ? bridge_length - cause.position : cause.position;
-  for (int64_t i = 0; i < cause.axle - 1; i++) front += traffic->vehicles.data[cause.vehicle].spacings.data[i];
-  return front;
+  double placed = cause.is_backward ? bridge_length - cause.position : cause.position;
+  return placed + offset_of(cause.axle, cause, traffic);
+}
+
+// Returns an axle's position, from the bridge's left end.
+static inline double position_of(int64_t axle, girder_Cause cause, const girder_Traffic *traffic, double bridge_length) {
+  double traveled = front_of(cause, traffic, bridge_length) - offset_of(axle, cause, traffic);
+  return cause.is_backward ? bridge_length - traveled : traveled;
 }
 ```
 
@@ -75,21 +108,24 @@ These hold in floating point, for every input. Most of the claims are on the exp
 - The three calls that calculate come to an end, and no check inside them fails. That leaves out running out of memory or stack.
 
 **Extremes**
-- Replaying an extreme's cause succeeds, and gives that extreme bit for bit.
+- Replaying an extreme's cause succeeds, and gives that extreme bit for bit. A cause whose gap is out of range is refused, so an extreme's is in range.
 - Every step of every vehicle can be replayed, in both directions, from its entry until its last axle is past the far end. None is worse than the extreme, although the search passes over most of them.
 - Every position with an axle on the station or on a free tip can be replayed too, and none is worse than the extreme.
+- If a gap varies, both of those hold at each length that's tried. They also hold of each length in range that's worked out to put a rear axle on the station or a tip while a front one is on another. If the two axles fit on the bridge, the rear one is then within 1e-13 of the bridge's length of that place.
+- A cause can be replayed at any other length in range too, at each step up to 1e12 until the vehicle has left.
 - A placed axle is exactly at its cause's position, however long the vehicle is. A cause that places an axle which doesn't exist, or one off the bridge, is refused.
 - A cause's effect is each of that vehicle's weights times the influence line where the axle stands, plus its spread load times the area found for the line.
-- Each axle is its spacing behind the one before, and each joint is its span's length past the one before, to within 1e-14 of the distance so far plus 1e-49.
-- Adding vehicles, anywhere in the list, never narrows a range, and every range includes 0.
+- With any varying gap at its shortest, each axle is its spacing behind the one before, and each joint is its span's length past the one before, to within 1e-14 of the distance so far plus 1e-49.
+- Adding vehicles, anywhere in the list, never narrows a range. Nor does letting gaps vary, compared with fixing them at their shortest. Every range includes 0.
 - The spread load's part never has the helpful sign, so it never makes an extreme milder than its axles alone.
 
-**Where the proofs stop.** They take the influence line and its area as the code works them out, so they'd hold of wrong ones too. They don't stop the roundings in a long row of spans or axles from piling up. They also count a NaN as no worse than anything.
+**Where the proofs stop.** They take the influence line and its area as the code works them out, so they'd hold of wrong ones too. They don't stop the roundings in a long row of spans or axles from piling up. They take the longest length that's tried from the code when they apply the limit on steps, and don't rule out that further lengths are tried. They also count a NaN as no worse than anything.
 
 ## What's only tested
 - **The influence lines.** They're compared with textbook cases and a separate stiffness-method model. Against exact arithmetic, they're within 1e-10 of their scale when lengths and stiffnesses vary a thousandfold, and within 1e-6 when they vary by 1e8 and 1e27.
 - **Where the spread load lies.** Its effect is compared with the model's harmful area, to 1e-10 of the line's whole area plus 1e-8.
 - **Which side of a station or a tip an axle is on.** Jobs in decimal sizes, such as 24.37, 4.3 and 0.1, are compared at every step with the model in whole millimeters. That includes causes that place an axle, and the extreme has to be the worst of just the steps and placings. A placed axle is also tried in vehicles up to about 1e27 times their bridge. Axles' distances are compared with exact sums of the spacings, and stations and tips with exact sums of thousands of spans.
+- **A varying gap's other lengths.** That a cause's axles are where a fixed vehicle of that length would have them is compared with the model in whole millimeters, and with that fixed vehicle. The extreme has to be the model's worst of just the lengths and stretches that are tried. The limit on steps is tried on each side of its edge.
 - **Which beams count as nearly hinged.** That's compared with exact arithmetic, and no generated beam whose stiffnesses are within a billionfold is refused as one.
 - The words of each refusal, which cause wins a tie, that no result is infinite or NaN, and calls from C, also on several threads at once.
 
