@@ -12,12 +12,17 @@ None.
 6. An unstable support arrangement is refused, and a call that's refused leaves my arrays untouched.
 7. Input within the limits below is accepted, and a refusal tells me what's really wrong.
 8. No range is narrower than the whole steps alone would make it.
-9. A job with no varying gap gives exactly the values and causes that it gave before gaps could vary.
+9. A job with no varying gap and no marked vehicle gives exactly the values and causes that it gave before gaps could vary.
+10. Marking a vehicle to leave out the axles that relieve never narrows a range.
+11. The axles' part of a marked vehicle's result is never below 0 for a highest, or above 0 for a lowest.
+12. A job with no marked vehicle gives exactly the values and causes that it gave before vehicles could be marked.
 
 ## Other rules
 - The caller chooses the step's length. The positions with an axle on the station or on a free tip count as further steps, and are always tried.
 - Each vehicle has its own spread load, which may be 0. It counts once, and also lies under the vehicle and in its gaps, wherever that makes the effect worse.
-- An axle that relieves an effect counts.
+- An axle that relieves an effect counts, unless its own vehicle is marked. It then adds nothing, and the other axles stay where they are. It relieves if its own effect is below 0 when the highest is wanted, or above 0 when the lowest is. One that's right on the station is first put on the side that makes the shear worse.
+- A marked vehicle is tried at the same positions and lengths as an unmarked one, and its spread load has the same effect.
+- A cause doesn't say which axles were left out. A replay works that out again, for the station, effect and end of the range that it's asked about.
 - The beam is continuous, so there are no hinges, and supports don't settle or spring.
 - A vehicle is accepted however much longer than the bridge it is. An axle that's put on a station or a tip is still right on it.
 - A cause is refused if its vehicle, step or axle doesn't exist, if its position is off the bridge, or if its gap's length is out of range. It may place an axle anywhere on the bridge, since any point could be a station.
