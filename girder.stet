@@ -75,7 +75,8 @@ export fn envelope(
 
 // Returns the effect at a station of the vehicle that a cause names, standing where the cause says.
 // An extreme's own cause gives that extreme again, exactly. `sense` says which side of the station
-// an axle that's right on it is on: the one that makes the effect higher, or lower.
+// an axle that's right on it is on: the one that makes the effect higher, or lower. If the
+// vehicle omits relieving axles, those are the ones that relieve this station, effect and sense.
 export fn replay(
   bridge: Bridge,
   traffic: Traffic,

@@ -6,7 +6,15 @@ import ./line { Line }
 import ./rounding { adding_keeps_order, is_at_most, scaling_keeps_order, sums_keep_order }
 
 // `offset` is how far the axle is behind its vehicle's front one.
-pub data Axle { weight: F64, offset: F64 } where weight >= 0.0, offset.is_finite()
+pub data Axle { weight: F64, offset: F64, can_relieve: Bool }
+  where weight >= 0.0, offset.is_finite()
+
+// Returns what the axle adds where the line has this height. A line is drawn so that higher is
+// worse, so an effect below 0 relieves, whichever end of the range is wanted.
+fn Axle.effect_at(self, height: F64) -> F64 {
+  effect = @weight * height
+  if @can_relieve or not effect < 0.0 { effect } else { 0.0 }
+}
 
 // The axles are `lag` behind where they'd be if their vehicle's front axle were `lead` past
 // position `origin`, in the direction that it's going.
@@ -42,7 +50,7 @@ pub fn add_effect(sum: F64, axles: [Axle], line: Line, stance: Stance) -> F64 {
   claim identical(result, with_first(sum, axles, axles.size, line, stance))
 
   var effect = sum
-  for axle in axles { effect += axle.weight * line.at(stance.position_of(axle)) }
+  for axle in axles { effect += axle.effect_at(line.at(stance.position_of(axle))) }
 
   effect
 }
@@ -54,7 +62,7 @@ pub fn add_ceiling(limit: F64, axles: [Axle], line: Line, one: Stance, other: St
 
   var ceiling = limit
   for axle in axles {
-    ceiling += axle.weight * highest_under(axle, line, one, other)
+    ceiling += axle.effect_at(highest_under(axle, line, one, other))
   }
 
   ceiling

@@ -21,12 +21,16 @@ import ./steps {
 //
 // Gap number `varying_gap` may have any length from its spacing to `longest_gap`, which may be
 // infinity. The front gap is number 1. If no gap varies, both fields have to be 0.
+//
+// If `omits_relieving_axles` is true, an axle adds nothing where its own effect is below 0 and the
+// maximum is wanted, or above 0 and the minimum is. The other axles stay where they are.
 pub data Vehicle {
   weights: [F64],
   spacings: [F64],
   spread_load: F64 = 0.0,
   varying_gap: Int = 0,
   longest_gap: F64 = 0.0,
+  omits_relieving_axles: Bool = false,
 }
 
 // Each vehicle crosses alone, `step_length` at a time.
@@ -178,6 +182,7 @@ pub fn train_of(vehicle: Vehicle, step_length: F64, bridge_length: F64) -> Train
     axles: List.filled_by(offsets.size, i => Axle {
       weight: vehicle.weights[i],
       offset: offsets[i],
+      can_relieve: not vehicle.omits_relieving_axles,
     }),
     front_count: if vehicle.varying_gap == 0 { offsets.size } else { vehicle.varying_gap },
     gap,

@@ -54,6 +54,7 @@ pub data OwnedVehicle {
   spread_load: F64,
   varying_gap: Int = 0,
   longest_gap: F64 = 0.0,
+  omits_relieving_axles: Bool = false,
 }
 
 // Returns how far `weights[index]` is behind the front axle.
@@ -121,6 +122,13 @@ pub fn Job.with_gaps(self, gaps: [GapDraw]) -> Job {
   job
 }
 
+// Sets the first vehicles to leave out the axles that relieve, or not.
+pub fn Job.with_marks(self, marks: [Bool]) -> Job {
+  var job = copy self
+  for i, edit vehicle in job.vehicles { vehicle.omits_relieving_axles = marks.get(i) else break }
+  job
+}
+
 pub fn Job.bridge(self) -> Bridge { Bridge { spans: @spans, supports: @supports } }
 
 pub fn Job.length(self) -> F64 { model.start_of(@spans, @spans.size) }
@@ -171,6 +179,7 @@ pub fn Job.vehicle_list(self) -> List<Vehicle> {
       spread_load: owned.spread_load,
       varying_gap: owned.varying_gap,
       longest_gap: owned.longest_gap,
+      omits_relieving_axles: owned.omits_relieving_axles,
     })
   }
 
