@@ -62,6 +62,7 @@ fn compare(job: Job, step_length: F64, at: StationDraw, effect: Effect, sense: S
 test "passing over steps changes neither the effect, the vehicle nor the direction" (
   draw: BridgeDraw,
   traffic: TrafficDraw,
+  marks: [Bool; 3],
   at: StationDraw,
   effect: Effect,
   sense: Sense,
@@ -69,17 +70,18 @@ test "passing over steps changes neither the effect, the vehicle nor the directi
   job = job_of(draw, traffic) else return
 
   // These steps are short, and aren't exact in binary.
-  compare(job, job.step_length / 10.0, at, effect, sense)
+  compare(job.with_marks(marks), job.step_length / 10.0, at, effect, sense)
 }
 
 test "passing over lengths changes neither the effect, the vehicle nor the direction" (
   draw: BridgeDraw,
   traffic: TrafficDraw,
   gaps: [GapDraw; 2],
+  marks: [Bool; 3],
   at: StationDraw,
   effect: Effect,
   sense: Sense,
 ) {
   job = job_of(draw, traffic) else return
-  compare(job.with_gaps(gaps), job.step_length * 0.3, at, effect, sense)
+  compare(job.with_gaps(gaps).with_marks(marks), job.step_length * 0.3, at, effect, sense)
 }

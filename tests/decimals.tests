@@ -41,8 +41,10 @@ fn axle_effect(
   var effect = 0.0
   for i, weight in vehicle.weights {
     traveled = front - vehicle.offset_of(i)
-    effect += weight
-      * line.ordinate(sense, if is_backward { job.length() - traveled } else { traveled })
+    position = if is_backward { job.length() - traveled } else { traveled }
+    own = weight * line.ordinate(sense, position)
+    relieves = if sense == :maximum { own < 0.0 } else { own > 0.0 }
+    if not (vehicle.omits_relieving_axles and relieves) { effect += own }
   }
 
   effect
@@ -102,7 +104,7 @@ test "a design truck is on the right side of each station and tip of a real brid
   // All but the first pier are a whole number of steps from each end.
   (span, distance) =
     each((0, 0.0), (0, 700.0), (1, 0.0), (1, 9_770.0), (1, 24_370.0), (2, 0.0), (2, 4_700.0))
-  compare(job, span, distance, each(Effect.all), each(Sense.all))
+  compare(job.with_marks([each(false, true)]), span, distance, each(Effect.all), each(Sense.all))
 }
 
 // Many lengths are a whole number of steps, so that axles often belong right on a station or a tip.
@@ -150,7 +152,7 @@ test "any job in decimal sizes agrees with the model at every step" (
   inside: LengthDraw,
   effect: Effect,
 ) {
-  job = draw.job()
+  job = draw.job().with_marks([each(false, true)])
   if not is_stable(job.supports) { return }
 
   span = Int(which) % job.spans.size
@@ -226,7 +228,7 @@ test "a cause that places an axle keeps the vehicle there, at any station and fo
   along: LengthDraw,
   is_backward: Bool,
 ) {
-  job = draw.job()
+  job = draw.job().with_marks([each(false, true)])
   if not is_stable(job.supports) { return }
 
   real = in_meters(job)
@@ -285,7 +287,7 @@ test "a cause with any length in range puts every axle where the model has it" (
   effect: Effect,
   sense: Sense,
 ) {
-  job = draw.job_with_gap(gap) else return
+  job = (draw.job_with_gap(gap) else return).with_marks([each(false, true)])
   owned = job.vehicles[0]
   shortest = owned.spacings[owned.varying_gap - 1]
   length = min(shortest + extra.millimeters(job.step_length), owned.longest_gap)
@@ -379,7 +381,7 @@ test "with a gap that varies, an extreme is the model's worst of just the positi
   inside: LengthDraw,
   effect: Effect,
 ) {
-  job = draw.job_with_gap(gap) else return
+  job = (draw.job_with_gap(gap) else return).with_marks([each(false, true)])
   span = Int(which) % job.spans.size
   distance = min(inside.millimeters(job.step_length), job.spans[span].length)
   for sense in Sense.all { compare_with_gap(job, span, distance, effect, sense) }

@@ -154,9 +154,10 @@ test "an extreme's gap is in range, and its cause gives it again, even with the 
   draw: BridgeDraw,
   traffic: TrafficDraw,
   gaps: [GapDraw; 3],
+  marks: [Bool; 3],
   question: Question,
 ) {
-  var job = (job_of(draw, traffic) else return).with_gaps(gaps)
+  var job = (job_of(draw, traffic) else return).with_gaps(gaps).with_marks(marks)
   job.step_length *= 0.1
   (station, effect, sense) = (question.station.on(job.bridge()), question.effect, question.sense)
   found = job.extreme(station, effect, sense)
@@ -168,4 +169,62 @@ test "an extreme's gap is in range, and its cause gives it again, even with the 
 
   job.vehicles[found.cause.vehicle] = vehicle.fixed_at(found.cause.gap_length)
   expect job.replay(station, effect, sense, found.cause).value.is_near(found.value, 1e-9)
+}
+
+test "marking a vehicle never narrows the range, even by a bit" (
+  draw: BridgeDraw,
+  traffic: TrafficDraw,
+  gaps: [GapDraw; 2],
+  marks: [Bool; 3],
+  which: u8,
+  question: Question,
+) {
+  var job = (job_of(draw, traffic) else return).with_gaps(gaps).with_marks(marks)
+  job.step_length *= 0.1
+  station = question.station.on(job.bridge())
+  before = job.extreme(station, question.effect, question.sense)
+
+  job.vehicles[Int(which) % job.vehicles.size].omits_relieving_axles = true
+  after = job.extreme(station, question.effect, question.sense)
+  expect sign_of(question.sense) * (after.value - before.value) >= 0.0
+}
+
+test "a marked vehicle's axles never help, whatever its cause is replayed for" (
+  draw: BridgeDraw,
+  traffic: TrafficDraw,
+  gaps: [GapDraw; 2],
+  question: Question,
+  other: Question,
+) {
+  job = (job_of(draw, traffic) else return).with_gaps(gaps).with_marks([true; 3])
+  found = job.extreme(question.station.on(job.bridge()), question.effect, question.sense)
+  expect sign_of(question.sense) * found.from_axles >= 0.0
+
+  again = job.replay(other.station.on(job.bridge()), other.effect, other.sense, found.cause)
+  expect sign_of(other.sense) * again.from_axles >= 0.0
+}
+
+// Returns a vehicle for each subset of the axles, in which the others weigh nothing.
+fn subsets_of(vehicle: OwnedVehicle) -> List<OwnedVehicle> {
+  var subsets: List<OwnedVehicle> = [vehicle]
+  for i in 0..vehicle.weights.size {
+    var without = copy subsets
+    for edit subset in without { subset.weights[i] = 0.0 }
+    subsets.append(without)
+  }
+
+  subsets
+}
+
+test "a marked vehicle gives exactly the worst of all the subsets of its axles" (
+  draw: BridgeDraw,
+  traffic: TrafficDraw,
+  gaps: [GapDraw; 1],
+  question: Question,
+) {
+  job = (job_of(draw, traffic) else return).with_gaps(gaps)
+  station = question.station.on(job.bridge())
+  subsets = Job { ..job, vehicles: job.vehicles.flat_map(vehicle => subsets_of(vehicle)) }
+  expect job.with_marks([true; 3]).extreme(station, question.effect, question.sense).value
+    == subsets.extreme(station, question.effect, question.sense).value
 }

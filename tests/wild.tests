@@ -22,6 +22,7 @@ test "a call is either refused, or gives finite extremes on each side of 0" (
   spread: Power,
   eighths: Eighths,
   longest_gap: Power?,
+  omits_relieving_axles: Bool,
 ) {
   scale = ten_to(wild.scale)
   spans = wild.spans.map(span => Span {
@@ -34,6 +35,7 @@ test "a call is either refused, or gives finite extremes on each side of 0" (
     weights: [ten_to(weight); 2],
     spacings: [scale / 3.0],
     spread_load: ten_to(spread),
+    omits_relieving_axles,
   }
 
   longest = longest_gap.map(power => max(ten_to(power), scale / 3.0)) else F64.infinity()
