@@ -155,6 +155,30 @@ static void test_varying_gap(void) {
   EXPECT(!is_ok(outcome) && outcome.failed.kind == girder_Problem_bad_vehicle && is_untouched(&results));
 }
 
+// An initializer that doesn't name the mark leaves a vehicle unmarked.
+static void test_marked_vehicle(void) {
+  girder_Span three[] = {{24, 1}, {32, 1}, {24, 1}};
+  girder_Support four[] = {girder_Support_pinned, girder_Support_pinned, girder_Support_pinned, girder_Support_pinned};
+  girder_Bridge bridge = {.spans = {three, 3}, .supports = {four, 4}};
+  girder_Vehicle six_axles = {
+    .weights = {(double[]){60, 100, 100, 110, 110, 110}, 6}, .spacings = {(double[]){4.5, 1.4, 7, 1.4, 1.4}, 5}};
+  girder_Traffic alone = {.vehicles = {&six_axles, 1}, .step_length = 0.1};
+
+  girder_Station station = {.span = 1, .fraction = 0.1};
+  girder_Range moment, shear;
+  girder_MutableRangeSlice moments = {&moment, 1}, shears = {&shear, 1};
+  EXPECT(is_ok(girder_envelope(&bridge, &alone, (girder_StationSlice){&station, 1}, moments, shears)));
+  EXPECT(fabs(moment.maximum.value - 158.5944) <= 5e-5);
+
+  six_axles.omits_relieving_axles = true;
+  EXPECT(is_ok(girder_envelope(&bridge, &alone, (girder_StationSlice){&station, 1}, moments, shears)));
+  EXPECT(fabs(moment.maximum.value - 367.6149) <= 5e-5);
+
+  girder_LoadingOrProblem again =
+    girder_replay(&bridge, &alone, &station, girder_Effect_moment, girder_Sense_maximum, &moment.maximum.cause);
+  EXPECT(again.kind == girder_LoadingOrProblem_ok && again.ok.value == moment.maximum.value);
+}
+
 static void *repeat_envelope(void *unused) {
   for (int i = 0; i < 50; i++) test_envelope(NULL);
   return unused;
@@ -221,6 +245,7 @@ int main(void) {
   test_step_cause();
   test_placed_cause();
   test_varying_gap();
+  test_marked_vehicle();
   test_threads();
   test_unstable();
   test_bad_tag();

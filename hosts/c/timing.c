@@ -1,9 +1,10 @@
 // Times one envelope of a bridge of spans about 35 m long, with a station at each tenth of each.
 //
-//     timing SPANS VEHICLES STEP_LENGTH [AXLES]
+//     timing SPANS VEHICLES STEP_LENGTH [AXLES] [marked]
 //
 // Without AXLES, the vehicles are road trucks of 2 to 11 axles. If VEHICLES is the word `design`,
-// they're README.md's two vehicles with a gap that varies.
+// they're README.md's two vehicles with a gap that varies. With the word `marked`, each leaves out
+// the axles that relieve.
 #include <math.h>
 #include <stdio.h>
 #include <stdlib.h>
@@ -14,7 +15,7 @@
 
 enum { STATIONS_PER_SPAN = 11, MAX_TRUCK_AXLES = 11 };
 
-static const girder_Vehicle design_vehicles[] = {
+static girder_Vehicle design_vehicles[] = {
   {.weights = {(double[]){35, 145, 145}, 3}, .spacings = {(double[]){4.3, 4.3}, 2},
    .spread_load = 9.3, .varying_gap = 2, .longest_gap = 9},
   {.weights = {(double[]){31.5, 130.5, 130.5, 31.5, 130.5, 130.5}, 6},
@@ -36,8 +37,10 @@ static double seconds(void) {
 }
 
 int main(int argc, char **argv) {
+  bool is_marked = argc > 1 && strcmp(argv[argc - 1], "marked") == 0;
+  if (is_marked) argc--;
   if (argc != 4 && argc != 5) {
-    fputs("usage: timing SPANS VEHICLES STEP_LENGTH [AXLES]\n", stderr);
+    fputs("usage: timing SPANS VEHICLES STEP_LENGTH [AXLES] [marked]\n", stderr);
     return 2;
   }
   size_t span_count = strtoul(argv[1], NULL, 10), vehicle_count = strtoul(argv[2], NULL, 10);
@@ -64,9 +67,14 @@ int main(int argc, char **argv) {
       .weights = {weights, size}, .spacings = {spacings, size - 1}, .spread_load = size < 5 ? 9.3 : 0};
   }
 
+  if (strcmp(argv[2], "design") == 0) {
+    vehicles = design_vehicles;
+    vehicle_count = 2;
+  }
+  for (size_t i = 0; i < vehicle_count; i++) vehicles[i].omits_relieving_axles = is_marked;
+
   girder_Bridge bridge = {.spans = {spans, span_count}, .supports = {supports, span_count + 1}};
   girder_Traffic traffic = {.vehicles = {vehicles, vehicle_count}, .step_length = strtod(argv[3], NULL)};
-  if (strcmp(argv[2], "design") == 0) traffic.vehicles = (girder_VehicleSlice){design_vehicles, 2};
   girder_Range *moments = allocate(count, sizeof *moments), *shears = allocate(count, sizeof *shears);
 
   double start = seconds();
