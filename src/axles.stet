@@ -5,15 +5,16 @@ part proofs/axles
 import ./line { Line }
 import ./rounding { adding_keeps_order, is_at_most, scaling_keeps_order, sums_keep_order }
 
-// `offset` is how far the axle is behind its vehicle's front one.
-pub data Axle { weight: F64, offset: F64, can_relieve: Bool }
-  where weight >= 0.0, offset.is_finite()
+// `offset` is how far the axle is behind its vehicle's front one. `floor` is the least that it adds
+// to an effect. A line is drawn so that higher is worse, so a floor of 0 leaves the axle out
+// wherever it relieves. That takes one instruction, where a Bool would slow the search.
+pub data Axle { weight: F64, offset: F64, floor: F64 }
+  where weight >= 0.0, offset.is_finite(), floor <= 0.0
 
-// Returns what the axle adds where the line has this height. A line is drawn so that higher is
-// worse, so an effect below 0 relieves, whichever end of the range is wanted.
+// Returns what the axle adds where the line has this height.
 fn Axle.effect_at(self, height: F64) -> F64 {
   effect = @weight * height
-  if @can_relieve or not effect < 0.0 { effect } else { 0.0 }
+  if effect < @floor { @floor } else { effect }
 }
 
 // The axles are `lag` behind where they'd be if their vehicle's front axle were `lead` past

@@ -182,7 +182,7 @@ pub fn train_of(vehicle: Vehicle, step_length: F64, bridge_length: F64) -> Train
     axles: List.filled_by(offsets.size, i => Axle {
       weight: vehicle.weights[i],
       offset: offsets[i],
-      can_relieve: not vehicle.omits_relieving_axles,
+      floor: if vehicle.omits_relieving_axles { 0.0 } else { -F64.infinity() },
     }),
     front_count: if vehicle.varying_gap == 0 { offsets.size } else { vehicle.varying_gap },
     gap,
