@@ -159,8 +159,13 @@ pub spec fn is_right_on(traffic: Traffic, cause: Cause, bridge_length: F64) -> B
     ) == cause.position
 }
 
+// What an axle adds, given its own effect on a line where higher is worse.
+pub spec fn counted(vehicle: Vehicle, own_effect: F64) -> F64 {
+  if vehicle.omits_relieving_axles and own_effect < 0.0 { 0.0 } else { own_effect }
+}
+
 // The effect of a vehicle's first `count` axles: each one's weight, times the line's height where
-// it stands.
+// it stands, unless it's left out.
 pub spec fn effect_of_axles(
   line: Line,
   vehicle: Vehicle,
@@ -175,7 +180,7 @@ pub spec fn effect_of_axles(
   if not 0 < count <= min(vehicle.weights.size, offsets.size) { return 0.0 }
   position = axle_position(vehicle, offsets, count - 1, cause, step_length, bridge_length)
   effect_of_axles(line, vehicle, offsets, count - 1, cause, step_length, bridge_length)
-    + vehicle.weights[count - 1] * line.at(position)
+    + counted(vehicle, vehicle.weights[count - 1] * line.at(position))
 }
 
 // Says that `found` is the effect of the cause's own axles and spread load. `line` has to have been
@@ -224,7 +229,9 @@ pub spec fn is_train_of(
   vehicle.weights.size == vehicle.spacings.size + 1
     and train.axles.size == vehicle.weights.size
     and (every i, axle in train.axles {
-      identical(axle.weight, vehicle.weights[i]) and identical(axle.offset, vehicle.offsets()[i])
+      identical(axle.weight, vehicle.weights[i])
+        and identical(axle.offset, vehicle.offsets()[i])
+        and identical(axle.floor, if vehicle.omits_relieving_axles { 0.0 } else { -F64.infinity() })
     })
     and train.front_count
       == (if vehicle.varying_gap == 0 { train.axles.size } else { vehicle.varying_gap })

@@ -7,7 +7,8 @@ pub spec fn with_first(sum: F64, axles: [Axle], count: Int, line: Line, stance: 
 
   if not 0 < count <= axles.size { return sum }
   axle = axles[count - 1]
-  with_first(sum, axles, count - 1, line, stance) + axle.weight * line.at(stance.position_of(axle))
+  with_first(sum, axles, count - 1, line, stance)
+    + axle.effect_at(line.at(stance.position_of(axle)))
 }
 
 pub spec fn ceiling_with_first(
@@ -23,7 +24,7 @@ pub spec fn ceiling_with_first(
   if not 0 < count <= axles.size { return limit }
   axle = axles[count - 1]
   ceiling_with_first(limit, axles, count - 1, line, one, other)
-    + axle.weight * highest_under(axle, line, one, other)
+    + axle.effect_at(highest_under(axle, line, one, other))
 }
 
 pub proof fn stays_under_ceiling(
@@ -47,13 +48,20 @@ pub proof fn stays_under_ceiling(
   axle = axles[count - 1]
   (ordinate, highest) = (line.at(stance.position_of(axle)), highest_under(axle, line, one, other))
   stays_under_highest(axle, line, stance, one, other)
-  scaling_keeps_order(axle.weight, ordinate, highest)
+  axle.effect_keeps_order(ordinate, highest)
   sums_keep_order(
     with_first(sum, axles, count - 1, line, stance),
-    axle.weight * ordinate,
+    axle.effect_at(ordinate),
     ceiling_with_first(limit, axles, count - 1, line, one, other),
-    axle.weight * highest,
+    axle.effect_at(highest),
   )
+}
+
+proof fn Axle.effect_keeps_order(self, height: F64, limit: F64) {
+  require not height > limit
+  claim not @effect_at(height) > @effect_at(limit)
+
+  scaling_keeps_order(@weight, height, limit)
 }
 
 proof fn stays_under_highest(axle: Axle, line: Line, stance: Stance, one: Stance, other: Stance) {
@@ -112,7 +120,7 @@ pub proof fn a_higher_sum_stays_higher(
   adding_keeps_order(
     with_first(low, axles, count - 1, line, stance),
     with_first(high, axles, count - 1, line, stance),
-    axle.weight * line.at(stance.position_of(axle)),
+    axle.effect_at(line.at(stance.position_of(axle))),
   )
 }
 

@@ -27,7 +27,7 @@ proof fn axles_that_left_add_nothing(
   earlier =
     effect_of_axles(line, vehicle, vehicle.offsets(), count - 1, cause, step_length, bridge_length)
   position = axle_position(vehicle, vehicle.offsets(), count - 1, cause, step_length, bridge_length)
-  adds_nothing(earlier, vehicle.weights[count - 1], line.at(position))
+  adds_nothing(vehicle, earlier, vehicle.weights[count - 1], line.at(position))
 }
 
 proof fn is_off_from_either_end(distance: F64, bridge_length: F64) {
@@ -75,9 +75,9 @@ pub proof fn the_last_step_reaches_zero(
   )
 }
 
-proof fn adds_nothing(sum: F64, weight: F64, height: F64) {
+proof fn adds_nothing(vehicle: Vehicle, sum: F64, weight: F64, height: F64) {
   require sum == 0.0, 0.0 <= weight <= 1e30, height == 0.0
-  claim sum + weight * height == 0.0
+  claim sum + counted(vehicle, weight * height) == 0.0
 }
 
 proof fn beats_spread_alone(sense: Sense, axles: F64, zero: F64, spread: F64) {
