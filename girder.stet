@@ -105,6 +105,10 @@ export fn replay(
     is_in_range(traffic.vehicles[cause.vehicle], cause.gap_length)
   }
 
+  claim if succeeds and traffic.vehicles[cause.vehicle].omits_relieving_axles {
+    not sense.is_worse(0.0, result.from_axles)
+  }
+
   claim if succeeds and cause.step < 0 {
     is_right_on(traffic, cause, length_of(bridge.spans, bridge.spans.size))
   }
@@ -126,6 +130,7 @@ export fn replay(
   spec vehicle = traffic.vehicles[cause.vehicle]
   proof fleet.trains[cause.vehicle].carries_its_vehicle(vehicle, line, cause, vehicle.weights.size)
   proof steps.a_placed_axle_stays_put(fleet.trains[cause.vehicle], vehicle, cause)
+  proof steps.marked_axles_never_help(line, sense, vehicle, cause, traffic.step_length, beam.length)
   extremes.loading_of(line, sense, fleet, cause)
 }
 

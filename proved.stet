@@ -216,3 +216,72 @@ pub fn a_varying_gap_never_narrows_the_range(
   )
   proof_only(not question.sense.is_worse(before.value, after.value))
 }
+
+pub fn a_marked_vehicles_axles_never_help(
+  question: Question,
+  traffic: Traffic,
+  edit outputs: Outputs,
+) -> ProofOnly<Bool> {
+  claim result
+
+  extreme = question.ask(traffic, edit outputs) else return proof_only(true)
+
+  // Its cause gives the extreme again, and `replay` claims this of any cause.
+  spec beam = Beam(question.bridge)
+  spec fleet = Fleet(traffic, beam.length)
+  spec station = question.stations[question.index]
+  prove is_extreme(beam, fleet, station, question.effect, question.sense, extreme)
+
+  again = question.replay(traffic, extreme.cause)
+  prove identical(again, some(extreme))
+  proof_only(
+    not traffic.vehicles[extreme.cause.vehicle].omits_relieving_axles
+      or not question.sense.is_worse(0.0, extreme.from_axles)
+  )
+}
+
+// `marked` has the vehicles of `traffic`, but more of them may leave out the axles that relieve.
+pub fn marking_never_narrows_the_range(
+  question: Question,
+  traffic: Traffic,
+  marked: Traffic,
+  edit outputs: Outputs,
+) -> ProofOnly<Bool> {
+  proved require identical(traffic.step_length, marked.step_length)
+  proved require traffic.vehicles.size == marked.vehicles.size
+  proved require every i, vehicle in traffic.vehicles {
+    steps.is_same_or_marked(marked.vehicles[i], vehicle)
+  }
+
+  claim result
+
+  before = question.ask(traffic, edit outputs) else return proof_only(true)
+  after = question.ask(marked, edit outputs) else return proof_only(true)
+
+  // The cause of the earlier extreme is still a candidate, and its effect is no milder.
+  spec beam = Beam(question.bridge)
+  spec few = Fleet(traffic, beam.length)
+  spec many = Fleet(marked, beam.length)
+  spec station = question.stations[question.index]
+  prove is_extreme(beam, few, station, question.effect, question.sense, before)
+
+  spec i = before.cause.vehicle
+  proof steps.marking_a_vehicle_marks_its_train(
+    traffic.vehicles[i],
+    marked.vehicles[i],
+    traffic.step_length,
+    beam.length,
+    few.trains[i],
+    many.trains[i],
+  )
+  proof steps.a_marked_train_is_covered(
+    influence.line_for(beam, station, question.effect, question.sense),
+    influence.peaks_for(beam, station),
+    question.sense,
+    few,
+    before,
+    many,
+    after,
+  )
+  proof_only(not question.sense.is_worse(before.value, after.value))
+}

@@ -8,9 +8,10 @@ import ./extremes { Loading, is_worst_on }
 import ./influence { Sense, Station }
 import ./line { Line }
 import ./refusals { crosses_in_time, is_good_vehicle, is_size }
+import ./rounding { adding_keeps_order, is_at_most }
 import ./search
 import ./traffic {
-  Cause, Fleet, Traffic, Train, Vehicle, parts_fit_the_whole, placed_step, train_of,
+  Cause, Fleet, Pose, Traffic, Train, Vehicle, parts_fit_the_whole, placed_step, train_of,
 }
 
 // How far an axle is past the end where its vehicle entered.
@@ -217,6 +218,12 @@ pub spec fn is_loading_of(
 pub spec fn is_same_or_fixed(fixed: Vehicle, vehicle: Vehicle) -> Bool {
   identical(fixed, vehicle)
     or identical(fixed, Vehicle { ..vehicle, varying_gap: 0, longest_gap: 0.0 })
+}
+
+// Says that `marked` is `vehicle` with its relieving axles left out, or just as it is.
+pub spec fn is_same_or_marked(marked: Vehicle, vehicle: Vehicle) -> Bool {
+  identical(marked, vehicle)
+    or identical(marked, Vehicle { ..vehicle, omits_relieving_axles: true })
 }
 
 // Says that the train has the vehicle's own loads, and none other.

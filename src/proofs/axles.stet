@@ -138,3 +138,45 @@ pub proof fn adds_in_two_parts(axles: [Axle], split: Int, count: Int, line: Line
 
   if count > 0 { adds_in_two_parts(axles, split, count - 1, line, stance) }
 }
+
+// Says that `marked` has the same axles as `axles`, but that any of them may have a floor of 0.
+pub spec fn marks(marked: [Axle], axles: [Axle]) -> Bool {
+  marked.size == axles.size and every i, axle in axles {
+    identical(marked[i], axle) or identical(marked[i], Axle { ..axle, floor: 0.0 })
+  }
+}
+
+pub proof fn marked_axles_add_no_less(
+  low: F64,
+  high: F64,
+  axles: [Axle],
+  marked: [Axle],
+  count: Int,
+  line: Line,
+  stance: Stance,
+) {
+  require is_at_most(low, high), marks(marked, axles)
+  claim is_at_most(
+    with_first(low, axles, count, line, stance),
+    with_first(high, marked, count, line, stance),
+  )
+  decreases count
+
+  if not 0 < count <= axles.size { return }
+  marked_axles_add_no_less(low, high, axles, marked, count - 1, line, stance)
+  height = line.at(stance.position_of(axles[count - 1]))
+  a_higher_term_keeps_order(
+    with_first(low, axles, count - 1, line, stance),
+    with_first(high, marked, count - 1, line, stance),
+    axles[count - 1].effect_at(height),
+    marked[count - 1].effect_at(height),
+  )
+}
+
+proof fn a_higher_term_keeps_order(low: F64, high: F64, term: F64, raised: F64) {
+  require is_at_most(low, high), identical(raised, term) or (term <= 0.0 and raised == 0.0)
+  claim is_at_most(low + term, high + raised)
+
+  adding_keeps_order(low, high, term)
+  prove is_at_most(high + term, high + raised)
+}

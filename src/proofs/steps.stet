@@ -338,3 +338,131 @@ pub proof fn fixing_a_gap_fixes_the_train(
 
   if identical(fixed, vehicle) { return }
 }
+
+pub proof fn marked_axles_never_help(
+  line: Line,
+  sense: Sense,
+  vehicle: Vehicle,
+  cause: Cause,
+  step_length: F64,
+  bridge_length: F64,
+) {
+  require vehicle.weights.size == vehicle.spacings.size + 1
+
+  spec offsets = vehicle.offsets()
+  spec count = vehicle.weights.size
+  spec effect = effect_of_axles(line, vehicle, offsets, count, cause, step_length, bridge_length)
+
+  claim if vehicle.omits_relieving_axles { not sense.is_worse(0.0, sense.orient(effect)) }
+
+  marked_axles_never_relieve(line, vehicle, offsets, count, cause, step_length, bridge_length)
+}
+
+proof fn marked_axles_never_relieve(
+  line: Line,
+  vehicle: Vehicle,
+  offsets: [F64],
+  count: Int,
+  cause: Cause,
+  step_length: F64,
+  bridge_length: F64,
+) {
+  claim if vehicle.omits_relieving_axles {
+    not effect_of_axles(line, vehicle, offsets, count, cause, step_length, bridge_length) < 0.0
+  }
+
+  decreases count
+
+  if count <= 0 { return }
+  marked_axles_never_relieve(line, vehicle, offsets, count - 1, cause, step_length, bridge_length)
+}
+
+// Says that `marked` is `train`, but that it may leave out more of the axles that relieve.
+pub spec fn marks(marked: Train, train: Train) -> Bool {
+  axles.marks(marked.axles, train.axles)
+    and identical(marked, Train { ..train, axles: marked.axles })
+}
+
+pub proof fn marking_a_vehicle_marks_its_train(
+  vehicle: Vehicle,
+  marked: Vehicle,
+  step_length: F64,
+  bridge_length: F64,
+  few: Train,
+  many: Train,
+) {
+  require is_same_or_marked(marked, vehicle), is_good_vehicle(vehicle), is_good_vehicle(marked)
+  require is_size(step_length), 0.0 <= bridge_length <= 1e40
+  require identical(train_of(vehicle, step_length, bridge_length), some(few))
+  require identical(train_of(marked, step_length, bridge_length), some(many))
+  claim marks(many, few)
+
+  if identical(marked, vehicle) { return }
+  prove identical(marked.offsets(), vehicle.offsets())
+}
+
+proof fn a_marked_train_is_no_milder(line: Line, train: Train, marked: Train, pose: Pose) {
+  require marks(marked, train)
+  claim is_at_most(train.axle_effect(line, pose), marked.axle_effect(line, pose))
+
+  count = train.front_count
+  axles.marked_axles_add_no_less(0.0, 0.0, train.front(), marked.front(), count, line, pose.front)
+  axles.marked_axles_add_no_less(
+    axles.with_first(0.0, train.front(), count, line, pose.front),
+    axles.with_first(0.0, marked.front(), count, line, pose.front),
+    train.rear(),
+    marked.rear(),
+    train.axles.size - count,
+    line,
+    pose.rear,
+  )
+}
+
+proof fn a_marked_train_is_tried_alike(peaks: [F64], train: Train, marked: Train, cause: Cause) {
+  require marks(marked, train), train.has(cause), search.is_tried_on(train, cause, peaks)
+  claim marked.has(cause) and search.is_tried_on(marked, cause, peaks)
+  claim identical(marked.pose_of(cause), train.pose_of(cause))
+
+  prove every i, other in train.rear() { identical(marked.rear()[i].offset, other.offset) }
+}
+
+pub proof fn a_marked_train_is_covered(
+  line: Line,
+  peaks: [F64],
+  sense: Sense,
+  few: Fleet,
+  before: Loading,
+  many: Fleet,
+  after: Loading,
+) {
+  require is_worst_on(line, peaks, sense, few, before), is_worst_on(line, peaks, sense, many, after)
+  require few.trains.size == many.trains.size
+
+  spec train = few.trains[before.cause.vehicle]
+  spec marked = many.trains[before.cause.vehicle]
+
+  require marks(marked, train)
+
+  claim not sense.is_worse(before.value, after.value)
+
+  a_marked_train_is_tried_alike(peaks, train, marked, before.cause)
+  prove search.is_tried(before.cause, many, peaks)
+  pose = train.pose_of(before.cause)
+  a_marked_train_is_no_milder(line, train, marked, pose)
+  adding_keeps_order(
+    train.axle_effect(line, pose),
+    marked.axle_effect(line, pose),
+    train.spread_load * line.positive_area(),
+  )
+  a_milder_effect_is_no_worse(
+    sense,
+    search.effect_of(line, few, before.cause),
+    search.effect_of(line, many, before.cause),
+    after.value,
+  )
+}
+
+proof fn a_milder_effect_is_no_worse(sense: Sense, mild: F64, effect: F64, limit: F64) {
+  require is_at_most(mild, effect), not sense.is_worse(sense.orient(effect), limit)
+  claim not sense.is_worse(sense.orient(mild), limit)
+}
