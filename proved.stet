@@ -266,6 +266,8 @@ pub fn marking_never_narrows_the_range(
   prove is_extreme(beam, few, station, question.effect, question.sense, before)
 
   spec i = before.cause.vehicle
+
+  // That vehicle's two trains differ only in their axles' floors.
   proof steps.marking_a_vehicle_marks_its_train(
     traffic.vehicles[i],
     marked.vehicles[i],

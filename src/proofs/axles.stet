@@ -61,6 +61,7 @@ proof fn Axle.effect_keeps_order(self, height: F64, limit: F64) {
   require not height > limit
   claim not @effect_at(height) > @effect_at(limit)
 
+  // The weight keeps the two in order, and then so does the floor.
   scaling_keeps_order(@weight, height, limit)
 }
 
@@ -178,5 +179,4 @@ proof fn a_higher_term_keeps_order(low: F64, high: F64, term: F64, raised: F64) 
   claim is_at_most(low + term, high + raised)
 
   adding_keeps_order(low, high, term)
-  prove is_at_most(high + term, high + raised)
 }

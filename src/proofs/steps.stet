@@ -396,9 +396,6 @@ pub proof fn marking_a_vehicle_marks_its_train(
   require identical(train_of(vehicle, step_length, bridge_length), some(few))
   require identical(train_of(marked, step_length, bridge_length), some(many))
   claim marks(many, few)
-
-  if identical(marked, vehicle) { return }
-  prove identical(marked.offsets(), vehicle.offsets())
 }
 
 proof fn a_marked_train_is_no_milder(line: Line, train: Train, marked: Train, pose: Pose) {
@@ -422,8 +419,6 @@ proof fn a_marked_train_is_tried_alike(peaks: [F64], train: Train, marked: Train
   require marks(marked, train), train.has(cause), search.is_tried_on(train, cause, peaks)
   claim marked.has(cause) and search.is_tried_on(marked, cause, peaks)
   claim identical(marked.pose_of(cause), train.pose_of(cause))
-
-  prove every i, other in train.rear() { identical(marked.rear()[i].offset, other.offset) }
 }
 
 pub proof fn a_marked_train_is_covered(
@@ -446,7 +441,6 @@ pub proof fn a_marked_train_is_covered(
   claim not sense.is_worse(before.value, after.value)
 
   a_marked_train_is_tried_alike(peaks, train, marked, before.cause)
-  prove search.is_tried(before.cause, many, peaks)
   pose = train.pose_of(before.cause)
   a_marked_train_is_no_milder(line, train, marked, pose)
   adding_keeps_order(
