@@ -1,7 +1,7 @@
 # Notes
 
 ## Open questions about the spec
-None.
+- Does your code ever fill in a vehicle field by field, in memory that it hasn't zeroed? A vehicle that's built as it was before marks is meant to be unmarked, and one from an initializer or `calloc` is. But the library can't tell an unset `omits_relieving_axles` from a set one, so such code has to set it to false.
 
 ## Rules that must always hold
 1. The bending and shear that I'm given are those of my beam: they agree with beam theory.

@@ -1,5 +1,5 @@
 # Girder
-A library for C programs that finds the worst bending and shear that trucks cause along a continuous bridge beam. It solves the beam once, draws each station's influence lines, and moves every vehicle over them in both directions. For each station you get the lowest and highest moment and shear, each with the vehicle, direction and position that cause it. One gap in each vehicle may vary, and you then get its worst length too.
+A library for C programs that finds the worst bending and shear that trucks cause along a continuous bridge beam. It solves the beam once, draws each station's influence lines, and moves every vehicle over them in both directions. For each station you get the lowest and highest moment and shear, each with the vehicle, direction and position that cause it. One gap in each vehicle may vary, and you then get its worst length too. Any vehicle may be marked to leave out the axles that relieve.
 
 ## Using it
 Put this in example.c. It's a truck on two 30 m spans, in kN and meters, though any one system of units will do.
@@ -68,6 +68,29 @@ The gap is tried at its shortest, at each step length more and at its longest, u
 
 On spans of 28, 35, 42, 34 and 41, with 11 stations in each and steps of 0.05, those two vehicles together take about 0.08 s. On 20 spans they take 0.5 s, and on 100 they take 4.5 s. A gap that goes to infinity makes a vehicle 10 to 20 times as slow as a fixed one, so the train of 200 axles would take about 20 s.
 
+### Leaving out the axles that relieve
+Set `omits_relieving_axles` to mark a vehicle. Each one in a job is marked or not by itself, and a marked one may have a gap that varies. An initializer or `calloc` leaves a vehicle unmarked, but one that's filled in field by field has to set this field too.
+```c
+girder_Vehicle six_axles = {
+  .weights = {(double[]){60, 100, 100, 110, 110, 110}, 6},
+  .spacings = {(double[]){4.5, 1.4, 7, 1.4, 1.4}, 5},
+  .omits_relieving_axles = true};
+```
+On spans of 24, 32 and 24, its highest moment at 0.1 of the middle span is 368, where it's 159 unmarked.
+
+An axle relieves if its own effect is below 0 when the highest is wanted, or above 0 when the lowest is. It then adds nothing to `from_axles`, and the other axles stay where they are. One that's right on the station is first put on the side that makes the shear worse. The spread load's part doesn't change.
+
+**A replay** of a marked vehicle leaves out the axles that relieve at the station, and for the effect and the sense, that you pass to that replay. The cause only says where the vehicle stood. So an extreme's own station, effect and sense give it again exactly, but **a replay for another effect may count different axles.** To count them all, replay the same cause with the vehicle unmarked.
+
+Take a span of 10 with an overhang of 3 at each end, and axles of 20, 100 and 20 that are 7 apart. With the middle one at midspan, a replay there gives:
+
+| | Highest moment | Lowest moment | Highest shear | Lowest shear |
+|-|-:|-:|-:|-:|
+| Marked | 250 | -40 | 54 | -54 |
+| Unmarked | 210 | 210 | 50 | -50 |
+
+Marking makes the road trucks above about 5 % slower, and the train of 200 axles about 50 %.
+
 ### Where the vehicle stood
 A cause has a `vehicle`, `is_backward` and a `step`. If the step is `girder_placed_step`, which is -1, then axle number `axle` is right at `position`. Axles count from 1 at the front, and a position is measured from the bridge's left end. With any other step those two fields are ignored, so you needn't set them. `gap_length` is the length of the vehicle's varying gap, and is ignored if it has none. A cause that you build may have any length that's in range. Every axle stays where it is if you replay the cause at another station or for the other effect.
 
@@ -114,9 +137,10 @@ These hold in floating point, for every input. Most of the claims are on the exp
 - If a gap varies, both of those hold at each length that's tried. They also hold of each length in range that's worked out to put a rear axle on the station or a tip while a front one is on another. If the two axles fit on the bridge, the rear one is then within 1e-13 of the bridge's length of that place.
 - A cause can be replayed at any other length in range too, at each step up to 1e12 until the vehicle has left.
 - A placed axle is exactly at its cause's position, however long the vehicle is. A cause that places an axle which doesn't exist, or one off the bridge, is refused.
-- A cause's effect is each of that vehicle's weights times the influence line where the axle stands, plus its spread load times the area found for the line.
+- A cause's effect is each of that vehicle's weights times the influence line where the axle stands, plus its spread load times the area found for the line. If the vehicle is marked, just the axles that relieve are left out of that.
 - With any varying gap at its shortest, each axle is its spacing behind the one before, and each joint is its span's length past the one before, to within 1e-14 of the distance so far plus 1e-49.
-- Adding vehicles, anywhere in the list, never narrows a range. Nor does letting gaps vary, compared with fixing them at their shortest. Every range includes 0.
+- Adding vehicles, anywhere in the list, never narrows a range. Nor does letting gaps vary, compared with fixing them at their shortest, or marking vehicles. Every range includes 0.
+- In an extreme or any replay, the axles' part of a marked vehicle is never below 0 for a highest, or above 0 for a lowest.
 - The spread load's part never has the helpful sign, so it never makes an extreme milder than its axles alone.
 
 **Where the proofs stop.** They take the influence line and its area as the code works them out, so they'd hold of wrong ones too. They don't stop the roundings in a long row of spans or axles from piling up. They take the longest length that's tried from the code when they apply the limit on steps, and don't rule out that further lengths are tried. They also count a NaN as no worse than anything.
@@ -126,6 +150,8 @@ These hold in floating point, for every input. Most of the claims are on the exp
 - **Where the spread load lies.** Its effect is compared with the model's harmful area, to 1e-10 of the line's whole area plus 1e-8.
 - **Which side of a station or a tip an axle is on.** Jobs in decimal sizes, such as 24.37, 4.3 and 0.1, are compared at every step with the model in whole millimeters. That includes causes that place an axle, and the extreme has to be the worst of just the steps and placings. A placed axle is also tried in vehicles up to about 1e27 times their bridge. Axles' distances are compared with exact sums of the spacings, and stations and tips with exact sums of thousands of spans.
 - **A varying gap's other lengths.** That a cause's axles are where a fixed vehicle of that length would have them is compared with the model in whole millimeters, and with that fixed vehicle. The extreme has to be the model's worst of just the lengths and stretches that are tried. The limit on steps is tried on each side of its edge.
+- **A marked vehicle against the model.** Its steps, placings and extremes are compared with the model in whole millimeters too. A marked vehicle also has to give exactly the worst of all the subsets of its axles.
+- **That a job with no marked vehicle gets the causes that it used to.** hosts/c/rate.expected holds one job's table from before vehicles could be marked.
 - **Which beams count as nearly hinged.** That's compared with exact arithmetic, and no generated beam whose stiffnesses are within a billionfold is refused as one.
 - The words of each refusal, which cause wins a tie, that no result is infinite or NaN, and calls from C, also on several threads at once.
 
