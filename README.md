@@ -125,16 +125,16 @@ static inline double position_of(int64_t axle, girder_Cause cause, const girder_
 These hold in floating point, for every input. Most of the claims are on the exports in girder.stet and in proved.stet, and src/refusals.stet and src/steps.stet define their terms.
 
 **Refusals**
-- Input within the limits in NOTES.md is accepted, even with no stations. The one exception is a beam that's nearly hinged, and that can only be said of one with a free joint between two supports.
+- Input within the limits in NOTES.md is accepted, even with no stations. The one exception is that a beam with a free joint between two supports may be refused as nearly hinged.
 - Input outside those limits is refused, and so is a beam that has no fixed support and fewer than two pinned ones. A refused call leaves the output arrays as they were.
-- A refusal names a fault that the input has, and the first item that has it. For a near hinge, it's only proved to name a stretch between supports that has a free joint.
+- A refusal's `kind` names a fault that the input has, and its index is the first item that has it. For a near hinge, it's only proved to name a stretch between supports that has a free joint. The words from `girder_describe` aren't proved.
 - The three calls that calculate come to an end, and no check inside them fails. That leaves out running out of memory or stack.
 
 **Extremes**
 - Replaying an extreme's cause succeeds, and gives that extreme bit for bit. A cause whose gap is out of range is refused, so an extreme's is in range.
 - Every step of every vehicle can be replayed, in both directions, from its entry until its last axle is past the far end. None is worse than the extreme, although the search passes over most of them.
 - Every position with an axle on the station or on a free tip can be replayed too, and none is worse than the extreme.
-- If a gap varies, both of those hold at each length that's tried. They also hold of each length in range that's worked out to put a rear axle on the station or a tip while a front one is on another. If the two axles fit on the bridge, the rear one is then within 1e-13 of the bridge's length of that place.
+- If a gap varies, both of those hold at each length that's tried. Nor is the effect worse when the gap is stretched, within its range, to put one axle on a free tip and another on the station or the other tip. If the two fit on the bridge, the rear one is then in its place to within 1e-13 of the bridge's length.
 - A cause can be replayed at any other length in range too, at each step up to 1e12 until the vehicle has left.
 - A placed axle is exactly at its cause's position, however long the vehicle is. A cause that places an axle which doesn't exist, or one off the bridge, is refused.
 - A cause's effect is each of that vehicle's weights times the influence line where the axle stands, plus its spread load times the area found for the line. If the vehicle is marked, just the axles that relieve are left out of that.
@@ -143,7 +143,13 @@ These hold in floating point, for every input. Most of the claims are on the exp
 - In an extreme or any replay, the axles' part of a marked vehicle is never below 0 for a highest, or above 0 for a lowest.
 - The spread load's part never has the helpful sign, so it never makes an extreme milder than its axles alone.
 
-**Where the proofs stop.** They take the influence line and its area as the code works them out, so they'd hold of wrong ones too. They don't stop the roundings in a long row of spans or axles from piling up. They take the longest length that's tried from the code when they apply the limit on steps, and don't rule out that further lengths are tried. They also count a NaN as no worse than anything.
+**Where the proofs stop**
+- An extreme is the worst of the positions and gap lengths that are tried. One in between may be worse, and much worse if axles that relieve only just clear the free tips. REVIEWS.md has an example.
+- The proofs take the influence line and its area from the code, so they'd hold of wrong ones too. That results agree with beam theory is only tested.
+- They take the bridge's length to be the library's own sum of the spans. That may be a rounding short of yours, so a cause that you build with an axle right on the far end may be refused as off the bridge.
+- They allow rounding to pile up along a long row of spans or axles.
+- If a gap varies, they allow extra lengths to be tried, and the limit on steps is for whichever length the code takes as the longest.
+- They count a NaN as no worse than anything.
 
 ## What's only tested
 - **The influence lines.** They're compared with textbook cases and a separate stiffness-method model. Against exact arithmetic, they're within 1e-10 of their scale when lengths and stiffnesses vary a thousandfold, and within 1e-6 when they vary by 1e8 and 1e27.
