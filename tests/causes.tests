@@ -1,0 +1,29 @@
+// Causes that a caller builds, at the edges of what a replay accepts.
+
+import /src/influence { Station }
+import /src/traffic { Cause, placed_step }
+import ./samples { Job, OwnedVehicle, job_with }
+
+// The bridge is 22.6 long, but its spans add up to 22.599999999999998.
+fn overhung_job(vehicle: OwnedVehicle) -> Job {
+  job_with([1.2, 20.2, 1.2], [:free, :pinned, :pinned, :free], [vehicle], 0.1)
+}
+
+fn one_axle() -> OwnedVehicle {
+  OwnedVehicle { weights: [100.0], spacings: [], spread_load: 0.0 }
+}
+
+fn placing(axle: Int, position: F64) -> Cause {
+  Cause { vehicle: 0, is_backward: each(false, true), step: placed_step, axle, position }
+}
+
+fn lowest_at_root(job: Job, cause: Cause) -> F64 {
+  job.replay(Station { span: 2, fraction: 0.0 }, :moment, :minimum, cause).value
+}
+
+test "a cause may place an axle right on the far tip, or a little off either end" {
+  job = overhung_job(one_axle())
+  expect lowest_at_root(job, placing(1, each(22.6, 22.599999999999998))).is_near(-120.0, 1e-9)
+  expect lowest_at_root(job, placing(1, each(22.60000001, -0.00000001))) == 0.0
+  expect lowest_at_root(job, placing(1, each(22.601, -0.001))) fails :bad_cause
+}
