@@ -53,13 +53,14 @@ pub spec fn is_in_range(vehicle: Vehicle, length: F64) -> Bool {
 }
 
 // Says that the cause names one of the vehicles, either at a step from its entry until it has left,
-// or with one of its axles placed on the bridge. Only a gap far longer than any that's tried can
-// keep a vehicle from leaving by the limit on the step.
+// or with one of its axles placed within a billionth of the bridge's length of it. Only a gap far
+// longer than any that's tried can keep a vehicle from leaving by the limit on the step.
 pub spec fn is_real(traffic: Traffic, cause: Cause, bridge_length: F64) -> Bool {
   vehicle = traffic.vehicles.get(cause.vehicle) else return false
   if not is_in_range(vehicle, cause.gap_length) { return false }
   if cause.step == placed_step {
-    1 <= cause.axle <= vehicle.weights.size and 0.0 <= cause.position <= bridge_length
+    1 <= cause.axle <= vehicle.weights.size
+      and -(1e-9 * bridge_length) <= cause.position <= bridge_length + 1e-9 * bridge_length
   } else {
     0 <= cause.step <= 1_000_000_000_000
       and not has_left(vehicle, cause, traffic.step_length, bridge_length)
@@ -144,7 +145,7 @@ pub spec fn axle_position(
   }
 }
 
-// Says that the cause places one of a vehicle's axles on the bridge, and that no rounding moves it.
+// Says that the cause places one of a vehicle's axles, and that no rounding moves it.
 pub spec fn is_right_on(traffic: Traffic, cause: Cause, bridge_length: F64) -> Bool {
   vehicle = traffic.vehicles.get(cause.vehicle) else return false
   cause.step == placed_step

@@ -261,6 +261,38 @@ test "a cause that places an axle keeps the vehicle there, at any station and fo
   }
 }
 
+test "a cause may place an axle on either end, or up to a billionth of the bridge beyond it" (
+  draw: JobDraw,
+  which: u8,
+  inside: LengthDraw,
+  is_backward: Bool,
+) {
+  var job = draw.job()
+  if not is_stable(job.supports) { return }
+
+  job.vehicles = [OwnedVehicle { weights: [1.0], spacings: [], spread_load: 0.0 }]
+  real = in_meters(job)
+  span = Int(which) % job.spans.size
+  distance = inside.millimeters(job.step_length) % job.spans[span].length
+  station = Station { span, fraction: distance / job.spans[span].length }
+  line = model.line_at(job.bridge(), span, distance, :shear)
+
+  // Each of these is a part of the bridge's length.
+  (end, outward) = each((0.0, -1.0), (1.0, 1.0))
+  beyond = each(0.0, 0.9e-12, 1.1e-12, 0.999e-9, 1.001e-9)
+
+  // A caller may type the length, or add up the spans.
+  length = each(job.length() / 1000.0, real.length())
+  position = (end + outward * beyond) * length
+  cause = Cause { vehicle: 0, is_backward, step: placed_step, axle: 1, position }
+  if beyond > 1e-9 {
+    expect real.replay(station, :shear, :maximum, cause) fails :bad_cause
+  } else {
+    wanted = if beyond > 1e-12 { 0.0 } else { line.ordinate(:maximum, end * job.length()) }
+    expect real.replay(station, :shear, :maximum, cause).value.is_near(wanted, tolerance)
+  }
+}
+
 // `extra` is how much longer than its spacing the gap may be, or none if it has no limit.
 data GapDraw { which: u8, extra: LengthDraw? }
 
