@@ -25,7 +25,7 @@
 - A cause doesn't say which axles were left out. A replay works that out again, for the station, effect and end of the range that it's asked about.
 - The beam is continuous, so there are no hinges, and supports don't settle or spring.
 - A vehicle is accepted however much longer than the bridge it is. An axle that's put on a station or a tip is still right on it.
-- A cause is refused if its vehicle, step or axle doesn't exist, if its position is off the bridge, or if its gap's length is out of range. It may place an axle anywhere on the bridge, since any point could be a station.
+- A cause is refused if its vehicle, step or axle doesn't exist, if its position is more than a billionth of the bridge's length off either end, or if its gap's length is out of range. It may place an axle anywhere else, whatever holds the ends.
 - An axle that's right on a station counts as being on the side that makes the shear worse. One that's right on an end of the bridge is on it. "Right on" means within 1e-12 of the bridge's length.
 - A station is inside its span, so fraction 1 of one span and fraction 0 of the next give the two sides of a pier.
 - A vehicle's last step is past the far end, so every range includes 0.

@@ -92,7 +92,7 @@ Take a span of 10 with an overhang of 3 at each end, and axles of 20, 100 and 20
 Marking makes the road trucks above about 5 % slower, and the train of 200 axles about 50 %.
 
 ### Where the vehicle stood
-A cause has a `vehicle`, `is_backward` and a `step`. If the step is `girder_placed_step`, which is -1, then axle number `axle` is right at `position`. Axles count from 1 at the front, and a position is measured from the bridge's left end. With any other step those two fields are ignored, so you needn't set them. `gap_length` is the length of the vehicle's varying gap, and is ignored if it has none. A cause that you build may have any length that's in range. Every axle stays where it is if you replay the cause at another station or for the other effect.
+A cause has a `vehicle`, `is_backward` and a `step`. If the step is `girder_placed_step`, which is -1, then axle number `axle` is right at `position`. Axles count from 1 at the front, and a position is measured from the bridge's left end. With any other step those two fields are ignored, so you needn't set them. `gap_length` is the length of the vehicle's varying gap, and is ignored if it has none. A cause that you build may have any length that's in range, and may place an axle anywhere on the bridge, or up to a billionth of the bridge's length off either end. An axle counts as on the bridge if it's within 1e-12 of that length from an end. Every axle stays where it is if you replay the cause at another station or for the other effect.
 
 These give each axle's position from any cause. They're in hosts/c/positions.h, which rate.c uses.
 ```c
@@ -136,7 +136,7 @@ These hold in floating point, for every input. Most of the claims are on the exp
 - Every position with an axle on the station or on a free tip can be replayed too, and none is worse than the extreme.
 - If a gap varies, both of those hold at each length that's tried. Nor is the effect worse when the gap is stretched, within its range, to put one axle on a free tip and another on the station or the other tip. If the two fit on the bridge, the rear one is then in its place to within 1e-13 of the bridge's length.
 - A cause can be replayed at any other length in range too, at each step up to 1e12 until the vehicle has left.
-- A placed axle is exactly at its cause's position, however long the vehicle is. A cause that places an axle which doesn't exist, or one off the bridge, is refused.
+- A placed axle is exactly at its cause's position, however long the vehicle is. A cause may place any of its vehicle's axles on the bridge, or up to a billionth of the bridge's length off either end. One that places an axle which doesn't exist, or one further out, is refused.
 - A cause's effect is each of that vehicle's weights times the influence line where the axle stands, plus its spread load times the area found for the line. If the vehicle is marked, just the axles that relieve are left out of that.
 - With any varying gap at its shortest, each axle is its spacing behind the one before, and each joint is its span's length past the one before, to within 1e-14 of the distance so far plus 1e-49.
 - Adding vehicles, anywhere in the list, never narrows a range. Nor does letting gaps vary, compared with fixing them at their shortest, or marking vehicles. Every range includes 0.
@@ -146,7 +146,7 @@ These hold in floating point, for every input. Most of the claims are on the exp
 **Where the proofs stop**
 - An extreme is the worst of the positions and gap lengths that are tried. One in between may be worse, and much worse if axles that relieve only just clear the free tips. REVIEWS.md has an example.
 - The proofs take the influence line and its area from the code, so they'd hold of wrong ones too. That results agree with beam theory is only tested.
-- They take the bridge's length to be the library's own sum of the spans. That may be a rounding short of yours, so a cause that you build with an axle right on the far end may be refused as off the bridge.
+- They take the bridge's length to be the library's own sum of the spans. That may differ from yours by a rounding.
 - They allow rounding to pile up along a long row of spans or axles.
 - If a gap varies, they allow extra lengths to be tried, and the limit on steps is for whichever length the code takes as the longest.
 - They count a NaN as no worse than anything.
@@ -154,7 +154,7 @@ These hold in floating point, for every input. Most of the claims are on the exp
 ## What's only tested
 - **The influence lines.** They're compared with textbook cases and a separate stiffness-method model. Against exact arithmetic, they're within 1e-10 of their scale when lengths and stiffnesses vary a thousandfold, and within 1e-6 when they vary by 1e8 and 1e27.
 - **Where the spread load lies.** Its effect is compared with the model's harmful area, to 1e-10 of the line's whole area plus 1e-8.
-- **Which side of a station or a tip an axle is on.** Jobs in decimal sizes, such as 24.37, 4.3 and 0.1, are compared at every step with the model in whole millimeters. That includes causes that place an axle, and the extreme has to be the worst of just the steps and placings. A placed axle is also tried in vehicles up to about 1e27 times their bridge. Axles' distances are compared with exact sums of the spacings, and stations and tips with exact sums of thousands of spans.
+- **Which side of a station or a tip an axle is on.** Jobs in decimal sizes, such as 24.37, 4.3 and 0.1, are compared at every step with the model in whole millimeters. That includes causes that place an axle, and the extreme has to be the worst of just the steps and placings. A placed axle is also tried on and just beyond each end, and in vehicles up to about 1e27 times their bridge. Axles' distances are compared with exact sums of the spacings, and stations and tips with exact sums of thousands of spans.
 - **A varying gap's other lengths.** That a cause's axles are where a fixed vehicle of that length would have them is compared with the model in whole millimeters, and with that fixed vehicle. The extreme has to be the model's worst of just the lengths and stretches that are tried. The limit on steps is tried on each side of its edge.
 - **A marked vehicle against the model.** Its steps, placings and extremes are compared with the model in whole millimeters too. A marked vehicle also has to give exactly the worst of all the subsets of its axles.
 - **That a job with no marked vehicle gets the causes that it used to.** hosts/c/rate.expected holds one job's table from before vehicles could be marked.

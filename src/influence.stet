@@ -3,6 +3,7 @@
 import ./beam { BayPart, Beam, Member }
 import ./cubic { Cubic }
 import ./line { Line, Piece }
+import ./traffic { can_place_at }
 
 // A section of the beam, `fraction` of the way along `spans[span]`. It's always inside that span,
 // so 1 in one span and 0 in the next give the shear on each side of the support between them.
@@ -25,7 +26,7 @@ fn Station.position_on(self, beam: Beam) -> F64 {
 // and those of the free tips. A whole step may never put an axle there.
 pub fn peaks_for(beam: Beam, station: Station) -> List<F64> {
   require station.is_within(beam.members.size)
-  claim every peak in result { 0.0 <= peak <= beam.length }
+  claim every peak in result { can_place_at(peak, beam.length) }
 
   [station.position_on(beam)] + beam.free_tips
 }

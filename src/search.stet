@@ -12,7 +12,7 @@ part lengths, proofs/search
 import ./axles { a_higher_sum_stays_higher, with_first }
 import ./line { Line }
 import ./rounding { adding_keeps_order, is_at_most, sums_keep_order }
-import ./traffic { Cause, Fleet, Pose, Train, placed_step }
+import ./traffic { Cause, Fleet, Pose, Train, can_place_at, placed_step }
 
 data Candidate { cause: Cause, effect: F64 }
 
@@ -127,7 +127,7 @@ spec fn Crossing.updates(self, before: Candidate, after: Candidate, peaks: [F64]
 // Updates `worst` with the whole steps, and then with each axle on each peak. The steps at a
 // varying gap's other lengths come last, since by then most of them can be ruled out.
 fn Crossing.search(self, peaks: [F64], edit worst: Candidate) {
-  proved require every peak in peaks { 0.0 <= peak <= @train.bridge_length }
+  proved require every peak in peaks { can_place_at(peak, @train.bridge_length) }
   claim every other: Cause {
     if @tries(other, peaks) { not @effect_of(other) > worst.effect }
   }
@@ -168,7 +168,7 @@ fn Crossing.step_across(self, length_index: Int, edit worst: Candidate) {
 }
 
 fn Crossing.place_each_axle(self, position: F64, peaks: [F64], edit worst: Candidate) {
-  proved require 0.0 <= position <= @train.bridge_length
+  proved require can_place_at(position, @train.bridge_length)
   proved require any peak in peaks { identical(peak, position) }
   claim every other: Cause {
     if @tries(other, peaks) and other.step == placed_step and identical(other.position, position) {

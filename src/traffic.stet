@@ -43,7 +43,8 @@ export const placed_step = -1
 //
 // If `step` is 0 or more, the front axle is `step * step_length` past that end, and `axle` and
 // `position` are ignored. If it's `placed_step`, axle number `axle` is right at `position`, which
-// is measured from the bridge's left end. The front axle is number 1, so that 0 names none.
+// is measured from the bridge's left end, and may be up to a billionth of its length off either
+// end. The front axle is number 1, so that 0 names none.
 //
 // `gap_length` is the length of the vehicle's varying gap, and is ignored if it has none.
 //
@@ -77,7 +78,7 @@ pub data Train {
     gap.step_length == step_length,
     spread_load >= 0.0,
     is_magnitude(step_length),
-    bridge_length.is_finite()
+    0.0 <= bridge_length <= 1e40
 
 // Traffic that has been checked, with a train for each vehicle.
 pub data Fleet { trains: List<Train> } where trains.size > 0
@@ -221,10 +222,10 @@ pub spec fn Fleet.crosses(self, bridge_length: F64) -> Bool {
   every train in @trains { identical(train.bridge_length, bridge_length) }
 }
 
-// Says that each position is on the bridge that the trains cross.
+// Says that each train's axles can be placed at each position.
 pub spec fn Fleet.reaches(self, positions: [F64]) -> Bool {
   every train in @trains {
-    every position in positions { 0.0 <= position <= train.bridge_length }
+    every position in positions { can_place_at(position, train.bridge_length) }
   }
 }
 
@@ -236,11 +237,19 @@ fn Train.length_in(self, cause: Cause) -> F64 {
 
 pub fn Train.last_step_at(self, gap_length: F64) -> Int { @last_step + @gap.steps_to(gap_length) }
 
+// A cause may place an axle this far off either end, as a part of the bridge's length. The caller's
+// own figure for that length may differ from the sum of the spans by a rounding.
+const leeway = 1e-9
+
+pub fn can_place_at(position: F64, bridge_length: F64) -> Bool {
+  -(leeway * bridge_length) <= position <= bridge_length + leeway * bridge_length
+}
+
 pub fn Train.has(self, cause: Cause) -> Bool {
   length = @length_in(cause)
   if not @gap.shortest <= length <= @gap.longest { return false }
   if cause.step == placed_step {
-    1 <= cause.axle <= @axles.size and 0.0 <= cause.position <= @bridge_length
+    1 <= cause.axle <= @axles.size and can_place_at(cause.position, @bridge_length)
   } else {
     0 <= cause.step <= @last_step_at(length)
   }

@@ -4,7 +4,7 @@ part of search
 
 spec fn Crossing.can_vary(self, row: Cause) -> Bool {
   row.step != placed_step
-    or (1 <= row.axle <= @train.axles.size and 0.0 <= row.position <= @train.bridge_length)
+    or (1 <= row.axle <= @train.axles.size and can_place_at(row.position, @train.bridge_length))
 }
 
 spec fn Crossing.is_row(self, row: Cause) -> Bool {

@@ -104,7 +104,7 @@ pub proof fn a_placed_axle_stays_put(train: Train, vehicle: Vehicle, cause: Caus
 }
 
 proof fn cancels(offset: F64, position: F64) {
-  require offset.is_finite(), position >= 0.0
+  require offset.is_finite(), not position.is_nan()
   claim position + (offset - offset) == position and position - (offset - offset) == position
 }
 
