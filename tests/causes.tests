@@ -1,5 +1,6 @@
 // Causes that a caller builds, at the edges of what a replay accepts.
 
+import /girder
 import /src/influence { Station }
 import /src/traffic { Cause, placed_step }
 import ./samples { Job, OwnedVehicle, job_with }
@@ -26,4 +27,12 @@ test "a cause may place an axle right on the far tip, or a little off either end
   expect lowest_at_root(job, placing(1, each(22.6, 22.599999999999998))).is_near(-120.0, 1e-9)
   expect lowest_at_root(job, placing(1, each(22.60000001, -0.00000001))) == 0.0
   expect lowest_at_root(job, placing(1, each(22.601, -0.001))) fails :bad_cause
+}
+
+test "the words for a bad axle or position mention both, and say how axles are counted" {
+  cause = each(placing(0, 10.0), placing(1, 30.0))
+  expect lowest_at_root(overhung_job(one_axle()), cause) fails :bad_cause
+
+  words = girder.describe(:bad_cause)
+  expect words.contains("position") and words.contains("axles count from 1")
 }
