@@ -4,7 +4,7 @@ import /girder
 import /src/bridge { Span }
 import /src/influence { Station }
 import /src/problem { Problem }
-import /src/traffic { Cause, Traffic }
+import /src/traffic { Cause, Traffic, placed_step }
 import ./samples { Job, OwnedVehicle, blank }
 
 const middle = Station { span: 1, fraction: 0.5 }
@@ -89,6 +89,33 @@ fn replay_words(job: Job, cause: Cause) -> Text {
 
 expect replay_words(good_job(), Cause { vehicle: 2, is_backward: false, step: 0 })
   == "the cause names a vehicle, a step or a gap length that this traffic doesn't have"
+
+// Every field is named here, so that one that's added later can't be left out.
+test "a cause that's refused for one of its fields is told about that field" (drawn: Cause) {
+  var job = good_job()
+  job.vehicles[0] = OwnedVehicle { ..job.vehicles[0], varying_gap: 1, longest_gap: 5.0 }
+  Cause { vehicle, is_backward, step, axle, position, gap_length } = drawn
+  good = Cause {
+    vehicle: 0,
+    is_backward,
+    step: placed_step,
+    axle: 1,
+    position: 7.0,
+    gap_length: 4.0,
+  }
+
+  expect replay_words(job, good) == "accepted"
+
+  (name, cause) = each(
+    ("vehicle", Cause { ..good, vehicle }),
+    ("step", Cause { ..good, step }),
+    ("axle", Cause { ..good, axle }),
+    ("position", Cause { ..good, position }),
+    ("gap length", Cause { ..good, gap_length }),
+  )
+  words = replay_words(job, cause)
+  expect words == "accepted" or words.contains(name)
+}
 
 fn line_words(job: Job, positions: [F64]) -> Text {
   var ordinates = List.filled(positions.size, 0.0)
