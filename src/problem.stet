@@ -51,7 +51,9 @@ Problem is Shown {
       :bad_step_length => "the step length must be from 1e-30 to 1e30"
       :step_too_short(i) => "vehicles[{i}] would need over a billion steps to cross"
       :bad_cause =>
-        "the cause names a vehicle, a step or a gap length that this traffic doesn't have"
+        "the cause names a vehicle, a step, an axle or a gap length that this traffic doesn't have "
+          + "(axles count from 1), or a position that isn't on the bridge or within a billionth of "
+          + "its length from an end"
       :bad_station(i) => "station {i} needs one of the bridge's spans, and a fraction from 0 to 1"
       :bad_position(i) => "positions[{i}] isn't a number"
       :wrong_output_size => "an output array doesn't have one item for each station or position"

@@ -88,7 +88,9 @@ fn replay_words(job: Job, cause: Cause) -> Text {
 }
 
 expect replay_words(good_job(), Cause { vehicle: 2, is_backward: false, step: 0 })
-  == "the cause names a vehicle, a step or a gap length that this traffic doesn't have"
+  == "the cause names a vehicle, a step, an axle or a gap length that this traffic doesn't have "
+    + "(axles count from 1), or a position that isn't on the bridge or within a billionth of "
+    + "its length from an end"
 
 // Every field is named here, so that one that's added later can't be left out.
 test "a cause that's refused for one of its fields is told about that field" (drawn: Cause) {
