@@ -188,6 +188,10 @@ test "the last axle of a long train still lands right on a short bridge's suppor
 data TrainDraw { digits: Int, power: Int, steps: Int, ahead: u8, behind: u8 }
   where 2_000 <= digits <= 99_999, 0 <= power <= 24, 1 <= steps <= 10_000
 
+fn TrainDraw.spacing_on(self, job: Job) -> F64 {
+  job.length() * F64.from_decimal(@digits, @power - 3)
+}
+
 test "an axle is right on the station and on each tip, however long its vehicle is" (
   draw: JobDraw,
   train: TrainDraw,
@@ -200,7 +204,7 @@ test "an axle is right on the station and on each tip, however long its vehicle 
 
   // One axle weighs anything, and the others only make the vehicle long.
   var real = in_meters(job)
-  spacing = real.length() * F64.from_decimal(train.digits, train.power - 3)
+  spacing = train.spacing_on(real)
   weights = List.filled(train.ahead % 8, 0.0) + [1.0] + List.filled(train.behind % 8, 0.0)
   spacings = List.filled(weights.size - 1, spacing)
   real.vehicles = [OwnedVehicle { weights, spacings, spread_load: 0.0 }]
@@ -440,4 +444,79 @@ test "a gap's ends don't lose a peak to rounding, between the overhangs of a rea
     700.0,
   )
   compare_with_gap(job, 1, each(2_210.0, 3_410.0, 10_100.0), each(Effect.all), each(Sense.all))
+}
+
+// Long spacings to put ahead of a vehicle and behind it. Their sizes may be far apart too.
+data Escort { ahead: List<TrainDraw>, behind: List<TrainDraw> }
+  where 1 <= ahead.size <= 3, behind.size <= 2
+
+// Adds an axle beyond each of the escort's spacings. The job has to be in meters.
+fn Escort.around(self, job: Job) -> Job {
+  ahead = @ahead.map(train => train.spacing_on(job))
+  behind = @behind.map(train => train.spacing_on(job))
+  owned = job.vehicles[0]
+  vehicle = OwnedVehicle {
+    ..owned,
+    weights: List.filled(ahead.size, 0.1) + owned.weights + List.filled(behind.size, 0.1),
+    spacings: ahead + owned.spacings + behind,
+    varying_gap: if owned.varying_gap == 0 { 0 } else { owned.varying_gap + ahead.size },
+  }
+
+  step_length = vehicle.offset_of(vehicle.spacings.size) / F64(@ahead[0].steps)
+  Job { ..job, vehicles: [vehicle], step_length }
+}
+
+test "when an axle is placed, long spacings elsewhere don't move the axles on the bridge" (
+  draw: JobDraw,
+  gap: GapDraw?,
+  escort: Escort,
+  which: u8,
+  inside: LengthDraw,
+  is_marked: Bool,
+  sense: Sense,
+) {
+  drawn = if gap is some(varying) { draw.job_with_gap(varying) else return } else { draw.job() }
+  job = drawn.with_marks([is_marked])
+  if not is_stable(job.supports) { return }
+
+  (owned, long) = (job.vehicles[0], escort.around(in_meters(job)))
+  span = Int(which) % job.spans.size
+  distance = min(inside.millimeters(job.step_length), job.spans[span].length)
+  station = Station { span, fraction: distance / job.spans[span].length }
+  line = model.line_at(job.bridge(), span, distance, :shear)
+  sign = if sense == :maximum { 1.0 } else { -1.0 }
+  extreme = long.extreme(station, :shear, sense)
+  expect long.replay(station, :shear, sense, extreme.cause) == extreme
+
+  shortest = owned.spacings.get(owned.varying_gap - 1) else 0.0
+  for is_backward in [false, true] {
+    for position in job.peaks(span, distance) {
+      for axle in 1..=owned.weights.size {
+        cause = Cause {
+          vehicle: 0,
+          is_backward,
+          step: placed_step,
+          axle,
+          position,
+          gap_length: shortest,
+        }
+
+        wanted = axle_effect(job, line, sense, owned, is_backward, job.front_of(cause))
+        found = long.replay(station, :shear, sense, Cause {
+          ..cause,
+          axle: axle + escort.ahead.size,
+          position: position / 1000.0,
+          gap_length: shortest / 1000.0,
+        })
+
+        expect found.from_axles.is_near(wanted, tolerance)
+        expect sign * (wanted - extreme.from_axles) <= tolerance
+      }
+    }
+
+    for (length, front) in stretches(job, is_backward, span, distance) {
+      wanted = axle_effect(job, line, sense, owned.fixed_at(length), is_backward, front)
+      expect sign * (wanted - extreme.from_axles) <= tolerance
+    }
+  }
 }
