@@ -12,10 +12,11 @@
 6. An unstable support arrangement is refused, and a call that's refused leaves my arrays untouched.
 7. Input within the limits below is accepted, and a refusal tells me what's really wrong.
 8. No range is narrower than the whole steps alone would make it.
-9. A job with no varying gap and no marked vehicle gives exactly the values and causes that it gave before gaps could vary.
+9. A job with no varying gap and no marked vehicle gives exactly the values and causes that it gave before gaps could vary, except as rule 13 needs.
 10. Marking a vehicle to leave out the axles that relieve never narrows a range.
 11. The axles' part of a marked vehicle's result is never below 0 for a highest, or above 0 for a lowest.
-12. A job with no marked vehicle gives exactly the values and causes that it gave before vehicles could be marked.
+12. A job with no marked vehicle gives exactly the values and causes that it gave before vehicles could be marked, with the same exception.
+13. When an axle is placed, no spacing is so long that it costs me an axle that's on the bridge.
 
 ## Other rules
 - The caller chooses the step's length. The positions with an axle on the station or on a free tip count as further steps, and are always tried.
@@ -24,7 +25,7 @@
 - A marked vehicle is tried at the same positions and lengths as an unmarked one, and its spread load has the same effect.
 - A cause doesn't say which axles were left out. A replay works that out again, for the station, effect and end of the range that it's asked about.
 - The beam is continuous, so there are no hinges, and supports don't settle or spring.
-- A vehicle is accepted however much longer than the bridge it is. An axle that's put on a station or a tip is still right on it.
+- A vehicle is accepted however much longer than the bridge it is. Only its whole steps round by more for that.
 - A cause is refused if its vehicle, step or axle doesn't exist, if its position is more than a billionth of the bridge's length off either end, or if its gap's length is out of range. It may place an axle anywhere else, whatever holds the ends.
 - An axle that's right on a station counts as being on the side that makes the shear worse. One that's right on an end of the bridge is on it. "Right on" means within 1e-12 of the bridge's length.
 - A station is inside its span, so fraction 1 of one span and fraction 0 of the next give the two sides of a pier.

@@ -45,7 +45,7 @@ out/girder.h explains each field. No call keeps any state, so threads may share 
 - **Supports** are free, pinned or fixed. A free one is an overhang's tip, or a change of section between two piers.
 - **Signs.** Weights push down, and a sagging moment is positive. Shear is positive at the left end of a simple span.
 - **Steps.** At step k, the front axle is `k * step_length` past the end where the vehicle entered. Each axle is also tried right on the station and right on each free tip, which count as further steps. A rounded peak, such as the moment over a pier, may still fall between steps. So may one where an axle that relieves the effect is just off an end of the bridge. So keep the step small beside your shortest span. Short steps usually cost little, but where the worst effect is level, as under a tandem at the middle of a simple span, every step of that stretch is tried. That takes about 0.25 s for a million steps.
-- **Very long vehicles.** An axle that's put on a station or a tip is right on it, however long the vehicle is. Rounding can move the other axles, and any axle at a whole step, by about 1e-15 of the vehicle's length. Up to 1,000 times the bridge's length, that's too little to matter. Beyond that, a second axle that belongs right on the station or a tip at the same moment may be taken as beside it, and its whole effect lost, unless a varying gap was stretched to put it there. From about 1e15 times, axles that are a bridge's length apart may be taken as one.
+- **Very long vehicles.** When an axle is placed, as on a station or a tip, the others are measured from it. So no spacing elsewhere in the vehicle, however long, moves an axle that's on the bridge. At a whole step, rounding can move any axle by about 1e-15 of the vehicle's length. Up to 1,000 times the bridge's length, that's too little to matter. Beyond that, a whole step may take an axle that belongs right on the station or a tip as beside it. From about 1e15 times, it may take axles that are a bridge's length apart as one, and so make an extreme too severe.
 - **Factors** are yours to apply. A result gives the axles' and the spread load's parts, but the cause is chosen by their plain sum. So if you factor the two differently, as for impact, scale the weights before the call.
 
 On one core, with 20 vehicles, 5 cm steps and 11 stations in each span, 5 spans take about 0.1 s, 20 take 0.6 s and 100 take 5 s. One train of 200 axles on those 5 spans takes about 3 s, or 50 ms a station. About 8 ms of that is for putting its axles on the station, and each free tip adds as much again. The time grows as the square of the number of axles. hosts/c/timing.c measures these.
@@ -136,9 +136,10 @@ These hold in floating point, for every input. Most of the claims are on the exp
 - Every position with an axle on the station or on a free tip can be replayed too, and none is worse than the extreme.
 - If a gap varies, both of those hold at each length that's tried. Nor is the effect worse when the gap is stretched, within its range, to put one axle on a free tip and another on the station or the other tip. If the two fit on the bridge, the rear one is then in its place to within 1e-13 of the bridge's length.
 - A cause can be replayed at any other length in range too, at each step up to 1e12 until the vehicle has left.
-- A placed axle is exactly at its cause's position, however long the vehicle is. A cause may place any of its vehicle's axles on the bridge, or up to a billionth of the bridge's length off either end. One that places an axle which doesn't exist, or one further out, is refused.
+- A placed axle is exactly at its cause's position, however long the vehicle is. Where each other axle stands then depends only on the spacings between the two. With any varying gap at its shortest, it's its spacing from its neighbor, to within 1e-14 of its distance from the placed axle plus 1e-49.
+- A cause may place any of its vehicle's axles on the bridge, or up to a billionth of the bridge's length off either end. One that places an axle which doesn't exist, or one further out, is refused.
 - A cause's effect is each of that vehicle's weights times the influence line where the axle stands, plus its spread load times the area found for the line. If the vehicle is marked, just the axles that relieve are left out of that.
-- With any varying gap at its shortest, each axle is its spacing behind the one before, and each joint is its span's length past the one before, to within 1e-14 of the distance so far plus 1e-49.
+- At a whole step, with any varying gap at its shortest, each axle is its spacing behind the one before, and each joint is its span's length past the one before, to within 1e-14 of the distance so far plus 1e-49.
 - Adding vehicles, anywhere in the list, never narrows a range. Nor does letting gaps vary, compared with fixing them at their shortest, or marking vehicles. Every range includes 0.
 - In an extreme or any replay, the axles' part of a marked vehicle is never below 0 for a highest, or above 0 for a lowest.
 - The spread load's part never has the helpful sign, so it never makes an extreme milder than its axles alone.
@@ -154,7 +155,7 @@ These hold in floating point, for every input. Most of the claims are on the exp
 ## What's only tested
 - **The influence lines.** They're compared with textbook cases and a separate stiffness-method model. Against exact arithmetic, they're within 1e-10 of their scale when lengths and stiffnesses vary a thousandfold, and within 1e-6 when they vary by 1e8 and 1e27.
 - **Where the spread load lies.** Its effect is compared with the model's harmful area, to 1e-10 of the line's whole area plus 1e-8.
-- **Which side of a station or a tip an axle is on.** Jobs in decimal sizes, such as 24.37, 4.3 and 0.1, are compared at every step with the model in whole millimeters. That includes causes that place an axle, and the extreme has to be the worst of just the steps and placings. A placed axle is also tried on and just beyond each end, and in vehicles up to about 1e27 times their bridge. Axles' distances are compared with exact sums of the spacings, and stations and tips with exact sums of thousands of spans.
+- **Which side of a station or a tip an axle is on.** Jobs in decimal sizes, such as 24.37, 4.3 and 0.1, are compared at every step with the model in whole millimeters. That includes causes that place an axle, and the extreme has to be the worst of just the steps and placings. A placed axle is also tried on and just beyond each end, and in vehicles up to about 1e27 times their bridge, whose other axles have to be where they'd be without the long spacings. Axles' distances are compared with exact sums of the spacings, and stations and tips with exact sums of thousands of spans.
 - **A varying gap's other lengths.** That a cause's axles are where a fixed vehicle of that length would have them is compared with the model in whole millimeters, and with that fixed vehicle. The extreme has to be the model's worst of just the lengths and stretches that are tried. The limit on steps is tried on each side of its edge.
 - **A marked vehicle against the model.** Its steps, placings and extremes are compared with the model in whole millimeters too. A marked vehicle also has to give exactly the worst of all the subsets of its axles.
 - **That a job with no marked vehicle gets the causes that it used to.** hosts/c/rate.expected holds one job's table from before vehicles could be marked.

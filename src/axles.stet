@@ -5,11 +5,12 @@ part proofs/axles
 import ./line { Line }
 import ./rounding { adding_keeps_order, is_at_most, scaling_keeps_order, sums_keep_order }
 
-// `offset` is how far the axle is behind its vehicle's front one. `floor` is the least that it adds
-// to an effect. A line is drawn so that higher is worse, so a floor of 0 leaves the axle out
-// wherever it relieves. That takes one instruction, where a Bool would slow the search.
+// `offset` is how far the axle is behind the one that its row is measured from. `floor` is the
+// least that it adds to an effect. A line is drawn so that higher is worse, so a floor of 0 leaves
+// the axle out wherever it relieves. That takes one instruction, where a Bool would slow the
+// search.
 pub data Axle { weight: F64, offset: F64, floor: F64 }
-  where weight >= 0.0, offset.is_finite(), floor <= 0.0
+  where weight >= 0.0, not offset.is_nan(), floor <= 0.0
 
 // Returns what the axle adds where the line has this height.
 fn Axle.effect_at(self, height: F64) -> F64 {
@@ -17,12 +18,11 @@ fn Axle.effect_at(self, height: F64) -> F64 {
   if effect < @floor { @floor } else { effect }
 }
 
-// The axles are `lag` behind where they'd be if their vehicle's front axle were `lead` past
+// The axles are `lag` behind where they'd be if the one with an offset of 0 were `lead` past
 // position `origin`, in the direction that it's going.
 pub data Stance { is_backward: Bool, origin: F64, lead: F64, lag: F64 = 0.0 }
 
-// The offset comes off the lead first. An axle whose offset is the lead is then exactly `lag` from
-// the origin, however large the two are.
+// The offset comes off the lead first, since the two may be far larger than the bridge.
 pub fn Stance.position_of(self, axle: Axle) -> F64 {
   distance = (@lead - axle.offset) - @lag
   if @is_backward { @origin - distance } else { @origin + distance }

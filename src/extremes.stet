@@ -26,7 +26,7 @@ pub fn loading_of(line: Line, sense: Sense, fleet: Fleet, cause: Cause) -> Loadi
   claim not sense.is_worse(0.0, result.from_spread)
 
   train = fleet.trains[cause.vehicle]
-  axles = train.axle_effect(line, train.pose_of(cause))
+  axles = train.effect_of(line, cause)
   spread = train.spread_load * line.positive_area()
   prove not spread < 0.0
   prove not axles > axles + spread

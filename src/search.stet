@@ -23,7 +23,7 @@ data Crossing { line: read Line, train: read Train, vehicle: Int, is_backward: B
 pub spec fn effect_of(line: Line, fleet: Fleet, cause: Cause) -> F64 {
   if not fleet.has(cause) { return 0.0 }
   train = fleet.trains[cause.vehicle]
-  train.axle_effect(line, train.pose_of(cause)) + train.spread_load * line.positive_area()
+  train.effect_of(line, cause) + train.spread_load * line.positive_area()
 }
 
 pub spec fn is_tried(cause: Cause, fleet: Fleet, peaks: [F64]) -> Bool {
@@ -40,8 +40,10 @@ pub spec fn is_tried_on(train: Train, cause: Cause, peaks: [F64]) -> Bool {
 }
 
 pub spec fn is_stretched(train: Train, cause: Cause, peaks: [F64]) -> Bool {
-  cause.step == placed_step and 1 <= cause.axle <= train.front_count and any peak in peaks {
-    any other in train.rear() { identical(train.stretched_to(cause, other, peak), cause) }
+  if cause.step != placed_step or not 1 <= cause.axle <= train.front_count { return false }
+  measured = train.measured_from(cause.axle)
+  any peak in peaks {
+    any other in measured.rear() { identical(measured.stretched_to(cause, other, peak), cause) }
   }
 }
 
@@ -100,13 +102,17 @@ fn Crossing.cause_at(self, row: Cause, index: Size) -> Cause {
 fn Crossing.at(self, row: Cause, index: Size) -> Candidate {
   proved require @can_vary(row)
 
-  Candidate { cause: @cause_at(row, index), effect: @effect_of(@cause_at(row, index)) }
+  @candidate(@cause_at(row, index))
 }
 
-fn Crossing.effect_of(self, cause: Cause) -> F64 {
+fn Crossing.candidate(self, cause: Cause) -> Candidate {
   proved require @train.can_pose(cause)
 
-  @train.axle_effect(@line, @train.pose_of(cause)) + @spread
+  Candidate { cause, effect: @train.axle_effect(@line, @train.pose_of(cause)) + @spread }
+}
+
+spec fn Crossing.effect_of(self, cause: Cause) -> F64 {
+  if @train.has(cause) { @train.effect_of(@line, cause) + @spread } else { 0.0 }
 }
 
 spec fn Crossing.tries(self, cause: Cause, peaks: [F64]) -> Bool {
@@ -189,9 +195,19 @@ fn Crossing.place_each_axle(self, position: F64, peaks: [F64], edit worst: Candi
       }
     }
 
+    train = @train.measured_from(axle)
+    placing = Crossing { ..self, train }
+    prove every other: Cause {
+      if other.step == placed_step and other.axle == axle {
+        placing.agrees_with(self, other, peaks)
+      }
+    } by {
+      @measuring_changes_nothing(placing, other, peaks)
+    }
+
     row = Cause { ..@entry(0), step: placed_step, axle, position }
-    @place_at_each_length(row, peaks, edit worst)
-    if axle <= @train.front_count { @stretch_to_each_peak(row, peaks, edit worst) }
+    placing.place_at_each_length(row, peaks, edit worst)
+    if axle <= @train.front_count { placing.stretch_to_each_peak(row, peaks, edit worst) }
   }
 }
 
@@ -214,7 +230,9 @@ fn Crossing.place_at_each_length(self, placed: Cause, peaks: [F64], edit worst: 
   }
 
   claim @updates(old worst, worst, peaks)
+  claim identical(worst, old worst) or is_same_placing(worst.cause, placed)
 
+  proof @train.needs_measuring_once(placed.axle)
   proof @train.gap.has_few_steps_within(@train.gap.last)
   prove every index in 0..@train.gap.last_index() + 1 {
     @tries(@cause_at(placed, index), peaks)
@@ -240,15 +258,17 @@ fn Crossing.stretch_to_each_peak(self, placed: Cause, peaks: [F64], edit worst: 
   }
 
   claim @updates(old worst, worst, peaks)
+  claim identical(worst, old worst) or is_same_placing(worst.cause, placed)
 
+  proof @train.needs_measuring_once(placed.axle)
   for other in @train.rear() {
     for peak in peaks {
       cause = @train.stretched_to(placed, other, peak)
       if not @train.has(cause) { continue }
 
       prove identical(@train.stretched_to(cause, other, peak), cause)
-      effect = @effect_of(cause)
-      if effect > worst.effect { worst = Candidate { cause, effect } }
+      found = @candidate(cause)
+      if found.effect > worst.effect { worst = found }
     }
   }
 

@@ -7,10 +7,11 @@ import ./traffic { Traffic }
 fn stretched_causes(train: Train, crossing: Cause, peaks: [F64]) -> List<Cause> {
   var causes = List<Cause>()
   for axle in 1..=train.front_count {
+    measured = train.measured_from(axle)
     for position in peaks {
-      for other in train.rear() {
+      for other in measured.rear() {
         placed = Cause { ..crossing, axle, position }
-        causes.append(peaks.map(peak => train.stretched_to(placed, other, peak)))
+        causes.append(peaks.map(peak => measured.stretched_to(placed, other, peak)))
       }
     }
   }
@@ -39,7 +40,7 @@ fn worst_of_every_step(line: Line, peaks: [F64], fleet: Fleet) -> Cause {
         stretched_causes(train, Cause { vehicle, is_backward, step: placed_step }, peaks)
       )
       for cause in causes {
-        effect = train.axle_effect(line, train.pose_of(cause)) + spread
+        effect = train.effect_of(line, cause) + spread
         if effect > highest { (worst, highest) = (cause, effect) }
       }
     }

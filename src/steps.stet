@@ -4,6 +4,7 @@ part proofs/steps
 
 import ./axles
 import ./bridge { Bridge, length_of }
+import ./distance { Distance, is_past }
 import ./extremes { Loading, is_worst_on }
 import ./influence { Sense, Station }
 import ./line { Line }
@@ -93,6 +94,26 @@ pub spec fn is_tried_length(
   }
 }
 
+// Adds up the spacings between two axles, and no others, starting from `weights[from]`.
+pub spec fn distance_between(spacings: [F64], from: Int, to: Int) -> Distance {
+  claim result.value >= 0.0
+  decreases (to - from).abs()
+
+  if 0 <= from < to <= spacings.size {
+    distance_between(spacings, from, to - 1).plus(spacings[to - 1])
+  } else if 0 <= to < from <= spacings.size {
+    distance_between(spacings, from, to + 1).plus(spacings[to])
+  } else {
+    Distance {}
+  }
+}
+
+// How far `weights[index]` is behind `weights[from]`, with any varying gap at its shortest.
+pub spec fn offset_from(spacings: [F64], from: Int, index: Int) -> F64 {
+  distance = distance_between(spacings, from, index).value
+  if index < from { -distance } else { distance }
+}
+
 // Says that the cause places an axle of the front part, and that its gap has the length that it
 // takes to put `weights[index]`, in the rear part, at `target`.
 pub spec fn reaches(vehicle: Vehicle, cause: Cause, index: Int, target: F64) -> Bool {
@@ -101,7 +122,7 @@ pub spec fn reaches(vehicle: Vehicle, cause: Cause, index: Int, target: F64) -> 
   if not 1 <= cause.axle <= vehicle.varying_gap <= index < vehicle.weights.size { return false }
 
   wanted = if cause.is_backward { cause.position - target } else { target - cause.position }
-  ahead = vehicle.offsets()[cause.axle - 1] - vehicle.offsets()[index]
+  ahead = 0.0 - offset_from(vehicle.spacings, cause.axle - 1, index)
   cause.step == placed_step and identical(cause.gap_length, shortest + (ahead - wanted))
 }
 
@@ -127,6 +148,7 @@ pub spec fn lag_of(vehicle: Vehicle, index: Int, cause: Cause) -> F64 {
 }
 
 // Where the cause puts the axle that's `offsets[index]` behind the front one at the shortest gap.
+// If the cause places an axle, only the spacings between the two matter.
 pub spec fn axle_position(
   vehicle: Vehicle,
   offsets: [F64],
@@ -137,7 +159,8 @@ pub spec fn axle_position(
 ) -> F64 {
   offset = offsets.get(index) else return 0.0
   if cause.step == placed_step {
-    ahead = ((offsets.get(cause.axle - 1) else 0.0) - offset) - lag_of(vehicle, index, cause)
+    behind = offset_from(vehicle.spacings, cause.axle - 1, index)
+    ahead = (0.0 - behind) - lag_of(vehicle, index, cause)
     if cause.is_backward { cause.position - ahead } else { cause.position + ahead }
   } else {
     distance = traveled_by(vehicle, index, offset, cause, step_length, bridge_length)
@@ -241,6 +264,7 @@ pub spec fn is_train_of(
         and identical(axle.offset, vehicle.offsets()[i])
         and identical(axle.floor, if vehicle.omits_relieving_axles { 0.0 } else { -F64.infinity() })
     })
+    and identical(train.spacings, vehicle.spacings)
     and train.front_count
       == (if vehicle.varying_gap == 0 { train.axles.size } else { vehicle.varying_gap })
     and identical(train.gap, vehicle.gap(step_length, bridge_length))

@@ -12,7 +12,7 @@ import ./problem { Problem, is_amount, is_magnitude, max_steps }
 import ./refusals { crosses_in_time, is_good_traffic, is_good_vehicle, is_size, traffic_has }
 import ./steps {
   axle_position, is_in_rear, lag_of, effect_of_axles, has_left, is_in_range, is_real, is_train_of,
-  traveled, traveled_by,
+  distance_between, offset_from, traveled, traveled_by,
 }
 
 // `weights` lists the axles from front to back, and `spacings` has the gap after each but the last.
@@ -64,8 +64,11 @@ pub type Step = Int where 0 <= it <= max_steps + 1
 // A vehicle that's ready to cross one bridge. At step 0 it's just entering, and by `last_step` it
 // has left. That and the axles' offsets are for the gap at its shortest. The first `front_count`
 // axles are ahead of the gap, which is all of them if it doesn't vary.
+//
+// For whole steps, the offsets are measured from the front axle.
 pub data Train {
   axles: List<Axle>,
+  spacings: List<F64>,
   front_count: Size,
   gap: Gap,
   spread_load: F64,
@@ -73,7 +76,7 @@ pub data Train {
   bridge_length: F64,
   last_step: Step,
 }
-  where front_count <= axles.size,
+  where front_count <= axles.size <= spacings.size + 1,
     gap.is_sound(),
     gap.step_length == step_length,
     spread_load >= 0.0,
@@ -185,6 +188,7 @@ pub fn train_of(vehicle: Vehicle, step_length: F64, bridge_length: F64) -> Train
       offset: offsets[i],
       floor: if vehicle.omits_relieving_axles { 0.0 } else { -F64.infinity() },
     }),
+    spacings: vehicle.spacings,
     front_count: if vehicle.varying_gap == 0 { offsets.size } else { vehicle.varying_gap },
     gap,
     spread_load: vehicle.spread_load,
@@ -255,6 +259,35 @@ pub fn Train.has(self, cause: Cause) -> Bool {
   }
 }
 
+// Returns the train with its offsets measured from axle number `axle`, which is about to be placed.
+// They're added up outward from that axle, so that a long spacing only rounds those beyond it.
+pub fn Train.measured_from(self, axle: Int) -> Train {
+  require 1 <= axle <= @axles.size
+  claim never panics
+  claim identical(result, Train { ..self, axles: result.axles })
+  claim @has_measured(result.axles, axle, 0, @axles.size)
+
+  var axles = copy @axles, behind = Distance {}, ahead = Distance {}
+  axles[axle - 1].offset = 0.0
+  for i in axle..axles.size {
+    invariant identical(behind, distance_between(@spacings, axle - 1, i - 1))
+    invariant @has_measured(axles, axle, axle - 1, i)
+
+    behind = behind.plus(@spacings[i - 1])
+    axles[i].offset = behind.value
+  }
+
+  for i in reverse 0..axle - 1 {
+    invariant identical(ahead, distance_between(@spacings, axle - 1, i))
+    invariant @has_measured(axles, axle, i, @axles.size)
+
+    ahead = ahead.plus(@spacings[i])
+    axles[i].offset = -ahead.value
+  }
+
+  Train { ..self, axles }
+}
+
 // Where the parts on each side of a train's gap are.
 pub data Pose { front: Stance, rear: Stance }
 
@@ -268,8 +301,13 @@ pub fn Train.at_step(self, is_backward: Bool, step: Int) -> Stance {
   Stance { is_backward, origin, lead: F64(step) * @step_length }
 }
 
+pub spec fn Train.is_measured_from(self, axle: Int) -> Bool {
+  1 <= axle <= @axles.size
+    and every i, one in @axles { identical(one.offset, offset_from(@spacings, axle - 1, i)) }
+}
+
 pub spec fn Train.can_pose(self, cause: Cause) -> Bool {
-  if cause.step == placed_step { 1 <= cause.axle <= @axles.size } else { cause.step >= 0 }
+  if cause.step == placed_step { @is_measured_from(cause.axle) } else { cause.step >= 0 }
 }
 
 pub fn Train.pose_of(self, cause: Cause) -> Pose {
@@ -287,12 +325,7 @@ pub fn Train.pose_of(self, cause: Cause) -> Pose {
   }
 
   // The part that has the placed axle stays put, however long the gap is.
-  placed = Stance {
-    is_backward: cause.is_backward,
-    origin: cause.position,
-    lead: @axles[cause.axle - 1].offset,
-  }
-
+  placed = Stance { is_backward: cause.is_backward, origin: cause.position, lead: 0.0 }
   extra = length - @gap.shortest
   if cause.axle <= @front_count {
     Pose { front: placed, rear: Stance { ..placed, lag: extra } }
@@ -304,11 +337,11 @@ pub fn Train.pose_of(self, cause: Cause) -> Pose {
 // `placed` has an axle of the front part at its position. This gives it the gap that also puts
 // `other`, an axle of the rear part, at `target`. That length may be out of range.
 pub fn Train.stretched_to(self, placed: Cause, other: Axle, target: F64) -> Cause {
-  require 1 <= placed.axle <= @axles.size
+  proved require @is_measured_from(placed.axle)
 
   // Each of these is a distance ahead of the placed axle.
   wanted = if placed.is_backward { placed.position - target } else { target - placed.position }
-  at_shortest = @axles[placed.axle - 1].offset - other.offset
+  at_shortest = 0.0 - other.offset
   Cause { ..placed, gap_length: @gap.shortest + (at_shortest - wanted) }
 }
 
@@ -318,6 +351,15 @@ pub fn Train.rear(self) -> [Axle] { @axles[@front_count..] }
 
 pub fn Train.axle_effect(self, line: Line, pose: Pose) -> F64 {
   add_effect(add_effect(0.0, @front(), line, pose.front), @rear(), line, pose.rear)
+}
+
+// Returns the effect of the axles, standing where the cause says.
+pub fn Train.effect_of(self, line: Line, cause: Cause) -> F64 {
+  proved require @has(cause)
+
+  if cause.step != placed_step { return @axle_effect(line, @pose_of(cause)) }
+  measured = @measured_from(cause.axle)
+  measured.axle_effect(line, measured.pose_of(cause))
 }
 
 // Returns a number that `axle_effect` never exceeds, while each part goes from one pose to the

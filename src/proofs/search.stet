@@ -4,7 +4,7 @@ part of search
 
 spec fn Crossing.can_vary(self, row: Cause) -> Bool {
   row.step != placed_step
-    or (1 <= row.axle <= @train.axles.size and can_place_at(row.position, @train.bridge_length))
+    or (@train.is_measured_from(row.axle) and can_place_at(row.position, @train.bridge_length))
 }
 
 spec fn Crossing.is_row(self, row: Cause) -> Bool {
@@ -26,6 +26,19 @@ proof fn Crossing.moves_one_way(self, row: Cause, first: Size, index: Size, last
     @train.later_is_further_on(@cause_at(row, first), @cause_at(row, index))
     @train.later_is_further_on(@cause_at(row, index), @cause_at(row, last))
   }
+}
+
+spec fn Crossing.agrees_with(self, other: Crossing, cause: Cause, peaks: [F64]) -> Bool {
+  @tries(cause, peaks) == other.tries(cause, peaks)
+    and identical(@effect_of(cause), other.effect_of(cause))
+}
+
+proof fn Crossing.measuring_changes_nothing(self, placing: Crossing, cause: Cause, peaks: [F64]) {
+  require cause.step == placed_step, 1 <= cause.axle <= @train.axles.size
+  require identical(placing, Crossing { ..self, train: @train.measured_from(cause.axle) })
+  claim placing.agrees_with(self, cause, peaks)
+
+  placing.train.needs_measuring_once(cause.axle)
 }
 
 spec fn Block.has(self, pair: Pair) -> Bool {

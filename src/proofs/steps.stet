@@ -67,12 +67,7 @@ pub proof fn the_last_step_reaches_zero(
   )
   spread = train.spread_load * line.positive_area()
   prove not sense.is_worse(sense.orient(search.effect_of(line, fleet, last)), found.value)
-  beats_spread_alone(
-    sense,
-    train.axle_effect(line, train.pose_of(found.cause)),
-    train.axle_effect(line, train.pose_of(last)),
-    spread,
-  )
+  beats_spread_alone(sense, train.effect_of(line, found.cause), train.effect_of(line, last), spread)
 }
 
 proof fn adds_nothing(vehicle: Vehicle, sum: F64, weight: F64, height: F64) {
@@ -98,14 +93,26 @@ pub proof fn a_placed_axle_stays_put(train: Train, vehicle: Vehicle, cause: Caus
       train.bridge_length,
     ) == cause.position
   }
-
-  if cause.step != placed_step { return }
-  cancels(train.axles[cause.axle - 1].offset, cause.position)
 }
 
-proof fn cancels(offset: F64, position: F64) {
-  require offset.is_finite(), not position.is_nan()
-  claim position + (offset - offset) == position and position - (offset - offset) == position
+// `distance_between` shares its addition with the code, so this says that it really adds up the
+// spacings. What rounding can do depends on how far the axle is from the placed one, and no more.
+pub proof fn each_spacing_adds_its_length(spacings: [F64], placed: Int, index: Int) {
+  require 0 <= placed <= spacings.size, 0 <= index <= spacings.size, index != placed
+  require every spacing in spacings { 0.0 <= spacing <= 1e30 }
+
+  spec nearer = if index > placed { index - 1 } else { index + 1 }
+  spec start = distance_between(spacings, placed, nearer)
+  spec end = distance_between(spacings, placed, index)
+
+  require end.value <= 1e40
+
+  claim is_past(end.value, start.value, spacings[min(index, nearer)]) and end.is_close()
+
+  decreases (index - placed).abs()
+
+  if nearer != placed { each_spacing_adds_its_length(spacings, placed, nearer) }
+  start.moves_on(spacings[min(index, nearer)])
 }
 
 // `reaches` shares its formula with the code, so this says that the second axle gets there, closely
@@ -125,14 +132,14 @@ pub proof fn a_stretched_gap_reaches(
   require is_in_range(vehicle, cause.gap_length), cause.gap_length <= 2.0 * bridge_length
 
   spec offsets = vehicle.offsets()
+  spec ahead = 0.0 - offset_from(vehicle.spacings, cause.axle - 1, index)
 
-  require (offsets[cause.axle - 1] - offsets[index]).abs() <= 2.0 * bridge_length
+  require ahead.abs() <= 2.0 * bridge_length
 
   claim (axle_position(vehicle, offsets, index, cause, step_length, bridge_length) - target).abs()
     <= 1e-13 * bridge_length
 
   shortest = vehicle.spacings[vehicle.varying_gap - 1]
-  ahead = offsets[cause.axle - 1] - offsets[index]
   wanted = if cause.is_backward { cause.position - target } else { target - cause.position }
   prove wanted.abs() <= 1.1 * bridge_length
   stretches_as_wanted(shortest, ahead, wanted, bridge_length)
@@ -284,18 +291,17 @@ pub proof fn the_shortest_gap_changes_nothing(
   spec same = Cause { ..cause, gap_length: train.gap.length_at(0) }
 
   claim train.has(same) and search.is_tried_on(train, same, peaks)
-  claim identical(
-    train.axle_effect(line, train.pose_of(same)),
-    fixed.axle_effect(line, fixed.pose_of(cause)),
-  )
+  claim identical(train.effect_of(line, same), fixed.effect_of(line, cause))
 
   train.gap.gives_back(0)
   fixed.gap.gives_back(0)
   prove identical(train.gap.after(0) - train.gap.shortest, 0.0)
   prove identical(0.0 - (same.gap_length - train.gap.shortest), 0.0)
-  stance = fixed.pose_of(cause).front
-  prove identical(train.pose_of(same).front.lag, 0.0)
-  axles.adds_in_two_parts(train.axles, train.front_count, train.axles.size, line, stance)
+  (free, held) = (train.measured_for(same), fixed.measured_for(cause))
+  prove identical(free.axles, held.axles)
+  stance = held.pose_of(cause).front
+  prove identical(free.pose_of(same).front.lag, 0.0)
+  axles.adds_in_two_parts(free.axles, free.front_count, free.axles.size, line, stance)
 }
 
 pub proof fn a_freed_train_is_covered(
@@ -418,7 +424,11 @@ proof fn a_marked_train_is_no_milder(line: Line, train: Train, marked: Train, po
 proof fn a_marked_train_is_tried_alike(peaks: [F64], train: Train, marked: Train, cause: Cause) {
   require marks(marked, train), train.has(cause), search.is_tried_on(train, cause, peaks)
   claim marked.has(cause) and search.is_tried_on(marked, cause, peaks)
-  claim identical(marked.pose_of(cause), train.pose_of(cause))
+  claim marks(marked.measured_for(cause), train.measured_for(cause))
+  claim identical(
+    marked.measured_for(cause).pose_of(cause),
+    train.measured_for(cause).pose_of(cause),
+  )
 }
 
 pub proof fn a_marked_train_is_covered(
@@ -441,11 +451,16 @@ pub proof fn a_marked_train_is_covered(
   claim not sense.is_worse(before.value, after.value)
 
   a_marked_train_is_tried_alike(peaks, train, marked, before.cause)
-  pose = train.pose_of(before.cause)
-  a_marked_train_is_no_milder(line, train, marked, pose)
+  measured = train.measured_for(before.cause)
+  a_marked_train_is_no_milder(
+    line,
+    measured,
+    marked.measured_for(before.cause),
+    measured.pose_of(before.cause),
+  )
   adding_keeps_order(
-    train.axle_effect(line, pose),
-    marked.axle_effect(line, pose),
+    train.effect_of(line, before.cause),
+    marked.effect_of(line, before.cause),
     train.spread_load * line.positive_area(),
   )
   a_milder_effect_is_no_worse(

@@ -19,6 +19,28 @@ proof fn Train.stays_under_ceiling(self, line: Line, pose: Pose, one: Pose, othe
   stays_under_ceiling(sum, limit, rear, rear.size, line, pose.rear, one.rear, other.rear)
 }
 
+// Says that `axles` are the train's own, with those in `start..end` measured from number `axle`.
+pub spec fn Train.has_measured(self, axles: [Axle], axle: Int, start: Int, end: Int) -> Bool {
+  axles.size == @axles.size and every i, one in axles {
+    identical(one.weight, @axles[i].weight)
+      and identical(one.floor, @axles[i].floor)
+      and (not start <= i < end or identical(one.offset, offset_from(@spacings, axle - 1, i)))
+  }
+}
+
+pub proof fn Train.needs_measuring_once(self, axle: Int) {
+  require @is_measured_from(axle)
+  claim identical(@measured_from(axle), self)
+
+  prove identical(@measured_from(axle).axles, @axles)
+}
+
+// The train whose offsets the cause's pose is in terms of.
+pub spec fn Train.measured_for(self, cause: Cause) -> Train {
+  is_placed = cause.step == placed_step and 1 <= cause.axle <= @axles.size
+  if is_placed { @measured_from(cause.axle) } else { self }
+}
+
 pub proof fn Train.steps_move_on(self, is_backward: Bool, early: Int, late: Int) {
   require Int.min_value() <= early <= late <= Int.max_value()
   claim @at_step(is_backward, early).trails(@at_step(is_backward, late))
@@ -37,7 +59,7 @@ pub proof fn Train.later_is_further_on(self, early: Cause, late: Cause) {
 }
 
 pub proof fn Train.longer_is_further_apart(self, short: Cause, long: Cause) {
-  require short.step == placed_step, 1 <= short.axle <= @axles.size, short.position.is_finite()
+  require short.step == placed_step, @is_measured_from(short.axle), short.position.is_finite()
   require identical(long, Cause { ..short, gap_length: long.gap_length })
   require @gap.shortest <= short.gap_length <= long.gap_length <= @gap.last
   claim @pose_of(short).front.trails(@pose_of(long).front)
@@ -226,10 +248,14 @@ pub proof fn Train.carries_its_vehicle(
 ) {
   require is_train_of(self, vehicle, @step_length, @bridge_length)
   require @has(cause), 0 <= count <= @axles.size
+
+  spec measured = @measured_for(cause)
+
   claim identical(
-    @effect_of_first(count, line, @pose_of(cause)),
+    measured.effect_of_first(count, line, measured.pose_of(cause)),
     effect_of_axles(line, vehicle, vehicle.offsets(), count, cause, @step_length, @bridge_length),
   )
+
   decreases count
 
   if count == 0 { return }
@@ -245,8 +271,11 @@ spec fn Train.position_of(self, index: Int, pose: Pose) -> F64 {
 proof fn Train.stands_as_its_vehicle(self, vehicle: Vehicle, cause: Cause, index: Int) {
   require is_train_of(self, vehicle, @step_length, @bridge_length)
   require @has(cause), 0 <= index < @axles.size
+
+  spec measured = @measured_for(cause)
+
   claim identical(
-    @position_of(index, @pose_of(cause)),
+    measured.position_of(index, measured.pose_of(cause)),
     axle_position(vehicle, vehicle.offsets(), index, cause, @step_length, @bridge_length),
   )
 
