@@ -155,6 +155,25 @@ static void test_varying_gap(void) {
   EXPECT(!is_ok(outcome) && outcome.failed.kind == girder_Problem_bad_vehicle && is_untouched(&results));
 }
 
+// The bridge is 22.6 long.
+static const girder_Bridge overhung = {
+  .spans = {(girder_Span[]){{1.2, 1}, {20.2, 1}, {1.2, 1}}, 3},
+  .supports = {(girder_Support[]){girder_Support_free, girder_Support_pinned, girder_Support_pinned, girder_Support_free}, 4}};
+
+static void test_positions_across_an_endless_gap(bool is_backward, double gap_length) {
+  girder_Vehicle pair = {
+    .weights = {(double[]){100, 60}, 2}, .spacings = {(double[]){3}, 1}, .varying_gap = 1, .longest_gap = INFINITY};
+  girder_Traffic alone = {.vehicles = {&pair, 1}, .step_length = 0.1};
+  girder_Cause cause = {
+    .is_backward = is_backward, .step = girder_placed_step, .axle = 2, .position = 22, .gap_length = gap_length};
+
+  girder_Station root = {.span = 2, .fraction = 0};
+  girder_LoadingOrProblem found = girder_replay(&overhung, &alone, &root, girder_Effect_moment, girder_Sense_minimum, &cause);
+  EXPECT(found.kind == girder_LoadingOrProblem_ok && is_near(found.ok.value, -36));
+  EXPECT(position_of(2, cause, &alone, 22.6) == 22);
+  EXPECT(position_of(1, cause, &alone, 22.6) == (is_backward ? -gap_length : gap_length));
+}
+
 // An initializer that doesn't name the mark leaves a vehicle unmarked.
 static void test_marked_vehicle(void) {
   girder_Span three[] = {{24, 1}, {32, 1}, {24, 1}};
@@ -245,6 +264,10 @@ int main(void) {
   test_step_cause();
   test_placed_cause();
   test_varying_gap();
+  for (int is_backward = 0; is_backward < 2; is_backward++) {
+    test_positions_across_an_endless_gap(is_backward, INFINITY);
+    test_positions_across_an_endless_gap(is_backward, 1e30);
+  }
   test_marked_vehicle();
   test_threads();
   test_unstable();
