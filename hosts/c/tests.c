@@ -174,6 +174,52 @@ static void test_positions_across_an_endless_gap(bool is_backward, double gap_le
   EXPECT(position_of(1, cause, &alone, 22.6) == (is_backward ? -gap_length : gap_length));
 }
 
+static int draw_below(int limit) { return rand() % limit; }
+
+// Most lengths fit on the bridge below. The others are up to about 1e28.
+static double draw_length(void) { return draw_below(400) / 100.0 * (draw_below(4) ? 1 : pow(10, draw_below(28))); }
+
+// At a cantilever's root, a unit load's shear says whether it's on the bridge, and its moment says where.
+static void expect_where_replayed(const girder_Traffic *one_load, girder_Cause cause, double position, double tolerance) {
+  girder_Bridge cantilever = {
+    .spans = {&(girder_Span){12.3, 1}, 1}, .supports = {(girder_Support[]){girder_Support_fixed, girder_Support_free}, 2}};
+  girder_Station root = {.span = 0, .fraction = 0};
+  girder_LoadingOrProblem shear = girder_replay(&cantilever, one_load, &root, girder_Effect_shear, girder_Sense_maximum, &cause);
+  girder_LoadingOrProblem moment = girder_replay(&cantilever, one_load, &root, girder_Effect_moment, girder_Sense_maximum, &cause);
+  EXPECT(shear.kind == girder_LoadingOrProblem_ok && moment.kind == girder_LoadingOrProblem_ok);
+  if (shear.ok.value == 1) EXPECT(fabs(position + moment.ok.value) <= tolerance);
+  else EXPECT(position < tolerance || position > 12.3 - tolerance);
+}
+
+static void test_positions_of_any_cause(void) {
+  enum { AXLES = 6 };
+  double weights[AXLES] = {0}, spacings[AXLES - 1], length = 0;
+  for (int i = 0; i < AXLES - 1; i++) length += spacings[i] = draw_length();
+  girder_Vehicle vehicle = {.weights = {weights, AXLES}, .spacings = {spacings, AXLES - 1}, .varying_gap = draw_below(AXLES)};
+  girder_Traffic one_load = {.vehicles = {&vehicle, 1}, .step_length = (length + 12.3) / 50};
+
+  girder_Cause cause = {.is_backward = draw_below(2), .step = draw_below(50), .gap_length = NAN};
+  if (vehicle.varying_gap) {
+    vehicle.longest_gap = INFINITY;
+    cause.gap_length = draw_below(4) ? spacings[vehicle.varying_gap - 1] + draw_length() : INFINITY;
+  }
+
+  // Only a whole step may round by more in a longer vehicle.
+  double tolerance = 1e-14 * (length + 12.3);
+  if (draw_below(2)) {
+    cause.step = girder_placed_step;
+    cause.axle = 1 + draw_below(AXLES);
+    cause.position = draw_below(4) ? draw_below(124) / 10.0 : draw_below(2) ? -1e-8 : 12.3 + 1e-8;
+    tolerance = 1e-13;
+  }
+
+  for (int i = 0; i < AXLES; i++) {
+    weights[i] = 1;
+    expect_where_replayed(&one_load, cause, position_of(i + 1, cause, &one_load, 12.3), tolerance);
+    weights[i] = 0;
+  }
+}
+
 // An initializer that doesn't name the mark leaves a vehicle unmarked.
 static void test_marked_vehicle(void) {
   girder_Span three[] = {{24, 1}, {32, 1}, {24, 1}};
@@ -264,6 +310,7 @@ int main(void) {
   test_step_cause();
   test_placed_cause();
   test_varying_gap();
+  for (int i = 0; i < 20000; i++) test_positions_of_any_cause();
   for (int is_backward = 0; is_backward < 2; is_backward++) {
     test_positions_across_an_endless_gap(is_backward, INFINITY);
     test_positions_across_an_endless_gap(is_backward, 1e30);
