@@ -94,16 +94,24 @@ Marking makes the road trucks above about 5 % slower, and the train of 200 axles
 ### Where the vehicle stood
 A cause has a `vehicle`, `is_backward` and a `step`. If the step is `girder_placed_step`, which is -1, then axle number `axle` is right at `position`. Axles count from 1 at the front, and a position is measured from the bridge's left end. With any other step those two fields are ignored, so you needn't set them. `gap_length` is the length of the vehicle's varying gap, and is ignored if it has none. A cause that you build may have any length that's in range, and may place an axle anywhere on the bridge, or up to a billionth of the bridge's length off either end. An axle counts as on the bridge if it's within 1e-12 of that length from an end. Every axle stays where it is if you replay the cause at another station or for the other effect.
 
-These give each axle's position from any cause. They're in hosts/c/positions.h, which rate.c uses.
+These give each axle's position from any cause that replays, to within rounding. An axle beyond an infinite gap is at plus or minus infinity. They're in hosts/c/positions.h, which rate.c uses.
 ```c
+// Returns how far axle `to` is behind axle `from`, which is negative if it's ahead. Only the gaps
+// between the two are added, since a long one elsewhere would swamp them.
+static inline double distance_behind(int64_t from, int64_t to, girder_Cause cause, const girder_Traffic *traffic) {
+  if (to < from) return -distance_behind(to, from, cause, traffic);
+
+  const girder_Vehicle *vehicle = &traffic->vehicles.data[cause.vehicle];
+  double distance = 0;
+  for (int64_t gap = from; gap < to; gap++) {
+    distance += gap == vehicle->varying_gap ? cause.gap_length : vehicle->spacings.data[gap - 1];
+  }
+  return distance;
+}
+
 // Returns how far an axle is behind the front one.
 static inline double offset_of(int64_t axle, girder_Cause cause, const girder_Traffic *traffic) {
-  const girder_Vehicle *vehicle = &traffic->vehicles.data[cause.vehicle];
-  double offset = 0;
-  for (int64_t gap = 1; gap < axle; gap++) {
-    offset += gap == vehicle->varying_gap ? cause.gap_length : vehicle->spacings.data[gap - 1];
-  }
-  return offset;
+  return distance_behind(1, axle, cause, traffic);
 }
 
 // Returns how far the front axle is past the end where its vehicle entered.
@@ -116,6 +124,11 @@ static inline double front_of(girder_Cause cause, const girder_Traffic *traffic,
 
 // Returns an axle's position, from the bridge's left end.
 static inline double position_of(int64_t axle, girder_Cause cause, const girder_Traffic *traffic, double bridge_length) {
+  if (cause.step == girder_placed_step) {
+    double behind = distance_behind(cause.axle, axle, cause, traffic);
+    return cause.is_backward ? cause.position + behind : cause.position - behind;
+  }
+
   double traveled = front_of(cause, traffic, bridge_length) - offset_of(axle, cause, traffic);
   return cause.is_backward ? bridge_length - traveled : traveled;
 }
@@ -160,6 +173,7 @@ These hold in floating point, for every input. Most of the claims are on the exp
 - **A marked vehicle against the model.** Its steps, placings and extremes are compared with the model in whole millimeters too. A marked vehicle also has to give exactly the worst of all the subsets of its axles.
 - **That a job with no marked vehicle gets the causes that it used to.** hosts/c/rate.expected holds one job's table from before vehicles could be marked.
 - **Which beams count as nearly hinged.** That's compared with exact arithmetic, and no generated beam whose stiffnesses are within a billionfold is refused as one.
+- **The code above for an axle's position.** It's compared with where a replay has each axle, for drawn causes with long spacings and endless gaps.
 - The words of each refusal, which cause wins a tie, that no result is infinite or NaN, and calls from C, also on several threads at once.
 
 ## What's checked at run time
