@@ -50,8 +50,9 @@ pub fn a_cause_reproduces_its_extreme(
 }
 
 // Every step from a vehicle's entry until it has left can be replayed, and none beats the extreme.
-// That includes the further steps that put an axle on the station or on a free tip, each length of
-// a varying gap that's tried, and the lengths that put a second axle on one of those peaks.
+// That includes the further steps that put an axle on the station, or on or just off a free tip,
+// each length of a varying gap that's tried, and the lengths that put a second axle on one of those
+// peaks.
 pub fn no_step_is_worse(
   question: Question,
   traffic: Traffic,

@@ -68,7 +68,15 @@ pub spec fn is_real(traffic: Traffic, cause: Cause, bridge_length: F64) -> Bool 
   }
 }
 
-// Says that the position is that of the station, or of an end of the bridge that nothing holds.
+// Says that the position is 1e-11 of the bridge's length beyond an end that nothing holds.
+pub spec fn is_just_off_a_tip(position: F64, bridge: Bridge) -> Bool {
+  length = length_of(bridge.spans, bridge.spans.size)
+  (bridge.supports.first() == some(:free) and identical(position, -(1e-11 * length)))
+    or (bridge.supports.last() == some(:free) and identical(position, length + 1e-11 * length))
+}
+
+// Says that the position is that of the station, or is on or just off an end of the bridge that
+// nothing holds.
 pub spec fn is_peak(position: F64, bridge: Bridge, station: Station) -> Bool {
   Bridge { spans, supports } = bridge
   span = spans.get(station.span) else return false
@@ -76,6 +84,7 @@ pub spec fn is_peak(position: F64, bridge: Bridge, station: Station) -> Bool {
   identical(position, min(along, length_of(spans, station.span + 1)))
     or (supports.first() == some(:free) and identical(position, 0.0))
     or (supports.last() == some(:free) and identical(position, length_of(spans, spans.size)))
+    or is_just_off_a_tip(position, bridge)
 }
 
 // Says that the length is the shortest plus some whole steps, or is the longest, and that no

@@ -7,7 +7,7 @@ import /src/bridge { Span, Support, is_stable }
 import /src/influence { Effect, Sense, Station }
 import /src/traffic { Cause, Traffic, placed_step }
 import ./model
-import ./samples { Job, OwnedVehicle, Small, job_with }
+import ./samples { Job, OwnedVehicle, Small, axle_effect, job_with }
 
 // Each quotient is the double that its decimal would be read as.
 fn in_meters(job: Job) -> Job {
@@ -28,30 +28,8 @@ fn step_when_gone(job: Job, vehicle: OwnedVehicle) -> Int {
   ((way / job.step_length).floor().to_int() else panic("a small number")) + 1
 }
 
-// Returns the model's effect of a vehicle's axles, when the front one is `front` past the end where
-// it entered.
-fn axle_effect(
-  job: Job,
-  line: model.Line,
-  sense: Sense,
-  vehicle: OwnedVehicle,
-  is_backward: Bool,
-  front: F64,
-) -> F64 {
-  var effect = 0.0
-  for i, weight in vehicle.weights {
-    traveled = front - vehicle.offset_of(i)
-    position = if is_backward { job.length() - traveled } else { traveled }
-    own = weight * line.ordinate(sense, position)
-    relieves = if sense == :maximum { own < 0.0 } else { own > 0.0 }
-    if not (vehicle.omits_relieving_axles and relieves) { effect += own }
-  }
-
-  effect
-}
-
 // Compares every whole step. Then the extreme has to be the worst of those and of each axle on the
-// station and on each free tip. `job` and `distance` are in millimeters.
+// station, and on and just off each free tip. `job` and `distance` are in millimeters.
 fn compare(job: Job, span: Int, distance: F64, effect: Effect, sense: Sense) {
   line = model.line_at(job.bridge(), span, distance, effect)
   per_unit = if effect == :moment { 1000.0 } else { 1.0 }

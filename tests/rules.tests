@@ -6,27 +6,14 @@ import /src/influence { Effect, Sense, Station }
 import /src/traffic { Traffic }
 import ./model
 import ./samples {
-  BridgeDraw, GapDraw, Job, OwnedVehicle, StationDraw, TrafficDraw, VehicleDraw, job_of,
+  BridgeDraw, GapDraw, Job, OwnedVehicle, StationDraw, TrafficDraw, VehicleDraw, axle_effect,
+  job_of,
 }
 
 data Question { station: StationDraw, effect: Effect, sense: Sense }
 
 fn sign_of(sense: Sense) -> F64 {
   if sense == :maximum { 1.0 } else { -1.0 }
-}
-
-// `ordinates` has the model's answer for a load at each multiple of an eighth along the bridge.
-fn axle_effect(ordinates: [F64], vehicle: OwnedVehicle, is_backward: Bool, traveled: F64) -> F64 {
-  var effect = 0.0, distance = traveled
-  for i, weight in vehicle.weights {
-    if i > 0 { distance -= vehicle.spacings[i - 1] }
-    eighths = (8.0 * distance).to_int() else panic("a small number")
-    if 0 <= eighths < ordinates.size {
-      effect += weight * ordinates[if is_backward { ordinates.size - 1 - eighths } else { eighths }]
-    }
-  }
-
-  effect
 }
 
 test "an extreme is the worst step of all, and its cause gives it in the model" (
@@ -42,10 +29,15 @@ test "an extreme is the worst step of all, and its cause gives it in the model" 
 
   halves = 2 * draw.spans.sum(span => Int(span.length))
   modeled = model.line_of(bridge, station, effect)
-  ordinates = List.filled_by(4 * halves + 1, i => modeled.ordinate(sense, F64(i) / 8.0))
   traveled = job.front_of(found.cause)
-  wanted =
-    axle_effect(ordinates, job.vehicles[found.cause.vehicle], found.cause.is_backward, traveled)
+  wanted = axle_effect(
+    job,
+    modeled,
+    sense,
+    job.vehicles[found.cause.vehicle],
+    found.cause.is_backward,
+    traveled,
+  )
   expect found.value.is_near(wanted, 1e-6)
 
   distance = station.fraction * job.spans[station.span].length
@@ -55,7 +47,7 @@ test "an extreme is the worst step of all, and its cause gives it in the model" 
     for is_backward in [false, true] {
       steps = List.filled_by(halves + 50, step => F64(step) * job.step_length)
       for front in steps + job.fronts_on_peaks(vehicle, is_backward, station.span, distance) {
-        other = axle_effect(ordinates, vehicle, is_backward, front)
+        other = axle_effect(job, modeled, sense, vehicle, is_backward, front)
         expect sign_of(sense) * (other - found.value) <= 1e-6
       }
     }

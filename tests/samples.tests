@@ -133,11 +133,15 @@ pub fn Job.bridge(self) -> Bridge { Bridge { spans: @spans, supports: @supports 
 
 pub fn Job.length(self) -> F64 { model.start_of(@spans, @spans.size) }
 
-// Returns the positions of the section that's `distance` along `spans[span]`, and of the free tips.
+// Returns the positions of the section that's `distance` along `spans[span]`, and those on and just
+// off the free tips.
 pub fn Job.peaks(self, span: Int, distance: F64) -> List<F64> {
+  // The model doesn't allow for rounding, so this is the nearest power of 2.
+  just_off = 2.0.pow((1e-11 * @length()).log2().round())
+
   var peaks: List<F64> = [model.start_of(@spans, span) + distance]
-  if @supports[0] == :free { peaks.push(0.0) }
-  if @supports[@spans.size] == :free { peaks.push(@length()) }
+  if @supports[0] == :free { peaks.extend([0.0, -just_off]) }
+  if @supports[@spans.size] == :free { peaks.extend([@length(), @length() + just_off]) }
   peaks
 }
 
@@ -163,6 +167,28 @@ pub fn Job.front_of(self, cause: Cause) -> F64 {
   if cause.step != placed_step { return F64(cause.step) * @step_length }
   traveled = if cause.is_backward { @length() - cause.position } else { cause.position }
   traveled + @vehicles[cause.vehicle].fixed_at(cause.gap_length).offset_of(cause.axle - 1)
+}
+
+// Returns the model's effect of a vehicle's axles, when the front one is `front` past the end where
+// it entered.
+pub fn axle_effect(
+  job: Job,
+  line: model.Line,
+  sense: Sense,
+  vehicle: OwnedVehicle,
+  is_backward: Bool,
+  front: F64,
+) -> F64 {
+  var effect = 0.0
+  for i, weight in vehicle.weights {
+    traveled = front - vehicle.offset_of(i)
+    position = if is_backward { job.length() - traveled } else { traveled }
+    own = weight * line.ordinate(sense, position)
+    relieves = if sense == :maximum { own < 0.0 } else { own > 0.0 }
+    if not (vehicle.omits_relieving_axles and relieves) { effect += own }
+  }
+
+  effect
 }
 
 pub fn Job.replay(self, station: Station, effect: Effect, sense: Sense, cause: Cause) -> Loading {

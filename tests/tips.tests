@@ -1,7 +1,10 @@
 // An axle stops relieving as it leaves a free tip, so the worst may come just after that.
 
-import /src/influence { Station }
-import ./samples { Job, OwnedVehicle, job_with }
+import /src/influence { Effect, Sense, Station }
+import /src/traffic { Cause, placed_step }
+import ./samples {
+  BridgeDraw, GapDraw, Job, OwnedVehicle, StationDraw, TrafficDraw, job_of, job_with,
+}
 
 const midspan = Station { span: 1, fraction: 0.5 }
 
@@ -67,4 +70,40 @@ test "a gap stretches to put an axle just off each tip" {
   found = overhung_job(vehicle, 1.0).extreme(midspan, :moment, :maximum)
   expect found.value.is_near(150.0 * 4.3 / 2.0 + 150.0 * 4.1 / 2.0, 5e-5)
   expect found.cause.gap_length.is_near(1.6 + 28e-11, 1e-13)
+}
+
+// This asks the replay and not the list of what's tried, and goes further off than the search does.
+test "no axle that has just left a free tip is worse than the extreme, at any length that's tried" (
+  draw: BridgeDraw,
+  traffic: TrafficDraw,
+  gaps: [GapDraw; 1],
+  marks: [Bool; 3],
+  at: StationDraw,
+  effect: Effect,
+  sense: Sense,
+) {
+  var overhung = copy draw
+  overhung.first_support = :free
+  var job = (job_of(overhung, traffic) else return).with_gaps(gaps).with_marks(marks)
+  job.step_length *= 1.7
+  station = at.on(job.bridge())
+  extreme = job.extreme(station, effect, sense).value
+
+  var positions: List<F64> = [-1e-10 * job.length()]
+  if job.supports.last() == some(:free) { positions.push((1.0 + 1e-10) * job.length()) }
+  for vehicle, owned in job.vehicles {
+    shortest = owned.spacings.get(owned.varying_gap - 1) else 0.0
+    for steps in 0..4 {
+      gap_length = min(shortest + F64(steps) * job.step_length, owned.longest_gap)
+      for axle in 1..=owned.weights.size {
+        for position in positions {
+          for is_backward in [false, true] {
+            cause = Cause { vehicle, is_backward, step: placed_step, axle, position, gap_length }
+            found = job.replay(station, effect, sense, cause).value
+            expect sense.orient(found - extreme) <= 1e-5
+          }
+        }
+      }
+    }
+  }
 }
