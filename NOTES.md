@@ -5,21 +5,22 @@
 
 ## Rules that must always hold
 1. The bending and shear that I'm given are those of my beam: they agree with beam theory.
-2. No step of any vehicle in either direction, and no position with an axle right on the station or on a free tip, is worse than the extreme that I'm given. If a gap varies, that holds at each length that's tried, and of each position below that puts two axles on peaks.
+2. No step of any vehicle in either direction, and no position with an axle right on the station, or on or just off a free tip, is worse than the extreme that I'm given. If a gap varies, that holds at each length that's tried, and of each position below that puts two axles on peaks.
 3. Every extreme's cause names one vehicle and direction, and says where it stood and how long any varying gap was. That length is in range, and replaying the cause gives that extreme exactly. The same vehicle with its gap fixed at that length gives the same there, to within rounding.
 4. Spread load is applied only where it makes the effect worse, and everywhere that it does.
 5. Adding a vehicle never narrows the range. Nor does letting a gap vary, compared with fixing it at its shortest.
 6. An unstable support arrangement is refused, and a call that's refused leaves my arrays untouched.
 7. Input within the limits below is accepted, and a refusal tells me what's really wrong.
 8. No range is narrower than the whole steps alone would make it.
-9. A job with no varying gap and no marked vehicle gives exactly the values and causes that it gave before gaps could vary, except as rule 13 needs.
+9. A job with no varying gap and no marked vehicle gives exactly the values and causes that it gave before gaps could vary, except as rule 13 and the positions just off a tip need. For a vehicle up to 1,000 times its bridge's length, those narrow no range, and change none on a bridge with no free tip, beyond rounding.
 10. Marking a vehicle to leave out the axles that relieve never narrows a range.
 11. The axles' part of a marked vehicle's result is never below 0 for a highest, or above 0 for a lowest.
 12. A job with no marked vehicle gives exactly the values and causes that it gave before vehicles could be marked, with the same exception.
 13. When an axle is placed, no spacing is so long that it costs me an axle that's on the bridge.
 
 ## Other rules
-- The caller chooses the step's length. The positions with an axle on the station or on a free tip count as further steps, and are always tried.
+- The caller chooses the step's length. The positions with an axle on the station, or on or just off a free tip, count as further steps, and are always tried.
+- "Just off" a tip means 1e-11 of the bridge's length beyond it. That axle adds nothing.
 - Each vehicle has its own spread load, which may be 0. It counts once, and also lies under the vehicle and in its gaps, wherever that makes the effect worse.
 - An axle that relieves an effect counts, unless its own vehicle is marked. It then adds nothing, and the other axles stay where they are. It relieves if its own effect is below 0 when the highest is wanted, or above 0 when the lowest is. One that's right on the station is first put on the side that makes the shear worse.
 - A marked vehicle is tried at the same positions and lengths as an unmarked one, and its spread load has the same effect.
@@ -33,7 +34,7 @@
 - Vehicles cross one at a time. For a spread load alone, pass one axle of weight 0.
 - A vehicle may have one gap that varies, from its spacing to a longest length, which may be infinity. The gap divides it into a front part and a rear part.
 - The lengths that are tried are the shortest, then one step length longer each time while that's in range, and the longest itself. Those past the first that keeps the two parts from being on the bridge together are left out. That's the first that's longer than the bridge by over 1e-11 of its length, so that rounding can't decide it. At each length the vehicle is tried as a fixed one is.
-- Each position is also tried that has an axle of one part right on a free tip, and an axle of the other right on the station or the other free tip, if the length that this takes is in range.
+- Each position is also tried that has an axle of one part on or just off a free tip, and an axle of the other right on the station, or on or just off a free tip, if the length that this takes is in range.
 - A cause may have any length that's in range, tried or not, and even infinity. Its steps go on until the vehicle has left at that length. If the vehicle has no varying gap, the length is ignored.
 - A vehicle is refused as bad if the gap that it names doesn't exist, or if its longest length is below the shortest, is not a number, or is finite and over 1e30. Gaps count from 1, so a longest length other than 0 with gap number 0 names one that doesn't exist.
 - An exact tie goes to the earlier vehicle, and then to the forward direction. One that's only within rounding doesn't. Among tied positions and lengths of one crossing, any may be named, but always the same one for the same input.

@@ -44,11 +44,11 @@ out/girder.h explains each field. No call keeps any state, so threads may share 
 
 - **Supports** are free, pinned or fixed. A free one is an overhang's tip, or a change of section between two piers.
 - **Signs.** Weights push down, and a sagging moment is positive. Shear is positive at the left end of a simple span.
-- **Steps.** At step k, the front axle is `k * step_length` past the end where the vehicle entered. Each axle is also tried right on the station and right on each free tip, which count as further steps. A rounded peak, such as the moment over a pier, may still fall between steps. So may one where an axle that relieves the effect is just off an end of the bridge. So keep the step small beside your shortest span. Short steps usually cost little, but where the worst effect is level, as under a tandem at the middle of a simple span, every step of that stretch is tried. That takes about 0.25 s for a million steps.
+- **Steps.** At step k, the front axle is `k * step_length` past the end where the vehicle entered. Each axle is also tried right on the station, right on each free tip and just off it, which count as further steps. Just off means 1e-11 of the bridge's length beyond the tip, where that axle adds nothing. A rounded peak, such as the moment over a pier, may still fall between steps, so keep the step small beside your shortest span. Short steps usually cost little, but where the worst effect is level, as under a tandem at the middle of a simple span, every step of that stretch is tried. That takes about 0.25 s for a million steps.
 - **Very long vehicles.** When an axle is placed, as on a station or a tip, the others are measured from it. So no spacing elsewhere in the vehicle, however long, moves an axle that's on the bridge. At a whole step, rounding can move any axle by about 1e-15 of the vehicle's length. Up to 1,000 times the bridge's length, that's too little to matter. Beyond that, a whole step may take an axle that belongs right on the station or a tip as beside it. From about 1e15 times, it may take axles that are a bridge's length apart as one, and so make an extreme too severe.
 - **Factors** are yours to apply. A result gives the axles' and the spread load's parts, but the cause is chosen by their plain sum. So if you factor the two differently, as for impact, scale the weights before the call.
 
-On one core, with 20 vehicles, 5 cm steps and 11 stations in each span, 5 spans take about 0.1 s, 20 take 0.6 s and 100 take 5 s. One train of 200 axles on those 5 spans takes about 3 s, or 50 ms a station. About 8 ms of that is for putting its axles on the station, and each free tip adds as much again. The time grows as the square of the number of axles. hosts/c/timing.c measures these.
+On one core, with 20 vehicles, 5 cm steps and 11 stations in each span, 5 spans take about 0.1 s, 20 take 0.6 s and 100 take 5 s. One train of 200 axles on those 5 spans takes about 3 s, or 50 ms a station. About 8 ms of that is for putting its axles on the station, and each free tip adds twice as much. The time grows as the square of the number of axles. hosts/c/timing.c measures these.
 
 ### A gap that varies
 Set `varying_gap` to the gap's number, counting from 1 at the front, and `longest_gap` to its longest length. Its spacing is its shortest. Both fields have to be 0 in a vehicle that has no such gap. An initializer or `calloc` sees to that, but a vehicle that's filled in field by field has to set them.
@@ -64,7 +64,7 @@ girder_Vehicle two_trucks = {
   .spacings = {(double[]){4.3, 4.3, 15, 4.3, 4.3}, 5},
   .spread_load = 8.37, .varying_gap = 3, .longest_gap = INFINITY};
 ```
-The gap is tried at its shortest, at each step length more and at its longest, up to the first length that's longer than the bridge. At each, the vehicle is tried as a fixed one is. The gap is also stretched, where its range allows, to put an axle of one part on a free tip and an axle of the other on the station or the other tip. A rounded peak may fall between lengths, as it may between steps.
+The gap is tried at its shortest, at each step length more and at its longest, up to the first length that's longer than the bridge. At each, the vehicle is tried as a fixed one is. The gap is also stretched, where its range allows, to put an axle of one part on a free tip and an axle of the other on the station or the other tip. Either axle, or both, may also be just off its tip. A rounded peak may fall between lengths, as it may between steps.
 
 On spans of 28, 35, 42, 34 and 41, with 11 stations in each and steps of 0.05, those two vehicles together take about 0.08 s. On 20 spans they take 0.5 s, and on 100 they take 4.5 s. A gap that goes to infinity makes a vehicle 10 to 20 times as slow as a fixed one, so the train of 200 axles would take about 20 s.
 
@@ -93,6 +93,8 @@ Marking makes the road trucks above about 5 % slower, and the train of 200 axles
 
 ### Where the vehicle stood
 A cause has a `vehicle`, `is_backward` and a `step`. If the step is `girder_placed_step`, which is -1, then axle number `axle` is right at `position`. Axles count from 1 at the front, and a position is measured from the bridge's left end. With any other step those two fields are ignored, so you needn't set them. `gap_length` is the length of the vehicle's varying gap, and is ignored if it has none. A cause that you build may have any length that's in range, and may place an axle anywhere on the bridge, or up to a billionth of the bridge's length off either end. An axle counts as on the bridge if it's within 1e-12 of that length from an end. Every axle stays where it is if you replay the cause at another station or for the other effect.
+
+**A cause's axle is just off a tip** if its step is `girder_placed_step` and its `position` is below 0 or above the bridge's length. It's then 1e-11 of that length out. Your figure for the length may differ from the library's by a rounding, so test for `position < 0 || position > length * (1 + 1e-12)`. If a gap was stretched, an axle behind the gap may be just off a tip as well, or instead. `position_of`, below, then has that one 1e-11 of the length out.
 
 These give each axle's position from any cause that replays, to within rounding. An axle beyond an infinite gap is at plus or minus infinity. They're in hosts/c/positions.h, which rate.c uses.
 ```c
@@ -146,8 +148,8 @@ These hold in floating point, for every input. Most of the claims are on the exp
 **Extremes**
 - Replaying an extreme's cause succeeds, and gives that extreme bit for bit. A cause whose gap is out of range is refused, so an extreme's is in range.
 - Every step of every vehicle can be replayed, in both directions, from its entry until its last axle is past the far end. None is worse than the extreme, although the search passes over most of them.
-- Every position with an axle on the station or on a free tip can be replayed too, and none is worse than the extreme.
-- If a gap varies, both of those hold at each length that's tried. Nor is the effect worse when the gap is stretched, within its range, to put one axle on a free tip and another on the station or the other tip. If the two fit on the bridge, the rear one is then in its place to within 1e-13 of the bridge's length.
+- Every position with an axle on the station, or on or just off a free tip, can be replayed too, and none is worse than the extreme. An axle that's just off a tip adds nothing.
+- If a gap varies, both of those hold at each length that's tried. Nor is the effect worse when the gap is stretched, within its range, to put one axle on or just off a free tip, and another on the station, or on or just off the other tip. If the two fit on the bridge, the rear one is then in its place to within 1e-13 of the bridge's length.
 - A cause can be replayed at any other length in range too, at each step up to 1e12 until the vehicle has left.
 - A placed axle is exactly at its cause's position, however long the vehicle is. Where each other axle stands then depends only on the spacings between the two. With any varying gap at its shortest, it's its spacing from its neighbor, to within 1e-14 of its distance from the placed axle plus 1e-49.
 - A cause may place any of its vehicle's axles on the bridge, or up to a billionth of the bridge's length off either end. One that places an axle which doesn't exist, or one further out, is refused.
@@ -158,7 +160,7 @@ These hold in floating point, for every input. Most of the claims are on the exp
 - The spread load's part never has the helpful sign, so it never makes an extreme milder than its axles alone.
 
 **Where the proofs stop**
-- An extreme is the worst of the positions and gap lengths that are tried. One in between may be worse, and much worse if axles that relieve only just clear the free tips. REVIEWS.md has an example.
+- An extreme is the worst of the positions and gap lengths that are tried. One in between may be worse.
 - The proofs take the influence line and its area from the code, so they'd hold of wrong ones too. That results agree with beam theory is only tested.
 - They take the bridge's length to be the library's own sum of the spans. That may differ from yours by a rounding.
 - They allow rounding to pile up along a long row of spans or axles.

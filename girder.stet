@@ -12,9 +12,9 @@ import ./src/steps { is_in_range, is_loading_of, is_real, is_right_on }
 import ./src/traffic { Cause, Fleet, Traffic }
 
 // Sets `moments[i]` and `shears[i]` to the extremes at `stations[i]`, over every step of every
-// vehicle in both directions. Each axle is also tried right on the station and on each free tip.
-// A gap that varies is tried at its shortest, at each step length more, at its longest, and at each
-// length that puts axles on a free tip and on the station or the other tip.
+// vehicle in both directions. Each axle is also tried right on the station, and on and just off
+// each free tip. A gap that varies is tried at its shortest, at each step length more, at its
+// longest, and at each length that puts axles at two of those places.
 //
 // The two arrays needn't be initialized, but mustn't overlap each other or the input. If the call
 // is refused, it writes nothing.

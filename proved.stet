@@ -72,12 +72,7 @@ pub fn no_step_is_worse(
   spec station = question.stations[question.index]
   spec peaks = influence.peaks_for(beam, station)
   prove is_extreme(beam, fleet, station, question.effect, question.sense, extreme)
-  prove every position: F64 {
-    if steps.is_peak(position, question.bridge, station) {
-      any peak in peaks { identical(peak, position) }
-    }
-  }
-
+  proof steps.each_peak_is_tried(question.bridge, beam, station)
   proof steps.a_tried_cause_is_tried(
     traffic,
     cause,

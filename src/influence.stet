@@ -22,13 +22,20 @@ fn Station.position_on(self, beam: Beam) -> F64 {
   min(home.start + @fraction * home.length, home.end)
 }
 
+// An axle that's just off a tip is this far beyond it, as a part of the bridge's length. That has
+// to be more than `closeness`.
+const just_off = 1e-11
+
 // Returns the positions where the station's lines can jump or come to a point, which are its own
-// and those of the free tips. A whole step may never put an axle there.
+// and those of the free tips. A whole step may never put an axle there. A line drops to 0 beyond a
+// tip, which is the worse side for an axle that relieves, so that's a peak too.
 pub fn peaks_for(beam: Beam, station: Station) -> List<F64> {
   require station.is_within(beam.members.size)
   claim every peak in result { can_place_at(peak, beam.length) }
 
-  [station.position_on(beam)] + beam.free_tips
+  beyond = just_off * beam.length
+  off_tips = beam.free_tips.map(tip => if tip == 0.0 { -beyond } else { tip + beyond })
+  [station.position_on(beam)] + beam.free_tips + off_tips
 }
 
 // A moment is positive if it sags the beam. Shear is positive if the forces to the left of the

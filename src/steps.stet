@@ -3,6 +3,7 @@
 part proofs/steps
 
 import ./axles
+import ./beam { Beam }
 import ./bridge { Bridge, length_of }
 import ./distance { Distance, is_past }
 import ./extremes { Loading, is_worst_on }
@@ -53,15 +54,19 @@ pub spec fn is_in_range(vehicle: Vehicle, length: F64) -> Bool {
   shortest <= length <= vehicle.longest_gap
 }
 
+// Says that the position is on the bridge, or up to a billionth of its length off either end.
+spec fn is_by_the_bridge(position: F64, bridge_length: F64) -> Bool {
+  -(1e-9 * bridge_length) <= position <= bridge_length + 1e-9 * bridge_length
+}
+
 // Says that the cause names one of the vehicles, either at a step from its entry until it has left,
-// or with one of its axles placed within a billionth of the bridge's length of it. Only a gap far
-// longer than any that's tried can keep a vehicle from leaving by the limit on the step.
+// or with one of its axles placed by the bridge. Only a gap far longer than any that's tried can
+// keep a vehicle from leaving by the limit on the step.
 pub spec fn is_real(traffic: Traffic, cause: Cause, bridge_length: F64) -> Bool {
   vehicle = traffic.vehicles.get(cause.vehicle) else return false
   if not is_in_range(vehicle, cause.gap_length) { return false }
   if cause.step == placed_step {
-    1 <= cause.axle <= vehicle.weights.size
-      and -(1e-9 * bridge_length) <= cause.position <= bridge_length + 1e-9 * bridge_length
+    1 <= cause.axle <= vehicle.weights.size and is_by_the_bridge(cause.position, bridge_length)
   } else {
     0 <= cause.step <= 1_000_000_000_000
       and not has_left(vehicle, cause, traffic.step_length, bridge_length)

@@ -36,7 +36,7 @@ pub data Vehicle {
 // Each vehicle crosses alone, `step_length` at a time.
 pub data Traffic { vehicles: [Vehicle], step_length: F64 }
 
-// The `step` of a cause that puts an axle right on a station or a tip.
+// The `step` of a cause that puts an axle right on a station, or on or just off a tip.
 export const placed_step = -1
 
 // Where a vehicle stands. It entered at the bridge's left end, or its right end if `is_backward`.

@@ -33,5 +33,9 @@ dist/timing 2 5 0.00000012 marked
 dist/timing 5 1 0.05 200 marked
 dist/timing 2 design 0.00000015 marked
 
+# Free tips, where each axle is tried on and just off.
+dist/timing 5 1 0.05 200 overhung
+dist/timing 5 design 0.05 overhung
+
 cc -O2 -fPIC -shared -DSTET_HIDES_NOTHING dist/c/girder_rt.c dist/c/girder_try.c dist/c/libgirder.a -pthread -o dist/libgirder.so
 python3 -B hosts/python/exact.py dist/libgirder.so 100

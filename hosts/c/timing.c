@@ -1,10 +1,10 @@
 // Times one envelope of a bridge of spans about 35 m long, with a station at each tenth of each.
 //
-//     timing SPANS VEHICLES STEP_LENGTH [AXLES] [marked]
+//     timing SPANS VEHICLES STEP_LENGTH [AXLES] [overhung] [marked]
 //
 // Without AXLES, the vehicles are road trucks of 2 to 11 axles. If VEHICLES is the word `design`,
 // they're README.md's two vehicles with a gap that varies. With the word `marked`, each leaves out
-// the axles that relieve.
+// the axles that relieve. With the word `overhung`, both ends of the bridge are free.
 #include <math.h>
 #include <stdio.h>
 #include <stdlib.h>
@@ -39,8 +39,10 @@ static double seconds(void) {
 int main(int argc, char **argv) {
   bool is_marked = argc > 1 && strcmp(argv[argc - 1], "marked") == 0;
   if (is_marked) argc--;
+  bool is_overhung = argc > 1 && strcmp(argv[argc - 1], "overhung") == 0;
+  if (is_overhung) argc--;
   if (argc != 4 && argc != 5) {
-    fputs("usage: timing SPANS VEHICLES STEP_LENGTH [AXLES] [marked]\n", stderr);
+    fputs("usage: timing SPANS VEHICLES STEP_LENGTH [AXLES] [overhung] [marked]\n", stderr);
     return 2;
   }
   size_t span_count = strtoul(argv[1], NULL, 10), vehicle_count = strtoul(argv[2], NULL, 10);
@@ -50,6 +52,7 @@ int main(int argc, char **argv) {
   for (size_t i = 0; i < span_count; i++) spans[i] = (girder_Span){.length = 28 + i * 7 % 15, .stiffness = 5 + i % 3};
   girder_Support *supports = allocate(span_count + 1, sizeof *supports);
   for (size_t i = 0; i <= span_count; i++) supports[i] = girder_Support_pinned;
+  if (is_overhung) supports[0] = supports[span_count] = girder_Support_free;
   girder_Station *stations = allocate(count, sizeof *stations);
   for (size_t i = 0; i < count; i++) {
     stations[i] = (girder_Station){.span = i / STATIONS_PER_SPAN, .fraction = i % STATIONS_PER_SPAN / 10.0};

@@ -40,6 +40,22 @@ proof fn is_off_from_either_end(distance: F64, bridge_length: F64) {
   prove bridge_length - edge < -(1e-12 * bridge_length)
 }
 
+pub proof fn just_off_a_tip_adds_nothing(line: Line, position: F64, bridge: Bridge) {
+  spec length = length_of(bridge.spans, bridge.spans.size)
+
+  require 1e-30 <= length <= 1e40, line.is_zero_outside(length), is_just_off_a_tip(position, bridge)
+
+  claim line.at(position) == 0.0
+
+  is_beyond_the_margin(length)
+}
+
+proof fn is_beyond_the_margin(length: F64) {
+  require 1e-30 <= length <= 1e40
+  claim -(1e-11 * length) < -(1e-12 * length)
+  claim length + 1e-11 * length > length + 1e-12 * length
+}
+
 pub proof fn the_last_step_reaches_zero(
   line: Line,
   peaks: [F64],
@@ -126,9 +142,8 @@ pub proof fn a_stretched_gap_reaches(
   bridge_length: F64,
 ) {
   require is_good_vehicle(vehicle), reaches(vehicle, cause, index, target)
-  require 1e-30 <= bridge_length <= 1e40,
-    0.0 <= cause.position <= bridge_length,
-    0.0 <= target <= bridge_length
+  require 1e-30 <= bridge_length <= 1e40
+  require is_by_the_bridge(cause.position, bridge_length), is_by_the_bridge(target, bridge_length)
   require is_in_range(vehicle, cause.gap_length), cause.gap_length <= 2.0 * bridge_length
 
   spec offsets = vehicle.offsets()
@@ -180,8 +195,8 @@ proof fn undoes(ahead: F64, wanted: F64, extra: F64, size: F64) {
 
 proof fn lands_near(is_backward: Bool, position: F64, target: F64, distance: F64, size: F64) {
   require 1e-30 <= size <= 1e40,
-    0.0 <= position <= size,
-    0.0 <= target <= size,
+    is_by_the_bridge(position, size),
+    is_by_the_bridge(target, size),
     distance.abs() <= 8.0 * size
 
   spec wanted = if is_backward { position - target } else { target - position }
@@ -241,6 +256,21 @@ pub proof fn a_tried_length_is_tried(train: Train, vehicle: Vehicle, length: F64
   }
 }
 
+pub spec fn has_each_peak(peaks: [F64], bridge: Bridge, station: Station) -> Bool {
+  opaque
+  every position: F64 {
+    if is_peak(position, bridge, station) {
+      any peak in peaks { identical(peak, position) }
+    }
+  }
+}
+
+pub proof fn each_peak_is_tried(bridge: Bridge, beam: Beam, station: Station) {
+  require Beam(bridge) returns built and identical(built, beam)
+  require station.is_within(beam.members.size)
+  claim has_each_peak(influence.peaks_for(beam, station), bridge, station)
+}
+
 pub proof fn a_tried_cause_is_tried(
   traffic: Traffic,
   cause: Cause,
@@ -258,11 +288,7 @@ pub proof fn a_tried_cause_is_tried(
   require train.has(cause),
     0.0 <= bridge_length <= 1e40,
     crosses_in_time(vehicle, traffic.step_length, bridge_length)
-  require every position: F64 {
-    if is_peak(position, bridge, station) {
-      any peak in peaks { identical(peak, position) }
-    }
-  }
+  require has_each_peak(peaks, bridge, station)
 
   claim search.is_tried_on(train, cause, peaks)
 
