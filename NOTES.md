@@ -1,7 +1,7 @@
 # Notes
 
 ## Open questions about the spec
-- Does your code ever fill in a vehicle field by field, in memory that it hasn't zeroed? A vehicle that's built as it was before marks is meant to be unmarked, and one from an initializer or `calloc` is. But the library can't tell an unset `omits_relieving_axles` from a set one, so such code has to set it to false.
+None.
 
 ## Rules that must always hold
 1. The bending and shear that I'm given are those of my beam: they agree with beam theory.
@@ -34,6 +34,7 @@
 - Vehicles cross one at a time. For a spread load alone, pass one axle of weight 0.
 - A vehicle may have one gap that varies, from its spacing to a longest length, which may be infinity. The gap divides it into a front part and a rear part.
 - The lengths that are tried are the shortest, then one step length longer each time while that's in range, and the longest itself. Those past the first that keeps the two parts from being on the bridge together are left out. That's the first that's longer than the bridge by over 1e-11 of its length, so that rounding can't decide it. At each length the vehicle is tried as a fixed one is.
+- Those lengths depend on the step, so halving it may narrow a range slightly.
 - Each position is also tried that has an axle of one part on or just off a free tip, and an axle of the other right on the station, or on or just off a free tip, if the length that this takes is in range.
 - A cause may have any length that's in range, tried or not, and even infinity. Its steps go on until the vehicle has left at that length. If the vehicle has no varying gap, the length is ignored.
 - A vehicle is refused as bad if the gap that it names doesn't exist, or if its longest length is below the shortest, is not a number, or is finite and over 1e30. Gaps count from 1, so a longest length other than 0 with gap number 0 names one that doesn't exist.

@@ -151,10 +151,10 @@ These hold in floating point, for every input. Most of the claims are on the exp
 - Every position with an axle on the station, or on or just off a free tip, can be replayed too, and none is worse than the extreme. An axle that's just off a tip adds nothing.
 - If a gap varies, both of those hold at each length that's tried. Nor is the effect worse when the gap is stretched, within its range, to put one axle on or just off a free tip, and another on the station, or on or just off the other tip. If the two fit on the bridge, the rear one is then in its place to within 1e-13 of the bridge's length.
 - A cause can be replayed at any other length in range too, at each step up to 1e12 until the vehicle has left.
-- A placed axle is exactly at its cause's position, however long the vehicle is. Where each other axle stands then depends only on the spacings between the two. With any varying gap at its shortest, it's its spacing from its neighbor, to within 1e-14 of its distance from the placed axle plus 1e-49.
+- A placed axle is exactly at its cause's position, however long the vehicle is. Where each other axle stands then depends only on the gaps between the two. With any varying gap at its shortest, each spacing adds its length to the distance from the placed axle, to within 1e-14 of that distance plus 1e-49.
 - A cause may place any of its vehicle's axles on the bridge, or up to a billionth of the bridge's length off either end. One that places an axle which doesn't exist, or one further out, is refused.
 - A cause's effect is each of that vehicle's weights times the influence line where the axle stands, plus its spread load times the area found for the line. If the vehicle is marked, just the axles that relieve are left out of that.
-- At a whole step, with any varying gap at its shortest, each axle is its spacing behind the one before, and each joint is its span's length past the one before, to within 1e-14 of the distance so far plus 1e-49.
+- Each joint is its span's length past the one before, to within 1e-14 of the distance so far plus 1e-49. At a whole step, with any varying gap at its shortest, each axle is as closely its spacing behind the one before.
 - Adding vehicles, anywhere in the list, never narrows a range. Nor does letting gaps vary, compared with fixing them at their shortest, or marking vehicles. Every range includes 0.
 - In an extreme or any replay, the axles' part of a marked vehicle is never below 0 for a highest, or above 0 for a lowest.
 - The spread load's part never has the helpful sign, so it never makes an extreme milder than its axles alone.
