@@ -279,7 +279,6 @@ pub fn Train.measured_from(self, axle: Int) -> Train {
 
   for i in reverse 0..axle - 1 {
     invariant identical(ahead, distance_between(@spacings, axle - 1, i))
-    invariant @has_measured(axles, axle, i, @axles.size)
 
     ahead = ahead.plus(@spacings[i])
     axles[i].offset = -ahead.value

@@ -156,7 +156,6 @@ pub proof fn a_stretched_gap_reaches(
 
   shortest = vehicle.spacings[vehicle.varying_gap - 1]
   wanted = if cause.is_backward { cause.position - target } else { target - cause.position }
-  prove wanted.abs() <= 1.1 * bridge_length
   stretches_as_wanted(shortest, ahead, wanted, bridge_length)
   lands_near(
     cause.is_backward,

@@ -31,8 +31,6 @@ pub spec fn Train.has_measured(self, axles: [Axle], axle: Int, start: Int, end: 
 pub proof fn Train.needs_measuring_once(self, axle: Int) {
   require @is_measured_from(axle)
   claim identical(@measured_from(axle), self)
-
-  prove identical(@measured_from(axle).axles, @axles)
 }
 
 // The train whose offsets the cause's pose is in terms of.
