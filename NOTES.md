@@ -8,15 +8,11 @@ None.
 2. No step of any vehicle in either direction, and no position with an axle right on the station, or on or just off a free tip, is worse than the extreme that I'm given. If a gap varies, that holds at each length that's tried, and of each position below that puts two axles on peaks.
 3. Every extreme's cause names one vehicle and direction, and says where it stood and how long any varying gap was. That length is in range, and replaying the cause gives that extreme exactly. The same vehicle with its gap fixed at that length gives the same there, to within rounding.
 4. Spread load is applied only where it makes the effect worse, and everywhere that it does.
-5. Adding a vehicle never narrows the range. Nor does letting a gap vary, compared with fixing it at its shortest.
+5. A range is never narrowed by adding a vehicle, by marking one to leave out the axles that relieve, or by letting a gap vary that was fixed at its shortest.
 6. An unstable support arrangement is refused, and a call that's refused leaves my arrays untouched.
 7. Input within the limits below is accepted, and a refusal tells me what's really wrong.
-8. No range is narrower than the whole steps alone would make it.
-9. A job with no varying gap and no marked vehicle gives exactly the values and causes that it gave before gaps could vary, except as rule 13 and the positions just off a tip need. For a vehicle up to 1,000 times its bridge's length, those narrow no range, and change none on a bridge with no free tip, beyond rounding.
-10. Marking a vehicle to leave out the axles that relieve never narrows a range.
-11. The axles' part of a marked vehicle's result is never below 0 for a highest, or above 0 for a lowest.
-12. A job with no marked vehicle gives exactly the values and causes that it gave before vehicles could be marked, with the same exception.
-13. When an axle is placed, no spacing is so long that it costs me an axle that's on the bridge.
+8. The axles' part of a marked vehicle's result is never below 0 for a highest, or above 0 for a lowest.
+9. When an axle is placed, no spacing is so long that it costs me an axle that's on the bridge.
 
 ## Other rules
 - The caller chooses the step's length. The positions with an axle on the station, or on or just off a free tip, count as further steps, and are always tried.
