@@ -1,10 +1,10 @@
-// Compares influence lines with those of the model.
+// Compares influence lines with those of the model, and with cases that were worked out by hand.
 
 import /src/beam { Beam }
 import /src/bridge { Bridge, Span, Support, is_stable }
 import /src/influence { Effect, Sense, Station }
 import ./model
-import ./samples { BridgeDraw, StationDraw }
+import ./samples { BridgeDraw, OwnedVehicle, StationDraw, job_with }
 
 fn compare_lines(bridge: Bridge, station: Station, effect: Effect, sense: Sense) {
   beam = Beam(bridge)
@@ -43,4 +43,24 @@ test "any line agrees with the model" (
   (spans, supports) = (draw.span_list(), draw.support_list())
   bridge = Bridge { spans, supports }
   if is_stable(supports) { compare_lines(bridge, at.on(bridge), effect, sense) }
+}
+
+test "a stiffer span draws more moment to the pier, and only the ratio of the stiffnesses matters" {
+  axle = OwnedVehicle { weights: [100.0], spacings: [], spread_load: 0.0 }
+  var job = job_with([10.0; 2], [:pinned; 3], [axle], 0.5)
+  (job.spans[0].stiffness, job.spans[1].stiffness) = each((1.0, 3.0), (1000.0, 3000.0))
+  pier = each(Station { span: 0, fraction: 1.0 }, Station { span: 1, fraction: 0.0 })
+  found = job.extreme(pier, :moment, :minimum)
+  expect found.value.is_near(-144.0, 5e-5)
+  expect not found.cause.is_backward and found.cause.step == 12
+}
+
+test "each side of a fixed support has its own moment, from the loads on its own span" {
+  axle = OwnedVehicle { weights: [100.0], spacings: [], spread_load: 0.0 }
+  job = job_with([10.0, 20.0], [:pinned, :fixed, :pinned], [axle], 0.5)
+  (left, right) = (Station { span: 0, fraction: 1.0 }, Station { span: 1, fraction: 0.0 })
+  expect job.extreme(left, :moment, :minimum).value.is_near(-192.0, 5e-5)
+  expect job.extreme(right, :moment, :minimum).value.is_near(-384.8906, 5e-5)
+  expect job.ordinate(left, :moment, 6.0).is_near(-1.92, 5e-5)
+  expect job.ordinate(left, :moment, 15.0) == 0.0
 }

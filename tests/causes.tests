@@ -36,3 +36,24 @@ test "the words for a bad axle or position mention both, and say how axles are c
   words = girder.describe(:bad_cause)
   expect words.contains("position") and words.contains("axles count from 1")
 }
+
+test "a step, and a placing of any axle in either direction, can all name the same loading" {
+  vehicle = OwnedVehicle {
+    weights: [10.0, 20.0, 40.0, 80.0],
+    spacings: [1.0, 2.0, 1.0],
+    spread_load: 0.0,
+    varying_gap: 2,
+    longest_gap: 6.0,
+  }
+
+  job = job_with([10.0], [:pinned; 2], [vehicle], 1.0)
+  middle = Station { span: 0, fraction: 0.5 }
+  stepped = Cause { vehicle: 0, is_backward: false, step: 9, gap_length: 3.5 }
+  expect job.replay(middle, :moment, :maximum, stepped).value.is_near(255.0, 5e-5)
+
+  (is_backward, positions) = each((false, [9.0, 8.0, 4.5, 3.5]), (true, [1.0, 2.0, 5.5, 6.5]))
+  for i, position in positions {
+    placed = Cause { ..stepped, is_backward, step: placed_step, axle: i + 1, position }
+    expect job.replay(middle, :moment, :maximum, placed).value.is_near(255.0, 5e-5)
+  }
+}

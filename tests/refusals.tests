@@ -5,7 +5,7 @@ import /src/bridge { Span }
 import /src/influence { Station }
 import /src/problem { Problem }
 import /src/traffic { Cause, Traffic, placed_step }
-import ./samples { Job, OwnedVehicle, blank }
+import ./samples { Job, OwnedVehicle, blank, job_with }
 
 const middle = Station { span: 1, fraction: 0.5 }
 
@@ -76,6 +76,34 @@ test "a refused station or output array is told what's wrong with it" {
     == "station 1 needs one of the bridge's spans, and a fraction from 0 to 1"
   expect envelope_words(good_job(), [middle])
     == "an output array doesn't have one item for each station or position"
+}
+
+fn run_envelope(job: Job, station: Station, moment_count: Size) {
+  var moments = List.filled(moment_count, blank), shears = [blank]
+  traffic = Traffic { vehicles: job.vehicle_list(), step_length: job.step_length }
+  girder.envelope(job.bridge(), traffic, [station], edit moments, edit shears)
+}
+
+test "a call with several faults is told of them one at a time, in a fixed order" {
+  axle = OwnedVehicle { weights: [-1.0], spacings: [], spread_load: 0.0 }
+  var job = job_with([0.0], [:pinned, :free], [axle], 0.0)
+  expect run_envelope(job, middle, 0) fails :unstable
+
+  job.supports[1] = :pinned
+  expect run_envelope(job, middle, 0) fails :bad_span(0)
+
+  job.spans[0].length = 10.0
+  expect run_envelope(job, middle, 0) fails :bad_step_length
+
+  job.step_length = 1.0
+  expect run_envelope(job, middle, 0) fails :bad_vehicle(0)
+
+  job.vehicles[0].weights[0] = 1.0
+  expect run_envelope(job, middle, 0) fails :bad_station(0)
+
+  on_the_span = Station { ..middle, span: 0 }
+  expect run_envelope(job, on_the_span, 0) fails :wrong_output_size
+  expect run_envelope(job, on_the_span, 1) succeeds
 }
 
 fn replay_words(job: Job, cause: Cause) -> Text {

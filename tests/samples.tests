@@ -196,6 +196,13 @@ pub fn Job.replay(self, station: Station, effect: Effect, sense: Sense, cause: C
   girder.replay(@bridge(), traffic, station, effect, sense, cause)
 }
 
+// Returns the height of a station's influence line at one position.
+pub fn Job.ordinate(self, station: Station, effect: Effect, position: F64) -> F64 {
+  var ordinates = [F64.nan()]
+  girder.influence_line(@bridge(), station, effect, [position], edit ordinates)
+  ordinates[0]
+}
+
 pub fn Job.vehicle_list(self) -> List<Vehicle> {
   var vehicles = List<Vehicle>()
   for owned in @vehicles {

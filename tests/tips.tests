@@ -26,6 +26,37 @@ test "midspan sags most when the outer axles only just clear both tips" {
   expect job.with_marks([true]).extreme(midspan, :moment, :maximum).value.is_near(375.0, 5e-5)
 }
 
+test "an axle that's just off a tip stays off when its cause is replayed at other stations" {
+  job = overhung_job(three_axles(7.15), 1.0)
+  cause = job.extreme(midspan, :moment, :maximum).cause
+  expect cause.step == placed_step and cause.axle == 1 and cause.position > 14.0 * (1.0 + 1e-12)
+
+  (left_pier, right_pier) = (Station { span: 1, fraction: 0.0 }, Station { span: 2, fraction: 0.0 })
+  expect job.replay(right_pier, :moment, :minimum, cause).value == 0.0
+  expect job.replay(left_pier, :shear, :maximum, cause).value.is_near(73.5, 5e-5)
+  expect job.ordinate(right_pier, :moment, 14.0).is_near(-2.0, 5e-5)
+  expect job.ordinate(right_pier, :moment, cause.position) == 0.0
+}
+
+test "a gap closes right up to sag the span between two overhangs, with a spread load too" {
+  vehicle = OwnedVehicle {
+    weights: [100.0, 150.0, 100.0],
+    spacings: [0.0, 6.0],
+    spread_load: 2.0,
+    varying_gap: 1,
+    longest_gap: F64.infinity(),
+  }
+
+  (is_marked, wanted) = each((false, 600.0), (true, 650.0))
+  job = overhung_job(vehicle, 1.0).with_marks([is_marked])
+  highest = job.extreme(midspan, :moment, :maximum)
+  expect highest.value.is_near(wanted, 5e-5) and highest.from_spread.is_near(25.0, 5e-5)
+  expect highest.cause.gap_length == 0.0
+
+  lowest = job.extreme(midspan, :moment, :minimum)
+  expect lowest.value.is_near(-254.0, 5e-5) and lowest.from_spread.is_near(-4.0, 5e-5)
+}
+
 test "a vehicle that's just as long as the bridge can't clear both tips" {
   job = overhung_job(three_axles(7.1), 0.05)
   expect job.extreme(midspan, :moment, :maximum).value.is_near(280.0, 5e-5)
