@@ -6,7 +6,7 @@
 // span adjoins a long one.
 
 import ./bay { Bay, Segment }
-import ./bridge { Bridge, Span, Support, distance_over, joints_are_in_order, length_of }
+import ./bridge { Bridge, End, Span, Support, distance_over, joints_are_in_order, length_of }
 import ./cubic { Cubic }
 import ./distance { Distance }
 import ./problem { Problem }
@@ -31,13 +31,12 @@ data PinnedEnd { row: Size, inner_row: Size, across: F64 }
 pub type Beam {
   pub readonly members: List<Member>,
   pub readonly length: F64,
-  pub readonly free_tips: List<F64>,
+  pub readonly free_tips: List<End>,
   factors: Factors,
   left_end: PinnedEnd?,
   right_end: PinnedEnd?,
 }
   claim is_laid_out(@members, @length)
-  claim every tip in @free_tips { 0.0 <= tip <= @length }
   claim every member in @members { member.role.fits(@factors.size()) }
   claim end_fits(@left_end, @factors.size()) and end_fits(@right_end, @factors.size())
 

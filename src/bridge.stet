@@ -45,13 +45,15 @@ pub fn Bridge.position_of(self, joint: Size) -> F64 {
 
 pub fn Bridge.length(self) -> F64 { @position_of(@spans.size) }
 
-// Returns the position of each end of the bridge that nothing holds.
-pub fn Bridge.free_tips(self) -> List<F64> {
+pub type End = left | right
+
+// Returns each end of the bridge that nothing holds.
+pub fn Bridge.free_tips(self) -> List<End> {
   require @supports.size == @spans.size + 1
 
-  var tips = List<F64>()
-  if @supports[0] == :free { tips.push(0.0) }
-  if @supports[@spans.size] == :free { tips.push(@length()) }
+  var tips = List<End>()
+  if @supports[0] == :free { tips.push(:left) }
+  if @supports[@spans.size] == :free { tips.push(:right) }
   tips
 }
 

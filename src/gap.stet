@@ -2,14 +2,11 @@
 
 part proofs/gap
 
+import ./margins { clearance }
 import ./problem { is_amount, is_magnitude }
 
 // A whole length is the shortest plus a whole number of steps. `last` is the longest that's tried.
 pub data Gap { shortest: F64, longest: F64, step_length: F64, last: F64 }
-
-// A gap that's longer than the bridge by this part of it keeps the vehicle's parts from being on it
-// together, even though an axle that's within rounding of an end counts as on it.
-const clearance = 1e-11
 
 pub fn Gap.new(shortest: F64, longest: F64, step_length: F64, bridge_length: F64) -> Gap {
   claim if is_amount(shortest) and is_magnitude(step_length) and shortest <= longest {

@@ -3,7 +3,7 @@
 import ./beam { BayPart, Beam, Member }
 import ./cubic { Cubic }
 import ./line { Line, Piece }
-import ./traffic { can_place_at }
+import ./margins { can_place_at, closeness, just_off }
 
 // A section of the beam, `fraction` of the way along `spans[span]`. It's always inside that span,
 // so 1 in one span and 0 in the next give the shear on each side of the support between them.
@@ -22,10 +22,6 @@ fn Station.position_on(self, beam: Beam) -> F64 {
   min(home.start + @fraction * home.length, home.end)
 }
 
-// An axle that's just off a tip is this far beyond it, as a part of the bridge's length. That has
-// to be more than `closeness`.
-const just_off = 1e-11
-
 // Returns the positions where the station's lines can jump or come to a point, which are its own
 // and those of the free tips. A whole step may never put an axle there. A line drops to 0 beyond a
 // tip, which is the worse side for an axle that relieves, so that's a peak too.
@@ -34,8 +30,9 @@ pub fn peaks_for(beam: Beam, station: Station) -> List<F64> {
   claim every peak in result { can_place_at(peak, beam.length) }
 
   beyond = just_off * beam.length
-  off_tips = beam.free_tips.map(tip => if tip == 0.0 { -beyond } else { tip + beyond })
-  [station.position_on(beam)] + beam.free_tips + off_tips
+  on_tips = beam.free_tips.map(tip => if tip == :left { 0.0 } else { beam.length })
+  off_tips = beam.free_tips.map(tip => if tip == :left { -beyond } else { beam.length + beyond })
+  [station.position_on(beam)] + on_tips + off_tips
 }
 
 // A moment is positive if it sags the beam. Shear is positive if the forces to the left of the
@@ -58,10 +55,6 @@ pub proof fn Sense.orienting_keeps_order(self, value: F64, limit: F64) {
   require not value > limit
   claim not @is_worse(@orient(value), @orient(limit))
 }
-
-// A line jumps at a shear's station and at a free tip. So that rounding can't move a load across
-// the jump, one that's this close, as a part of the bridge's length, counts as being right on it.
-const closeness = 1e-12
 
 // Returns the influence line, turned over for a minimum, so that higher is always worse. A load
 // that's right on the station counts as being on its worse side.

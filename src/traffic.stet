@@ -8,6 +8,7 @@ import ./axles {
 import ./distance { Distance, is_past }
 import ./gap { Gap }
 import ./line { Line }
+import ./margins { can_place_at }
 import ./problem { Problem, is_amount, is_magnitude, max_steps }
 import ./refusals { crosses_in_time, is_good_traffic, is_good_vehicle, is_size, traffic_has }
 import ./steps {
@@ -240,14 +241,6 @@ fn Train.length_in(self, cause: Cause) -> F64 {
 }
 
 pub fn Train.last_step_at(self, gap_length: F64) -> Int { @last_step + @gap.steps_to(gap_length) }
-
-// A cause may place an axle this far off either end, as a part of the bridge's length. The caller's
-// own figure for that length may differ from the sum of the spans by a rounding.
-const leeway = 1e-9
-
-pub fn can_place_at(position: F64, bridge_length: F64) -> Bool {
-  -(leeway * bridge_length) <= position <= bridge_length + leeway * bridge_length
-}
 
 pub fn Train.has(self, cause: Cause) -> Bool {
   length = @length_in(cause)
