@@ -5,11 +5,12 @@
 import ./src/beam { Beam }
 import ./src/bridge { Bridge, is_stable, length_of }
 import ./src/extremes { Loading, Range, is_range }
+import ./src/fleet { Fleet }
 import ./src/influence { Effect, Sense, Station }
 import ./src/problem { Problem }
 import ./src/refusals { bridge_has, is_good_bridge, is_good_job, is_good_station, job_has }
 import ./src/steps { is_in_range, is_loading_of, is_real, is_right_on }
-import ./src/traffic { Cause, Fleet, Traffic }
+import ./src/traffic { Cause, Traffic }
 
 // Sets `moments[i]` and `shears[i]` to the extremes at `stations[i]`, over every step of every
 // vehicle in both directions. Each axle is also tried right on the station, and on and just off

@@ -5,10 +5,11 @@ import ./girder
 import ./src/beam { Beam }
 import ./src/bridge { Bridge, length_of }
 import ./src/extremes { Loading, Range, is_extreme }
+import ./src/fleet { Fleet }
 import ./src/influence { Effect, Sense, Station }
 import ./src/search
 import ./src/steps
-import ./src/traffic { Cause, Fleet, Traffic, placed_step }
+import ./src/traffic { Cause, Traffic }
 
 // One of the four extremes at `stations[index]`.
 pub data Question { bridge: Bridge, stations: [Station], index: Size, effect: Effect, sense: Sense }

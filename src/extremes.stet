@@ -1,10 +1,11 @@
 // The results that the caller gets for each station.
 
 import ./beam { Beam }
+import ./fleet { Fleet }
 import ./influence { Effect, Sense, Station }
 import ./line { Line }
 import ./search
-import ./traffic { Cause, Fleet }
+import ./traffic { Cause }
 
 // An effect, and what causes it. No safety or impact factor is included.
 pub data Loading {

@@ -10,10 +10,12 @@
 part lengths, proofs/search
 
 import ./axles { a_higher_sum_stays_higher, with_first }
+import ./fleet { Fleet }
 import ./line { Line }
 import ./margins { can_place_at }
 import ./rounding { adding_keeps_order, is_at_most, sums_keep_order }
-import ./traffic { Cause, Fleet, Pose, Train, placed_step }
+import ./traffic { Cause, placed_step }
+import ./train { Pose, Train }
 
 data Candidate { cause: Cause, effect: F64 }
 

@@ -1,7 +1,7 @@
 // Why a train stays under its ceiling, has left by its last step, and has the effect of its
 // vehicle's axles.
 
-part of traffic
+part of train
 
 spec fn Train.ceiling_between(self, line: Line, one: Pose, other: Pose) -> F64 {
   front = ceiling_with_first(0.0, @front(), @front().size, line, one.front, other.front)
