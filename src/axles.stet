@@ -1,4 +1,4 @@
-// A row of axles that move together, and their effect on an influence line.
+// Adds up the effect of some axles on an influence line, given where they stand.
 
 part proofs/axles
 
@@ -46,8 +46,41 @@ pub spec fn Stance.is_between(self, one: Stance, other: Stance) -> Bool {
   (one.trails(self) and @trails(other)) or (other.trails(self) and @trails(one))
 }
 
+// The axles ahead of a vehicle's varying gap, and those behind it. Each part moves as one.
+pub data Parts { front: [Axle], rear: [Axle] }
+
+// Where each of the two parts stands.
+pub data Pose { front: Stance, rear: Stance }
+
+pub spec fn Pose.is_between(self, one: Pose, other: Pose) -> Bool {
+  @front.is_between(one.front, other.front) and @rear.is_between(one.rear, other.rear)
+}
+
+pub fn Parts.axle_effect(self, line: Line, pose: Pose) -> F64 {
+  add_effect(add_effect(0.0, @front, line, pose.front), @rear, line, pose.rear)
+}
+
+// Returns a number that `axle_effect` never exceeds, while each part goes from one pose to the
+// other.
+pub fn Parts.axle_ceiling(self, line: Line, one: Pose, other: Pose) -> F64 {
+  claim every pose: Pose {
+    if pose.is_between(one, other) { not @axle_effect(line, pose) > result }
+  }
+
+  prove every pose: Pose {
+    if pose.is_between(one, other) {
+      not @axle_effect(line, pose) > @ceiling_between(line, one, other)
+    }
+  } by {
+    @stay_under_ceiling(line, pose, one, other)
+  }
+
+  front = add_ceiling(0.0, @front, line, one.front, other.front)
+  add_ceiling(front, @rear, line, one.rear, other.rear)
+}
+
 // Returns `sum` plus the effect of each axle in turn.
-pub fn add_effect(sum: F64, axles: [Axle], line: Line, stance: Stance) -> F64 {
+fn add_effect(sum: F64, axles: [Axle], line: Line, stance: Stance) -> F64 {
   claim identical(result, with_first(sum, axles, axles.size, line, stance))
 
   var effect = sum
@@ -58,7 +91,7 @@ pub fn add_effect(sum: F64, axles: [Axle], line: Line, stance: Stance) -> F64 {
 
 // Returns a number that `add_effect` never exceeds, for a sum of up to `limit` and a stance between
 // the two that are given.
-pub fn add_ceiling(limit: F64, axles: [Axle], line: Line, one: Stance, other: Stance) -> F64 {
+fn add_ceiling(limit: F64, axles: [Axle], line: Line, one: Stance, other: Stance) -> F64 {
   claim identical(result, ceiling_with_first(limit, axles, axles.size, line, one, other))
 
   var ceiling = limit

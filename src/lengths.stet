@@ -83,7 +83,7 @@ fn Crossing.step_across_at_each_length(self, edit worst: Candidate) {
   claim @covers(@all_pairs(), worst.effect)
   claim @updates(old worst, worst, [])
 
-  front_part = Train { ..@train, axles: copy @train.front() }
+  front_part = Train { ..@train, axles: copy @train.parts().front }
   alone = Crossing { ..self, train: front_part, spread: 0.0 }
   @explore_block(alone, @all_pairs(), edit worst)
 }
@@ -96,7 +96,7 @@ fn Crossing.pose_at(self, pair: Pair) -> Pose {
 }
 
 fn Crossing.effect_at(self, pair: Pair) -> F64 {
-  @train.axle_effect(@line, @pose_at(pair)) + @spread
+  @train.parts().axle_effect(@line, @pose_at(pair)) + @spread
 }
 
 fn Crossing.block_ceiling(self, block: Block) -> F64 {
@@ -104,12 +104,12 @@ fn Crossing.block_ceiling(self, block: Block) -> F64 {
 
   start = @pose_at(Pair { front: block.front.first, rear: block.rear.first })
   end = @pose_at(Pair { front: block.front.last, rear: block.rear.last })
-  axles = @train.axle_ceiling(@line, start, end)
+  axles = @train.parts().axle_ceiling(@line, start, end)
   prove every pair: Pair {
     if block.has(pair) { not @effect_at(pair) > axles + @spread }
   } by {
     @stays_between(block, pair)
-    sums_keep_order(@train.axle_effect(@line, @pose_at(pair)), @spread, axles, @spread)
+    sums_keep_order(@train.parts().axle_effect(@line, @pose_at(pair)), @spread, axles, @spread)
   }
 
   axles + @spread

@@ -9,13 +9,13 @@
 
 part lengths, proofs/search
 
-import ./axles { a_higher_sum_stays_higher, with_first }
+import ./axles { Pose, a_higher_sum_stays_higher, with_first }
 import ./fleet { Fleet }
 import ./line { Line }
 import ./margins { can_place_at }
 import ./rounding { adding_keeps_order, is_at_most, sums_keep_order }
 import ./traffic { Cause, placed_step }
-import ./train { Pose, Train }
+import ./train { Train }
 
 data Candidate { cause: Cause, effect: F64 }
 
@@ -46,7 +46,9 @@ pub spec fn is_stretched(train: Train, cause: Cause, peaks: [F64]) -> Bool {
   if cause.step != placed_step or not 1 <= cause.axle <= train.front_count { return false }
   measured = train.measured_from(cause.axle)
   any peak in peaks {
-    any other in measured.rear() { identical(measured.stretched_to(cause, other, peak), cause) }
+    any other in measured.parts().rear {
+      identical(measured.stretched_to(cause, other, peak), cause)
+    }
   }
 }
 
@@ -111,7 +113,7 @@ fn Crossing.at(self, row: Cause, index: Size) -> Candidate {
 fn Crossing.candidate(self, cause: Cause) -> Candidate {
   proved require @train.can_pose(cause)
 
-  Candidate { cause, effect: @train.axle_effect(@line, @train.pose_of(cause)) + @spread }
+  Candidate { cause, effect: @train.parts().axle_effect(@line, @train.pose_of(cause)) + @spread }
 }
 
 spec fn Crossing.effect_of(self, cause: Cause) -> F64 {
@@ -264,7 +266,7 @@ fn Crossing.stretch_to_each_peak(self, placed: Cause, peaks: [F64], edit worst: 
   claim identical(worst, old worst) or is_same_placing(worst.cause, placed)
 
   proof @train.needs_measuring_once(placed.axle)
-  for other in @train.rear() {
+  for other in @train.parts().rear {
     for peak in peaks {
       cause = @train.stretched_to(placed, other, peak)
       if not @train.has(cause) { continue }
@@ -275,7 +277,7 @@ fn Crossing.stretch_to_each_peak(self, placed: Cause, peaks: [F64], edit worst: 
     }
   }
 
-  prove every other in @train.rear() {
+  prove every other in @train.parts().rear {
     every peak in peaks {
       if @train.has(@train.stretched_to(placed, other, peak)) {
         not @effect_of(@train.stretched_to(placed, other, peak)) > worst.effect
@@ -290,11 +292,11 @@ fn Crossing.ceiling(self, row: Cause, first: Size, last: Size) -> F64 {
   claim every index in first..last + 1 { not @at(row, index).effect > result }
 
   (start, end) = (@train.pose_of(@cause_at(row, first)), @train.pose_of(@cause_at(row, last)))
-  axles = @train.axle_ceiling(@line, start, end)
+  axles = @train.parts().axle_ceiling(@line, start, end)
   prove every index in first..last + 1 { not @at(row, index).effect > axles + @spread } by {
     @moves_one_way(row, first, index, last)
     sums_keep_order(
-      @train.axle_effect(@line, @train.pose_of(@cause_at(row, index))),
+      @train.parts().axle_effect(@line, @train.pose_of(@cause_at(row, index))),
       @spread,
       axles,
       @spread,

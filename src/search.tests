@@ -9,7 +9,7 @@ fn stretched_causes(train: Train, crossing: Cause, peaks: [F64]) -> List<Cause> 
   for axle in 1..=train.front_count {
     measured = train.measured_from(axle)
     for position in peaks {
-      for other in measured.rear() {
+      for other in measured.parts().rear {
         placed = Cause { ..crossing, axle, position }
         causes.append(peaks.map(peak => measured.stretched_to(placed, other, peak)))
       }

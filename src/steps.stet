@@ -14,7 +14,7 @@ import ./refusals { crosses_in_time, is_good_vehicle, is_size }
 import ./rounding { adding_keeps_order, is_at_most }
 import ./search
 import ./traffic { Cause, Traffic, Vehicle, placed_step }
-import ./train { Pose, Train, parts_fit_the_whole, train_of }
+import ./train { Train, parts_fit_the_whole, train_of }
 
 // How far an axle is past the end where its vehicle entered.
 pub spec fn traveled(step: Int, step_length: F64, offset: F64) -> F64 {

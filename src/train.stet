@@ -2,9 +2,7 @@
 
 part proofs/train
 
-import ./axles {
-  Axle, Stance, add_ceiling, add_effect, ceiling_with_first, stays_under_ceiling, with_first,
-}
+import ./axles { Axle, Parts, Pose, Stance, with_first }
 import ./distance { Distance, is_past }
 import ./gap { Gap }
 import ./line { Line }
@@ -139,13 +137,6 @@ pub fn Train.measured_from(self, axle: Int) -> Train {
   Train { ..self, axles }
 }
 
-// Where the parts on each side of a train's gap are.
-pub data Pose { front: Stance, rear: Stance }
-
-pub spec fn Pose.is_between(self, one: Pose, other: Pose) -> Bool {
-  @front.is_between(one.front, other.front) and @rear.is_between(one.rear, other.rear)
-}
-
 // Each stance is worked out from the step's number, so that rounding doesn't build up.
 pub fn Train.at_step(self, is_backward: Bool, step: Int) -> Stance {
   origin = if is_backward { @bridge_length } else { 0.0 }
@@ -196,38 +187,15 @@ pub fn Train.stretched_to(self, placed: Cause, other: Axle, target: F64) -> Caus
   Cause { ..placed, gap_length: @gap.shortest + (at_shortest - wanted) }
 }
 
-pub fn Train.front(self) -> [Axle] { @axles[..@front_count] }
-
-pub fn Train.rear(self) -> [Axle] { @axles[@front_count..] }
-
-pub fn Train.axle_effect(self, line: Line, pose: Pose) -> F64 {
-  add_effect(add_effect(0.0, @front(), line, pose.front), @rear(), line, pose.rear)
+pub fn Train.parts(self) -> Parts {
+  Parts { front: @axles[..@front_count], rear: @axles[@front_count..] }
 }
 
 // Returns the effect of the axles, standing where the cause says.
 pub fn Train.effect_of(self, line: Line, cause: Cause) -> F64 {
   proved require @has(cause)
 
-  if cause.step != placed_step { return @axle_effect(line, @pose_of(cause)) }
+  if cause.step != placed_step { return @parts().axle_effect(line, @pose_of(cause)) }
   measured = @measured_from(cause.axle)
-  measured.axle_effect(line, measured.pose_of(cause))
-}
-
-// Returns a number that `axle_effect` never exceeds, while each part goes from one pose to the
-// other.
-pub fn Train.axle_ceiling(self, line: Line, one: Pose, other: Pose) -> F64 {
-  claim every pose: Pose {
-    if pose.is_between(one, other) { not @axle_effect(line, pose) > result }
-  }
-
-  prove every pose: Pose {
-    if pose.is_between(one, other) {
-      not @axle_effect(line, pose) > @ceiling_between(line, one, other)
-    }
-  } by {
-    @stays_under_ceiling(line, pose, one, other)
-  }
-
-  front = add_ceiling(0.0, @front(), line, one.front, other.front)
-  add_ceiling(front, @rear(), line, one.rear, other.rear)
+  measured.parts().axle_effect(line, measured.pose_of(cause))
 }

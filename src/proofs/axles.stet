@@ -11,7 +11,7 @@ pub spec fn with_first(sum: F64, axles: [Axle], count: Int, line: Line, stance: 
     + axle.effect_at(line.at(stance.position_of(axle)))
 }
 
-pub spec fn ceiling_with_first(
+spec fn ceiling_with_first(
   limit: F64,
   axles: [Axle],
   count: Int,
@@ -27,7 +27,22 @@ pub spec fn ceiling_with_first(
     + axle.effect_at(highest_under(axle, line, one, other))
 }
 
-pub proof fn stays_under_ceiling(
+spec fn Parts.ceiling_between(self, line: Line, one: Pose, other: Pose) -> F64 {
+  front = ceiling_with_first(0.0, @front, @front.size, line, one.front, other.front)
+  ceiling_with_first(front, @rear, @rear.size, line, one.rear, other.rear)
+}
+
+proof fn Parts.stay_under_ceiling(self, line: Line, pose: Pose, one: Pose, other: Pose) {
+  require pose.is_between(one, other)
+  claim not @axle_effect(line, pose) > @ceiling_between(line, one, other)
+
+  stays_under_ceiling(0.0, 0.0, @front, @front.size, line, pose.front, one.front, other.front)
+  sum = with_first(0.0, @front, @front.size, line, pose.front)
+  limit = ceiling_with_first(0.0, @front, @front.size, line, one.front, other.front)
+  stays_under_ceiling(sum, limit, @rear, @rear.size, line, pose.rear, one.rear, other.rear)
+}
+
+proof fn stays_under_ceiling(
   sum: F64,
   limit: F64,
   axles: [Axle],

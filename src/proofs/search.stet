@@ -85,13 +85,19 @@ spec fn Crossing.is_front_of(self, whole: Crossing) -> Bool {
     and @is_backward == whole.is_backward
     and identical(@spread, 0.0)
     and not @train.varies()
-    and identical(@train.front(), whole.train.front())
+    and identical(@train.parts().front, whole.train.parts().front)
     and identical(@train.step_length, whole.train.step_length)
     and identical(@train.bridge_length, whole.train.bridge_length)
 }
 
 spec fn Crossing.front_effect(self, step: Int) -> F64 {
-  with_first(0.0, @train.front(), @train.front_count, @line, @train.at_step(@is_backward, step))
+  with_first(
+    0.0,
+    @train.parts().front,
+    @train.front_count,
+    @line,
+    @train.at_step(@is_backward, step),
+  )
 }
 
 proof fn Crossing.is_its_front_effect(self, step: Size) {
@@ -139,7 +145,7 @@ proof fn Crossing.a_worse_front_is_worse(self, pair: Pair, step: Int) {
   claim is_at_most(@effect_at(pair), @effect_at(Pair { ..pair, front: step }))
 
   (mild, worse) = (@front_effect(pair.front), @front_effect(step))
-  (rear, stance) = (@train.rear(), @train.at_step(@is_backward, pair.rear))
+  (rear, stance) = (@train.parts().rear, @train.at_step(@is_backward, pair.rear))
   a_higher_sum_stays_higher(mild, worse, rear, rear.size, @line, stance)
   adding_keeps_order(
     with_first(mild, rear, rear.size, @line, stance),

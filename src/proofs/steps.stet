@@ -429,17 +429,25 @@ pub proof fn marking_a_vehicle_marks_its_train(
   claim marks(many, few)
 }
 
-proof fn a_marked_train_is_no_milder(line: Line, train: Train, marked: Train, pose: Pose) {
+proof fn a_marked_train_is_no_milder(line: Line, train: Train, marked: Train, pose: axles.Pose) {
   require marks(marked, train)
-  claim is_at_most(train.axle_effect(line, pose), marked.axle_effect(line, pose))
+  claim is_at_most(train.parts().axle_effect(line, pose), marked.parts().axle_effect(line, pose))
 
   count = train.front_count
-  axles.marked_axles_add_no_less(0.0, 0.0, train.front(), marked.front(), count, line, pose.front)
   axles.marked_axles_add_no_less(
-    axles.with_first(0.0, train.front(), count, line, pose.front),
-    axles.with_first(0.0, marked.front(), count, line, pose.front),
-    train.rear(),
-    marked.rear(),
+    0.0,
+    0.0,
+    train.parts().front,
+    marked.parts().front,
+    count,
+    line,
+    pose.front,
+  )
+  axles.marked_axles_add_no_less(
+    axles.with_first(0.0, train.parts().front, count, line, pose.front),
+    axles.with_first(0.0, marked.parts().front, count, line, pose.front),
+    train.parts().rear,
+    marked.parts().rear,
     train.axles.size - count,
     line,
     pose.rear,

@@ -1,23 +1,6 @@
-// Why a train stays under its ceiling, has left by its last step, and has the effect of its
-// vehicle's axles.
+// Why a train has left by its last step, and has the effect of its vehicle's axles.
 
 part of train
-
-spec fn Train.ceiling_between(self, line: Line, one: Pose, other: Pose) -> F64 {
-  front = ceiling_with_first(0.0, @front(), @front().size, line, one.front, other.front)
-  ceiling_with_first(front, @rear(), @rear().size, line, one.rear, other.rear)
-}
-
-proof fn Train.stays_under_ceiling(self, line: Line, pose: Pose, one: Pose, other: Pose) {
-  require pose.is_between(one, other)
-  claim not @axle_effect(line, pose) > @ceiling_between(line, one, other)
-
-  (front, rear) = (@front(), @rear())
-  stays_under_ceiling(0.0, 0.0, front, front.size, line, pose.front, one.front, other.front)
-  sum = with_first(0.0, front, front.size, line, pose.front)
-  limit = ceiling_with_first(0.0, front, front.size, line, one.front, other.front)
-  stays_under_ceiling(sum, limit, rear, rear.size, line, pose.rear, one.rear, other.rear)
-}
 
 // Says that `axles` are the train's own, with those in `start..end` measured from number `axle`.
 pub spec fn Train.has_measured(self, axles: [Axle], axle: Int, start: Int, end: Int) -> Bool {
@@ -233,8 +216,8 @@ proof fn later_is_further(early: Int, late: Int, step_length: F64, behind: F64, 
 
 // The effect of the first `count` axles, counting on from the front part into the rear one.
 spec fn Train.effect_of_first(self, count: Int, line: Line, pose: Pose) -> F64 {
-  front = with_first(0.0, @front(), min(count, @front_count), line, pose.front)
-  with_first(front, @rear(), count - @front_count, line, pose.rear)
+  front = with_first(0.0, @parts().front, min(count, @front_count), line, pose.front)
+  with_first(front, @parts().rear, count - @front_count, line, pose.rear)
 }
 
 pub proof fn Train.carries_its_vehicle(
