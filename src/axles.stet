@@ -5,10 +5,10 @@ part proofs/axles
 import ./line { Line }
 import ./rounding { adding_keeps_order, is_at_most, scaling_keeps_order, sums_keep_order }
 
-// `offset` is how far the axle is behind the one that its row is measured from. `floor` is the
-// least that it adds to an effect. A line is drawn so that higher is worse, so a floor of 0 leaves
-// the axle out wherever it relieves. That takes one instruction, where a Bool would slow the
-// search.
+// `offset` is how far the axle is behind the front one in a `Train`, and the placed one in a
+// `Placing`. `floor` is the least that it adds to an effect. A line is drawn so that higher is
+// worse, so a floor of 0 leaves the axle out wherever it relieves. That takes one instruction,
+// where a Bool would slow the search.
 pub data Axle { weight: F64, offset: F64, floor: F64 }
   where weight >= 0.0, not offset.is_nan(), floor <= 0.0
 

@@ -83,15 +83,17 @@ fn Crossing.step_across_at_each_length(self, edit worst: Candidate) {
   claim @covers(@all_pairs(), worst.effect)
   claim @updates(old worst, worst, [])
 
-  front_part = Train { ..@train, axles: copy @train.parts().front }
-  alone = Crossing { ..self, train: front_part, spread: 0.0 }
-  @explore_block(alone, @all_pairs(), edit worst)
+  @explore_block(@all_pairs(), edit worst)
+}
+
+fn Crossing.cause_of(self, pair: Pair) -> Cause {
+  @stepped(pair.front, @train.gap.length_at(pair.front - pair.rear))
 }
 
 fn Crossing.pose_at(self, pair: Pair) -> Pose {
   Pose {
-    front: @train.at_step(@is_backward, pair.front),
-    rear: @train.at_step(@is_backward, pair.rear),
+    front: stance_at(@train, @is_backward, pair.front),
+    rear: stance_at(@train, @is_backward, pair.rear),
   }
 }
 
@@ -115,31 +117,29 @@ fn Crossing.block_ceiling(self, block: Block) -> F64 {
   axles + @spread
 }
 
-fn Crossing.worst_step(self, run: Run) -> Int {
-  proved require run.first >= 0, not @train.varies(), identical(@spread, 0.0)
+// Returns the step at which the front part's own axles have the most effect.
+fn Crossing.worst_front_step(self, run: Run) -> Int {
+  proved require run.first >= 0
   claim run.first <= result <= run.last
   claim every step in run.first..run.last + 1 {
     is_at_most(@front_effect(step), @front_effect(result))
   }
 
-  proof @train.gap.lengths_grow(0, 0)
-  row = @entry(0)
-  var worst = Candidate { cause: @cause_at(row, run.first), effect: -F64.infinity() }
-  @explore(row, run.first, run.last, edit worst)
-  prove every step in run.first..run.last + 1 {
-    is_at_most(@front_effect(step), @front_effect(worst.cause.step))
+  front = sweep.of_front_steps(@line, @train, @is_backward)
+  step = front.worst_above(-F64.infinity(), run.first, run.last)?.index else run.first
+  prove every other in run.first..run.last + 1 {
+    is_at_most(@front_effect(other), @front_effect(step))
   } by {
-    @is_its_front_effect(step)
-    @is_its_front_effect(worst.cause.step)
+    prove identical(front.total_effect(other), @front_effect(other) + 0.0)
+    prove identical(front.total_effect(step), @front_effect(step) + 0.0)
   }
 
-  worst.cause.step
+  step
 }
 
-// Updates `worst` with a trimmed block's pairs. `alone` is the same crossing by the front part
-// only.
-fn Crossing.explore_block(self, alone: Crossing, block: Block, edit worst: Candidate) {
-  proved require @holds(block), alone.is_front_of(self)
+// Updates `worst` with a trimmed block's pairs.
+fn Crossing.explore_block(self, block: Block, edit worst: Candidate) {
+  proved require @holds(block)
   claim @covers(block, worst.effect)
   claim @updates(old worst, worst, [])
   decreases block.size()
@@ -147,17 +147,17 @@ fn Crossing.explore_block(self, alone: Crossing, block: Block, edit worst: Candi
   if block.size() == 0 {
     pair = Pair { front: block.front.first, rear: block.rear.first }
     proof @a_pair_is_a_cause(pair)
-    cause = Cause { ..@entry(pair.front - pair.rear), step: pair.front }
+    cause = @cause_of(pair)
     effect = @effect_at(pair)
     if effect > worst.effect { worst = Candidate { cause, effect } }
     return
   }
 
   if block.front.width() > 0 and block.is_full() {
-    step = alone.worst_step(block.front)
+    step = @worst_front_step(block.front)
 
     // allow(deep-input): a run of a billion steps is halved 30 times, so this goes under 64 deep.
-    @explore_block(alone, Block { ..block, front: Run { first: step, last: step } }, edit worst)
+    @explore_block(Block { ..block, front: Run { first: step, last: step } }, edit worst)
     proof @the_worst_front_covers(block, step, worst.effect)
     return
   }
@@ -165,10 +165,10 @@ fn Crossing.explore_block(self, alone: Crossing, block: Block, edit worst: Candi
   (one, other) = block.halves()
   (early, late) = (@block_ceiling(one), @block_ceiling(other))
   if late > early {
-    if not worst.rules_out(late) { @explore_block(alone, other, edit worst) }
-    if not worst.rules_out(early) { @explore_block(alone, one, edit worst) }
+    if not worst.rules_out(late) { @explore_block(other, edit worst) }
+    if not worst.rules_out(early) { @explore_block(one, edit worst) }
   } else {
-    if not worst.rules_out(early) { @explore_block(alone, one, edit worst) }
-    if not worst.rules_out(late) { @explore_block(alone, other, edit worst) }
+    if not worst.rules_out(early) { @explore_block(one, edit worst) }
+    if not worst.rules_out(late) { @explore_block(other, edit worst) }
   }
 }

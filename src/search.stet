@@ -1,10 +1,7 @@
 // Finds the vehicle, direction and step at which an influence line gives the highest effect.
 //
-// The answer is that of trying every step, but most are never tried. A run of steps is passed over
-// if a ceiling on its effects is no higher than the worst so far, and is otherwise cut in half.
-// Each axle is then placed right on each of the line's peaks, which counts as a further step.
-//
-// A gap that varies is searched in the same way, with runs of lengths in place of runs of steps.
+// A vehicle's whole steps are swept, and each axle is then placed right on each of the line's
+// peaks, which counts as a further step. If a gap varies, both are done at each of its lengths.
 // It's also stretched to put an axle of each part on a peak.
 
 part lengths, proofs/search
@@ -13,11 +10,15 @@ import ./axles { Pose, a_higher_sum_stays_higher, with_first }
 import ./fleet { Fleet }
 import ./line { Line }
 import ./margins { can_place_at }
+import ./posing { Placing, Stepping, stance_at, steps_move_on }
 import ./rounding { adding_keeps_order, is_at_most, sums_keep_order }
+import ./sweep
 import ./traffic { Cause, placed_step }
 import ./train { Train }
 
 data Candidate { cause: Cause, effect: F64 }
+
+fn Candidate.rules_out(self, ceiling: F64) -> Bool { ceiling <= @effect }
 
 // One vehicle's trip in one direction. `spread` is the effect of its spread load.
 data Crossing { line: read Line, train: read Train, vehicle: Int, is_backward: Bool, spread: F64 }
@@ -44,10 +45,10 @@ pub spec fn is_tried_on(train: Train, cause: Cause, peaks: [F64]) -> Bool {
 
 pub spec fn is_stretched(train: Train, cause: Cause, peaks: [F64]) -> Bool {
   if cause.step != placed_step or not 1 <= cause.axle <= train.front_count { return false }
-  measured = train.measured_from(cause.axle)
+  placing = train.placing_for(cause)
   any peak in peaks {
-    any other in measured.parts().rear {
-      identical(measured.stretched_to(cause, other, peak), cause)
+    any other in placing.parts().rear {
+      identical(placing.length_to_put(other, peak), cause.gap_length)
     }
   }
 }
@@ -65,7 +66,8 @@ pub fn worst_cause(line: Line, peaks: [F64], fleet: Fleet) -> Cause {
   area = line.positive_area()
   first = crossing_of(line, area, fleet, 0, false)
   proof first.train.gap.gives_back(0)
-  var worst = first.at(first.entry(0), 0)
+  entry = first.stepped(0, first.train.gap.length_at(0))
+  var worst = Candidate { cause: entry, effect: first.train.effect_of(line, entry) + first.spread }
   for vehicle in 0..fleet.trains.size {
     invariant is_tried(worst.cause, fleet, peaks)
       and identical(worst.effect, effect_of(line, fleet, worst.cause))
@@ -87,33 +89,12 @@ fn crossing_of(line: Line, area: F64, fleet: Fleet, vehicle: Size, is_backward: 
   Crossing { line, train, vehicle, is_backward, spread: train.spread_load * area }
 }
 
-// Returns step 0, with the gap at one of the lengths that are tried.
-fn Crossing.entry(self, length_index: Int) -> Cause {
-  gap_length = @train.gap.length_at(length_index)
-  Cause { vehicle: @vehicle, is_backward: @is_backward, step: 0, gap_length }
+fn Crossing.stepped(self, step: Int, gap_length: F64) -> Cause {
+  Cause { vehicle: @vehicle, is_backward: @is_backward, step, gap_length }
 }
 
-// A row is the causes that differ from `row` only in their step. If `row` places an axle, they
-// differ only in their gap's length instead. Either way, each part of the train moves one way along
-// a row.
-fn Crossing.cause_at(self, row: Cause, index: Size) -> Cause {
-  if row.step == placed_step {
-    Cause { ..row, gap_length: @train.gap.length_at(index) }
-  } else {
-    Cause { ..row, step: index }
-  }
-}
-
-fn Crossing.at(self, row: Cause, index: Size) -> Candidate {
-  proved require @can_vary(row)
-
-  @candidate(@cause_at(row, index))
-}
-
-fn Crossing.candidate(self, cause: Cause) -> Candidate {
-  proved require @train.can_pose(cause)
-
-  Candidate { cause, effect: @train.parts().axle_effect(@line, @train.pose_of(cause)) + @spread }
+fn Crossing.placed(self, placing: Placing, gap_length: F64) -> Cause {
+  Cause { ..@stepped(placed_step, gap_length), axle: placing.axle, position: placing.position }
 }
 
 spec fn Crossing.effect_of(self, cause: Cause) -> F64 {
@@ -165,16 +146,21 @@ fn Crossing.step_across(self, length_index: Int, edit worst: Candidate) {
 
   proof @train.gap.lengths_grow(length_index, length_index)
   proof @train.gap.gives_back(0)
-  row = @entry(length_index)
-  @explore(row, 0, @train.last_step_at(row.gap_length), edit worst)
+  gap_length = @train.gap.length_at(length_index)
+  stepping = Stepping { train: @train, is_backward: @is_backward, gap_length }
+  steps = sweep.of_steps(@line, stepping, @spread)
+  if steps.worst_above(worst.effect, 0, @train.last_step_at(gap_length)) is some(found) {
+    worst = Candidate { cause: @stepped(found.index, gap_length), effect: found.effect }
+  }
+
   prove every other: Cause {
     if @tries(other, [])
         and other.step != placed_step
-        and (not @train.varies() or identical(other.gap_length, row.gap_length)) {
+        and (not @train.varies() or identical(other.gap_length, gap_length)) {
       not @effect_of(other) > worst.effect
     }
   } by {
-    prove not @at(row, other.step).effect > worst.effect
+    prove not steps.total_effect(other.step) > worst.effect
   }
 }
 
@@ -200,140 +186,78 @@ fn Crossing.place_each_axle(self, position: F64, peaks: [F64], edit worst: Candi
       }
     }
 
-    train = @train.measured_from(axle)
-    placing = Crossing { ..self, train }
-    prove every other: Cause {
-      if other.step == placed_step and other.axle == axle {
-        placing.agrees_with(self, other, peaks)
-      }
-    } by {
-      @measuring_changes_nothing(placing, other, peaks)
-    }
-
-    row = Cause { ..@entry(0), step: placed_step, axle, position }
-    placing.place_at_each_length(row, peaks, edit worst)
-    if axle <= @train.front_count { placing.stretch_to_each_peak(row, peaks, edit worst) }
+    placing = Placing(@train, @is_backward, axle, position)
+    @place_at_each_length(placing, peaks, edit worst)
+    if axle <= @train.front_count { @stretch_to_each_peak(placing, peaks, edit worst) }
   }
 }
 
-// Says that the cause is of this crossing and puts an axle on a peak, whatever its gap's length.
-spec fn Crossing.places(self, cause: Cause, peaks: [F64]) -> Bool {
-  cause.vehicle == @vehicle
-    and cause.is_backward == @is_backward
-    and cause.step == placed_step
-    and @is_row(cause)
-    and any peak in peaks { identical(peak, cause.position) }
+// Says that the placing is of this crossing's train, and has an axle on a peak.
+spec fn Crossing.places(self, placing: Placing, peaks: [F64]) -> Bool {
+  1 <= placing.axle <= @train.axles.size
+    and identical(placing, Placing(@train, @is_backward, placing.axle, placing.position))
+    and can_place_at(placing.position, @train.bridge_length)
+    and any peak in peaks { identical(peak, placing.position) }
 }
 
-fn Crossing.place_at_each_length(self, placed: Cause, peaks: [F64], edit worst: Candidate) {
-  proved require @places(placed, peaks)
+// Says that the cause is the placing's, at some length.
+spec fn Crossing.is_cause_of(self, cause: Cause, placing: Placing) -> Bool {
+  identical(cause, @placed(placing, cause.gap_length))
+}
+
+fn Crossing.place_at_each_length(self, placing: Placing, peaks: [F64], edit worst: Candidate) {
+  proved require @places(placing, peaks)
   claim every other: Cause {
-    if is_same_placing(other, placed)
+    if @is_cause_of(other, placing)
         and (not @train.varies() or @train.gap.is_tried(other.gap_length)) {
       not @effect_of(other) > worst.effect
     }
   }
 
   claim @updates(old worst, worst, peaks)
-  claim identical(worst, old worst) or is_same_placing(worst.cause, placed)
 
-  proof @train.needs_measuring_once(placed.axle)
-  proof @train.gap.has_few_steps_within(@train.gap.last)
-  prove every index in 0..@train.gap.last_index() + 1 {
-    @tries(@cause_at(placed, index), peaks)
+  gap = @train.gap
+  proof gap.has_few_steps_within(gap.last)
+  prove every index in 0..gap.last_index() + 1 {
+    @tries(@placed(placing, gap.length_at(index)), peaks)
   } by {
-    @train.gap.lengths_grow(index, index)
+    gap.lengths_grow(index, index)
   }
 
-  @explore(placed, 0, @train.gap.last_index(), edit worst)
-  prove not @at(placed, 0).effect > worst.effect
+  lengths = sweep.of_lengths(@line, placing, @spread)
+  if lengths.worst_above(worst.effect, 0, gap.last_index()) is some(found) {
+    worst = Candidate { cause: @placed(placing, gap.length_at(found.index)), effect: found.effect }
+  }
+
+  prove not lengths.total_effect(0) > worst.effect
 }
 
-spec fn is_same_placing(one: Cause, other: Cause) -> Bool {
-  identical(one, Cause { ..other, gap_length: one.gap_length })
-}
-
-// `placed` has an axle of the front part on a peak. This tries each of the rear part's on one too.
-fn Crossing.stretch_to_each_peak(self, placed: Cause, peaks: [F64], edit worst: Candidate) {
-  proved require @places(placed, peaks), placed.axle <= @train.front_count
+// The placed axle is in the front part. This tries each of the rear part's on a peak too.
+fn Crossing.stretch_to_each_peak(self, placing: Placing, peaks: [F64], edit worst: Candidate) {
+  proved require @places(placing, peaks), placing.axle <= @train.front_count
   claim every other: Cause {
-    if is_same_placing(other, placed) and @train.has(other) and is_stretched(@train, other, peaks) {
+    if @is_cause_of(other, placing) and @train.has(other) and is_stretched(@train, other, peaks) {
       not @effect_of(other) > worst.effect
     }
   }
 
   claim @updates(old worst, worst, peaks)
-  claim identical(worst, old worst) or is_same_placing(worst.cause, placed)
 
-  proof @train.needs_measuring_once(placed.axle)
-  for other in @train.parts().rear {
+  for other in placing.parts().rear {
     for peak in peaks {
-      cause = @train.stretched_to(placed, other, peak)
+      cause = @placed(placing, placing.length_to_put(other, peak))
       if not @train.has(cause) { continue }
 
-      prove identical(@train.stretched_to(cause, other, peak), cause)
-      found = @candidate(cause)
-      if found.effect > worst.effect { worst = found }
+      effect = placing.axle_effect(@line, cause.gap_length) + @spread
+      if effect > worst.effect { worst = Candidate { cause, effect } }
     }
   }
 
-  prove every other in @train.parts().rear {
+  prove every other in placing.parts().rear {
     every peak in peaks {
-      if @train.has(@train.stretched_to(placed, other, peak)) {
-        not @effect_of(@train.stretched_to(placed, other, peak)) > worst.effect
+      if @train.has(@placed(placing, placing.length_to_put(other, peak))) {
+        not @effect_of(@placed(placing, placing.length_to_put(other, peak))) > worst.effect
       }
     }
   }
 }
-
-fn Crossing.ceiling(self, row: Cause, first: Size, last: Size) -> F64 {
-  require first <= last
-  proved require @is_row(row)
-  claim every index in first..last + 1 { not @at(row, index).effect > result }
-
-  (start, end) = (@train.pose_of(@cause_at(row, first)), @train.pose_of(@cause_at(row, last)))
-  axles = @train.parts().axle_ceiling(@line, start, end)
-  prove every index in first..last + 1 { not @at(row, index).effect > axles + @spread } by {
-    @moves_one_way(row, first, index, last)
-    sums_keep_order(
-      @train.parts().axle_effect(@line, @train.pose_of(@cause_at(row, index))),
-      @spread,
-      axles,
-      @spread,
-    )
-  }
-
-  axles + @spread
-}
-
-// Updates `worst` with a row's causes from `first` to `last`. It recurses at most 31 deep.
-fn Crossing.explore(self, row: Cause, first: Size, last: Size, edit worst: Candidate) {
-  require first <= last
-  proved require @is_row(row)
-  claim every index in first..last + 1 { not @at(row, index).effect > worst.effect }
-  claim identical(worst, old worst)
-    or (worst.effect > (old worst).effect
-      and any index in first..last + 1 { identical(worst, @at(row, index)) })
-  decreases last - first
-
-  if first == last {
-    found = @at(row, first)
-    if found.effect > worst.effect { worst = found }
-    return
-  }
-
-  middle = (first + last) / 2
-  early = @ceiling(row, first, middle)
-  late = @ceiling(row, middle + 1, last)
-
-  // The likelier half goes first, since what it finds may rule out the other.
-  if late > early {
-    if not worst.rules_out(late) { @explore(row, middle + 1, last, edit worst) }
-    if not worst.rules_out(early) { @explore(row, first, middle, edit worst) }
-  } else {
-    if not worst.rules_out(early) { @explore(row, first, middle, edit worst) }
-    if not worst.rules_out(late) { @explore(row, middle + 1, last, edit worst) }
-  }
-}
-
-fn Candidate.rules_out(self, ceiling: F64) -> Bool { ceiling <= @effect }

@@ -7,11 +7,12 @@ import ./traffic { Traffic }
 fn stretched_causes(train: Train, crossing: Cause, peaks: [F64]) -> List<Cause> {
   var causes = List<Cause>()
   for axle in 1..=train.front_count {
-    measured = train.measured_from(axle)
     for position in peaks {
-      for other in measured.parts().rear {
-        placed = Cause { ..crossing, axle, position }
-        causes.append(peaks.map(peak => measured.stretched_to(placed, other, peak)))
+      placed = Cause { ..crossing, axle, position }
+      placing = train.placing_for(placed)
+      for other in placing.parts().rear {
+        lengths = peaks.map(peak => placing.length_to_put(other, peak))
+        causes.append(lengths.map(gap_length => Cause { ..placed, gap_length }))
       }
     }
   }

@@ -322,11 +322,10 @@ pub proof fn the_shortest_gap_changes_nothing(
   fixed.gap.gives_back(0)
   prove identical(train.gap.after(0) - train.gap.shortest, 0.0)
   prove identical(0.0 - (same.gap_length - train.gap.shortest), 0.0)
-  (free, held) = (train.measured_for(same), fixed.measured_for(cause))
-  prove identical(free.axles, held.axles)
-  stance = held.pose_of(cause).front
-  prove identical(free.pose_of(same).front.lag, 0.0)
-  axles.adds_in_two_parts(free.axles, free.front_count, free.axles.size, line, stance)
+  all = train.axles_for(same)
+  prove identical(all, fixed.axles_for(cause))
+  prove identical(train.pose_for(same).front.lag, 0.0)
+  axles.adds_in_two_parts(all, train.front_count, all.size, line, fixed.pose_for(cause).front)
 }
 
 pub proof fn a_freed_train_is_covered(
@@ -429,38 +428,38 @@ pub proof fn marking_a_vehicle_marks_its_train(
   claim marks(many, few)
 }
 
-proof fn a_marked_train_is_no_milder(line: Line, train: Train, marked: Train, pose: axles.Pose) {
-  require marks(marked, train)
-  claim is_at_most(train.parts().axle_effect(line, pose), marked.parts().axle_effect(line, pose))
+proof fn a_marked_train_is_tried_alike(peaks: [F64], train: Train, marked: Train, cause: Cause) {
+  require marks(marked, train), train.has(cause), search.is_tried_on(train, cause, peaks)
+  claim marked.has(cause) and search.is_tried_on(marked, cause, peaks)
+  claim axles.marks(marked.axles_for(cause), train.axles_for(cause))
+  claim identical(marked.pose_for(cause), train.pose_for(cause))
+}
 
-  count = train.front_count
+proof fn a_marked_train_is_no_milder(line: Line, train: Train, marked: Train, cause: Cause) {
+  require marks(marked, train), train.has(cause), marked.has(cause)
+  require axles.marks(marked.axles_for(cause), train.axles_for(cause))
+  require identical(marked.pose_for(cause), train.pose_for(cause))
+  claim is_at_most(train.effect_of(line, cause), marked.effect_of(line, cause))
+
+  (plain, floored, pose) = (train.axles_for(cause), marked.axles_for(cause), train.pose_for(cause))
+  split = train.front_count
   axles.marked_axles_add_no_less(
     0.0,
     0.0,
-    train.parts().front,
-    marked.parts().front,
-    count,
+    plain[..split],
+    floored[..split],
+    split,
     line,
     pose.front,
   )
   axles.marked_axles_add_no_less(
-    axles.with_first(0.0, train.parts().front, count, line, pose.front),
-    axles.with_first(0.0, marked.parts().front, count, line, pose.front),
-    train.parts().rear,
-    marked.parts().rear,
-    train.axles.size - count,
+    axles.with_first(0.0, plain[..split], split, line, pose.front),
+    axles.with_first(0.0, floored[..split], split, line, pose.front),
+    plain[split..],
+    floored[split..],
+    plain.size - split,
     line,
     pose.rear,
-  )
-}
-
-proof fn a_marked_train_is_tried_alike(peaks: [F64], train: Train, marked: Train, cause: Cause) {
-  require marks(marked, train), train.has(cause), search.is_tried_on(train, cause, peaks)
-  claim marked.has(cause) and search.is_tried_on(marked, cause, peaks)
-  claim marks(marked.measured_for(cause), train.measured_for(cause))
-  claim identical(
-    marked.measured_for(cause).pose_of(cause),
-    train.measured_for(cause).pose_of(cause),
   )
 }
 
@@ -484,13 +483,7 @@ pub proof fn a_marked_train_is_covered(
   claim not sense.is_worse(before.value, after.value)
 
   a_marked_train_is_tried_alike(peaks, train, marked, before.cause)
-  measured = train.measured_for(before.cause)
-  a_marked_train_is_no_milder(
-    line,
-    measured,
-    marked.measured_for(before.cause),
-    measured.pose_of(before.cause),
-  )
+  a_marked_train_is_no_milder(line, train, marked, before.cause)
   adding_keeps_order(
     train.effect_of(line, before.cause),
     marked.effect_of(line, before.cause),

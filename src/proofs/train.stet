@@ -2,53 +2,6 @@
 
 part of train
 
-// Says that `axles` are the train's own, with those in `start..end` measured from number `axle`.
-pub spec fn Train.has_measured(self, axles: [Axle], axle: Int, start: Int, end: Int) -> Bool {
-  axles.size == @axles.size and every i, one in axles {
-    identical(one.weight, @axles[i].weight)
-      and identical(one.floor, @axles[i].floor)
-      and (not start <= i < end or identical(one.offset, offset_from(@spacings, axle - 1, i)))
-  }
-}
-
-pub proof fn Train.needs_measuring_once(self, axle: Int) {
-  require @is_measured_from(axle)
-  claim identical(@measured_from(axle), self)
-}
-
-// The train whose offsets the cause's pose is in terms of.
-pub spec fn Train.measured_for(self, cause: Cause) -> Train {
-  is_placed = cause.step == placed_step and 1 <= cause.axle <= @axles.size
-  if is_placed { @measured_from(cause.axle) } else { self }
-}
-
-pub proof fn Train.steps_move_on(self, is_backward: Bool, early: Int, late: Int) {
-  require Int.min_value() <= early <= late <= Int.max_value()
-  claim @at_step(is_backward, early).trails(@at_step(is_backward, late))
-}
-
-pub proof fn Train.later_is_further_on(self, early: Cause, late: Cause) {
-  require 0 <= early.step <= late.step, identical(late, Cause { ..early, step: late.step })
-  require @gap.shortest <= early.gap_length <= @gap.last
-  claim @pose_of(early).front.trails(@pose_of(late).front)
-  claim @pose_of(early).rear.trails(@pose_of(late).rear)
-
-  steps = @gap.steps_within(@length_in(early))
-  @gap.more_steps_are_longer(steps, steps)
-  @steps_move_on(early.is_backward, early.step, late.step)
-  @steps_move_on(early.is_backward, early.step - steps, late.step - steps)
-}
-
-pub proof fn Train.longer_is_further_apart(self, short: Cause, long: Cause) {
-  require short.step == placed_step, @is_measured_from(short.axle), short.position.is_finite()
-  require identical(long, Cause { ..short, gap_length: long.gap_length })
-  require @gap.shortest <= short.gap_length <= long.gap_length <= @gap.last
-  claim @pose_of(short).front.trails(@pose_of(long).front)
-  claim @pose_of(long).rear.trails(@pose_of(short).rear)
-
-  prove 0.0 <= @length_in(short) - @gap.shortest <= @length_in(long) - @gap.shortest <= 1e40
-}
-
 proof fn the_gap_is_sound(vehicle: Vehicle, step_length: F64, bridge_length: F64) {
   require is_good_vehicle(vehicle), is_size(step_length), 0.0 <= bridge_length <= 1e40
   require crosses_in_time(vehicle, step_length, bridge_length)
@@ -214,10 +167,30 @@ proof fn later_is_further(early: Int, late: Int, step_length: F64, behind: F64, 
   claim traveled(late, step_length, ahead) >= traveled(early, step_length, behind)
 }
 
+// The axles that `effect_of` adds up for a cause.
+pub spec fn Train.axles_for(self, cause: Cause) -> [Axle] {
+  is_placed = cause.step == placed_step and 1 <= cause.axle <= @axles.size
+  if is_placed { @placing_for(cause).axles } else { @axles }
+}
+
+// The pose that it puts them in.
+pub spec fn Train.pose_for(self, cause: Cause) -> Pose {
+  require @has(cause)
+
+  if cause.step == placed_step {
+    @placing_for(cause).pose_at(@length_in(cause))
+  } else {
+    @stepping_for(cause).pose_at(cause.step)
+  }
+}
+
 // The effect of the first `count` axles, counting on from the front part into the rear one.
-spec fn Train.effect_of_first(self, count: Int, line: Line, pose: Pose) -> F64 {
-  front = with_first(0.0, @parts().front, min(count, @front_count), line, pose.front)
-  with_first(front, @parts().rear, count - @front_count, line, pose.rear)
+spec fn Train.effect_of_first(self, count: Int, line: Line, cause: Cause) -> F64 {
+  require @has(cause)
+
+  (axles, pose) = (@axles_for(cause), @pose_for(cause))
+  front = with_first(0.0, axles[..@front_count], min(count, @front_count), line, pose.front)
+  with_first(front, axles[@front_count..], count - @front_count, line, pose.rear)
 }
 
 pub proof fn Train.carries_its_vehicle(
@@ -229,11 +202,8 @@ pub proof fn Train.carries_its_vehicle(
 ) {
   require is_train_of(self, vehicle, @step_length, @bridge_length)
   require @has(cause), 0 <= count <= @axles.size
-
-  spec measured = @measured_for(cause)
-
   claim identical(
-    measured.effect_of_first(count, line, measured.pose_of(cause)),
+    @effect_of_first(count, line, cause),
     effect_of_axles(line, vehicle, vehicle.offsets(), count, cause, @step_length, @bridge_length),
   )
 
@@ -244,19 +214,14 @@ pub proof fn Train.carries_its_vehicle(
   @stands_as_its_vehicle(vehicle, cause, count - 1)
 }
 
-spec fn Train.position_of(self, index: Int, pose: Pose) -> F64 {
-  axle = @axles.get(index) else return 0.0
-  if index < @front_count { pose.front.position_of(axle) } else { pose.rear.position_of(axle) }
-}
-
 proof fn Train.stands_as_its_vehicle(self, vehicle: Vehicle, cause: Cause, index: Int) {
   require is_train_of(self, vehicle, @step_length, @bridge_length)
   require @has(cause), 0 <= index < @axles.size
 
-  spec measured = @measured_for(cause)
+  spec stance = if index < @front_count { @pose_for(cause).front } else { @pose_for(cause).rear }
 
   claim identical(
-    measured.position_of(index, measured.pose_of(cause)),
+    stance.position_of(@axles_for(cause)[index]),
     axle_position(vehicle, vehicle.offsets(), index, cause, @step_length, @bridge_length),
   )
 
