@@ -22,12 +22,12 @@ pub data Range { minimum: Loading, maximum: Loading }
 pub fn loading_of(line: Line, sense: Sense, fleet: Fleet, cause: Cause) -> Loading {
   require fleet.has(cause)
   claim identical(result.cause, cause)
-  claim identical(result.value, sense.orient(search.effect_of(line, fleet, cause)))
+  claim identical(result.value, sense.orient(search.total_effect(line, fleet, cause)))
   claim not sense.is_worse(result.from_axles, result.value)
   claim not sense.is_worse(0.0, result.from_spread)
 
   train = fleet.trains[cause.vehicle]
-  axles = train.effect_of(line, cause)
+  axles = train.axle_effect(line, cause)
   spread = train.spread_load * line.positive_area()
   prove not spread < 0.0
   prove not axles > axles + spread
@@ -73,7 +73,7 @@ pub spec fn is_worst_on(
     and identical(loading_of(line, sense, fleet, found.cause), found)
     and every other: Cause {
       if search.is_tried(other, fleet, peaks) {
-        not sense.is_worse(sense.orient(search.effect_of(line, fleet, other)), found.value)
+        not sense.is_worse(sense.orient(search.total_effect(line, fleet, other)), found.value)
       }
     }
 }
@@ -106,12 +106,12 @@ fn worst_on(line: Line, peaks: [F64], sense: Sense, fleet: Fleet) -> Loading {
   found = loading_of(line, sense, fleet, cause)
   prove every other: Cause {
     if search.is_tried(other, fleet, peaks) {
-      not sense.is_worse(sense.orient(search.effect_of(line, fleet, other)), found.value)
+      not sense.is_worse(sense.orient(search.total_effect(line, fleet, other)), found.value)
     }
   } by {
     sense.orienting_keeps_order(
-      search.effect_of(line, fleet, other),
-      search.effect_of(line, fleet, cause),
+      search.total_effect(line, fleet, other),
+      search.total_effect(line, fleet, cause),
     )
   }
 

@@ -12,7 +12,7 @@ fn fleet_of(vehicles: [Vehicle], step_length: F64) -> Fleet {
 }
 
 fn effect_at(train: Train, line: Line, is_backward: Bool, step: Int) -> F64 {
-  train.effect_of(line, Cause { vehicle: 0, is_backward, step })
+  train.axle_effect(line, Cause { vehicle: 0, is_backward, step })
 }
 
 test "a vehicle enters front first from either end, and is gone by its last step" {

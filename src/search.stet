@@ -3,8 +3,10 @@
 // A vehicle's whole steps are swept, and each axle is then placed right on each of the line's
 // peaks, which counts as a further step. If a gap varies, both are done at each of its lengths.
 // It's also stretched to put an axle of each part on a peak.
+//
+// An `axle_effect` never counts the spread load, and a `total_effect` always does.
 
-part lengths, proofs/search
+part pairs, proofs/pairs
 
 import ./axles { Pose, a_higher_sum_stays_higher, with_first }
 import ./fleet { Fleet }
@@ -16,6 +18,7 @@ import ./sweep
 import ./traffic { Cause, placed_step }
 import ./train { Train }
 
+// A cause, and its total effect.
 data Candidate { cause: Cause, effect: F64 }
 
 fn Candidate.rules_out(self, ceiling: F64) -> Bool { ceiling <= @effect }
@@ -23,11 +26,10 @@ fn Candidate.rules_out(self, ceiling: F64) -> Bool { ceiling <= @effect }
 // One vehicle's trip in one direction. `spread` is the effect of its spread load.
 data Crossing { line: read Line, train: read Train, vehicle: Int, is_backward: Bool, spread: F64 }
 
-// The effect of a vehicle's axles and its spread load together.
-pub spec fn effect_of(line: Line, fleet: Fleet, cause: Cause) -> F64 {
+pub spec fn total_effect(line: Line, fleet: Fleet, cause: Cause) -> F64 {
   if not fleet.has(cause) { return 0.0 }
   train = fleet.trains[cause.vehicle]
-  train.effect_of(line, cause) + train.spread_load * line.positive_area()
+  train.axle_effect(line, cause) + train.spread_load * line.positive_area()
 }
 
 pub spec fn is_tried(cause: Cause, fleet: Fleet, peaks: [F64]) -> Bool {
@@ -59,7 +61,7 @@ pub fn worst_cause(line: Line, peaks: [F64], fleet: Fleet) -> Cause {
   claim is_tried(result, fleet, peaks)
   claim every other: Cause {
     if is_tried(other, fleet, peaks) {
-      not effect_of(line, fleet, other) > effect_of(line, fleet, result)
+      not total_effect(line, fleet, other) > total_effect(line, fleet, result)
     }
   }
 
@@ -67,13 +69,17 @@ pub fn worst_cause(line: Line, peaks: [F64], fleet: Fleet) -> Cause {
   first = crossing_of(line, area, fleet, 0, false)
   proof first.train.gap.gives_back(0)
   entry = first.stepped(0, first.train.gap.length_at(0))
-  var worst = Candidate { cause: entry, effect: first.train.effect_of(line, entry) + first.spread }
+  var worst = Candidate {
+    cause: entry,
+    effect: first.train.axle_effect(line, entry) + first.spread,
+  }
+
   for vehicle in 0..fleet.trains.size {
     invariant is_tried(worst.cause, fleet, peaks)
-      and identical(worst.effect, effect_of(line, fleet, worst.cause))
+      and identical(worst.effect, total_effect(line, fleet, worst.cause))
     invariant every other: Cause {
       if is_tried(other, fleet, peaks) and other.vehicle < vehicle {
-        not effect_of(line, fleet, other) > worst.effect
+        not total_effect(line, fleet, other) > worst.effect
       }
     }
 
@@ -97,8 +103,8 @@ fn Crossing.placed(self, placing: Placing, gap_length: F64) -> Cause {
   Cause { ..@stepped(placed_step, gap_length), axle: placing.axle, position: placing.position }
 }
 
-spec fn Crossing.effect_of(self, cause: Cause) -> F64 {
-  if @train.has(cause) { @train.effect_of(@line, cause) + @spread } else { 0.0 }
+spec fn Crossing.total_effect(self, cause: Cause) -> F64 {
+  if @train.has(cause) { @train.axle_effect(@line, cause) + @spread } else { 0.0 }
 }
 
 spec fn Crossing.tries(self, cause: Cause, peaks: [F64]) -> Bool {
@@ -113,7 +119,7 @@ spec fn Crossing.updates(self, before: Candidate, after: Candidate, peaks: [F64]
   identical(after, before)
     or (after.effect > before.effect
       and @tries(after.cause, peaks)
-      and identical(after.effect, @effect_of(after.cause)))
+      and identical(after.effect, @total_effect(after.cause)))
 }
 
 // Updates `worst` with the whole steps, and then with each axle on each peak. The steps at a
@@ -121,7 +127,7 @@ spec fn Crossing.updates(self, before: Candidate, after: Candidate, peaks: [F64]
 fn Crossing.search(self, peaks: [F64], edit worst: Candidate) {
   proved require every peak in peaks { can_place_at(peak, @train.bridge_length) }
   claim every other: Cause {
-    if @tries(other, peaks) { not @effect_of(other) > worst.effect }
+    if @tries(other, peaks) { not @total_effect(other) > worst.effect }
   }
 
   claim @updates(old worst, worst, peaks)
@@ -133,7 +139,9 @@ fn Crossing.search(self, peaks: [F64], edit worst: Candidate) {
   @step_across(@train.gap.last_index(), edit worst)
   @step_across_at_each_length(edit worst)
   prove every other: Cause {
-    if @tries(other, peaks) and other.step != placed_step { not @effect_of(other) > worst.effect }
+    if @tries(other, peaks) and other.step != placed_step {
+      not @total_effect(other) > worst.effect
+    }
   } by {
     @every_step_is_covered(other, worst.effect)
   }
@@ -157,7 +165,7 @@ fn Crossing.step_across(self, length_index: Int, edit worst: Candidate) {
     if @tries(other, [])
         and other.step != placed_step
         and (not @train.varies() or identical(other.gap_length, gap_length)) {
-      not @effect_of(other) > worst.effect
+      not @total_effect(other) > worst.effect
     }
   } by {
     prove not steps.total_effect(other.step) > worst.effect
@@ -169,7 +177,7 @@ fn Crossing.place_each_axle(self, position: F64, peaks: [F64], edit worst: Candi
   proved require any peak in peaks { identical(peak, position) }
   claim every other: Cause {
     if @tries(other, peaks) and other.step == placed_step and identical(other.position, position) {
-      not @effect_of(other) > worst.effect
+      not @total_effect(other) > worst.effect
     }
   }
 
@@ -182,7 +190,7 @@ fn Crossing.place_each_axle(self, position: F64, peaks: [F64], edit worst: Candi
           and other.step == placed_step
           and identical(other.position, position)
           and other.axle < axle {
-        not @effect_of(other) > worst.effect
+        not @total_effect(other) > worst.effect
       }
     }
 
@@ -210,7 +218,7 @@ fn Crossing.place_at_each_length(self, placing: Placing, peaks: [F64], edit wors
   claim every other: Cause {
     if @is_cause_of(other, placing)
         and (not @train.varies() or @train.gap.is_tried(other.gap_length)) {
-      not @effect_of(other) > worst.effect
+      not @total_effect(other) > worst.effect
     }
   }
 
@@ -237,7 +245,7 @@ fn Crossing.stretch_to_each_peak(self, placing: Placing, peaks: [F64], edit wors
   proved require @places(placing, peaks), placing.axle <= @train.front_count
   claim every other: Cause {
     if @is_cause_of(other, placing) and @train.has(other) and is_stretched(@train, other, peaks) {
-      not @effect_of(other) > worst.effect
+      not @total_effect(other) > worst.effect
     }
   }
 
@@ -256,7 +264,7 @@ fn Crossing.stretch_to_each_peak(self, placing: Placing, peaks: [F64], edit wors
   prove every other in placing.parts().rear {
     every peak in peaks {
       if @train.has(@placed(placing, placing.length_to_put(other, peak))) {
-        not @effect_of(@placed(placing, placing.length_to_put(other, peak))) > worst.effect
+        not @total_effect(@placed(placing, placing.length_to_put(other, peak))) > worst.effect
       }
     }
   }

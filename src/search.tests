@@ -41,7 +41,7 @@ fn worst_of_every_step(line: Line, peaks: [F64], fleet: Fleet) -> Cause {
         stretched_causes(train, Cause { vehicle, is_backward, step: placed_step }, peaks)
       )
       for cause in causes {
-        effect = train.effect_of(line, cause) + spread
+        effect = train.axle_effect(line, cause) + spread
         if effect > highest { (worst, highest) = (cause, effect) }
       }
     }

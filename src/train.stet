@@ -115,7 +115,7 @@ pub fn Train.parts(self) -> Parts {
 }
 
 // Returns the effect of the axles, standing where the cause says.
-pub fn Train.effect_of(self, line: Line, cause: Cause) -> F64 {
+pub fn Train.axle_effect(self, line: Line, cause: Cause) -> F64 {
   proved require @has(cause)
 
   if cause.step == placed_step {

@@ -82,8 +82,13 @@ pub proof fn the_last_step_reaches_zero(
     line, vehicle, train.axles.size, last, train.step_length, train.bridge_length,
   )
   spread = train.spread_load * line.positive_area()
-  prove not sense.is_worse(sense.orient(search.effect_of(line, fleet, last)), found.value)
-  beats_spread_alone(sense, train.effect_of(line, found.cause), train.effect_of(line, last), spread)
+  prove not sense.is_worse(sense.orient(search.total_effect(line, fleet, last)), found.value)
+  beats_spread_alone(
+    sense,
+    train.axle_effect(line, found.cause),
+    train.axle_effect(line, last),
+    spread,
+  )
 }
 
 proof fn adds_nothing(vehicle: Vehicle, sum: F64, weight: F64, height: F64) {
@@ -316,7 +321,7 @@ pub proof fn the_shortest_gap_changes_nothing(
   spec same = Cause { ..cause, gap_length: train.gap.length_at(0) }
 
   claim train.has(same) and search.is_tried_on(train, same, peaks)
-  claim identical(train.effect_of(line, same), fixed.effect_of(line, cause))
+  claim identical(train.axle_effect(line, same), fixed.axle_effect(line, cause))
 
   train.gap.gives_back(0)
   fixed.gap.gives_back(0)
@@ -439,7 +444,7 @@ proof fn a_marked_train_is_no_milder(line: Line, train: Train, marked: Train, ca
   require marks(marked, train), train.has(cause), marked.has(cause)
   require axles.marks(marked.axles_for(cause), train.axles_for(cause))
   require identical(marked.pose_for(cause), train.pose_for(cause))
-  claim is_at_most(train.effect_of(line, cause), marked.effect_of(line, cause))
+  claim is_at_most(train.axle_effect(line, cause), marked.axle_effect(line, cause))
 
   (plain, floored, pose) = (train.axles_for(cause), marked.axles_for(cause), train.pose_for(cause))
   split = train.front_count
@@ -485,14 +490,14 @@ pub proof fn a_marked_train_is_covered(
   a_marked_train_is_tried_alike(peaks, train, marked, before.cause)
   a_marked_train_is_no_milder(line, train, marked, before.cause)
   adding_keeps_order(
-    train.effect_of(line, before.cause),
-    marked.effect_of(line, before.cause),
+    train.axle_effect(line, before.cause),
+    marked.axle_effect(line, before.cause),
     train.spread_load * line.positive_area(),
   )
   a_milder_effect_is_no_worse(
     sense,
-    search.effect_of(line, few, before.cause),
-    search.effect_of(line, many, before.cause),
+    search.total_effect(line, few, before.cause),
+    search.total_effect(line, many, before.cause),
     after.value,
   )
 }

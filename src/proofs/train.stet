@@ -167,7 +167,7 @@ proof fn later_is_further(early: Int, late: Int, step_length: F64, behind: F64, 
   claim traveled(late, step_length, ahead) >= traveled(early, step_length, behind)
 }
 
-// The axles that `effect_of` adds up for a cause.
+// The axles that `axle_effect` adds up for a cause.
 pub spec fn Train.axles_for(self, cause: Cause) -> [Axle] {
   is_placed = cause.step == placed_step and 1 <= cause.axle <= @axles.size
   if is_placed { @placing_for(cause).axles } else { @axles }

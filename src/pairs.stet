@@ -1,4 +1,4 @@
-// Searches every step at every whole length of a varying gap.
+// Searches pairs of steps, which covers every step at every whole length of a varying gap.
 //
 // At a whole length both parts of the train stand at steps of their own, and the rear one is as
 // many steps behind as the gap has grown. So this looks for the worst pair of steps, by halving
@@ -97,7 +97,7 @@ fn Crossing.pose_at(self, pair: Pair) -> Pose {
   }
 }
 
-fn Crossing.effect_at(self, pair: Pair) -> F64 {
+fn Crossing.total_effect_at(self, pair: Pair) -> F64 {
   @train.parts().axle_effect(@line, @pose_at(pair)) + @spread
 }
 
@@ -108,7 +108,7 @@ fn Crossing.block_ceiling(self, block: Block) -> F64 {
   end = @pose_at(Pair { front: block.front.last, rear: block.rear.last })
   axles = @train.parts().axle_ceiling(@line, start, end)
   prove every pair: Pair {
-    if block.has(pair) { not @effect_at(pair) > axles + @spread }
+    if block.has(pair) { not @total_effect_at(pair) > axles + @spread }
   } by {
     @stays_between(block, pair)
     sums_keep_order(@train.parts().axle_effect(@line, @pose_at(pair)), @spread, axles, @spread)
@@ -122,16 +122,16 @@ fn Crossing.worst_front_step(self, run: Run) -> Int {
   proved require run.first >= 0
   claim run.first <= result <= run.last
   claim every step in run.first..run.last + 1 {
-    is_at_most(@front_effect(step), @front_effect(result))
+    is_at_most(@front_part_effect(step), @front_part_effect(result))
   }
 
   front = sweep.of_front_steps(@line, @train, @is_backward)
   step = front.worst_above(-F64.infinity(), run.first, run.last)?.index else run.first
   prove every other in run.first..run.last + 1 {
-    is_at_most(@front_effect(other), @front_effect(step))
+    is_at_most(@front_part_effect(other), @front_part_effect(step))
   } by {
-    prove identical(front.total_effect(other), @front_effect(other) + 0.0)
-    prove identical(front.total_effect(step), @front_effect(step) + 0.0)
+    prove identical(front.total_effect(other), @front_part_effect(other) + 0.0)
+    prove identical(front.total_effect(step), @front_part_effect(step) + 0.0)
   }
 
   step
@@ -148,7 +148,7 @@ fn Crossing.explore_block(self, block: Block, edit worst: Candidate) {
     pair = Pair { front: block.front.first, rear: block.rear.first }
     proof @a_pair_is_a_cause(pair)
     cause = @cause_of(pair)
-    effect = @effect_at(pair)
+    effect = @total_effect_at(pair)
     if effect > worst.effect { worst = Candidate { cause, effect } }
     return
   }

@@ -41,7 +41,8 @@ spec fn Crossing.holds(self, block: Block) -> Bool {
     and block.rear.last <= @train.last_step
 }
 
-spec fn Crossing.front_effect(self, step: Int) -> F64 {
+// The effect of just the axles that are ahead of the gap.
+spec fn Crossing.front_part_effect(self, step: Int) -> F64 {
   with_first(
     0.0,
     @train.parts().front,
@@ -58,7 +59,7 @@ proof fn Crossing.a_pair_is_a_cause(self, pair: Pair) {
   spec cause = @cause_of(pair)
 
   claim @tries(cause, [])
-  claim identical(@effect_of(cause), @effect_at(pair))
+  claim identical(@total_effect(cause), @total_effect_at(pair))
 
   @train.gap.gives_back(pair.front - pair.rear)
 }
@@ -66,31 +67,31 @@ proof fn Crossing.a_pair_is_a_cause(self, pair: Pair) {
 // Says that no pair in the block is worse than `limit`.
 spec fn Crossing.covers(self, block: Block, limit: F64) -> Bool {
   every pair: Pair {
-    if block.has(pair) { not @effect_at(pair) > limit }
+    if block.has(pair) { not @total_effect_at(pair) > limit }
   }
 }
 
 proof fn Crossing.the_worst_front_covers(self, block: Block, step: Int, limit: F64) {
   require block.is_full(), block.front.first <= step <= block.front.last
   require every other in block.front.first..block.front.last + 1 {
-    is_at_most(@front_effect(other), @front_effect(step))
+    is_at_most(@front_part_effect(other), @front_part_effect(step))
   }
 
   require @covers(Block { ..block, front: Run { first: step, last: step } }, limit)
   claim @covers(block, limit)
 
   prove every pair: Pair {
-    if block.has(pair) { not @effect_at(pair) > limit }
+    if block.has(pair) { not @total_effect_at(pair) > limit }
   } by {
     @a_worse_front_is_worse(pair, step)
   }
 }
 
 proof fn Crossing.a_worse_front_is_worse(self, pair: Pair, step: Int) {
-  require is_at_most(@front_effect(pair.front), @front_effect(step))
-  claim is_at_most(@effect_at(pair), @effect_at(Pair { ..pair, front: step }))
+  require is_at_most(@front_part_effect(pair.front), @front_part_effect(step))
+  claim is_at_most(@total_effect_at(pair), @total_effect_at(Pair { ..pair, front: step }))
 
-  (mild, worse) = (@front_effect(pair.front), @front_effect(step))
+  (mild, worse) = (@front_part_effect(pair.front), @front_part_effect(step))
   (rear, stance) = (@train.parts().rear, stance_at(@train, @is_backward, pair.rear))
   a_higher_sum_stays_higher(mild, worse, rear, rear.size, @line, stance)
   adding_keeps_order(
@@ -104,11 +105,11 @@ proof fn Crossing.a_worse_front_is_worse(self, pair: Pair, step: Int) {
 proof fn Crossing.every_step_is_covered(self, cause: Cause, limit: F64) {
   require @train.varies(), @tries(cause, []), cause.step != placed_step
   require @covers_steps(@train.gap.last_index(), limit), @covers(@all_pairs(), limit)
-  claim not @effect_of(cause) > limit
+  claim not @total_effect(cause) > limit
 
   gap = @train.gap
   prove every index in 0..gap.last_index() + 1 {
-    if identical(cause.gap_length, gap.length_at(index)) { not @effect_of(cause) > limit }
+    if identical(cause.gap_length, gap.length_at(index)) { not @total_effect(cause) > limit }
   } by {
     @a_step_is_covered(cause, index, limit)
   }
@@ -119,7 +120,7 @@ proof fn Crossing.a_step_is_covered(self, cause: Cause, index: Int, limit: F64) 
   require @covers_steps(@train.gap.last_index(), limit), @covers(@all_pairs(), limit)
   require 0 <= index <= @train.gap.last_index()
   require identical(cause.gap_length, @train.gap.length_at(index))
-  claim not @effect_of(cause) > limit
+  claim not @total_effect(cause) > limit
 
   if index == @train.gap.last_index() { return }
   @train.gap.gives_back(index)
@@ -135,7 +136,7 @@ spec fn Crossing.covers_steps(self, length_index: Int, limit: F64) -> Bool {
         and other.step != placed_step
         and (not @train.varies()
           or identical(other.gap_length, @train.gap.length_at(length_index))) {
-      not @effect_of(other) > limit
+      not @total_effect(other) > limit
     }
   }
 }
