@@ -8,6 +8,8 @@ import ./src/extremes { Loading, Range, is_range }
 import ./src/fleet { Fleet }
 import ./src/influence { Effect, Sense, Station }
 import ./src/problem { Problem }
+import ./src/proofs/positions { a_placed_axle_stays_put }
+import ./src/proofs/relief { marked_axles_never_help }
 import ./src/refusals { bridge_has, is_good_bridge, is_good_job, is_good_station, job_has }
 import ./src/steps { is_in_range, is_loading_of, is_real, is_right_on }
 import ./src/traffic { Cause, Traffic }
@@ -130,8 +132,8 @@ export fn replay(
   line = influence.line_for(beam, station, effect, sense)
   spec vehicle = traffic.vehicles[cause.vehicle]
   proof fleet.trains[cause.vehicle].carries_its_vehicle(vehicle, line, cause, vehicle.weights.size)
-  proof steps.a_placed_axle_stays_put(fleet.trains[cause.vehicle], vehicle, cause)
-  proof steps.marked_axles_never_help(line, sense, vehicle, cause, traffic.step_length, beam.length)
+  proof a_placed_axle_stays_put(fleet.trains[cause.vehicle], vehicle, cause)
+  proof marked_axles_never_help(line, sense, vehicle, cause, traffic.step_length, beam.length)
   extremes.loading_of(line, sense, fleet, cause)
 }
 

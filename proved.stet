@@ -1,15 +1,28 @@
-// The rules that relate several calls. Each function here makes the calls that a C program would,
-// and its claim is proved for every input. None is part of the library.
+// The promises in README.md that aren't claims on the exports. Nothing calls these, and none is
+// part of the library, but each is proved for every input.
+//
+// First come the rules that relate several calls. Each of those makes the calls that a C program
+// would. The lemmas at the end say that the claims' own terms mean what README.md says they do.
 
 import ./girder
 import ./src/beam { Beam }
-import ./src/bridge { Bridge, length_of }
+import ./src/bridge { Bridge, Span, distance_over, joints_are_in_order, length_of }
+import ./src/distance { is_past }
 import ./src/extremes { Loading, Range, is_extreme }
 import ./src/fleet { Fleet }
 import ./src/influence { Effect, Sense, Station }
+import ./src/line { Line }
+import ./src/proofs/leaving
+import ./src/proofs/positions { is_beyond_the_margin, lands_near, stretches_as_wanted }
+import ./src/proofs/tried
+import ./src/proofs/widening
+import ./src/refusals { is_good_vehicle }
 import ./src/search
-import ./src/steps
-import ./src/traffic { Cause, Traffic }
+import ./src/steps {
+  axle_position, distance_between, is_by_the_bridge, is_in_range, is_just_off_a_tip, offset_from,
+  reaches,
+}
+import ./src/traffic { Cause, Traffic, Vehicle }
 
 // One of the four extremes at `stations[index]`.
 pub data Question { bridge: Bridge, stations: [Station], index: Size, effect: Effect, sense: Sense }
@@ -73,8 +86,8 @@ pub fn no_step_is_worse(
   spec station = question.stations[question.index]
   spec peaks = influence.peaks_for(beam, station)
   prove is_extreme(beam, fleet, station, question.effect, question.sense, extreme)
-  proof steps.each_peak_is_tried(question.bridge, beam, station)
-  proof steps.a_tried_cause_is_tried(
+  proof tried.each_peak_is_tried(question.bridge, beam, station)
+  proof tried.a_tried_cause_is_tried(
     traffic,
     cause,
     question.bridge,
@@ -114,7 +127,7 @@ pub fn every_range_includes_zero(
   spec fleet = Fleet(traffic, beam.length)
   spec station = question.stations[question.index]
   prove is_extreme(beam, fleet, station, question.effect, question.sense, extreme)
-  proof steps.the_last_step_reaches_zero(
+  proof leaving.the_last_step_reaches_zero(
     influence.line_for(beam, station, question.effect, question.sense),
     influence.peaks_for(beam, station),
     question.sense,
@@ -154,7 +167,7 @@ pub fn more_vehicles_never_narrow_the_range(
     identical(more.vehicles[i], fewer.vehicles[before.cause.vehicle])
   }
 
-  proof extremes.a_shared_train_is_covered(
+  proof widening.a_shared_train_is_covered(
     influence.line_for(beam, station, question.effect, question.sense),
     influence.peaks_for(beam, station),
     question.sense,
@@ -194,7 +207,7 @@ pub fn a_varying_gap_never_narrows_the_range(
   spec i = before.cause.vehicle
 
   // That vehicle's two trains differ only in their gap.
-  proof steps.fixing_a_gap_fixes_the_train(
+  proof widening.fixing_a_gap_fixes_the_train(
     fixed.vehicles[i],
     varying.vehicles[i],
     fixed.step_length,
@@ -202,7 +215,7 @@ pub fn a_varying_gap_never_narrows_the_range(
     few.trains[i],
     many.trains[i],
   )
-  proof steps.a_freed_train_is_covered(
+  proof widening.a_freed_train_is_covered(
     influence.line_for(beam, station, question.effect, question.sense),
     influence.peaks_for(beam, station),
     question.sense,
@@ -265,7 +278,7 @@ pub fn marking_never_narrows_the_range(
   spec i = before.cause.vehicle
 
   // That vehicle's two trains differ only in their axles' floors.
-  proof steps.marking_a_vehicle_marks_its_train(
+  proof widening.marking_a_vehicle_marks_its_train(
     traffic.vehicles[i],
     marked.vehicles[i],
     traffic.step_length,
@@ -273,7 +286,7 @@ pub fn marking_never_narrows_the_range(
     few.trains[i],
     many.trains[i],
   )
-  proof steps.a_marked_train_is_covered(
+  proof widening.a_marked_train_is_covered(
     influence.line_for(beam, station, question.effect, question.sense),
     influence.peaks_for(beam, station),
     question.sense,
@@ -283,4 +296,83 @@ pub fn marking_never_narrows_the_range(
     after,
   )
   proof_only(not question.sense.is_worse(before.value, after.value))
+}
+
+// `is_just_off_a_tip` only gives a position, so this says that an axle there has no effect.
+pub proof fn just_off_a_tip_adds_nothing(line: Line, position: F64, bridge: Bridge) {
+  spec length = length_of(bridge.spans, bridge.spans.size)
+
+  require 1e-30 <= length <= 1e40, line.is_zero_outside(length), is_just_off_a_tip(position, bridge)
+
+  claim line.at(position) == 0.0
+
+  is_beyond_the_margin(length)
+}
+
+// `length_of` shares its addition with the code, so this says that it really adds up the spans.
+pub proof fn each_span_adds_its_length(spans: [Span], count: Int) {
+  require 0 < count <= spans.size, every span in spans { 0.0 < span.length <= 1e30 }
+  require length_of(spans, count) <= 1e40
+  claim is_past(length_of(spans, count), length_of(spans, count - 1), spans[count - 1].length)
+  claim distance_over(spans, count).is_close()
+  decreases count
+
+  joints_are_in_order(spans, count - 1, count)
+  if count > 1 { each_span_adds_its_length(spans, count - 1) }
+  distance_over(spans, count - 1).moves_on(spans[count - 1].length)
+}
+
+// `distance_between` shares its addition with the code, so this says that it really adds up the
+// spacings. What rounding can do depends on how far the axle is from the placed one, and no more.
+pub proof fn each_spacing_adds_its_length(spacings: [F64], placed: Int, index: Int) {
+  require 0 <= placed <= spacings.size, 0 <= index <= spacings.size, index != placed
+  require every spacing in spacings { 0.0 <= spacing <= 1e30 }
+
+  spec nearer = if index > placed { index - 1 } else { index + 1 }
+  spec start = distance_between(spacings, placed, nearer)
+  spec end = distance_between(spacings, placed, index)
+
+  require end.value <= 1e40
+
+  claim is_past(end.value, start.value, spacings[min(index, nearer)]) and end.is_close()
+
+  decreases (index - placed).abs()
+
+  if nearer != placed { each_spacing_adds_its_length(spacings, placed, nearer) }
+  start.moves_on(spacings[min(index, nearer)])
+}
+
+// `reaches` shares its formula with the code, so this says that the second axle gets there, closely
+// enough to count as right on it. How long the rest of the vehicle is doesn't matter.
+pub proof fn a_stretched_gap_reaches(
+  vehicle: Vehicle,
+  cause: Cause,
+  index: Int,
+  target: F64,
+  step_length: F64,
+  bridge_length: F64,
+) {
+  require is_good_vehicle(vehicle), reaches(vehicle, cause, index, target)
+  require 1e-30 <= bridge_length <= 1e40
+  require is_by_the_bridge(cause.position, bridge_length), is_by_the_bridge(target, bridge_length)
+  require is_in_range(vehicle, cause.gap_length), cause.gap_length <= 2.0 * bridge_length
+
+  spec offsets = vehicle.offsets()
+  spec ahead = 0.0 - offset_from(vehicle.spacings, cause.axle - 1, index)
+
+  require ahead.abs() <= 2.0 * bridge_length
+
+  claim (axle_position(vehicle, offsets, index, cause, step_length, bridge_length) - target).abs()
+    <= 1e-13 * bridge_length
+
+  shortest = vehicle.spacings[vehicle.varying_gap - 1]
+  wanted = if cause.is_backward { cause.position - target } else { target - cause.position }
+  stretches_as_wanted(shortest, ahead, wanted, bridge_length)
+  lands_near(
+    cause.is_backward,
+    cause.position,
+    target,
+    ahead - (cause.gap_length - shortest),
+    bridge_length,
+  )
 }

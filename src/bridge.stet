@@ -2,7 +2,7 @@
 
 part proofs/bridge
 
-import ./distance { Distance, is_past }
+import ./distance { Distance }
 import ./problem { Problem, is_magnitude, resolution }
 import ./refusals { bridge_has, is_good_bridge }
 

@@ -127,22 +127,3 @@ pub fn range_at(beam: Beam, fleet: Fleet, station: Station, effect: Effect) -> R
     maximum: extreme(beam, fleet, station, effect, :maximum),
   }
 }
-
-pub proof fn a_shared_train_is_covered(
-  line: Line,
-  peaks: [F64],
-  sense: Sense,
-  few: Fleet,
-  before: Loading,
-  many: Fleet,
-  after: Loading,
-) {
-  require is_worst_on(line, peaks, sense, few, before), is_worst_on(line, peaks, sense, many, after)
-  require any train in many.trains { identical(train, few.trains[before.cause.vehicle]) }
-  claim not sense.is_worse(before.value, after.value)
-
-  vehicle =
-    many.trains.find_where(train => identical(train, few.trains[before.cause.vehicle])) else return
-  same = Cause { ..before.cause, vehicle }
-  prove search.is_tried(same, many, peaks)
-}

@@ -1,20 +1,15 @@
 // Says what a step means, in terms of the caller's own vehicle. Only claims use this.
+//
+// The margins are written out here. They mustn't share the code's constants, or one slip would
+// change both.
 
-part proofs/steps
-
-import ./axles
-import ./beam { Beam }
 import ./bridge { Bridge, length_of }
-import ./distance { Distance, is_past }
-import ./extremes { Loading, is_worst_on }
-import ./fleet { Fleet }
+import ./distance { Distance }
+import ./extremes { Loading }
 import ./influence { Sense, Station }
 import ./line { Line }
-import ./refusals { crosses_in_time, is_good_vehicle, is_size }
-import ./rounding { adding_keeps_order, is_at_most }
-import ./search
 import ./traffic { Cause, Traffic, Vehicle, placed_step }
-import ./train { Train, parts_fit_the_whole, train_of }
+import ./train { Train }
 
 // How far an axle is past the end where its vehicle entered.
 pub spec fn traveled(step: Int, step_length: F64, offset: F64) -> F64 {
@@ -55,7 +50,7 @@ pub spec fn is_in_range(vehicle: Vehicle, length: F64) -> Bool {
 }
 
 // Says that the position is on the bridge, or up to a billionth of its length off either end.
-spec fn is_by_the_bridge(position: F64, bridge_length: F64) -> Bool {
+pub spec fn is_by_the_bridge(position: F64, bridge_length: F64) -> Bool {
   -(1e-9 * bridge_length) <= position <= bridge_length + 1e-9 * bridge_length
 }
 
