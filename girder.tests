@@ -1,6 +1,6 @@
 import ./src/bridge { Span, Support }
 import ./src/traffic { Vehicle, placed_step }
-import ./tests/samples { blank, ranges_at }
+import ./tests/helpers/jobs { blank, ranges_at }
 
 const one_span: [Span; 1] = [Span { length: 20.0, stiffness: 1.0 }]
 const two_pins: [Support; 2] = [:pinned, :pinned]

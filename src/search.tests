@@ -1,8 +1,9 @@
-import /tests/samples { BridgeDraw, GapDraw, Job, StationDraw, TrafficDraw, job_of }
 import ./beam { Beam }
 import ./extremes
 import ./influence { Effect, Sense }
 import ./traffic { Traffic }
+import /tests/helpers/jobs { Job }
+import /tests/helpers/samples { BridgeDraw, GapDraw, StationDraw, TrafficDraw, job_of, with_gaps }
 
 fn stretched_causes(train: Train, crossing: Cause, peaks: [F64]) -> List<Cause> {
   var causes = List<Cause>()
@@ -85,5 +86,5 @@ test "passing over lengths changes neither the effect, the vehicle nor the direc
   sense: Sense,
 ) {
   job = job_of(draw, traffic) else return
-  compare(job.with_gaps(gaps).with_marks(marks), job.step_length * 0.3, at, effect, sense)
+  compare(with_gaps(job, gaps).with_marks(marks), job.step_length * 0.3, at, effect, sense)
 }

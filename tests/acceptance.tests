@@ -5,7 +5,7 @@ import /src/bridge { Bridge, Span, Support }
 import /src/extremes { Range }
 import /src/influence { Station }
 import /src/traffic { Traffic, Vehicle }
-import ./samples { ranges_at }
+import ./helpers/jobs { ranges_at }
 
 const unit_span: [Span; 1] = [Span { length: 1.0, stiffness: 1.0 }]
 const two_pins: [Support; 2] = [:pinned, :pinned]

@@ -3,13 +3,14 @@
 import /src/beam { Beam }
 import /src/bridge { Bridge, Span, Support, is_stable }
 import /src/influence { Effect, Sense, Station }
-import ./model
-import ./samples { BridgeDraw, OwnedVehicle, StationDraw, job_with }
+import ./helpers/beam_model
+import ./helpers/jobs { OwnedVehicle, job_with }
+import ./helpers/samples { BridgeDraw, StationDraw }
 
 fn compare_lines(bridge: Bridge, station: Station, effect: Effect, sense: Sense) {
   beam = Beam(bridge)
   drawn = influence.line_for(beam, station, effect, sense)
-  modeled = model.line_of(bridge, station, effect)
+  modeled = beam_model.line_of(bridge, station, effect)
   for member in beam.members {
     for eighths in -1..=9 {
       load = member.start + member.length * F64(eighths) / 8.0

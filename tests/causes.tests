@@ -3,7 +3,7 @@
 import /girder
 import /src/influence { Station }
 import /src/traffic { Cause, placed_step }
-import ./samples { Job, OwnedVehicle, job_with }
+import ./helpers/jobs { Job, OwnedVehicle, job_with }
 
 // The bridge is 22.6 long, but its spans add up to 22.599999999999998.
 fn overhung_job(vehicle: OwnedVehicle) -> Job {

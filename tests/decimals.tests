@@ -6,8 +6,10 @@ import /girder
 import /src/bridge { Span, Support, is_stable }
 import /src/influence { Effect, Sense, Station }
 import /src/traffic { Cause, Traffic, placed_step }
-import ./model
-import ./samples { Job, OwnedVehicle, Small, axle_effect, job_with }
+import ./helpers/beam_model
+import ./helpers/jobs { Job, OwnedVehicle, job_with }
+import ./helpers/samples { Small }
+import ./helpers/traffic_model { axle_effect, front_of, fronts_on_peaks, peaks }
 
 // Each quotient is the double that its decimal would be read as.
 fn in_meters(job: Job) -> Job {
@@ -31,7 +33,7 @@ fn step_when_gone(job: Job, vehicle: OwnedVehicle) -> Int {
 // Compares every whole step. Then the extreme has to be the worst of those and of each axle on the
 // station, and on and just off each free tip. `job` and `distance` are in millimeters.
 fn compare(job: Job, span: Int, distance: F64, effect: Effect, sense: Sense) {
-  line = model.line_at(job.bridge(), span, distance, effect)
+  line = beam_model.line_at(job.bridge(), span, distance, effect)
   per_unit = if effect == :moment { 1000.0 } else { 1.0 }
   sign = if sense == :maximum { 1.0 } else { -1.0 }
 
@@ -52,7 +54,7 @@ fn compare(job: Job, span: Int, distance: F64, effect: Effect, sense: Sense) {
         worst = max(worst, sign * (axles + spread) / per_unit)
       }
 
-      for front in job.fronts_on_peaks(owned, is_backward, span, distance) {
+      for front in fronts_on_peaks(job, owned, is_backward, span, distance) {
         axles = axle_effect(job, line, sense, owned, is_backward, front)
         worst = max(worst, sign * (axles + spread) / per_unit)
       }
@@ -192,9 +194,9 @@ test "an axle is right on the station and on each tip, however long its vehicle 
   length = job.spans[span].length
   per_unit = if effect == :moment { 1000.0 } else { 1.0 }
   for distance in [0.0, inside.millimeters(job.step_length) % length, length] {
-    line = model.line_at(job.bridge(), span, distance, effect)
+    line = beam_model.line_at(job.bridge(), span, distance, effect)
     station = Station { span, fraction: distance / length }
-    for peak in job.peaks(span, distance) {
+    for peak in peaks(job, span, distance) {
       expect real.extreme(station, effect, :maximum).value
         >= line.ordinate(:maximum, peak) / per_unit - tolerance
       expect real.extreme(station, effect, :minimum).value
@@ -222,7 +224,7 @@ test "a cause that places an axle keeps the vehicle there, at any station and fo
   traveled = if is_backward { job.length() - position } else { position }
 
   for effect in Effect.all {
-    line = model.line_at(job.bridge(), span, distance, effect)
+    line = beam_model.line_at(job.bridge(), span, distance, effect)
     per_unit = if effect == :moment { 1000.0 } else { 1.0 }
     for i in 0..job.vehicles[0].weights.size {
       front = traveled + job.vehicles[0].offset_of(i)
@@ -257,7 +259,7 @@ test "a cause may place an axle on either end, or up to a billionth of the bridg
   span = Int(which) % job.spans.size
   distance = inside.millimeters(job.step_length) % job.spans[span].length
   station = Station { span, fraction: distance / job.spans[span].length }
-  line = model.line_at(job.bridge(), span, distance, :shear)
+  line = beam_model.line_at(job.bridge(), span, distance, :shear)
 
   // Each of these is a part of the bridge's length.
   (end, outward) = each((0.0, -1.0), (1.0, 1.0))
@@ -310,7 +312,7 @@ test "a cause with any length in range puts every axle where the model has it" (
   span = Int(which) % job.spans.size
   distance = inside.millimeters(job.step_length) % job.spans[span].length
   station = Station { span, fraction: distance / job.spans[span].length }
-  line = model.line_at(job.bridge(), span, distance, effect)
+  line = beam_model.line_at(job.bridge(), span, distance, effect)
   per_unit = if effect == :moment { 1000.0 } else { 1.0 }
 
   position = along.millimeters(job.step_length) % job.length()
@@ -321,7 +323,7 @@ test "a cause with any length in range puts every axle where the model has it" (
   real = in_meters(job)
   for cause in steps + placings {
     same = Cause { ..cause, position: position / 1000.0, gap_length: length / 1000.0 }
-    axles = axle_effect(job, line, sense, fixed, is_backward, job.front_of(cause))
+    axles = axle_effect(job, line, sense, fixed, is_backward, front_of(job, cause))
     expect real.replay(station, effect, sense, same).from_axles.is_near(axles / per_unit, tolerance)
   }
 }
@@ -341,7 +343,8 @@ fn lengths_tried(job: Job, vehicle: OwnedVehicle) -> List<F64> {
 fn stretches(job: Job, is_backward: Bool, span: Int, distance: F64) -> List<(F64, F64)> {
   vehicle = job.vehicles[0]
   closed = vehicle.fixed_at(0.0)
-  ways = job.peaks(span, distance).map(peak => if is_backward { job.length() - peak } else { peak })
+  ways =
+    peaks(job, span, distance).map(peak => if is_backward { job.length() - peak } else { peak })
 
   var found = List<(F64, F64)>()
   for i, ahead in ways {
@@ -361,7 +364,7 @@ fn stretches(job: Job, is_backward: Bool, span: Int, distance: F64) -> List<(F64
 }
 
 fn compare_with_gap(job: Job, span: Int, distance: F64, effect: Effect, sense: Sense) {
-  line = model.line_at(job.bridge(), span, distance, effect)
+  line = beam_model.line_at(job.bridge(), span, distance, effect)
   per_unit = if effect == :moment { 1000.0 } else { 1.0 }
   sign = if sense == :maximum { 1.0 } else { -1.0 }
   vehicle = job.vehicles[0]
@@ -371,7 +374,7 @@ fn compare_with_gap(job: Job, span: Int, distance: F64, effect: Effect, sense: S
     for length in lengths_tried(job, vehicle) {
       fixed = vehicle.fixed_at(length)
       steps = List.filled_by(step_when_gone(job, fixed), step => F64(step) * job.step_length)
-      for front in steps + job.fronts_on_peaks(fixed, is_backward, span, distance) {
+      for front in steps + fronts_on_peaks(job, fixed, is_backward, span, distance) {
         worst = max(worst, sign * axle_effect(job, line, sense, fixed, is_backward, front))
       }
     }
@@ -461,14 +464,14 @@ test "when an axle is placed, long spacings elsewhere don't move the axles on th
   span = Int(which) % job.spans.size
   distance = min(inside.millimeters(job.step_length), job.spans[span].length)
   station = Station { span, fraction: distance / job.spans[span].length }
-  line = model.line_at(job.bridge(), span, distance, :shear)
+  line = beam_model.line_at(job.bridge(), span, distance, :shear)
   sign = if sense == :maximum { 1.0 } else { -1.0 }
   extreme = long.extreme(station, :shear, sense)
   expect long.replay(station, :shear, sense, extreme.cause) == extreme
 
   shortest = owned.spacings.get(owned.varying_gap - 1) else 0.0
   for is_backward in [false, true] {
-    for position in job.peaks(span, distance) {
+    for position in peaks(job, span, distance) {
       for axle in 1..=owned.weights.size {
         cause = Cause {
           vehicle: 0,
@@ -479,7 +482,7 @@ test "when an axle is placed, long spacings elsewhere don't move the axles on th
           gap_length: shortest,
         }
 
-        wanted = axle_effect(job, line, sense, owned, is_backward, job.front_of(cause))
+        wanted = axle_effect(job, line, sense, owned, is_backward, front_of(job, cause))
         found = long.replay(station, :shear, sense, Cause {
           ..cause,
           axle: axle + escort.ahead.size,

@@ -3,7 +3,8 @@
 import /girder
 import /src/influence { Station }
 import /src/traffic { Cause, Traffic, placed_step }
-import ./samples { Job, OwnedVehicle, blank, job_with }
+import ./helpers/jobs { Job, OwnedVehicle, blank, job_with }
+import ./helpers/traffic_model { front_of }
 
 const infinity = F64.infinity()
 const pier = Station { span: 0, fraction: 1.0 }
@@ -151,7 +152,7 @@ test "a design truck bends a pier between short spans most at its longest" {
   job = on_pins([12.0; 2], design_truck(), 0.1)
   found = job.extreme(pier, :moment, :minimum)
   expect found.value.is_near(-525.7479, 5e-5) and found.from_spread.is_near(-167.4, 1e-9)
-  expect found.cause.gap_length == 9.0 and job.front_of(found.cause).is_near(20.5, 1e-9)
+  expect found.cause.gap_length == 9.0 and front_of(job, found.cause).is_near(20.5, 1e-9)
   expect lowest_over_pier(12.0, design_truck(4.3), 0.1).is_near(-474.4712, 5e-5)
 }
 
@@ -189,7 +190,7 @@ test "two trucks bend a pier most at a length between the shortest and the longe
   job = on_pins([30.0; 2], two_trucks(infinity), 0.25)
   found = job.extreme(pier, :moment, :minimum)
   expect found.value.is_near(-2562.2157, 5e-5)
-  expect found.cause.gap_length == 17.25 and job.front_of(found.cause) == 48.75
+  expect found.cause.gap_length == 17.25 and front_of(job, found.cause) == 48.75
   expect lowest_over_pier(30.0, two_trucks(15.0).fixed_at(15.0), 0.25).is_near(-2551.6389, 5e-5)
 }
 
@@ -218,7 +219,7 @@ test "a gap stretches to put an axle on each tip" {
   )
   found = job.extreme(Station { span: 1, fraction: 0.5 }, :moment, :minimum)
   expect found.value.is_near(-120.0, 1e-9) and found.cause.gap_length.is_near(12.4, 1e-9)
-  expect job.front_of(found.cause).is_near(12.4, 1e-9)
+  expect front_of(job, found.cause).is_near(12.4, 1e-9)
 }
 
 test "a gap stretches to put an axle on a tip and another on the station, and stays so if replayed" {
@@ -226,7 +227,7 @@ test "a gap stretches to put an axle on a tip and another on the station, and st
   found = job.extreme(Station { span: 0, fraction: 0.2 }, :shear, :minimum)
   expect found.value.is_near(-35.0, 1e-9) and not found.cause.is_backward
   expect found.cause.gap_length.is_near(10.3, 1e-9)
-    and job.front_of(found.cause).is_near(12.3, 1e-9)
+    and front_of(job, found.cause).is_near(12.3, 1e-9)
   expect job.replay(midspan, :moment, each(:minimum, :maximum), found.cause).value
     .is_near(-55.0, 1e-9)
 }

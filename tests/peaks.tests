@@ -3,7 +3,8 @@
 import /src/bridge { Span, Support }
 import /src/influence { Station }
 import /src/traffic { Cause }
-import ./samples { Job, OwnedVehicle, job_with }
+import ./helpers/jobs { Job, OwnedVehicle, job_with }
+import ./helpers/traffic_model { front_of }
 
 fn truck(spread_load: F64 = 0.0) -> OwnedVehicle {
   OwnedVehicle { weights: [35.0, 145.0, 145.0], spacings: [4.27, 4.27], spread_load }
@@ -35,7 +36,7 @@ test "a span's end shear has the rear axle right on the support" {
   job = job_with([12.0], two_pins, [truck(spread_load: 9.3)], 0.5)
   found = job.extreme(left_end, :shear, :maximum)
   expect found.value.is_near(304.2958, 5e-5) and found.from_spread.is_near(55.8, 1e-9)
-  expect not found.cause.is_backward and job.front_of(found.cause).is_near(8.54, 1e-9)
+  expect not found.cause.is_backward and front_of(job, found.cause).is_near(8.54, 1e-9)
 }
 
 test "an axle whose steps pass over midspan is still tried there" {
@@ -50,7 +51,7 @@ test "a vehicle governs even if none of its whole steps would" {
   job = job_with([10.0], two_pins, [one_axle(), pair], 5.0)
   found = job.extreme(midspan, :moment, :maximum)
   expect found.value.is_near(270.0, 1e-9) and found.cause.vehicle == 1
-  expect job.front_of(found.cause) == 6.0
+  expect front_of(job, found.cause) == 6.0
 }
 
 test "a cause that's replayed at another station leaves the vehicle where it was" {

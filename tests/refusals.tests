@@ -5,7 +5,7 @@ import /src/bridge { Span }
 import /src/influence { Station }
 import /src/problem { Problem }
 import /src/traffic { Cause, Traffic, placed_step }
-import ./samples { Job, OwnedVehicle, blank, job_with }
+import ./helpers/jobs { Job, OwnedVehicle, blank, job_with }
 
 const middle = Station { span: 1, fraction: 0.5 }
 

@@ -2,7 +2,8 @@
 
 import /src/influence { Effect, Sense, Station }
 import /src/traffic { Cause, placed_step }
-import ./samples { Job, OwnedVehicle, job_with }
+import ./helpers/jobs { Job, OwnedVehicle, job_with }
+import ./helpers/traffic_model { front_of }
 
 fn design_truck() -> OwnedVehicle {
   OwnedVehicle { weights: [35.0, 145.0, 145.0], spacings: [4.3, 4.3], spread_load: 9.3 }
@@ -25,7 +26,7 @@ test "six axles sag a beam near a pier far more without those that relieve" {
   expect found.value.is_near(367.6149, 5e-5)
 
   // The fifth axle is on the station.
-  traveled = job.front_of(found.cause) - vehicle.offset_of(4)
+  traveled = front_of(job, found.cause) - vehicle.offset_of(4)
   expect traveled.is_near(if found.cause.is_backward { 80.0 - 27.2 } else { 27.2 }, 1e-9)
 }
 
@@ -48,7 +49,7 @@ test "axles on the overhangs don't relieve midspan if their vehicle is marked" {
   expect job.extreme(middle, :moment, :maximum).value.is_near(210.0, 1e-9)
 
   found = job.with_marks([true]).extreme(middle, :moment, :maximum)
-  expect found.value.is_near(250.0, 1e-9) and job.front_of(found.cause) == 15.0
+  expect found.value.is_near(250.0, 1e-9) and front_of(job, found.cause) == 15.0
 }
 
 test "each vehicle in a job is marked or not by itself" {

@@ -4,11 +4,12 @@ import /girder
 import /src/bridge { Span }
 import /src/influence { Effect, Sense, Station }
 import /src/traffic { Traffic }
-import ./model
-import ./samples {
-  BridgeDraw, GapDraw, Job, OwnedVehicle, StationDraw, TrafficDraw, VehicleDraw, axle_effect,
-  job_of,
+import ./helpers/beam_model
+import ./helpers/jobs { Job, OwnedVehicle }
+import ./helpers/samples {
+  BridgeDraw, GapDraw, StationDraw, TrafficDraw, VehicleDraw, job_of, with_gaps,
 }
+import ./helpers/traffic_model { axle_effect, front_of, fronts_on_peaks }
 
 data Question { station: StationDraw, effect: Effect, sense: Sense }
 
@@ -28,8 +29,8 @@ test "an extreme is the worst step of all, and its cause gives it in the model" 
   found = job.extreme(station, effect, sense)
 
   halves = 2 * draw.spans.sum(span => Int(span.length))
-  modeled = model.line_of(bridge, station, effect)
-  traveled = job.front_of(found.cause)
+  modeled = beam_model.line_of(bridge, station, effect)
+  traveled = front_of(job, found.cause)
   wanted = axle_effect(
     job,
     modeled,
@@ -46,7 +47,7 @@ test "an extreme is the worst step of all, and its cause gives it in the model" 
   for vehicle in job.vehicles {
     for is_backward in [false, true] {
       steps = List.filled_by(halves + 50, step => F64(step) * job.step_length)
-      for front in steps + job.fronts_on_peaks(vehicle, is_backward, station.span, distance) {
+      for front in steps + fronts_on_peaks(job, vehicle, is_backward, station.span, distance) {
         other = axle_effect(job, modeled, sense, vehicle, is_backward, front)
         expect sign_of(sense) * (other - found.value) <= 1e-6
       }
@@ -56,7 +57,7 @@ test "an extreme is the worst step of all, and its cause gives it in the model" 
 
 // The tolerance is a part of the line's whole area, and a little more for a line that's all 0.
 fn compare_spread(job: Job, station: Station, effect: Effect) {
-  modeled = model.line_of(job.bridge(), station, effect)
+  modeled = beam_model.line_of(job.bridge(), station, effect)
   tolerance = 1e-10 * (modeled.area(1.0) - modeled.area(-1.0)) + 1e-8
   for sense in Sense.all {
     found = job.extreme(station, effect, sense)
@@ -138,7 +139,7 @@ test "letting gaps vary never narrows the range, even by a bit" (
   job.step_length *= 0.1
   station = question.station.on(job.bridge())
   before = job.extreme(station, question.effect, question.sense)
-  after = job.with_gaps(gaps).extreme(station, question.effect, question.sense)
+  after = with_gaps(job, gaps).extreme(station, question.effect, question.sense)
   expect sign_of(question.sense) * (after.value - before.value) >= 0.0
 }
 
@@ -149,7 +150,7 @@ test "an extreme's gap is in range, and its cause gives it again, even with the 
   marks: [Bool; 3],
   question: Question,
 ) {
-  var job = (job_of(draw, traffic) else return).with_gaps(gaps).with_marks(marks)
+  var job = with_gaps(job_of(draw, traffic) else return, gaps).with_marks(marks)
   job.step_length *= 0.1
   (station, effect, sense) = (question.station.on(job.bridge()), question.effect, question.sense)
   found = job.extreme(station, effect, sense)
@@ -171,7 +172,7 @@ test "marking a vehicle never narrows the range, even by a bit" (
   which: u8,
   question: Question,
 ) {
-  var job = (job_of(draw, traffic) else return).with_gaps(gaps).with_marks(marks)
+  var job = with_gaps(job_of(draw, traffic) else return, gaps).with_marks(marks)
   job.step_length *= 0.1
   station = question.station.on(job.bridge())
   before = job.extreme(station, question.effect, question.sense)
@@ -188,7 +189,7 @@ test "a marked vehicle's axles never help, whatever its cause is replayed for" (
   question: Question,
   other: Question,
 ) {
-  job = (job_of(draw, traffic) else return).with_gaps(gaps).with_marks([true; 3])
+  job = with_gaps(job_of(draw, traffic) else return, gaps).with_marks([true; 3])
   found = job.extreme(question.station.on(job.bridge()), question.effect, question.sense)
   expect sign_of(question.sense) * found.from_axles >= 0.0
 
@@ -214,7 +215,7 @@ test "a marked vehicle gives exactly the worst of all the subsets of its axles" 
   gaps: [GapDraw; 1],
   question: Question,
 ) {
-  job = (job_of(draw, traffic) else return).with_gaps(gaps)
+  job = with_gaps(job_of(draw, traffic) else return, gaps)
   station = question.station.on(job.bridge())
   subsets = Job { ..job, vehicles: job.vehicles.flat_map(vehicle => subsets_of(vehicle)) }
   expect job.with_marks([true; 3]).extreme(station, question.effect, question.sense).value

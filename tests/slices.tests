@@ -5,7 +5,7 @@ import /girder
 import /src/bridge { Bridge, Span, Support }
 import /src/influence { Station }
 import /src/traffic { Cause, Traffic, Vehicle }
-import ./samples { ranges_at }
+import ./helpers/jobs { ranges_at }
 
 fn slice_of(millimeters: Int) -> Span { Span { length: F64(millimeters) / 1000.0, stiffness: 1.0 } }
 

@@ -1,7 +1,7 @@
 // A very long spacing keeps two groups of axles apart, and mustn't disturb either of them.
 
 import /src/influence { Station }
-import ./samples { OwnedVehicle, job_with }
+import ./helpers/jobs { OwnedVehicle, job_with }
 
 test "two axles are on a cantilever together if they fit, however far behind the front one" {
   (lead, step_length) = each((1e6, 1.0), (1e12, 1e4))

@@ -2,9 +2,9 @@
 
 import /src/influence { Effect, Sense, Station }
 import /src/traffic { Cause, placed_step }
-import ./samples {
-  BridgeDraw, GapDraw, Job, OwnedVehicle, StationDraw, TrafficDraw, job_of, job_with,
-}
+import ./helpers/jobs { Job, OwnedVehicle, job_with }
+import ./helpers/samples { BridgeDraw, GapDraw, StationDraw, TrafficDraw, job_of, with_gaps }
+import ./helpers/traffic_model { front_of }
 
 const midspan = Station { span: 1, fraction: 0.5 }
 
@@ -21,7 +21,7 @@ test "midspan sags most when the outer axles only just clear both tips" {
   job = overhung_job(three_axles(7.15), each(0.05, 1.0))
   found = job.extreme(midspan, :moment, :maximum)
   expect found.value.is_near(367.5, 5e-5)
-  expect job.front_of(found.cause).is_near(14.0 + 14e-11, 1e-13)
+  expect front_of(job, found.cause).is_near(14.0 + 14e-11, 1e-13)
   expect job.replay(midspan, :moment, :maximum, found.cause) == found
   expect job.with_marks([true]).extreme(midspan, :moment, :maximum).value.is_near(375.0, 5e-5)
 }
@@ -69,7 +69,7 @@ test "a truck sags a span most as its front axle leaves the one overhang, at eit
   (job, fraction, is_backward) = each((left, 0.1, true), (right, 0.9, false))
   found = job.extreme(Station { span: 1, fraction }, :moment, :maximum)
   expect found.value.is_near(116.4607, 5e-5) and found.cause.is_backward == is_backward
-  expect job.front_of(found.cause).is_near(33.87 + 33.87e-11, 1e-13)
+  expect front_of(job, found.cause).is_near(33.87 + 33.87e-11, 1e-13)
 }
 
 test "a gap stretches to put one axle on the station and another just off a tip" {
@@ -83,7 +83,7 @@ test "a gap stretches to put one axle on the station and another just off a tip"
 
   job = overhung_job(vehicle, 1.0)
   found = job.extreme(midspan, :moment, :maximum)
-  expect found.value.is_near(668.5, 5e-5) and job.front_of(found.cause) == 7.0
+  expect found.value.is_near(668.5, 5e-5) and front_of(job, found.cause) == 7.0
   expect found.cause.gap_length.is_near(1.63 + 14e-11, 1e-13)
   expect job.replay(midspan, :moment, :maximum, found.cause) == found
 }
@@ -115,7 +115,7 @@ test "no axle that has just left a free tip is worse than the extreme, at any le
 ) {
   var overhung = copy draw
   overhung.first_support = :free
-  var job = (job_of(overhung, traffic) else return).with_gaps(gaps).with_marks(marks)
+  var job = with_gaps(job_of(overhung, traffic) else return, gaps).with_marks(marks)
   job.step_length *= 1.7
   station = at.on(job.bridge())
   extreme = job.extreme(station, effect, sense).value

@@ -3,7 +3,8 @@
 import /src/bridge { Bridge, Span, Support }
 import /src/influence { Station }
 import /src/traffic { Traffic, Vehicle }
-import ./samples { Eighths, ranges_at }
+import ./helpers/jobs { ranges_at }
+import ./helpers/samples { Eighths }
 
 type Power = Int where -30 <= it <= 30
 
