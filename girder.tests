@@ -1,5 +1,6 @@
 import ./src/bridge { Span, Support }
 import ./src/traffic { Vehicle, placed_step }
+import ./tests/helpers/fixtures { design_truck }
 import ./tests/helpers/jobs { blank, ranges_at }
 
 const one_span: [Span; 1] = [Span { length: 20.0, stiffness: 1.0 }]
@@ -33,11 +34,9 @@ test "a refused influence line writes nothing" {
   expect ordinates == [9.0; 2]
 }
 
-// AASHTO's design truck, in kN and meters.
-const truck_weights = [35.0, 145.0, 145.0]
-const truck_spacings = [4.3, 4.3]
+const design = design_truck()
 
-fn truck() -> Vehicle { Vehicle { weights: truck_weights, spacings: truck_spacings } }
+fn truck() -> Vehicle { design.borrowed() }
 
 test "a truck on a simple span gives what a hand calculation does" {
   traffic = Traffic { vehicles: [truck()], step_length: 0.1 }

@@ -11,11 +11,11 @@ test "a length that only rounding makes longer than the bridge isn't the last" {
   expect gap.after(48) > 9.1 and gap.last == gap.after(49)
 }
 
-data GapDraw { shortest: u16, step_length: Int, steps: Int }
+data WholeLengthDraw { shortest: u16, step_length: Int, steps: Int }
   where 1 <= step_length <= 9_999, 0 <= steps <= 1_000_000_000
 
 test "a whole length gives back its steps, and so does any length short of the next" (
-  draw: GapDraw,
+  draw: WholeLengthDraw,
 ) {
   gap = Gap(F64(draw.shortest) / 100.0, F64.infinity(), F64(draw.step_length) / 1e6, 1.0)
   next = gap.after(draw.steps + 1)

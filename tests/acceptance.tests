@@ -5,6 +5,7 @@ import /src/bridge { Bridge, Span, Support }
 import /src/extremes { Range }
 import /src/influence { Station }
 import /src/traffic { Traffic, Vehicle }
+import ./helpers/fixtures { one_axle }
 import ./helpers/jobs { ranges_at }
 
 const unit_span: [Span; 1] = [Span { length: 1.0, stiffness: 1.0 }]
@@ -13,11 +14,9 @@ const midspan = Station { span: 0, fraction: 0.5 }
 
 fn simple_span() -> Bridge { Bridge { spans: unit_span, supports: two_pins } }
 
-fn one_axle() -> Vehicle { Vehicle { weights: [4.0], spacings: [] } }
-
 test "an empty list of stations is fine, and the rest of the call is still checked" {
   var moments = List<Range>(), shears = List<Range>()
-  traffic = Traffic { vehicles: [one_axle()], step_length: 0.5 }
+  traffic = Traffic { vehicles: [one_axle(4.0).borrowed()], step_length: 0.5 }
   expect girder.envelope(simple_span(), traffic, [], edit moments, edit shears) succeeds
 
   tipping = Bridge { spans: unit_span, supports: [:pinned, :free] }
@@ -42,7 +41,8 @@ test "the longest spacing and step are accepted" {
 
 test "a crossing may take a billion steps, and no more" {
   bridge = Bridge { spans: [Span { length: 1e9, stiffness: 1.0 }], supports: two_pins }
-  (moment, _) = ranges_at(bridge, Traffic { vehicles: [one_axle()], step_length: 1.0 }, midspan)
+  (moment, _) =
+    ranges_at(bridge, Traffic { vehicles: [one_axle(4.0).borrowed()], step_length: 1.0 }, midspan)
   expect moment.maximum.value == 1e9 and moment.maximum.cause.step == 500_000_000
 
   longer = Traffic {
@@ -67,6 +67,6 @@ test "a beam whose stiffnesses are within a billionfold is never taken for a hin
 
   var supports = List.filled(spans.size + 1, Support.free)
   (supports[0], supports[spans.size]) = (:fixed, :fixed)
-  traffic = Traffic { vehicles: [one_axle()], step_length: 1.0 }
+  traffic = Traffic { vehicles: [one_axle(4.0).borrowed()], step_length: 1.0 }
   expect ranges_at(Bridge { spans, supports }, traffic, midspan) succeeds
 }

@@ -4,7 +4,8 @@ import /src/beam { Beam }
 import /src/bridge { Bridge, Span, Support, is_stable }
 import /src/influence { Effect, Sense, Station }
 import ./helpers/beam_model
-import ./helpers/jobs { OwnedVehicle, job_with }
+import ./helpers/fixtures { one_axle }
+import ./helpers/jobs { job_with }
 import ./helpers/samples { BridgeDraw, StationDraw }
 
 fn compare_lines(bridge: Bridge, station: Station, effect: Effect, sense: Sense) {
@@ -47,8 +48,7 @@ test "any line agrees with the model" (
 }
 
 test "a stiffer span draws more moment to the pier, and only the ratio of the stiffnesses matters" {
-  axle = OwnedVehicle { weights: [100.0], spacings: [], spread_load: 0.0 }
-  var job = job_with([10.0; 2], [:pinned; 3], [axle], 0.5)
+  var job = job_with([10.0; 2], [:pinned; 3], [one_axle()], 0.5)
   (job.spans[0].stiffness, job.spans[1].stiffness) = each((1.0, 3.0), (1000.0, 3000.0))
   pier = each(Station { span: 0, fraction: 1.0 }, Station { span: 1, fraction: 0.0 })
   found = job.extreme(pier, :moment, :minimum)
@@ -57,8 +57,7 @@ test "a stiffer span draws more moment to the pier, and only the ratio of the st
 }
 
 test "each side of a fixed support has its own moment, from the loads on its own span" {
-  axle = OwnedVehicle { weights: [100.0], spacings: [], spread_load: 0.0 }
-  job = job_with([10.0, 20.0], [:pinned, :fixed, :pinned], [axle], 0.5)
+  job = job_with([10.0, 20.0], [:pinned, :fixed, :pinned], [one_axle()], 0.5)
   (left, right) = (Station { span: 0, fraction: 1.0 }, Station { span: 1, fraction: 0.0 })
   expect job.extreme(left, :moment, :minimum).value.is_near(-192.0, 5e-5)
   expect job.extreme(right, :moment, :minimum).value.is_near(-384.8906, 5e-5)

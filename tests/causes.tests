@@ -3,16 +3,11 @@
 import /girder
 import /src/influence { Station }
 import /src/traffic { Cause, placed_step }
+import ./helpers/fixtures { between_overhangs, one_axle }
 import ./helpers/jobs { Job, OwnedVehicle, job_with }
 
 // The bridge is 22.6 long, but its spans add up to 22.599999999999998.
-fn overhung_job(vehicle: OwnedVehicle) -> Job {
-  job_with([1.2, 20.2, 1.2], [:free, :pinned, :pinned, :free], [vehicle], 0.1)
-}
-
-fn one_axle() -> OwnedVehicle {
-  OwnedVehicle { weights: [100.0], spacings: [], spread_load: 0.0 }
-}
+fn job_of_inexact_length() -> Job { between_overhangs([1.2, 20.2, 1.2], one_axle(), 0.1) }
 
 fn placing(axle: Int, position: F64) -> Cause {
   Cause { vehicle: 0, is_backward: each(false, true), step: placed_step, axle, position }
@@ -23,7 +18,7 @@ fn lowest_at_root(job: Job, cause: Cause) -> F64 {
 }
 
 test "a cause may place an axle right on the far tip, or a little off either end" {
-  job = overhung_job(one_axle())
+  job = job_of_inexact_length()
   expect lowest_at_root(job, placing(1, each(22.6, 22.599999999999998))).is_near(-120.0, 1e-9)
   expect lowest_at_root(job, placing(1, each(22.60000001, -0.00000001))) == 0.0
   expect lowest_at_root(job, placing(1, each(22.601, -0.001))) fails :bad_cause
@@ -31,7 +26,7 @@ test "a cause may place an axle right on the far tip, or a little off either end
 
 test "the words for a bad axle or position mention both, and say how axles are counted" {
   cause = each(placing(0, 10.0), placing(1, 30.0))
-  expect lowest_at_root(overhung_job(one_axle()), cause) fails :bad_cause
+  expect lowest_at_root(job_of_inexact_length(), cause) fails :bad_cause
 
   words = girder.describe(:bad_cause)
   expect words.contains("position") and words.contains("axles count from 1")
@@ -41,7 +36,6 @@ test "a step, and a placing of any axle in either direction, can all name the sa
   vehicle = OwnedVehicle {
     weights: [10.0, 20.0, 40.0, 80.0],
     spacings: [1.0, 2.0, 1.0],
-    spread_load: 0.0,
     varying_gap: 2,
     longest_gap: 6.0,
   }

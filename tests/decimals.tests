@@ -7,6 +7,7 @@ import /src/bridge { Span, Support, is_stable }
 import /src/influence { Effect, Sense, Station }
 import /src/traffic { Cause, Traffic, placed_step }
 import ./helpers/beam_model
+import ./helpers/fixtures { design_truck }
 import ./helpers/jobs { Job, OwnedVehicle, job_with }
 import ./helpers/samples { Small }
 import ./helpers/traffic_model { axle_effect, front_of, fronts_on_peaks, peaks }
@@ -75,9 +76,7 @@ test "a design truck is on the right side of each station and tip of a real brid
       Span { length: 4_700.0, stiffness: 6.1 },
     ],
     supports: [each(:free, :fixed), :pinned, :pinned, :free],
-    vehicles: [
-      OwnedVehicle { weights: [35.0, 145.0, 145.0], spacings: [4_300.0; 2], spread_load: 9.3 },
-    ],
+    vehicles: [OwnedVehicle { ..design_truck(spread_load: 9.3), spacings: [4_300.0; 2] }],
     step_length: 100.0,
   }
 
@@ -152,7 +151,6 @@ test "the last axle of a long train still lands right on a short bridge's suppor
       OwnedVehicle {
         weights: List.filled(gaps, 1.0) + [100.0],
         spacings: List.filled(gaps, spacing),
-        spread_load: 0.0,
       },
     ],
     step_length: 100.0,
@@ -187,7 +185,7 @@ test "an axle is right on the station and on each tip, however long its vehicle 
   spacing = train.spacing_on(real)
   weights = List.filled(train.ahead % 8, 0.0) + [1.0] + List.filled(train.behind % 8, 0.0)
   spacings = List.filled(weights.size - 1, spacing)
-  real.vehicles = [OwnedVehicle { weights, spacings, spread_load: 0.0 }]
+  real.vehicles = [OwnedVehicle { weights, spacings }]
   real.step_length = spacing / F64(train.steps)
 
   span = Int(which) % job.spans.size
@@ -254,7 +252,7 @@ test "a cause may place an axle on either end, or up to a billionth of the bridg
   var job = draw.job()
   if not is_stable(job.supports) { return }
 
-  job.vehicles = [OwnedVehicle { weights: [1.0], spacings: [], spread_load: 0.0 }]
+  job.vehicles = [OwnedVehicle { weights: [1.0], spacings: [] }]
   real = in_meters(job)
   span = Int(which) % job.spans.size
   distance = inside.millimeters(job.step_length) % job.spans[span].length

@@ -1,63 +1,36 @@
 // Vehicles with a gap that varies, in cases that were worked out by hand.
 
-import /girder
 import /src/influence { Station }
-import /src/traffic { Cause, Traffic, placed_step }
-import ./helpers/jobs { Job, OwnedVehicle, blank, job_with }
+import /src/traffic { Cause, placed_step }
+import ./helpers/fixtures { between_overhangs, design_truck, on_pins, pair, pair_by_an_overhang }
+import ./helpers/jobs { OwnedVehicle, blank, job_with }
 import ./helpers/traffic_model { front_of }
 
 const infinity = F64.infinity()
 const pier = Station { span: 0, fraction: 1.0 }
+const midspan = Station { span: 0, fraction: 0.5 }
 
-fn design_truck(longest_gap: F64 = 9.0) -> OwnedVehicle {
-  OwnedVehicle {
-    weights: [35.0, 145.0, 145.0],
-    spacings: [4.3, 4.3],
-    spread_load: 9.3,
-    varying_gap: 2,
-    longest_gap,
-  }
-}
-
-fn pair(front: F64, rear: F64, shortest: F64, longest_gap: F64) -> OwnedVehicle {
-  OwnedVehicle {
-    weights: [front, rear],
-    spacings: [shortest],
-    spread_load: 0.0,
-    varying_gap: 1,
-    longest_gap,
-  }
-}
-
-fn on_pins(lengths: [F64], vehicle: OwnedVehicle, step_length: F64) -> Job {
-  job_with(lengths, List.filled(lengths.size + 1, :pinned), [vehicle], step_length)
+fn stretching_truck(longest_gap: F64 = 9.0) -> OwnedVehicle {
+  OwnedVehicle { ..design_truck(spread_load: 9.3), varying_gap: 2, longest_gap }
 }
 
 test "a gap that doesn't exist or has a bad longest length is refused, and nothing is written" {
   bad = each(
-    design_truck(each(4.2, F64.nan(), 1e31, -infinity)),
+    stretching_truck(each(4.2, F64.nan(), 1e31, -infinity)),
     OwnedVehicle {
-      ..design_truck(),
+      ..stretching_truck(),
       varying_gap: each(3, 0, -1, Int.min_value(), Int.max_value()),
     },
-    OwnedVehicle { ..design_truck(), weights: [100.0], spacings: [], varying_gap: 1 },
+    OwnedVehicle { ..stretching_truck(), weights: [100.0], spacings: [], varying_gap: 1 },
   )
-  job = job_with([12.0; 2], [:pinned; 3], [design_truck(), bad], 0.1)
-  traffic = Traffic { vehicles: job.vehicle_list(), step_length: job.step_length }
-
+  job = job_with([12.0; 2], [:pinned; 3], [stretching_truck(), bad], 0.1)
   var moments = [blank], shears = [blank]
-  expect girder.envelope(
-    job.bridge(),
-    traffic,
-    [pier],
-    edit moments,
-    edit shears,
-  ) fails :bad_vehicle(1)
+  expect job.envelope([pier], edit moments, edit shears) fails :bad_vehicle(1)
   expect moments == [blank] and shears == [blank]
 }
 
 test "a longest length may be the shortest, 1e30 or infinity" {
-  job = on_pins([12.0; 2], design_truck(each(4.3, 1e30, infinity)), 0.1)
+  job = on_pins([12.0; 2], stretching_truck(each(4.3, 1e30, infinity)), 0.1)
   expect job.extreme(pier, :moment, :minimum) succeeds
 }
 
@@ -73,14 +46,8 @@ test "the limit on steps applies to the longest length that's tried" {
   expect on_pins([5e8], endless, 1.0).extreme(middle, :moment, :maximum) fails :step_too_short(0)
 }
 
-fn overhung_job() -> Job {
-  job_with([10.0, 2.3], [:pinned, :pinned, :free], [pair(100.0, 60.0, 3.0, 20.0)], 1.0)
-}
-
-const midspan = Station { span: 0, fraction: 0.5 }
-
 test "a cause may have a length that wasn't tried, but not one that's out of range" {
-  job = overhung_job()
+  job = pair_by_an_overhang()
   cause = Cause {
     vehicle: 0,
     is_backward: false,
@@ -131,7 +98,7 @@ test "a huge or infinite length leaves one part where the cause puts it, and the
 }
 
 test "a cause's length is ignored if its vehicle has no varying gap" {
-  fixed = OwnedVehicle { weights: [100.0, 60.0], spacings: [3.0], spread_load: 0.0 }
+  fixed = OwnedVehicle { weights: [100.0, 60.0], spacings: [3.0] }
   cause = Cause {
     vehicle: 0,
     is_backward: false,
@@ -149,15 +116,15 @@ fn lowest_over_pier(span: F64, vehicle: OwnedVehicle, step_length: F64) -> F64 {
 }
 
 test "a design truck bends a pier between short spans most at its longest" {
-  job = on_pins([12.0; 2], design_truck(), 0.1)
+  job = on_pins([12.0; 2], stretching_truck(), 0.1)
   found = job.extreme(pier, :moment, :minimum)
   expect found.value.is_near(-525.7479, 5e-5) and found.from_spread.is_near(-167.4, 1e-9)
   expect found.cause.gap_length == 9.0 and front_of(job, found.cause).is_near(20.5, 1e-9)
-  expect lowest_over_pier(12.0, design_truck(4.3), 0.1).is_near(-474.4712, 5e-5)
+  expect lowest_over_pier(12.0, stretching_truck(4.3), 0.1).is_near(-474.4712, 5e-5)
 }
 
 test "a design truck bends a simple span most at its shortest" {
-  found = on_pins([20.0], design_truck(), 0.5).extreme(midspan, :moment, :maximum)
+  found = on_pins([20.0], stretching_truck(), 0.5).extreme(midspan, :moment, :maximum)
   expect found.value.is_near(1703.0, 1e-9) and found.cause.gap_length == 4.3
 }
 
@@ -211,19 +178,14 @@ test "a tie between lengths goes to the earlier vehicle, and then to forward" {
 }
 
 test "a gap stretches to put an axle on each tip" {
-  job = job_with(
-    [1.2, 10.0, 1.2],
-    [:free, :pinned, :pinned, :free],
-    [pair(100.0, 100.0, 3.0, infinity)],
-    0.5,
-  )
+  job = between_overhangs([1.2, 10.0, 1.2], pair(100.0, 100.0, 3.0, infinity), 0.5)
   found = job.extreme(Station { span: 1, fraction: 0.5 }, :moment, :minimum)
   expect found.value.is_near(-120.0, 1e-9) and found.cause.gap_length.is_near(12.4, 1e-9)
   expect front_of(job, found.cause).is_near(12.4, 1e-9)
 }
 
 test "a gap stretches to put an axle on a tip and another on the station, and stays so if replayed" {
-  job = overhung_job()
+  job = pair_by_an_overhang()
   found = job.extreme(Station { span: 0, fraction: 0.2 }, :shear, :minimum)
   expect found.value.is_near(-35.0, 1e-9) and not found.cause.is_backward
   expect found.cause.gap_length.is_near(10.3, 1e-9)
@@ -233,7 +195,7 @@ test "a gap stretches to put an axle on a tip and another on the station, and st
 }
 
 test "two axles are right on a tip and the station, however far behind the front one they are" {
-  var job = overhung_job()
+  var job = pair_by_an_overhang()
   lead = each(15_000.6, 1.23e7, 4.56e11)
   job.vehicles[0] = OwnedVehicle {
     ..job.vehicles[0],

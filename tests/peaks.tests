@@ -3,15 +3,13 @@
 import /src/bridge { Span, Support }
 import /src/influence { Station }
 import /src/traffic { Cause }
+import ./helpers/fixtures { design_truck, one_axle }
 import ./helpers/jobs { Job, OwnedVehicle, job_with }
 import ./helpers/traffic_model { front_of }
 
+// No whole step puts this one's rear axles on a peak.
 fn truck(spread_load: F64 = 0.0) -> OwnedVehicle {
-  OwnedVehicle { weights: [35.0, 145.0, 145.0], spacings: [4.27, 4.27], spread_load }
-}
-
-fn one_axle() -> OwnedVehicle {
-  OwnedVehicle { weights: [100.0], spacings: [], spread_load: 0.0 }
+  OwnedVehicle { ..design_truck(spread_load), spacings: [4.27, 4.27] }
 }
 
 const two_pins: [Support; 2] = [:pinned, :pinned]
@@ -47,8 +45,8 @@ test "an axle whose steps pass over midspan is still tried there" {
 }
 
 test "a vehicle governs even if none of its whole steps would" {
-  pair = OwnedVehicle { weights: [10.0, 100.0], spacings: [1.0], spread_load: 0.0 }
-  job = job_with([10.0], two_pins, [one_axle(), pair], 5.0)
+  tandem = OwnedVehicle { weights: [10.0, 100.0], spacings: [1.0] }
+  job = job_with([10.0], two_pins, [one_axle(), tandem], 5.0)
   found = job.extreme(midspan, :moment, :maximum)
   expect found.value.is_near(270.0, 1e-9) and found.cause.vehicle == 1
   expect front_of(job, found.cause) == 6.0
@@ -66,7 +64,7 @@ test "a cause that's replayed at another station leaves the vehicle where it was
 
 test "a tie goes to the earlier vehicle and then to forward, whether a step or a placing makes it" {
   // Only this vehicle's whole steps reach midspan.
-  led = OwnedVehicle { weights: [0.0, 100.0], spacings: [1.0], spread_load: 0.0 }
+  led = OwnedVehicle { weights: [0.0, 100.0], spacings: [1.0] }
   vehicles = each([one_axle(), led], [led, one_axle()])
   cause = job_with([10.0], two_pins, vehicles, 3.0).extreme(midspan, :moment, :maximum).cause
   expect cause.vehicle == 0 and not cause.is_backward
@@ -77,11 +75,10 @@ test "a tie goes to the earlier vehicle and then to forward, whether a step or a
 }
 
 test "a rounded peak is still found by a whole step, as in README.md's example" {
-  design_truck = OwnedVehicle { ..truck(spread_load: 9.3), spacings: [4.3, 4.3] }
   job = Job {
     spans: [Span { length: 30.0, stiffness: 8e6 }; 2],
     supports: [:pinned; 3],
-    vehicles: [design_truck],
+    vehicles: [design_truck(spread_load: 9.3)],
     step_length: 0.05,
   }
 
@@ -96,7 +93,7 @@ test "a rounded peak is still found by a whole step, as in README.md's example" 
 }
 
 test "an axle far behind the front one still lands right on each support" {
-  long = OwnedVehicle { weights: [0.0, 100.0], spacings: [15_000.6], spread_load: 0.0 }
+  long = OwnedVehicle { weights: [0.0, 100.0], spacings: [15_000.6] }
   job = job_with([1.73], two_pins, [long], 0.6)
   expect job.extreme(left_end, :shear, :maximum).value.is_near(100.0, 1e-9)
   expect job.extreme(Station { span: 0, fraction: 1.0 }, :shear, :minimum).value

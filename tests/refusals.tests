@@ -4,7 +4,8 @@ import /girder
 import /src/bridge { Span }
 import /src/influence { Station }
 import /src/problem { Problem }
-import /src/traffic { Cause, Traffic, placed_step }
+import /src/traffic { Cause, placed_step }
+import ./helpers/fixtures { one_axle }
 import ./helpers/jobs { Job, OwnedVehicle, blank, job_with }
 
 const middle = Station { span: 1, fraction: 0.5 }
@@ -24,8 +25,7 @@ fn good_job() -> Job {
 
 fn envelope_words(job: Job, stations: [Station] = [middle; 2]) -> Text {
   var moments = [blank; 2], shears = [blank; 2]
-  traffic = Traffic { vehicles: job.vehicle_list(), step_length: job.step_length }
-  girder.envelope(job.bridge(), traffic, stations, edit moments, edit shears) catch problem {
+  job.envelope(stations, edit moments, edit shears) catch problem {
     return girder.describe(problem)
   }
 
@@ -80,13 +80,11 @@ test "a refused station or output array is told what's wrong with it" {
 
 fn run_envelope(job: Job, station: Station, moment_count: Size) {
   var moments = List.filled(moment_count, blank), shears = [blank]
-  traffic = Traffic { vehicles: job.vehicle_list(), step_length: job.step_length }
-  girder.envelope(job.bridge(), traffic, [station], edit moments, edit shears)
+  job.envelope([station], edit moments, edit shears)
 }
 
 test "a call with several faults is told of them one at a time, in a fixed order" {
-  axle = OwnedVehicle { weights: [-1.0], spacings: [], spread_load: 0.0 }
-  var job = job_with([0.0], [:pinned, :free], [axle], 0.0)
+  var job = job_with([0.0], [:pinned, :free], [one_axle(-1.0)], 0.0)
   expect run_envelope(job, middle, 0) fails :unstable
 
   job.supports[1] = :pinned
@@ -107,10 +105,7 @@ test "a call with several faults is told of them one at a time, in a fixed order
 }
 
 fn replay_words(job: Job, cause: Cause) -> Text {
-  traffic = Traffic { vehicles: job.vehicle_list(), step_length: job.step_length }
-  _ = girder.replay(job.bridge(), traffic, middle, :moment, :maximum, cause) catch problem {
-    return girder.describe(problem)
-  }
+  _ = job.replay(middle, :moment, :maximum, cause) catch problem { return girder.describe(problem) }
 
   "accepted"
 }

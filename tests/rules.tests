@@ -1,9 +1,7 @@
 // Tries the rules in NOTES.md on generated bridges and traffic, through the exported functions.
 
-import /girder
 import /src/bridge { Span }
 import /src/influence { Effect, Sense, Station }
-import /src/traffic { Traffic }
 import ./helpers/beam_model
 import ./helpers/jobs { Job, OwnedVehicle }
 import ./helpers/samples {
@@ -107,10 +105,7 @@ test "replaying an extreme's cause gives it again exactly" (
   job = job_of(draw, traffic) else return
   station = question.station.on(job.bridge())
   found = job.extreme(station, question.effect, question.sense)
-
-  same = Traffic { vehicles: job.vehicle_list(), step_length: job.step_length }
-  expect girder.replay(job.bridge(), same, station, question.effect, question.sense, found.cause)
-    == found
+  expect job.replay(station, question.effect, question.sense, found.cause) == found
 }
 
 test "adding a vehicle, anywhere in the list, never narrows the range" (

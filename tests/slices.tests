@@ -5,6 +5,7 @@ import /girder
 import /src/bridge { Bridge, Span, Support }
 import /src/influence { Station }
 import /src/traffic { Cause, Traffic, Vehicle }
+import ./helpers/fixtures { design_truck }
 import ./helpers/jobs { ranges_at }
 
 fn slice_of(millimeters: Int) -> Span { Span { length: F64(millimeters) / 1000.0, stiffness: 1.0 } }
@@ -24,8 +25,8 @@ test "a load on the tip of a cantilever of 100,000 slices bends its root" {
 test "a truck's rear axle lands right on a station of a span of 100,000 slices" {
   spans = List.filled(100_000, slice_of(17))
   bridge = Bridge { spans, supports: held_at_ends(:pinned, spans.size, :pinned) }
-  truck = Vehicle { weights: [35.0, 145.0, 145.0], spacings: [4.3, 4.3] }
-  traffic = Traffic { vehicles: [truck], step_length: 0.1 }
+  truck = design_truck()
+  traffic = Traffic { vehicles: [truck.borrowed()], step_length: 0.1 }
   (_, shear) = ranges_at(bridge, traffic, Station { span: 90_000, fraction: 0.0 })
   expect shear.maximum.value.is_near((145.0 * 170.0 + 145.0 * 165.7 + 35.0 * 161.4) / 1700.0, 1e-9)
 }

@@ -2,6 +2,7 @@
 
 import /src/influence { Effect, Sense, Station }
 import /src/traffic { Cause, placed_step }
+import ./helpers/fixtures { between_overhangs, design_truck }
 import ./helpers/jobs { Job, OwnedVehicle, job_with }
 import ./helpers/samples { BridgeDraw, GapDraw, StationDraw, TrafficDraw, job_of, with_gaps }
 import ./helpers/traffic_model { front_of }
@@ -9,16 +10,14 @@ import ./helpers/traffic_model { front_of }
 const midspan = Station { span: 1, fraction: 0.5 }
 
 // The bridge is 14 long.
-fn overhung_job(vehicle: OwnedVehicle, step_length: F64) -> Job {
-  job_with([2.0, 10.0, 2.0], [:free, :pinned, :pinned, :free], [vehicle], step_length)
-}
+const lengths = [2.0, 10.0, 2.0]
 
 fn three_axles(rear_spacing: F64) -> OwnedVehicle {
-  OwnedVehicle { weights: [100.0, 150.0, 100.0], spacings: [6.9, rear_spacing], spread_load: 0.0 }
+  OwnedVehicle { weights: [100.0, 150.0, 100.0], spacings: [6.9, rear_spacing] }
 }
 
 test "midspan sags most when the outer axles only just clear both tips" {
-  job = overhung_job(three_axles(7.15), each(0.05, 1.0))
+  job = between_overhangs(lengths, three_axles(7.15), each(0.05, 1.0))
   found = job.extreme(midspan, :moment, :maximum)
   expect found.value.is_near(367.5, 5e-5)
   expect front_of(job, found.cause).is_near(14.0 + 14e-11, 1e-13)
@@ -27,7 +26,7 @@ test "midspan sags most when the outer axles only just clear both tips" {
 }
 
 test "an axle that's just off a tip stays off when its cause is replayed at other stations" {
-  job = overhung_job(three_axles(7.15), 1.0)
+  job = between_overhangs(lengths, three_axles(7.15), 1.0)
   cause = job.extreme(midspan, :moment, :maximum).cause
   expect cause.step == placed_step and cause.axle == 1 and cause.position > 14.0 * (1.0 + 1e-12)
 
@@ -48,7 +47,7 @@ test "a gap closes right up to sag the span between two overhangs, with a spread
   }
 
   (is_marked, wanted) = each((false, 600.0), (true, 650.0))
-  job = overhung_job(vehicle, 1.0).with_marks([is_marked])
+  job = between_overhangs(lengths, vehicle, 1.0).with_marks([is_marked])
   highest = job.extreme(midspan, :moment, :maximum)
   expect highest.value.is_near(wanted, 5e-5) and highest.from_spread.is_near(25.0, 5e-5)
   expect highest.cause.gap_length == 0.0
@@ -58,13 +57,12 @@ test "a gap closes right up to sag the span between two overhangs, with a spread
 }
 
 test "a vehicle that's just as long as the bridge can't clear both tips" {
-  job = overhung_job(three_axles(7.1), 0.05)
+  job = between_overhangs(lengths, three_axles(7.1), 0.05)
   expect job.extreme(midspan, :moment, :maximum).value.is_near(280.0, 5e-5)
 }
 
 test "a truck sags a span most as its front axle leaves the one overhang, at either end" {
-  truck = OwnedVehicle { weights: [35.0, 145.0, 145.0], spacings: [4.3, 4.3], spread_load: 0.0 }
-  left = job_with([3.6, 7.11, 23.16], [:free, :pinned, :pinned, :pinned], [truck], 0.05)
+  left = job_with([3.6, 7.11, 23.16], [:free, :pinned, :pinned, :pinned], [design_truck()], 0.05)
   right = Job { ..left, spans: left.spans.reversed(), supports: left.supports.reversed() }
   (job, fraction, is_backward) = each((left, 0.1, true), (right, 0.9, false))
   found = job.extreme(Station { span: 1, fraction }, :moment, :maximum)
@@ -76,12 +74,11 @@ test "a gap stretches to put one axle on the station and another just off a tip"
   vehicle = OwnedVehicle {
     weights: [200.0, 100.0, 150.0],
     spacings: [1.2, 5.37],
-    spread_load: 0.0,
     varying_gap: 1,
     longest_gap: 6.0,
   }
 
-  job = overhung_job(vehicle, 1.0)
+  job = between_overhangs(lengths, vehicle, 1.0)
   found = job.extreme(midspan, :moment, :maximum)
   expect found.value.is_near(668.5, 5e-5) and front_of(job, found.cause) == 7.0
   expect found.cause.gap_length.is_near(1.63 + 14e-11, 1e-13)
@@ -92,13 +89,12 @@ test "a gap stretches to put an axle just off each tip" {
   vehicle = OwnedVehicle {
     weights: [100.0, 150.0, 150.0, 100.0],
     spacings: [6.3, 1.2, 6.1],
-    spread_load: 0.0,
     varying_gap: 2,
     longest_gap: 6.0,
   }
 
   // The inner axles are then 4.3 and 4.1 from the piers. A longer gap would move one nearer.
-  found = overhung_job(vehicle, 1.0).extreme(midspan, :moment, :maximum)
+  found = between_overhangs(lengths, vehicle, 1.0).extreme(midspan, :moment, :maximum)
   expect found.value.is_near(150.0 * 4.3 / 2.0 + 150.0 * 4.1 / 2.0, 5e-5)
   expect found.cause.gap_length.is_near(1.6 + 28e-11, 1e-13)
 }

@@ -17,10 +17,21 @@ pub data Job {
 pub data OwnedVehicle {
   weights: List<F64>,
   spacings: List<F64>,
-  spread_load: F64,
+  spread_load: F64 = 0.0,
   varying_gap: Int = 0,
   longest_gap: F64 = 0.0,
   omits_relieving_axles: Bool = false,
+}
+
+pub fn OwnedVehicle.borrowed(self) -> Vehicle {
+  Vehicle {
+    weights: @weights,
+    spacings: @spacings,
+    spread_load: @spread_load,
+    varying_gap: @varying_gap,
+    longest_gap: @longest_gap,
+    omits_relieving_axles: @omits_relieving_axles,
+  }
 }
 
 // Returns how far `weights[index]` is behind the front axle.
@@ -60,6 +71,12 @@ pub fn Job.with_marks(self, marks: [Bool]) -> Job {
 
 pub fn Job.bridge(self) -> Bridge { Bridge { spans: @spans, supports: @supports } }
 
+pub fn Job.vehicle_list(self) -> List<Vehicle> {
+  var vehicles = List<Vehicle>()
+  for owned in @vehicles { vehicles.push(owned.borrowed()) }
+  vehicles
+}
+
 pub fn Job.length(self) -> F64 {
   var length = 0.0
   for span in @spans { length += span.length }
@@ -78,20 +95,9 @@ pub fn Job.ordinate(self, station: Station, effect: Effect, position: F64) -> F6
   ordinates[0]
 }
 
-pub fn Job.vehicle_list(self) -> List<Vehicle> {
-  var vehicles = List<Vehicle>()
-  for owned in @vehicles {
-    vehicles.push(Vehicle {
-      weights: owned.weights,
-      spacings: owned.spacings,
-      spread_load: owned.spread_load,
-      varying_gap: owned.varying_gap,
-      longest_gap: owned.longest_gap,
-      omits_relieving_axles: owned.omits_relieving_axles,
-    })
-  }
-
-  vehicles
+pub fn Job.envelope(self, stations: [Station], edit moments: [Range], edit shears: [Range]) {
+  traffic = Traffic { vehicles: @vehicle_list(), step_length: @step_length }
+  girder.envelope(@bridge(), traffic, stations, edit moments, edit shears)
 }
 
 pub fn Job.extreme(self, station: Station, effect: Effect, sense: Sense) -> Loading {
