@@ -7,13 +7,9 @@ import ./helpers/jobs { Job, OwnedVehicle }
 import ./helpers/samples {
   BridgeDraw, GapDraw, StationDraw, TrafficDraw, VehicleDraw, job_of, with_gaps,
 }
-import ./helpers/traffic_model { axle_effect, front_of, fronts_on_peaks }
+import ./helpers/traffic_model { Section, axle_effect, front_of, fronts_on_peaks, sign_of }
 
 data Question { station: StationDraw, effect: Effect, sense: Sense }
-
-fn sign_of(sense: Sense) -> F64 {
-  if sense == :maximum { 1.0 } else { -1.0 }
-}
 
 test "an extreme is the worst step of all, and its cause gives it in the model" (
   draw: BridgeDraw,
@@ -39,13 +35,16 @@ test "an extreme is the worst step of all, and its cause gives it in the model" 
   )
   expect found.value.is_near(wanted, 1e-6)
 
-  distance = station.fraction * job.spans[station.span].length
+  section = Section {
+    span: station.span,
+    distance: station.fraction * job.spans[station.span].length,
+  }
 
   // No vehicle here is longer than 48 halves.
   for vehicle in job.vehicles {
     for is_backward in [false, true] {
       steps = List.filled_by(halves + 50, step => F64(step) * job.step_length)
-      for front in steps + fronts_on_peaks(job, vehicle, is_backward, station.span, distance) {
+      for front in steps + fronts_on_peaks(job, vehicle, is_backward, section) {
         other = axle_effect(job, modeled, sense, vehicle, is_backward, front)
         expect sign_of(sense) * (other - found.value) <= 1e-6
       }
@@ -152,8 +151,7 @@ test "an extreme's gap is in range, and its cause gives it again, even with the 
   expect job.replay(station, effect, sense, found.cause) == found
 
   vehicle = job.vehicles[found.cause.vehicle]
-  shortest = vehicle.spacings.get(vehicle.varying_gap - 1) else 0.0
-  expect shortest <= found.cause.gap_length <= vehicle.longest_gap
+  expect vehicle.shortest_gap() <= found.cause.gap_length <= vehicle.longest_gap
 
   job.vehicles[found.cause.vehicle] = vehicle.fixed_at(found.cause.gap_length)
   expect job.replay(station, effect, sense, found.cause).value.is_near(found.value, 1e-9)

@@ -119,7 +119,7 @@ test "no axle that has just left a free tip is worse than the extreme, at any le
   var positions: List<F64> = [-1e-10 * job.length()]
   if job.supports.last() == some(:free) { positions.push((1.0 + 1e-10) * job.length()) }
   for vehicle, owned in job.vehicles {
-    shortest = owned.spacings.get(owned.varying_gap - 1) else 0.0
+    shortest = owned.shortest_gap()
     for steps in 0..4 {
       gap_length = min(shortest + F64(steps) * job.step_length, owned.longest_gap)
       for axle in 1..=owned.weights.size {

@@ -41,6 +41,9 @@ pub fn OwnedVehicle.offset_of(self, index: Int) -> F64 {
   offset
 }
 
+// Returns 0 if no gap varies.
+pub fn OwnedVehicle.shortest_gap(self) -> F64 { @spacings.get(@varying_gap - 1) else 0.0 }
+
 // Returns the same vehicle, with any varying gap fixed at this length.
 pub fn OwnedVehicle.fixed_at(self, gap_length: F64) -> OwnedVehicle {
   var fixed = OwnedVehicle { ..self, varying_gap: 0, longest_gap: 0.0 }
