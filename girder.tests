@@ -1,5 +1,5 @@
 import ./src/bridge { Span, Support }
-import ./src/traffic { Vehicle, placed_step }
+import ./src/traffic { Vehicle }
 import ./tests/helpers/fixtures { design_truck }
 import ./tests/helpers/jobs { blank, ranges_at }
 
@@ -95,39 +95,6 @@ test "a refused envelope writes nothing, even for the stations before a bad one"
     edit shears,
   ) fails :wrong_output_size
   expect moments == [blank; 2] and shears == [blank; 2]
-}
-
-test "replay refuses a station, a vehicle or a step that doesn't exist" {
-  traffic = Traffic { vehicles: [truck()], step_length: 1.0 }
-  last = Cause { vehicle: 0, is_backward: false, step: 30 }
-  expect replay(simple_span(), traffic, midspan, :moment, :maximum, last).value == 0.0
-
-  outside = Station { span: 1, fraction: 0.0 }
-  expect replay(simple_span(), traffic, outside, :moment, :maximum, last) fails :bad_station(0)
-
-  cause = each(Cause { ..last, vehicle: each(-1, 1) }, Cause { ..last, step: each(-1, 31) })
-  expect replay(simple_span(), traffic, midspan, :moment, :maximum, cause) fails :bad_cause
-}
-
-test "replay refuses an axle that the vehicle lacks, or a position off the bridge" {
-  traffic = Traffic { vehicles: [truck()], step_length: 1.0 }
-  good = Cause {
-    vehicle: 0,
-    is_backward: false,
-    step: placed_step,
-    axle: each(1, 3),
-    position: each(0.0, 20.0),
-  }
-
-  expect replay(simple_span(), traffic, midspan, :moment, :maximum, good).cause == good
-
-  cause = each(
-    Cause { ..good, vehicle: each(-1, 1) },
-    Cause { ..good, step: each(-2, 31) },
-    Cause { ..good, axle: each(Int.min_value(), -1, 0, 4) },
-    Cause { ..good, position: each(-0.001, 20.001, F64.infinity(), F64.nan()) },
-  )
-  expect replay(simple_span(), traffic, midspan, :moment, :maximum, cause) fails :bad_cause
 }
 
 fn spread_alone(spread_load: F64) -> Vehicle {

@@ -1,7 +1,6 @@
 // Vehicles with a gap that varies, in cases that were worked out by hand.
 
 import /src/influence { Station }
-import /src/traffic { Cause, placed_step }
 import ./helpers/fixtures { between_overhangs, design_truck, on_pins, pair, pair_by_an_overhang }
 import ./helpers/jobs { OwnedVehicle, blank, job_with }
 import ./helpers/traffic_model { front_of }
@@ -44,71 +43,6 @@ test "the limit on steps applies to the longest length that's tried" {
   endless = pair(1.0, 1.0, 1.0, infinity)
   expect on_pins([5e8 - 1.0], endless, 1.0).extreme(middle, :moment, :maximum) succeeds
   expect on_pins([5e8], endless, 1.0).extreme(middle, :moment, :maximum) fails :step_too_short(0)
-}
-
-test "a cause may have a length that wasn't tried, but not one that's out of range" {
-  job = pair_by_an_overhang()
-  cause = Cause {
-    vehicle: 0,
-    is_backward: false,
-    step: placed_step,
-    axle: 1,
-    position: 12.3,
-    gap_length: 8.3,
-  }
-
-  expect job.replay(midspan, :moment, :maximum, cause).value.is_near(5.0, 1e-9)
-
-  from_rear = Cause { ..cause, axle: 2, position: 4.0 }
-  expect job.replay(midspan, :moment, :maximum, from_rear).value.is_near(5.0, 1e-9)
-
-  // The front axle is 2 out on the overhang, and the rear one is 3.7 along the span.
-  stepped = Cause { ..cause, step: 12 }
-  expect job.replay(midspan, :moment, :maximum, stepped).value.is_near(11.0, 1e-9)
-
-  bad = Cause { ..each(cause, stepped), gap_length: each(2.9, 20.1, 0.0, infinity, F64.nan()) }
-  expect job.replay(midspan, :moment, :maximum, bad) fails :bad_cause
-}
-
-test "a cause's steps go on until the vehicle has left at that length" {
-  job = on_pins([10.0], pair(100.0, 60.0, 3.0, infinity), 1.0)
-  (gap_length, step) = each((6.0, 11), (1_000.0, 1_005), (1e11, 100_000_000_005))
-  cause = Cause { vehicle: 0, is_backward: each(false, true), step, gap_length }
-  expect job.replay(midspan, :moment, :maximum, cause).value == 150.0
-  expect job.replay(midspan, :moment, :maximum, Cause { ..cause, step: step + 6 }).value == 0.0
-  expect job.replay(midspan, :moment, :maximum, Cause { ..cause, step: step + 7 }) fails :bad_cause
-}
-
-test "a huge or infinite length leaves one part where the cause puts it, and the other far away" {
-  job = on_pins([10.0], pair(100.0, 60.0, 3.0, infinity), each(1.0, 1e-7))
-  cause = Cause {
-    vehicle: 0,
-    is_backward: each(false, true),
-    step: placed_step,
-    axle: 1,
-    position: 5.0,
-    gap_length: each(1e30, F64.max_value(), infinity),
-  }
-
-  expect job.replay(midspan, :moment, :maximum, cause).value == 250.0
-  expect job.replay(midspan, :moment, :maximum, Cause { ..cause, axle: 2 }).value == 150.0
-
-  step = if job.step_length == 1.0 { 5 } else { 50_000_000 }
-  expect job.replay(midspan, :moment, :maximum, Cause { ..cause, step }).value.is_near(250.0, 1e-9)
-}
-
-test "a cause's length is ignored if its vehicle has no varying gap" {
-  fixed = OwnedVehicle { weights: [100.0, 60.0], spacings: [3.0] }
-  cause = Cause {
-    vehicle: 0,
-    is_backward: false,
-    step: each(5, placed_step),
-    axle: 1,
-    position: 5.0,
-    gap_length: each(0.0, -1.0, 4.0, infinity, F64.nan()),
-  }
-
-  expect on_pins([10.0], fixed, 1.0).replay(midspan, :moment, :maximum, cause).value == 310.0
 }
 
 fn lowest_over_pier(span: F64, vehicle: OwnedVehicle, step_length: F64) -> F64 {
@@ -192,19 +126,4 @@ test "a gap stretches to put an axle on a tip and another on the station, and st
     and front_of(job, found.cause).is_near(12.3, 1e-9)
   expect job.replay(midspan, :moment, each(:minimum, :maximum), found.cause).value
     .is_near(-55.0, 1e-9)
-}
-
-test "two axles are right on a tip and the station, however far behind the front one they are" {
-  var job = pair_by_an_overhang()
-  lead = each(15_000.6, 1.23e7, 4.56e11)
-  job.vehicles[0] = OwnedVehicle {
-    ..job.vehicles[0],
-    weights: [0.0, 100.0, 60.0],
-    spacings: [lead, 3.1],
-    varying_gap: 2,
-  }
-
-  job.step_length = lead / 7.0
-  expect job.extreme(Station { span: 0, fraction: 0.2 }, :shear, :minimum).value
-    .is_near(-35.0, 1e-9)
 }

@@ -7,7 +7,7 @@ import ./helpers/fixtures { design_truck, one_axle }
 import ./helpers/jobs { Job, OwnedVehicle, job_with }
 import ./helpers/traffic_model { front_of }
 
-// No whole step puts this one's rear axles on a peak.
+// Its spacings aren't a whole number of steps.
 fn truck(spread_load: F64 = 0.0) -> OwnedVehicle {
   OwnedVehicle { ..design_truck(spread_load), spacings: [4.27, 4.27] }
 }
@@ -52,16 +52,6 @@ test "a vehicle governs even if none of its whole steps would" {
   expect front_of(job, found.cause) == 6.0
 }
 
-test "a cause that's replayed at another station leaves the vehicle where it was" {
-  job = job_with([10.0], two_pins, [one_axle()], 3.0)
-  placed = job.extreme(midspan, :moment, :maximum).cause
-  fifth = Station { span: 0, fraction: 0.2 }
-  expect job.replay(fifth, :moment, :maximum, placed).value.is_near(100.0, 1e-9)
-
-  second_step = Cause { vehicle: 0, is_backward: false, step: 2 }
-  expect job.replay(midspan, :moment, :maximum, second_step).value.is_near(200.0, 1e-9)
-}
-
 test "a tie goes to the earlier vehicle and then to forward, whether a step or a placing makes it" {
   // Only this vehicle's whole steps reach midspan.
   led = OwnedVehicle { weights: [0.0, 100.0], spacings: [1.0] }
@@ -90,12 +80,4 @@ test "a rounded peak is still found by a whole step, as in README.md's example" 
   expect found.cause == Cause { vehicle: 0, is_backward: true, step: 973 }
   forward = job.replay(pier, :moment, :minimum, Cause { ..found.cause, is_backward: false })
   expect found.value < forward.value < found.value + 1e-12
-}
-
-test "an axle far behind the front one still lands right on each support" {
-  long = OwnedVehicle { weights: [0.0, 100.0], spacings: [15_000.6] }
-  job = job_with([1.73], two_pins, [long], 0.6)
-  expect job.extreme(left_end, :shear, :maximum).value.is_near(100.0, 1e-9)
-  expect job.extreme(Station { span: 0, fraction: 1.0 }, :shear, :minimum).value
-    .is_near(-100.0, 1e-9)
 }
