@@ -1,6 +1,6 @@
 // Says what each refusal means, in terms of the caller's own input. Only claims use this.
 //
-// The limits are written out as NOTES.md gives them. They mustn't share the code's constants or
+// The limits are written out as README.md gives them. They mustn't share the code's constants or
 // tests, or one slip would change both.
 
 import ./bridge { Bridge, Span, Support, length_of }

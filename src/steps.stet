@@ -135,7 +135,7 @@ pub spec fn reaches(vehicle: Vehicle, cause: Cause, index: Int, target: F64) -> 
   cause.step == placed_step and identical(cause.gap_length, shortest + (ahead - wanted))
 }
 
-// Says that the cause is one of those that NOTES.md says are tried, if it's real.
+// Says that the cause is one of those that README.md says are tried, if it's real.
 pub spec fn is_tried(traffic: Traffic, cause: Cause, bridge: Bridge, station: Station) -> Bool {
   vehicle = traffic.vehicles.get(cause.vehicle) else return true
   bridge_length = length_of(bridge.spans, bridge.spans.size)

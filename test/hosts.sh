@@ -11,10 +11,6 @@ compile() {
 compile tests
 dist/tests
 
-# README.md has to show the code that was just tested.
-tail -n +4 hosts/c/positions.h > dist/positions.txt
-sed -n '/^These give each axle.s position/,/^```$/p' README.md | sed '1,2d;$d' | diff dist/positions.txt -
-
 compile rate
 dist/rate | diff hosts/c/rate.expected -
 

@@ -1,4 +1,4 @@
-// Checks that input which NOTES.md allows is accepted, right up to each limit.
+// Checks that input which README.md allows is accepted, right up to each limit.
 
 import /girder
 import /src/bridge { Bridge, Span, Support }

@@ -119,7 +119,7 @@ static void test_placed_cause(void) {
   EXPECT(again.kind == girder_LoadingOrProblem_ok && again.ok.value == shear.maximum.value);
 }
 
-// Loads at the positions that README.md gives add up to the extreme, whichever kind of cause it has.
+// Loads at the positions that positions.h gives add up to the extreme, whichever kind of cause it has.
 static void expect_positions(const girder_Traffic *varying, const girder_Station *station, girder_Loading extreme) {
   girder_F64Slice weights = varying->vehicles.data[extreme.cause.vehicle].weights;
   double effect = 0;

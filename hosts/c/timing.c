@@ -3,8 +3,8 @@
 //     timing SPANS VEHICLES STEP_LENGTH [AXLES] [overhung] [marked]
 //
 // Without AXLES, the vehicles are road trucks of 2 to 11 axles. If VEHICLES is the word `design`,
-// they're README.md's two vehicles with a gap that varies. With the word `marked`, each leaves out
-// the axles that relieve. With the word `overhung`, both ends of the bridge are free.
+// they're a design truck and a pair of them, with gaps that vary. With the word `marked`, each leaves
+// out the axles that relieve. With the word `overhung`, both ends of the bridge are free.
 #include <math.h>
 #include <stdio.h>
 #include <stdlib.h>
