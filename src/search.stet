@@ -183,7 +183,6 @@ fn Crossing.place_each_axle(self, position: F64, peaks: [F64], edit worst: Candi
 
   claim @updates(old worst, worst, peaks)
 
-  proof @train.gap.lengths_grow(0, 0)
   for axle in 1..@train.axles.size + 1 {
     invariant every other: Cause {
       if @tries(other, peaks)

@@ -98,7 +98,7 @@ pub proof fn fixing_a_gap_fixes_the_train(
   require is_size(step_length), 0.0 <= bridge_length <= 1e40
   require identical(train_of(fixed, step_length, bridge_length), some(few))
   require identical(train_of(vehicle, step_length, bridge_length), some(many))
-  claim identical(many, few) or frees(many, few) by { cases identical(fixed, vehicle) }
+  claim identical(many, few) or frees(many, few)
 }
 
 // Says that `marked` is `train`, but that it may leave out more of the axles that relieve.
